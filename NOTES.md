@@ -1,0 +1,16 @@
+# Notes
+
+## Open questions
+SPEC.md is a brief, so these were decided here. The owner may want them otherwise.
+- **What does the recorder's catalog say?** It's taken to give, for each observation, the times of its first and last packets and of each packet at which the counter went back to 0. That tells wraps apart without assuming that an instrument sends at a steady rate.
+- **What does the spacecraft's clock promise?** It's taken never to go back, to stamp at most half a wrap (8,192) of an instrument's packets with one time, and to tick between two observations by one instrument.
+- **What is a budget counted in?** Bytes. Each packet costs the size that the catalog gives for its observation's largest, and each range costs an overhead that the team names.
+- **What if two intact packets disagree?** Both are kept, and the observation isn't safe to erase until the team settles it.
+
+## Rules that must always hold
+1. We're never told to erase an observation until every one of its packets has arrived intact.
+2. A packet is never taken for one with the same counter from another wrap.
+3. A replay list never costs more than its budget, counting the overhead of each range.
+4. A less important observation never gets room in a contact that a more important one could use.
+5. A packet that the server has confirmed is never lost or changed, even if the power fails.
+6. Only a station can deliver packets, and only the team can read or change the catalog.
