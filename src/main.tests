@@ -1,0 +1,106 @@
+// These tests run the real main on a simulated network, disk and clock.
+import tasks
+import server/scenarios { power_loss, start, write_bytes }
+
+with scenarios
+
+fn with_server(scenario: fn()) {
+  scenarios.run(main, settings: ["--listen", "127.0.0.1:8090"], scenario)
+}
+
+// Sends a request on the named connection, which stays open. Returns the reply, which is empty if
+// there wasn't one.
+fn send(connection: Str, request: Str) -> Text {
+  write_bytes(connection, "{request}\n", 10s).bytes().utf8_lossy().trim_end()
+}
+
+fn ask(request: Str) -> Text { send("team", request) }
+
+// The line that catalogs packets of 100 bytes whose counters start at 0 and don't wrap. They're
+// stamped one tick apart.
+fn catalog_line(name: Str, instrument: Int, start: Int, packets: Int, priority: Int = 1) -> Text {
+  times = "start={start} end={start + packets - 1}"
+  "CATALOG {name} priority={priority} instrument={instrument} packets={packets} size=100 counter=0 {times}"
+}
+
+// ## The catalog
+
+test "an entry outlasts a power failure, and can be repeated but not changed" {
+  with_server(() => {
+    expect ask(catalog_line("dunes", 1, 100, 5)) == "OK"
+    power_loss()
+    start([])
+    expect send("later", catalog_line("dunes", 1, 100, 6)) == "ERR exists"
+    expect send("later", catalog_line("dunes", 1, 100, 5)) == "OK"
+  })
+}
+
+test "an instrument's observations can't share a tick" {
+  with_server(() => {
+    expect ask(catalog_line("dunes", 1, 100, 10)) == "OK"
+    for (start, packets) in [(91, 10), (109, 10), (100, 1), (103, 2), (50, 100)] {
+      expect ask(catalog_line("other", 1, start, packets)) == "ERR overlap"
+    }
+
+    expect ask(catalog_line("before", 1, 90, 10)) == "OK"
+    expect ask(catalog_line("after", 1, 110, 10)) == "OK"
+    expect ask(catalog_line("beside", 2, 100, 10)) == "OK"
+  })
+}
+
+test "when two clients catalog the same time at once, only one succeeds" {
+  with_server(() => {
+    replies = simulate(
+      only: [],
+      () => tasks.map(["a", "b"], name => send(name, catalog_line(name, 1, 100 + name.size, 5))),
+    )
+    expect replies.sorted() == ["ERR overlap", "OK"]
+  })
+}
+
+test "a rejected entry is told why" {
+  with_server(() => {
+    good = "CATALOG a priority=1 instrument=2 packets=16386 size=16 counter=16383 start=5 end=9 wraps=5,9"
+    for (part, replacement, reason) in [
+      (" end=9 wraps=5,9", "", "args"),
+      ("5,9", "5,9 more", "args"),
+      (" a ", " a/b ", "bad"),
+      ("priority=1", "priority=256", "bad"),
+      ("instrument=2", "instrument=2048", "bad"),
+      ("instrument=2", "camera=2", "bad"),
+      ("instrument=2", "instrument", "bad"),
+      ("packets=16386", "packets=0", "bad"),
+      ("packets=16386", "packets=1000001", "bad"),
+      ("size=16", "size=15", "bad"),
+      ("size=16", "size=65543", "bad"),
+      ("counter=16383", "counter=16384", "bad"),
+      ("start=5", "start=-5", "bad"),
+      ("end=9", "end=281474976710656", "bad"),
+      ("5,9", "5,", "bad"),
+      (" wraps=5,9", "", "inconsistent"),
+      ("packets=16386", "packets=16385", "inconsistent"),
+      ("5,9", "4,9", "inconsistent"),
+      ("5,9", "5,10", "inconsistent"),
+      ("5,9", "7,7", "inconsistent"),
+    ] {
+      expect ask(good.replace(part, replacement)) == "ERR {reason}"
+    }
+
+    expect ask(catalog_line("b", 1, 9, 1).replace("end=9", "end=8")) == "ERR inconsistent"
+    expect ask(good) == "OK"
+  })
+}
+
+// ## Connections
+
+test "a line that isn't a command closes the connection, and the lines after it aren't run" {
+  with_server(() => {
+    reply = write_bytes("stranger", "HELLO\n{catalog_line("dunes", 1, 100, 5)}\n", 1s)
+    expect reply.bytes() == "ERR unknown\n" and reply.is_closed()
+    expect ask(catalog_line("dunes", 1, 100, 6)) == "OK"
+  })
+}
+
+test "a line that's too long is refused" {
+  with_server(() => { expect ask("CATALOG {"a".repeat(5_000)}") == "ERR long" })
+}

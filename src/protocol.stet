@@ -1,0 +1,57 @@
+// Parses a line into a request. README.md lists the commands.
+import ./catalog { Entry, PacketCount }
+import ./observations { Name, Priority }
+import ./packets { Counter, Instrument, PacketSize, Time }
+import ./rejection { Rejection }
+
+pub type Request = catalog(name: Name, priority: Priority, entry: Entry)
+
+pub fn parse(line: [u8]) -> Request {
+  text = line.utf8() else fail Rejection.unknown
+  words = text.words().list()
+  match words[..] {
+    ["CATALOG", name, priority, _, _, _, _, _, _, ..] =>
+      :catalog(parse_name(name), parse_priority(priority), parse_entry(words[3..]))
+    ["CATALOG", ..] => fail Rejection.args
+    else => fail Rejection.unknown
+  }
+}
+
+fn parse_entry(words: [Str]) -> Entry {
+  wraps = match words[6..] {
+    [] => List<Time>()
+    [word] => value_of("wraps", word).split(',').map(time => parse_time(time))
+    else => fail Rejection.args
+  }
+
+  Entry {
+    instrument: Instrument.of(number_of("instrument", words[0])) else fail Rejection.bad,
+    packets: PacketCount.of(number_of("packets", words[1])) else fail Rejection.bad,
+    packet_size: PacketSize.of(number_of("size", words[2])) else fail Rejection.bad,
+    first_counter: Counter.of(number_of("counter", words[3])) else fail Rejection.bad,
+    start: parse_time(value_of("start", words[4])),
+    end: parse_time(value_of("end", words[5])),
+    wraps,
+  }
+}
+
+// Returns what follows the `=` in a word such as `start=100`.
+fn value_of(label: Str, word: Str) -> Str {
+  from word
+
+  (found, value) = word.cut('=')
+  if found != label { fail Rejection.bad }
+  value else fail Rejection.bad
+}
+
+fn number_of(label: Str, word: Str) -> Int { parse_number(value_of(label, word)) }
+
+fn parse_number(digits: Str) -> Int { digits.parse_digits(10) else fail Rejection.bad }
+
+fn parse_time(digits: Str) -> Time { Time.of(parse_number(digits)) else fail Rejection.bad }
+
+fn parse_name(word: Str) -> Name { Name.of(word) else fail Rejection.bad }
+
+fn parse_priority(word: Str) -> Priority {
+  Priority.of(number_of("priority", word)) else fail Rejection.bad
+}

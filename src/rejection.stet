@@ -1,0 +1,9 @@
+// Why a request was rejected. The client gets "ERR" and the case's name.
+pub type Rejection =
+  | unknown       // There's no such command.
+  | args          // It has the wrong number of arguments.
+  | bad           // An argument is malformed or out of range.
+  | inconsistent  // The entry's times are out of order, or it has the wrong number of wraps.
+  | exists        // A different entry already has that name.
+  | overlap       // The instrument has another observation at that time.
+  | full          // The catalog is full.

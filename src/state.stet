@@ -1,0 +1,57 @@
+// The stored data, and the rules that every change to it has to follow.
+import server/saved_state
+import server/store
+import ./catalog { Entry }
+import ./observations { Name, Observation, Priority }
+import ./packets { Instrument, Time }
+import ./rejection { Rejection }
+
+const max_observations = 100_000
+
+pub data ObservationIndexes { start: store.Index<(Instrument, Time)> }
+
+pub ObservationIndexes is store.Indexes<Name, Observation> {
+  fn add_keys(edit self, _name: Name, observation: Observation) {
+    @start.add_unique((observation.entry.instrument, observation.entry.start))
+  }
+}
+
+pub type State {
+  observations: store.Table<Name, Observation, store.InMemory, ObservationIndexes> =
+    store.Table(max_rows: max_observations),
+}
+
+pub State is store.Tables
+
+pub const database = saved_state.Database<State>.new()
+
+pub State is saved_state.Stored {
+  // This runs after every change, and nothing is saved if a rule is broken.
+  fn rules(_before: State, _after: State, edit _tx: saved_state.Tx) {}
+}
+
+// ## The catalog
+
+// Repeating an entry changes nothing, so a client that got no reply can send it again.
+pub fn State.add_observation(edit self, name: Name, priority: Priority, entry: Entry) {
+  if not entry.is_consistent() { fail Rejection.inconsistent }
+  if @observations.read(name, known => known.entry == entry) is some(is_repeat) {
+    if is_repeat { return }
+    fail Rejection.exists
+  }
+
+  if @observation_during(entry.instrument, entry.start, entry.end) is not none {
+    fail Rejection.overlap
+  }
+
+  if @observations.size() >= max_observations { fail Rejection.full }
+  @observations.insert(name, Observation(entry, priority))
+}
+
+// Finds an observation that the instrument was making at any time from `start` through `end`. Its
+// observations never overlap, so only the latest to start by `end` has to be tried.
+fn State.observation_during(self, instrument: Instrument, start: Time, end: Time) -> Name? {
+  started = @observations.all_by(it => it.start).under(instrument).through((instrument, end))
+  name = try started.reversed().limit(1).keys().pop()
+  if @observations.read(name, latest => latest.entry.end >= start) == true { name } else { none }
+}
