@@ -2,12 +2,15 @@
 //
 // Collects a spacecraft's packets from ground stations, and tells the team what the recorder can
 // erase and what it should play again. README.md has the protocol.
+//
+// STATION_TOKENS and TEAM_TOKENS list who may sign in, as `name:token,name:token`.
 import cli
 import net
 import system
 import tasks
 import server/listener
 import server/saved_state
+import ./access { Credentials }
 import ./state { database }
 import ./talk
 
@@ -16,13 +19,13 @@ data Options is cli.Cli {
   data: cli.File?,      // the folder that holds the catalog and the packets (data by default)
 }
 
-fn run_listener(address: net.Address) {
+fn run_listener(address: net.Address, credentials: Credentials) {
   has_listened = listener.serve(
     address.host,
     address.port,
     talk.options,
     port => Console.line("listening on {address.line_with_port(port)}"),
-    connection => talk.handle_connection(edit connection),
+    connection => talk.handle_connection(edit connection, credentials),
     talk.send_goodbye,
   )
   if not has_listened { tasks.quit(1) }
@@ -33,8 +36,9 @@ fn run_listener(address: net.Address) {
 fn main() {
   system.private_file_modes()  // so that this machine's other users can't read what it saves
   options = cli.read<Options>("accountant")
+  credentials = Credentials.from_env()
   folder: Path = options.data?.path() else "data"
   with saved_state.Store = database.open_in(folder) {
-    database.upkeep().run(() => run_listener(options.listen))
+    database.upkeep().run(() => run_listener(options.listen, credentials))
   }
 }

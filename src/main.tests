@@ -1,11 +1,40 @@
 // These tests run the real main on a simulated network, disk and clock.
 import tasks
-import server/scenarios { power_loss, start, write_bytes }
+import server/scenarios { close, power_loss, start, write_bytes }
 
 with scenarios
 
+const settings: List<Text> = [
+  "--listen",
+  "127.0.0.1:8090",
+  "STATION_TOKENS=madrid:madrid-0123456789abcdef,canberra:canberra-0123456789abcdef",
+  "TEAM_TOKENS=ann:ann-0123456789abcdef,bo:bo-0123456789abcdef",
+]
+
+// Starts the server, with everyone signed in on a connection that has their name.
 fn with_server(scenario: fn()) {
-  scenarios.run(main, settings: ["--listen", "127.0.0.1:8090"], scenario)
+  scenarios.run(main, settings: settings.map(setting => setting[..]), () => {
+    sign_everyone_in()
+    scenario()
+  })
+}
+
+fn sign_everyone_in() {
+  for (role, name) in [
+    ("team", "ann"),
+    ("team", "bo"),
+    ("station", "madrid"),
+    ("station", "canberra"),
+  ] {
+    expect send(name, "LOGIN {role} {name}-0123456789abcdef") == "OK {name}"
+  }
+}
+
+fn cut_power_and_restart() {
+  power_loss()
+  start([])
+  for name in ["ann", "bo", "madrid", "canberra"] { close(name) }
+  sign_everyone_in()
 }
 
 // Sends a request on the named connection, which stays open. Returns the reply, which is empty if
@@ -14,7 +43,7 @@ fn send(connection: Str, request: Str) -> Text {
   write_bytes(connection, "{request}\n", 10s).bytes().utf8_lossy().trim_end()
 }
 
-fn ask(request: Str) -> Text { send("team", request) }
+fn ask(request: Str) -> Text { send("ann", request) }
 
 // The line that catalogs packets of 100 bytes whose counters start at 0 and don't wrap. They're
 // stamped one tick apart.
@@ -28,10 +57,9 @@ fn catalog_line(name: Str, instrument: Int, start: Int, packets: Int, priority: 
 test "an entry outlasts a power failure, and can be repeated but not changed" {
   with_server(() => {
     expect ask(catalog_line("dunes", 1, 100, 5)) == "OK"
-    power_loss()
-    start([])
-    expect send("later", catalog_line("dunes", 1, 100, 6)) == "ERR exists"
-    expect send("later", catalog_line("dunes", 1, 100, 5)) == "OK"
+    cut_power_and_restart()
+    expect ask(catalog_line("dunes", 1, 100, 6)) == "ERR exists"
+    expect ask(catalog_line("dunes", 1, 100, 5)) == "OK"
   })
 }
 
@@ -52,7 +80,7 @@ test "when two clients catalog the same time at once, only one succeeds" {
   with_server(() => {
     replies = simulate(
       only: [],
-      () => tasks.map(["a", "b"], name => send(name, catalog_line(name, 1, 100 + name.size, 5))),
+      () => tasks.map(["ann", "bo"], name => send(name, catalog_line(name, 1, 100 + name.size, 5))),
     )
     expect replies.sorted() == ["ERR overlap", "OK"]
   })
@@ -95,7 +123,7 @@ test "a rejected entry is told why" {
 
 test "a line that isn't a command closes the connection, and the lines after it aren't run" {
   with_server(() => {
-    reply = write_bytes("stranger", "HELLO\n{catalog_line("dunes", 1, 100, 5)}\n", 1s)
+    reply = write_bytes("bo", "HELLO\n{catalog_line("dunes", 1, 100, 5)}\n", 1s)
     expect reply.bytes() == "ERR unknown\n" and reply.is_closed()
     expect ask(catalog_line("dunes", 1, 100, 6)) == "OK"
   })
@@ -103,4 +131,26 @@ test "a line that isn't a command closes the connection, and the lines after it 
 
 test "a line that's too long is refused" {
   with_server(() => { expect ask("CATALOG {"a".repeat(5_000)}") == "ERR long" })
+}
+
+test "a client that doesn't begin with a good token for its role is turned away" {
+  with_server(() => {
+    greeting = each(
+      "ERASABLE",
+      "LOGIN team wrong-0123456789abcdef",
+      "LOGIN team madrid-0123456789abcdef",
+      "LOGIN station ann-0123456789abcdef",
+      "LOGIN admin ann-0123456789abcdef",
+    )
+    reply = write_bytes("stranger", "{greeting}\n{catalog_line("dunes", 1, 100, 5)}\n", 1s)
+    expect reply.bytes() == "ERR denied\n" and reply.is_closed()
+    expect ask(catalog_line("dunes", 1, 100, 6)) == "OK"
+  })
+}
+
+test "a station can't change the catalog" {
+  with_server(() => {
+    expect send("madrid", catalog_line("dunes", 1, 100, 5)) == "ERR forbidden"
+    expect ask(catalog_line("dunes", 1, 100, 6)) == "OK"
+  })
 }

@@ -1,10 +1,18 @@
 // Parses a line into a request. README.md lists the commands.
+import ./access { Role }
 import ./catalog { Entry, PacketCount }
 import ./observations { Name, Priority }
 import ./packets { Counter, Instrument, PacketSize, Time }
 import ./rejection { Rejection }
 
 pub type Request = catalog(name: Name, priority: Priority, entry: Entry)
+
+// Returns the role and the token in a connection's first line.
+pub fn parse_login(line: [u8]) -> (Role, Text) {
+  text = line.utf8() else fail Rejection.denied
+  ["LOGIN", role, token] = text.words().list()[..] else fail Rejection.denied
+  (Role.from_name(role) else fail Rejection.denied, token)
+}
 
 pub fn parse(line: [u8]) -> Request {
   text = line.utf8() else fail Rejection.unknown

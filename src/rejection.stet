@@ -1,5 +1,8 @@
 // Why a request was rejected. The client gets "ERR" and the case's name.
 pub type Rejection =
+  | denied        // The first line wasn't a LOGIN with a good token.
+  | busy          // The server can't take the client now.
+  | forbidden     // The command is for the other role.
   | unknown       // There's no such command.
   | args          // It has the wrong number of arguments.
   | bad           // An argument is malformed or out of range.
