@@ -1,9 +1,13 @@
-// What the recorder's catalog says about an observation.
-import ./packets { Counter, Instrument, PacketSize, Time, wrap_size }
+// What the recorder's catalog says about an observation, and where a packet belongs in it.
+import ./packets { Counter, Instrument, PacketSize, Stamp, Time, wrap_size }
 
 pub const max_packets = 1_000_000
+const half_wrap = wrap_size / 2
 
 pub type PacketCount = Int where 1 <= it <= max_packets
+
+// A packet's place in its observation, counted from 0. Unlike its counter, this never wraps.
+pub type PacketNumber = Int where 0 <= it < max_packets
 
 pub data Entry {
   instrument: Instrument,
@@ -21,4 +25,57 @@ pub fn Entry.is_consistent(self) -> Bool {
     and @wraps.size == (@first_counter + @packets - 1) / wrap_size
     and @wraps.all(time => @start <= time <= @end)
     and every i in 1..@wraps.size { @wraps[i - 1] < @wraps[i] }
+}
+
+// Returns which of this observation's packets has that stamp, or none if none of them could.
+pub fn Entry.number_of(self, stamp: Stamp) -> PacketNumber? {
+  claim if result is some(number) {
+    number < @packets
+      and stamp.instrument == @instrument
+      and @start <= stamp.time <= @end
+      and stamp.counter == (@first_counter + number) % 16_384
+  }
+
+  if stamp.instrument != @instrument or stamp.time < @start or stamp.time > @end { return none }
+  number = @wraps_before(stamp) * wrap_size + stamp.counter - @first_counter
+  if 0 <= number < @packets { number } else { none }
+}
+
+// Returns how many times the counter had wrapped by that packet. Packets on both sides of a wrap
+// can share its tick, and then the low counters are the ones that came after it.
+fn Entry.wraps_before(self, stamp: Stamp) -> Size {
+  @wraps.find_where(
+    wrap => wrap > stamp.time or (wrap == stamp.time and stamp.counter >= half_wrap)
+  ) else @wraps.size
+}
+
+// Whether this is the entry of a recording whose packets had these times, by a clock that never
+// goes back and stamps no more than 8,192 packets with one time.
+spec fn Entry.describes(self, times: [Time]) -> Bool {
+  times.size == @packets
+    and times[0] == @start
+    and times[times.size - 1] == @end
+    and @wraps.size == (@first_counter + @packets - 1) / 16_384
+    and (every i in 0..@wraps.size { @wraps[i] == times[(i + 1) * 16_384 - @first_counter] })
+    and every later in 0..times.size {
+      every earlier in 0..later {
+        times[earlier] <= times[later]
+          and (later - earlier < 8_192 or times[earlier] < times[later])
+      }
+    }
+}
+
+// **Wraps are never confused.** However unevenly an instrument sends, each packet that it recorded
+// is given its own number, and so never that of a packet from another wrap.
+pub proof fn each_packet_gets_its_own_number(
+  entry: Entry,
+  times: [Time],
+  number: PacketNumber,
+  stamp: Stamp,
+) {
+  require entry.describes(times), number < entry.packets
+  require stamp.instrument == entry.instrument, stamp.time == times[number]
+  require stamp.counter == (entry.first_counter + number) % 16_384
+
+  claim entry.number_of(stamp) == number
 }
