@@ -28,7 +28,3 @@ pub fn Credentials.sign_in(self, socket: net.Conn, role: Role, token: Str) -> Cl
     :try_later => fail Rejection.busy
   }
 }
-
-pub fn Client.check_role(self, role: Role) {
-  if @role != role { fail Rejection.forbidden }
-}

@@ -10,6 +10,7 @@ import system
 import tasks
 import server/listener
 import server/saved_state
+import server/saved_state_disk
 import ./access { Credentials }
 import ./state { database }
 import ./talk
@@ -38,7 +39,7 @@ fn main() {
   options = cli.read<Options>("accountant")
   credentials = Credentials.from_env()
   folder: Path = options.data?.path() else "data"
-  with saved_state.Store = database.open_in(folder) {
+  with saved_state.Store = saved_state_disk.open_in(database, folder) {
     database.upkeep().run(() => run_listener(options.listen, credentials))
   }
 }

@@ -1,6 +1,7 @@
 // These tests run the real main on a simulated network, disk and clock.
 import tasks
 import server/scenarios { close, power_loss, start, write_bytes }
+import ./packets { Stamp }
 
 with scenarios
 
@@ -50,6 +51,31 @@ fn ask(request: Str) -> Text { send("ann", request) }
 fn catalog_line(name: Str, instrument: Int, start: Int, packets: Int, priority: Int = 1) -> Text {
   times = "start={start} end={start + packets - 1}"
   "CATALOG {name} priority={priority} instrument={instrument} packets={packets} size=100 counter=0 {times}"
+}
+
+fn packet(instrument: Int, time: Int, counter: Int, data: Str = "data") -> List<u8> {
+  packets.encode(Stamp { instrument, time, counter }, data)
+}
+
+// The packets with these numbers, from an observation that `catalog_line` describes.
+fn recorded(instrument: Int, start: Int, numbers: [Int]) -> List<List<u8>> {
+  numbers.map(number => packet(instrument, start + number, number))
+}
+
+fn damage(take bytes: List<u8>, at: Int) -> List<u8> {
+  bytes[at] ^= 0x10
+  bytes
+}
+
+fn playback_request(frames: [List<u8>]) -> List<u8> {
+  body = frames.flat_map(frame => concat([u32(frame.size).be_bytes(), frame]))
+  concat(["PLAYBACK {body.size}\n", body])
+}
+
+// Sends a playback. Returns the reply without the counts that are 0.
+fn play(station: Str, frames: [List<u8>]) -> Text {
+  reply = write_bytes(station, playback_request(frames), 10s).bytes().utf8_lossy()
+  reply.words().filter(word => not word.ends_with("=0")).join(" ")
 }
 
 // ## The catalog
@@ -119,6 +145,42 @@ test "a rejected entry is told why" {
   })
 }
 
+// ## Playbacks
+
+test "overlapping playbacks are saved once, and outlast a power failure" {
+  with_server(() => {
+    expect play("madrid", recorded(1, 100, [0, 1, 2, 1])) == "OK new=3 duplicate=1"
+    cut_power_and_restart()
+    expect play("canberra", recorded(1, 100, [3, 2, 1])) == "OK new=1 duplicate=2"
+    expect send("canberra", "PLAYBACK 0") == "OK new=0 duplicate=0 damaged=0"
+  })
+}
+
+test "a damaged packet doesn't spoil the ones around it" {
+  with_server(() => {
+    wrong_size = damage(packet(1, 101, 1), 4)
+    frames = [packet(1, 100, 0), wrong_size, [], packet(1, 102, 2)]
+    expect play("madrid", frames) == "OK new=2 damaged=2"
+  })
+}
+
+test "a playback that ends inside a frame saves nothing" {
+  with_server(() => {
+    tail = each("\0\0", "\0\0\0\tshort")
+    request = concat(["PLAYBACK {24 + tail.size}\n\0\0\0", [u8(20)], packet(1, 100, 0), tail])
+    expect write_bytes("madrid", request, 1s).bytes() == "ERR framing\n"
+    expect play("madrid", [packet(1, 100, 0)]) == "OK new=1"
+  })
+}
+
+test "a playback without a good size closes the connection" {
+  with_server(() => {
+    (line, reason) = each(("PLAYBACK", "args"), ("PLAYBACK 1048577", "bad"), ("PLAYBACK x", "bad"))
+    reply = write_bytes("madrid", "{line}\nPLAYBACK 0\n", 1s)
+    expect reply.bytes() == "ERR {reason}\n" and reply.is_closed()
+  })
+}
+
 // ## Connections
 
 test "a line that isn't a command closes the connection, and the lines after it aren't run" {
@@ -148,9 +210,11 @@ test "a client that doesn't begin with a good token for its role is turned away"
   })
 }
 
-test "a station can't change the catalog" {
+test "a station can't change the catalog, and the team can't deliver packets" {
   with_server(() => {
-    expect send("madrid", catalog_line("dunes", 1, 100, 5)) == "ERR forbidden"
+    expect send("madrid", catalog_line("dunes", 1, 100, 5)) == "ERR unknown"
     expect ask(catalog_line("dunes", 1, 100, 6)) == "OK"
+    expect play("bo", [packet(1, 100, 0)]) == "ERR unknown"
+    expect play("canberra", [packet(1, 100, 0)]) == "OK new=1"
   })
 }

@@ -7,6 +7,7 @@
 //     any size  the data
 //     4 bytes   the CRC-32 of all that comes before it
 import crc
+import sha256
 
 pub const wrap_size = 16_384  // The counter goes back to 0 after this many packets.
 
@@ -24,9 +25,16 @@ pub type PacketSize = Int where min_packet_size <= it <= max_packet_size
 // What a packet says about itself.
 pub data Stamp { instrument: Instrument, time: Time, counter: Counter }
 
+pub Stamp is Ordered
+
+// Two packets have the same id only if they have the same bytes. Ids sort by instrument and time.
+pub type PacketId = (Stamp, PacketSize, [u8; 32])
+
 // An intact packet. Only `decode` makes one.
 pub type Packet { pub readonly stamp: Stamp, pub readonly bytes: List<u8> }
   claim is_intact(@bytes)
+
+pub fn Packet.id(self) -> PacketId { (@stamp, @bytes.size, sha256.sha256(@bytes)) }
 
 spec fn is_intact(bytes: [u8]) -> Bool {
   bytes.size >= 16

@@ -3,6 +3,7 @@ import ./access { Role }
 import ./catalog { Entry, PacketCount }
 import ./observations { Name, Priority }
 import ./packets { Counter, Instrument, PacketSize, Time }
+import ./playbacks { PlaybackSize }
 import ./rejection { Rejection }
 
 pub type Request = catalog(name: Name, priority: Priority, entry: Entry)
@@ -14,6 +15,17 @@ pub fn parse_login(line: [u8]) -> (Role, Text) {
   (Role.from_name(role) else fail Rejection.denied, token)
 }
 
+// A station's only request is PLAYBACK. Returns how many bytes follow it.
+pub fn parse_playback(line: [u8]) -> PlaybackSize {
+  text = line.utf8() else fail Rejection.unknown
+  match text.words().list()[..] {
+    ["PLAYBACK", size] => PlaybackSize.of(parse_number(size)) else fail Rejection.bad
+    ["PLAYBACK", ..] => fail Rejection.args
+    else => fail Rejection.unknown
+  }
+}
+
+// Parses one of the team's requests.
 pub fn parse(line: [u8]) -> Request {
   text = line.utf8() else fail Rejection.unknown
   words = text.words().list()

@@ -2,10 +2,10 @@
 pub type Rejection =
   | denied        // The first line wasn't a LOGIN with a good token.
   | busy          // The server can't take the client now.
-  | forbidden     // The command is for the other role.
-  | unknown       // There's no such command.
+  | unknown       // There's no such command for the client's role.
   | args          // It has the wrong number of arguments.
   | bad           // An argument is malformed or out of range.
+  | framing       // A playback ends partway through a frame.
   | inconsistent  // The entry's times are out of order, or it has the wrong number of wraps.
   | exists        // A different entry already has that name.
   | overlap       // The instrument has another observation at that time.

@@ -3,7 +3,8 @@ import server/saved_state
 import server/store
 import ./catalog { Entry }
 import ./observations { Name, Observation, Priority }
-import ./packets { Instrument, Time }
+import ./packets { Instrument, Packet, PacketId, Time }
+import ./playbacks { Arrival }
 import ./rejection { Rejection }
 
 const max_observations = 100_000
@@ -16,7 +17,11 @@ pub ObservationIndexes is store.Indexes<Name, Observation> {
   }
 }
 
+data Archived { bytes: List<u8> }
+
 pub type State {
+  // Every intact packet that has arrived, whether or not the catalog knows of it.
+  archive: store.Table<PacketId, Archived, store.OnDisk> = store.Table(),
   observations: store.Table<Name, Observation, store.InMemory, ObservationIndexes> =
     store.Table(max_rows: max_observations),
 }
@@ -27,7 +32,10 @@ pub const database = saved_state.Database<State>.new()
 
 pub State is saved_state.Stored {
   // This runs after every change, and nothing is saved if a rule is broken.
-  fn rules(_before: State, _after: State, edit _tx: saved_state.Tx) {}
+  fn rules(before: State, after: State, edit tx: saved_state.Tx) {
+    archive_is_fixed = after.archive.all_old_rows(before.archive, _ => false)
+    tx.guard_rule("a packet in the archive is never changed or removed", archive_is_fixed)
+  }
 }
 
 // ## The catalog
@@ -54,4 +62,13 @@ fn State.observation_during(self, instrument: Instrument, start: Time, end: Time
   started = @observations.all_by(it => it.start).under(instrument).through((instrument, end))
   name = try started.reversed().limit(1).keys().pop()
   if @observations.read(name, latest => latest.entry.end >= start) == true { name } else { none }
+}
+
+// ## Packets
+
+pub fn State.receive(edit self, packet: Packet) -> Arrival {
+  id = packet.id()
+  if @archive.has(id) { return :duplicate }
+  @archive.insert(id, Archived { bytes: packet.bytes })
+  :new
 }

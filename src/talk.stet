@@ -4,19 +4,26 @@ import error
 import net
 import server/listener
 import server/rules
-import ./access { Client, Credentials }
+import ./access { Credentials }
+import ./playbacks { Arrival }
 import ./protocol
 import ./rejection { Rejection }
 import ./state { database }
 
 const max_line_size = 4_096
-const signed_in_idle_timeout = 1h  // A station is silent while Mars is between it and the orbiter.
+const packets_per_change = 1_000  // Other writers wait for a change, so a long job takes several.
 
-pub const options: listener.Options = listener.Options { shutdown_timeout: 4s }
+// A station is silent while the orbiter is behind Mars.
+const signed_in_idle_timeout = 1h
+
+pub const options: listener.Options = listener.Options {
+  read_timeout: 60s,
+  shutdown_timeout: 4s,
+  memory_per_connection: 8 * playbacks.max_playback_size,
+}
 
 pub fn handle_connection(edit connection: listener.Connection, credentials: Credentials) {
-  connection.mark_idle()
-  greeting = connection.read_line(max_line_size)
+  greeting = read_request(edit connection)
   client = {
     (role, token) = protocol.parse_login(greeting)
     credentials.sign_in(connection.socket, role, token)
@@ -26,35 +33,26 @@ pub fn handle_connection(edit connection: listener.Connection, credentials: Cred
 
   connection.idle_timeout = signed_in_idle_timeout
   connection.send("OK {client.name}\n")
-  answer_requests(edit connection, client)
-}
-
-fn answer_requests(edit connection: listener.Connection, client: Client) {
-  loop {
-    connection.mark_idle()  // A shutdown doesn't wait for a connection that is between requests.
-    line = connection.read_line(max_line_size)
-    reply = respond(client, line) catch e {
-      match e {
-        // The client may be speaking another protocol, so its later lines mustn't run as commands.
-        Rejection(:unknown) => return connection.send("ERR unknown\n")
-        Rejection(reason) => "ERR {reason.name}"
-        error.Error(failure) => {
-          Log.line("the store failed: {failure}")
-          "ERR down"
-        }
-      }
-    }
-
-    connection.send("{reply}\n")
+  match client.role {
+    :station => serve_station(edit connection)
+    :team => serve_team(edit connection)
   }
 }
 
-fn respond(client: Client, line: [u8]) -> Text {
-  match protocol.parse(line) {
-    :catalog(name, priority, entry) => {
-      client.check_role(:team)
-      database.change(rules.no_caller(), (state, _) => state.add_observation(name, priority, entry))
-      "OK"
+fn read_request(edit connection: listener.Connection) -> List<u8> {
+  connection.mark_idle()  // A shutdown doesn't wait for a connection that is between requests.
+  connection.read_line(max_line_size)
+}
+
+// Returns the reply to a request, or else the line that says why it failed.
+fn reply_or_error(respond: fn() -> Text fails Rejection | error.Error) -> Text {
+  respond() catch e {
+    match e {
+      Rejection(reason) => "ERR {reason.name}"
+      error.Error(failure) => {
+        Log.line("the store failed: {failure}")
+        "ERR down"
+      }
     }
   }
 }
@@ -65,5 +63,56 @@ pub fn send_goodbye(socket: net.Conn, reason: listener.EndReason) {
     :full => _ = Net.write(socket, "ERR busy\n")
     :too_long => _ = Net.write(socket, "ERR long\n")
     :draining | :idle | :stopped(_) | :closed | :aborted => {}
+  }
+}
+
+// ## Stations
+
+fn serve_station(edit connection: listener.Connection) {
+  loop {
+    line = read_request(edit connection)
+
+    // Without a size, there's no telling where the next request begins.
+    size = protocol.parse_playback(line) catch reason {
+      return connection.send("ERR {reason.name}\n")
+    }
+
+    body = connection.read_exact(size)
+    connection.send("{reply_or_error(() => save_playback(body))}\n")
+  }
+}
+
+fn save_playback(body: [u8]) -> Text {
+  playback = playbacks.decode(body)
+  var arrivals = List<Arrival>()
+  for batch in playback.intact.chunks(packets_per_change) {
+    arrivals += database.change(
+      rules.no_caller(),
+      (state, _) => batch.map(packet => state.receive(packet)),
+    )
+  }
+
+  playbacks.receipt(arrivals, playback.damaged)
+}
+
+// ## The team
+
+fn serve_team(edit connection: listener.Connection) {
+  loop {
+    line = read_request(edit connection)
+    reply = reply_or_error(() => respond(protocol.parse(line)))
+    connection.send("{reply}\n")
+
+    // The client may be speaking another protocol, so its later lines mustn't run as commands.
+    if reply == "ERR unknown" { return }
+  }
+}
+
+fn respond(request: protocol.Request) -> Text {
+  match request {
+    :catalog(name, priority, entry) => {
+      database.change(rules.no_caller(), (state, _) => state.add_observation(name, priority, entry))
+      "OK"
+    }
   }
 }
