@@ -149,15 +149,18 @@ test "a rejected entry is told why" {
 
 test "overlapping playbacks are saved once, and outlast a power failure" {
   with_server(() => {
+    expect ask(catalog_line("dunes", 1, 100, 5)) == "OK"
     expect play("madrid", recorded(1, 100, [0, 1, 2, 1])) == "OK new=3 duplicate=1"
     cut_power_and_restart()
     expect play("canberra", recorded(1, 100, [3, 2, 1])) == "OK new=1 duplicate=2"
-    expect send("canberra", "PLAYBACK 0") == "OK new=0 duplicate=0 damaged=0"
+    expect send("canberra", "PLAYBACK 0") == "OK new=0 unmatched=0 duplicate=0 damaged=0"
+    expect ask("STATUS dunes") == "OK dunes incomplete priority=1 packets=5 missing=1"
   })
 }
 
 test "a damaged packet doesn't spoil the ones around it" {
   with_server(() => {
+    expect ask(catalog_line("dunes", 1, 100, 3)) == "OK"
     wrong_size = damage(packet(1, 101, 1), 4)
     frames = [packet(1, 100, 0), wrong_size, [], packet(1, 102, 2)]
     expect play("madrid", frames) == "OK new=2 damaged=2"
@@ -169,7 +172,7 @@ test "a playback that ends inside a frame saves nothing" {
     tail = each("\0\0", "\0\0\0\tshort")
     request = concat(["PLAYBACK {24 + tail.size}\n\0\0\0", [u8(20)], packet(1, 100, 0), tail])
     expect write_bytes("madrid", request, 1s).bytes() == "ERR framing\n"
-    expect play("madrid", [packet(1, 100, 0)]) == "OK new=1"
+    expect play("madrid", [packet(1, 100, 0)]) == "OK unmatched=1"
   })
 }
 
@@ -178,6 +181,69 @@ test "a playback without a good size closes the connection" {
     (line, reason) = each(("PLAYBACK", "args"), ("PLAYBACK 1048577", "bad"), ("PLAYBACK x", "bad"))
     reply = write_bytes("madrid", "{line}\nPLAYBACK 0\n", 1s)
     expect reply.bytes() == "ERR {reason}\n" and reply.is_closed()
+  })
+}
+
+// ## Holes
+
+test "an observation is erasable only once its last packet has arrived intact" {
+  with_server(() => {
+    expect ask(catalog_line("dunes", 1, 100, 8)) == "OK"
+    expect ask(catalog_line("crater", 2, 100, 1)) == "OK"
+    expect play("madrid", recorded(1, 100, [2, 3, 5])) == "OK new=3"
+    expect ask("HOLES dunes") == "OK 3\nmissing 0 2\nmissing 4 1\nmissing 6 2"
+
+    expect play("canberra", recorded(1, 100, [0, 1, 2, 4, 6])) == "OK new=4 duplicate=1"
+    expect play("canberra", [damage(packet(1, 107, 7), 13)]) == "OK damaged=1"
+    expect ask("ERASABLE") == "OK 0"
+
+    expect play("madrid", recorded(1, 100, [7])) == "OK new=1"
+    expect ask("ERASABLE") == "OK 1\ndunes"
+    expect ask("HOLES dunes") == "OK 0"
+    expect ask("LIST") == """
+      OK 2
+      crater incomplete priority=1 packets=1 missing=1
+      dunes erasable priority=1 packets=8 missing=0
+      """
+  })
+}
+
+test "the same counter fills a different hole in each wrap and each observation" {
+  with_server(() => {
+    entry = "instrument=1 packets=20000 size=100 counter=0 start=0 end=50000 wraps=30000"
+    expect ask("CATALOG long priority=1 {entry}") == "OK"
+    expect ask(catalog_line("next", 1, 50_001, 9)) == "OK"
+
+    expect play("madrid", [packet(1, 30_010, 5)]) == "OK new=1"
+    expect ask("HOLES long") == "OK 2\nmissing 0 16389\nmissing 16390 3610"
+    expect ask("HOLES next") == "OK 1\nmissing 0 9"
+
+    expect play("madrid", [packet(1, 10, 5), packet(1, 50_006, 5), packet(2, 10, 6)])
+      == "OK new=2 unmatched=1"
+    expect ask("HOLES long") == "OK 3\nmissing 0 5\nmissing 6 16383\nmissing 16390 3610"
+    expect ask("HOLES next") == "OK 2\nmissing 0 5\nmissing 6 3"
+  })
+}
+
+test "when two stations deliver the same packets at once, each is counted once" {
+  with_server(() => {
+    expect ask(catalog_line("dunes", 1, 100, 4)) == "OK"
+    deliveries = [("madrid", [0, 1, 2]), ("canberra", [3, 2, 1])]
+    replies = simulate(
+      only: [],
+      () => tasks.map(deliveries, ((station, numbers)) => play(station, recorded(1, 100, numbers))),
+    )
+    expect replies.sorted() == ["OK new=1 duplicate=2", "OK new=3"]
+    expect ask("ERASABLE") == "OK 1\ndunes"
+  })
+}
+
+test "a rejected query is told why" {
+  with_server(() => {
+    expect ask("STATUS nothing") == "ERR missing"
+    expect ask("HOLES nothing") == "ERR missing"
+    expect ask("HOLES") == "ERR args"
+    expect ask("ERASABLE now") == "ERR args"
   })
 }
 

@@ -27,7 +27,8 @@ pub fn decode(body: [u8]) -> Playback {
 
 // What became of an intact packet.
 pub type Arrival =
-  | new        // It has been saved.
+  | new        // It filled a hole.
+  | unmatched  // It has been saved, but no observation had a hole for it.
   | duplicate  // The same bytes had arrived before.
 
 pub fn receipt(arrivals: [Arrival], damaged: Size) -> Text {

@@ -6,7 +6,9 @@ import ./packets { Counter, Instrument, PacketSize, Time }
 import ./playbacks { PlaybackSize }
 import ./rejection { Rejection }
 
-pub type Request = catalog(name: Name, priority: Priority, entry: Entry)
+pub type Request = query(Query) | catalog(name: Name, priority: Priority, entry: Entry)
+
+pub type Query = status(Name) | list | holes(Name) | erasable
 
 // Returns the role and the token in a connection's first line.
 pub fn parse_login(line: [u8]) -> (Role, Text) {
@@ -32,7 +34,11 @@ pub fn parse(line: [u8]) -> Request {
   match words[..] {
     ["CATALOG", name, priority, _, _, _, _, _, _, ..] =>
       :catalog(parse_name(name), parse_priority(priority), parse_entry(words[3..]))
-    ["CATALOG", ..] => fail Rejection.args
+    ["STATUS", name] => :query(:status(parse_name(name)))
+    ["LIST"] => :query(:list)
+    ["HOLES", name] => :query(:holes(parse_name(name)))
+    ["ERASABLE"] => :query(:erasable)
+    ["CATALOG" | "STATUS" | "LIST" | "HOLES" | "ERASABLE", ..] => fail Rejection.args
     else => fail Rejection.unknown
   }
 }

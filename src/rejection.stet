@@ -7,6 +7,7 @@ pub type Rejection =
   | bad           // An argument is malformed or out of range.
   | framing       // A playback ends partway through a frame.
   | inconsistent  // The entry's times are out of order, or it has the wrong number of wraps.
+  | missing       // There's no such observation.
   | exists        // A different entry already has that name.
   | overlap       // The instrument has another observation at that time.
   | full          // The catalog is full.

@@ -1,7 +1,7 @@
 // The stored data, and the rules that every change to it has to follow.
 import server/saved_state
 import server/store
-import ./catalog { Entry }
+import ./catalog { Entry, PacketNumber }
 import ./observations { Name, Observation, Priority }
 import ./packets { Instrument, Packet, PacketId, Time }
 import ./playbacks { Arrival }
@@ -18,11 +18,16 @@ pub ObservationIndexes is store.Indexes<Name, Observation> {
 }
 
 data Archived { bytes: List<u8> }
+data Placed { id: PacketId }
 
 pub type State {
   // Every intact packet that has arrived, whether or not the catalog knows of it.
   archive: store.Table<PacketId, Archived, store.OnDisk> = store.Table(),
-  observations: store.Table<Name, Observation, store.InMemory, ObservationIndexes> =
+
+  // Which packet filled each hole. A row means nothing while its number is missing.
+  placed: store.Table<(Name, PacketNumber), Placed, store.OnDisk> = store.Table(),
+
+  pub readonly observations: store.Table<Name, Observation, store.InMemory, ObservationIndexes> =
     store.Table(max_rows: max_observations),
 }
 
@@ -39,6 +44,15 @@ pub State is saved_state.Stored {
 }
 
 // ## The catalog
+
+pub fn State.observation(self, name: Name) -> Observation {
+  @observations.get(name) else fail Rejection.missing
+}
+
+pub fn State.erasable(self) -> List<Name> {
+  @observations.all()
+    .filter_map(row => if row.value().status() is :erasable { row.key() } else { none })
+}
 
 // Repeating an entry changes nothing, so a client that got no reply can send it again.
 pub fn State.add_observation(edit self, name: Name, priority: Priority, entry: Entry) {
@@ -68,7 +82,26 @@ fn State.observation_during(self, instrument: Instrument, start: Time, end: Time
 
 pub fn State.receive(edit self, packet: Packet) -> Arrival {
   id = packet.id()
-  if @archive.has(id) { return :duplicate }
-  @archive.insert(id, Archived { bytes: packet.bytes })
-  :new
+  is_new = not @archive.has(id)
+  if is_new { @archive.insert(id, Archived { bytes: packet.bytes }) }
+
+  time = packet.stamp.time
+  if @observation_during(packet.stamp.instrument, time, time) is some(name)
+      and @fill_hole(name, id) {
+    return :new
+  }
+
+  if is_new { :unmatched } else { :duplicate }
+}
+
+// Returns false if the observation has no hole for this packet, which has to be in the archive.
+fn State.fill_hole(edit self, name: Name, id: PacketId) -> Bool {
+  hole = @observations.read(name, observation => {
+    number = try observation.number_of(id)
+    if observation.missing.has(number) { some(number) } else { none }
+  })
+
+  some(some(number)) = hole else return false
+  @placed.put((name, number), Placed { id })
+  @observations.update(name, observation => observation.fill_hole(id))
 }

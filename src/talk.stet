@@ -4,9 +4,11 @@ import error
 import net
 import server/listener
 import server/rules
+import server/store
 import ./access { Credentials }
 import ./playbacks { Arrival }
 import ./protocol
+import ./queries
 import ./rejection { Rejection }
 import ./state { database }
 
@@ -110,6 +112,7 @@ fn serve_team(edit connection: listener.Connection) {
 
 fn respond(request: protocol.Request) -> Text {
   match request {
+    :query(query) => store.read_state(database.state(), state => queries.run(state, query))
     :catalog(name, priority, entry) => {
       database.change(rules.no_caller(), (state, _) => state.add_observation(name, priority, entry))
       "OK"

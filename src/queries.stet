@@ -1,0 +1,37 @@
+// The team's commands that only read. Each returns its reply.
+import bitset { BitSet }
+import ./observations { Name, Observation }
+import ./protocol { Query }
+import ./state { State }
+
+pub fn run(state: State, query: Query) -> Text {
+  match query {
+    :status(name) => "OK {describe(name, state.observation(name))}"
+    :list => listing(state.observations.all().map(row => describe(row.key(), row.value())))
+    :holes(name) => listing(runs("missing", state.observation(name).missing))
+    :erasable => listing(state.erasable())
+  }
+}
+
+fn listing(lines: [Text]) -> Text {
+  var reply = "OK {lines.size}"
+  for line in lines { reply.add("\n{line}") }
+  reply
+}
+
+fn describe(name: Name, observation: Observation) -> Text {
+  counts = "packets={observation.entry.packets} missing={observation.missing.count()}"
+  "{name} {observation.status().name} priority={observation.priority} {counts}"
+}
+
+// Returns a line for each run of consecutive numbers, with its first number and its length.
+fn runs(label: Str, numbers: BitSet) -> List<Text> {
+  var lines = List<Text>(), end = 0
+  while numbers.first_from(end) is some(first) {
+    end = first + 1
+    while numbers.has(end) { end += 1 }
+    lines.push("{label} {first} {end - first}")
+  }
+
+  lines
+}
