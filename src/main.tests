@@ -153,7 +153,7 @@ test "overlapping playbacks are saved once, and outlast a power failure" {
     expect play("madrid", recorded(1, 100, [0, 1, 2, 1])) == "OK new=3 duplicate=1"
     cut_power_and_restart()
     expect play("canberra", recorded(1, 100, [3, 2, 1])) == "OK new=1 duplicate=2"
-    expect send("canberra", "PLAYBACK 0") == "OK new=0 unmatched=0 duplicate=0 damaged=0"
+    expect send("canberra", "PLAYBACK 0") == "OK new=0 unmatched=0 disputed=0 duplicate=0 damaged=0"
     expect ask("STATUS dunes") == "OK dunes incomplete priority=1 packets=5 missing=1"
   })
 }
@@ -244,6 +244,59 @@ test "a rejected query is told why" {
     expect ask("HOLES nothing") == "ERR missing"
     expect ask("HOLES") == "ERR args"
     expect ask("ERASABLE now") == "ERR args"
+  })
+}
+
+// ## Disputes
+
+test "two versions of a packet stop the erasing until the team trusts the first" {
+  with_server(() => {
+    rival = each(packet(1, 101, 1, "other data"), packet(1, 102, 1))
+    expect ask(catalog_line("dunes", 1, 100, 3)) == "OK"
+    expect play("madrid", recorded(1, 100, [0, 1, 2])) == "OK new=3"
+    expect play("canberra", [rival]) == "OK disputed=1"
+    expect ask("ERASABLE") == "OK 0"
+    expect ask("STATUS dunes") == "OK dunes disputed priority=1 packets=3 missing=0"
+    expect ask("HOLES dunes") == "OK 1\ndisputed 1 1"
+
+    expect ask("TRUST dunes") == "OK"
+    expect play("canberra", [rival]) == "OK duplicate=1"
+    expect ask("ERASABLE") == "OK 1\ndunes"
+  })
+}
+
+test "a disputed packet can be made a hole again, which either version fills" {
+  with_server(() => {
+    versions = [packet(1, 100, 0, "one"), packet(1, 100, 0, "two")]
+    expect ask(catalog_line("dunes", 1, 100, 1)) == "OK"
+    expect play("madrid", versions) == "OK new=1 disputed=1"
+    expect ask("RETRY dunes") == "OK"
+    expect ask("HOLES dunes") == "OK 1\nmissing 0 1"
+    expect play("madrid", [versions[each(0, 1)]]) == "OK new=1"
+    expect ask("ERASABLE") == "OK 1\ndunes"
+  })
+}
+
+test "a packet that its entry has no room for stops the erasing" {
+  with_server(() => {
+    misfit = each(packet(1, 101, 2), packet(1, 101, 1, "x".repeat(85)))
+    expect ask(catalog_line("dunes", 1, 100, 2)) == "OK"
+    expect play("madrid", [packet(1, 100, 0), misfit]) == "OK new=1 disputed=1"
+    expect ask("HOLES dunes") == "OK 2\nmissing 1 1\nmisfit"
+    expect play("madrid", [packet(1, 101, 1, "x".repeat(84))]) == "OK new=1"
+    expect ask("RETRY dunes") == "OK"
+    expect ask("ERASABLE") == "OK 0"
+    expect ask("TRUST dunes") == "OK"
+    expect ask("ERASABLE") == "OK 1\ndunes"
+  })
+}
+
+test "trust doesn't make up for a missing packet" {
+  with_server(() => {
+    expect ask("TRUST dunes") == "ERR missing"
+    expect ask(catalog_line("dunes", 1, 100, 1)) == "OK"
+    expect ask("TRUST dunes") == "OK"
+    expect ask("ERASABLE") == "OK 0"
   })
 }
 

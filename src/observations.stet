@@ -13,14 +13,21 @@ fn is_name(text: Str) -> Bool {
     and text.bytes.all(c => c is 'a'..='z' | 'A'..='Z' | '0'..='9' | '-' | '_' | '.')
 }
 
-pub type Status = incomplete | erasable
+pub type Status = incomplete | disputed | erasable
+
+// Where a packet from an observation's instrument and time belongs. A misfit is one that the entry
+// has no number for, or that's larger than the entry allows.
+pub type Place = hole(PacketNumber) | filled(PacketNumber) | misfit
 
 pub type Observation {
   pub readonly entry: Entry,
   pub priority: Priority,
-  pub readonly missing: BitSet,  // The numbers of the packets that haven't arrived intact.
+  pub readonly missing: BitSet,                  // The packets that haven't arrived intact.
+  pub readonly disputed: BitSet = BitSet.new(),  // Those that have arrived in two versions.
+  pub readonly has_misfit: Bool = false,         // If so, the entry may be wrong.
 }
   claim @missing.first_from(@entry.packets) is none
+  claim @disputed.first_from(@entry.packets) is none
 
 pub Observation is store.Row
 
@@ -31,25 +38,64 @@ pub fn Observation.new(entry: Entry, priority: Priority) -> Observation {
 }
 
 pub fn Observation.status(self) -> Status {
-  // **Erasing.** An observation is safe to erase only when none of its packets is missing.
-  claim (result is :erasable) == every n in 0..@entry.packets { not @missing.has(n) }
+  // **Erasing.** An observation is safe to erase exactly when no packet is missing or in doubt.
+  claim (result is :erasable)
+    == (not @has_misfit
+      and every n in 0..@entry.packets { not @missing.has(n) and not @disputed.has(n) })
 
+  if @has_misfit or @disputed.first_from(0) is not none { return :disputed }
   if @missing.first_from(0) is not none { :incomplete } else { :erasable }
 }
 
-// Returns the packet's number, or none if it doesn't fit the entry.
-pub fn Observation.number_of(self, id: PacketId) -> PacketNumber? {
+// ## Packets
+
+pub fn Observation.place_of(self, id: PacketId) -> Place {
   (stamp, size, _) = id
-  if size > @entry.packet_size { none } else { @entry.number_of(stamp) }
+  number = @entry.number_of(stamp) else return :misfit
+  if size > @entry.packet_size { return :misfit }
+  if @missing.has(number) { :hole(number) } else { :filled(number) }
 }
 
-pub fn Observation.fill_hole(edit self, id: PacketId) {
-  // A packet fills its own hole, and no other.
+// Counts a packet. If its hole is already filled, that has to be by a different packet.
+pub fn Observation.record(edit self, id: PacketId) {
+  // A packet fills its own hole and no other, and it never settles a doubt.
+  spec own = if id.1 <= old @entry.packet_size { (old @entry).number_of(id.0) } else { none }
   claim every n: Int {
-    @missing.has(n)
-      == ((old self).missing.has(n) and not (@entry.number_of(id.0) is some(own) and own == n))
+    @missing.has(n) == ((old self).missing.has(n) and not (own is some(number) and number == n))
   }
 
-  number = @number_of(id) else panic("the packet was checked against the entry")
-  @missing.remove(number)
+  claim every n: Int {
+    if (old self).disputed.has(n) { @disputed.has(n) }
+  }
+
+  claim @has_misfit == (old @has_misfit or own is none)
+  claim if own is some(number) and not (old self).missing.has(number) { @disputed.has(number) }
+
+  match @place_of(id) {
+    :hole(number) => @missing.remove(number)
+    :filled(number) => @disputed.add(number)
+    :misfit => @has_misfit = true
+  }
+}
+
+// ## Disputes
+
+// Accepts the entry, and the version of each disputed packet that was counted first.
+pub fn Observation.trust(edit self) {
+  claim identical(@missing, old @missing)
+
+  @disputed = BitSet.new()
+  @has_misfit = false
+}
+
+// Turns the disputed packets back into holes, so that they're played again.
+pub fn Observation.retry(edit self) {
+  claim every n: Int {
+    @missing.has(n) == ((old self).missing.has(n) or (old self).disputed.has(n))
+  }
+
+  claim @has_misfit == old @has_misfit
+
+  @missing.add_all(@disputed)
+  @disputed = BitSet.new()
 }

@@ -28,7 +28,8 @@ pub fn decode(body: [u8]) -> Playback {
 // What became of an intact packet.
 pub type Arrival =
   | new        // It filled a hole.
-  | unmatched  // It has been saved, but no observation had a hole for it.
+  | unmatched  // It has been saved, but the catalog has no observation at its time.
+  | disputed   // It has been saved, but it disagrees with another packet or with the catalog.
   | duplicate  // The same bytes had arrived before.
 
 pub fn receipt(arrivals: [Arrival], damaged: Size) -> Text {

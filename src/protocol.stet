@@ -6,9 +6,14 @@ import ./packets { Counter, Instrument, PacketSize, Time }
 import ./playbacks { PlaybackSize }
 import ./rejection { Rejection }
 
-pub type Request = query(Query) | catalog(name: Name, priority: Priority, entry: Entry)
+pub type Request =
+  | query(Query)
+  | command(Command)
+  | catalog(name: Name, priority: Priority, entry: Entry)
 
 pub type Query = status(Name) | list | holes(Name) | erasable
+
+pub type Command = trust(Name) | retry(Name)
 
 // Returns the role and the token in a connection's first line.
 pub fn parse_login(line: [u8]) -> (Role, Text) {
@@ -38,9 +43,15 @@ pub fn parse(line: [u8]) -> Request {
     ["LIST"] => :query(:list)
     ["HOLES", name] => :query(:holes(parse_name(name)))
     ["ERASABLE"] => :query(:erasable)
-    ["CATALOG" | "STATUS" | "LIST" | "HOLES" | "ERASABLE", ..] => fail Rejection.args
+    ["TRUST", name] => :command(:trust(parse_name(name)))
+    ["RETRY", name] => :command(:retry(parse_name(name)))
+    [word, ..] if is_command(word) => fail Rejection.args
     else => fail Rejection.unknown
   }
+}
+
+fn is_command(word: Str) -> Bool {
+  word is "CATALOG" | "STATUS" | "LIST" | "HOLES" | "ERASABLE" | "TRUST" | "RETRY"
 }
 
 fn parse_entry(words: [Str]) -> Entry {

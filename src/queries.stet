@@ -8,7 +8,7 @@ pub fn run(state: State, query: Query) -> Text {
   match query {
     :status(name) => "OK {describe(name, state.observation(name))}"
     :list => listing(state.observations.all().map(row => describe(row.key(), row.value())))
-    :holes(name) => listing(runs("missing", state.observation(name).missing))
+    :holes(name) => listing(holes(state.observation(name)))
     :erasable => listing(state.erasable())
   }
 }
@@ -22,6 +22,12 @@ fn listing(lines: [Text]) -> Text {
 fn describe(name: Name, observation: Observation) -> Text {
   counts = "packets={observation.entry.packets} missing={observation.missing.count()}"
   "{name} {observation.status().name} priority={observation.priority} {counts}"
+}
+
+fn holes(observation: Observation) -> List<Text> {
+  var lines = runs("missing", observation.missing) + runs("disputed", observation.disputed)
+  if observation.has_misfit { lines.push("misfit") }
+  lines
 }
 
 // Returns a line for each run of consecutive numbers, with its first number and its length.

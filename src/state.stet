@@ -2,8 +2,8 @@
 import server/saved_state
 import server/store
 import ./catalog { Entry, PacketNumber }
-import ./observations { Name, Observation, Priority }
-import ./packets { Instrument, Packet, PacketId, Time }
+import ./observations { Name, Observation, Place, Priority }
+import ./packets { Instrument, Packet, PacketId, Stamp, Time }
 import ./playbacks { Arrival }
 import ./rejection { Rejection }
 
@@ -49,6 +49,16 @@ pub fn State.observation(self, name: Name) -> Observation {
   @observations.get(name) else fail Rejection.missing
 }
 
+pub fn State.edit_observation(
+  edit self,
+  name: Name,
+  make_edit: fn(edit Observation) fails Rejection,
+) {
+  if not @observations.update(name, observation => make_edit(edit observation)) {
+    fail Rejection.missing
+  }
+}
+
 pub fn State.erasable(self) -> List<Name> {
   @observations.all()
     .filter_map(row => if row.value().status() is :erasable { row.key() } else { none })
@@ -85,23 +95,23 @@ pub fn State.receive(edit self, packet: Packet) -> Arrival {
   is_new = not @archive.has(id)
   if is_new { @archive.insert(id, Archived { bytes: packet.bytes }) }
 
-  time = packet.stamp.time
-  if @observation_during(packet.stamp.instrument, time, time) is some(name)
-      and @fill_hole(name, id) {
-    return :new
-  }
+  Stamp { instrument, time, .. } = packet.stamp
+  name = @observation_during(instrument, time, time)
+    else return if is_new { :unmatched } else { :duplicate }
+  place = @place_of(name, id)
 
-  if is_new { :unmatched } else { :duplicate }
+  // A repeat can fill a hole that RETRY opened, but it doesn't raise a settled dispute again.
+  if not is_new and place is not :hole(_) { return :duplicate }
+  @record(name, id, place)
+  if place is :hole(_) { :new } else { :disputed }
 }
 
-// Returns false if the observation has no hole for this packet, which has to be in the archive.
-fn State.fill_hole(edit self, name: Name, id: PacketId) -> Bool {
-  hole = @observations.read(name, observation => {
-    number = try observation.number_of(id)
-    if observation.missing.has(number) { some(number) } else { none }
-  })
+fn State.place_of(self, name: Name, id: PacketId) -> Place {
+  @observations.read(name, observation => observation.place_of(id))
+    else panic("the observation was just found")
+}
 
-  some(some(number)) = hole else return false
-  @placed.put((name, number), Placed { id })
-  @observations.update(name, observation => observation.fill_hole(id))
+fn State.record(edit self, name: Name, id: PacketId, place: Place) {
+  if place is :hole(number) { @placed.put((name, number), Placed { id }) }
+  _ = @observations.update(name, observation => observation.record(id))
 }

@@ -6,6 +6,7 @@ import server/listener
 import server/rules
 import server/store
 import ./access { Credentials }
+import ./commands
 import ./playbacks { Arrival }
 import ./protocol
 import ./queries
@@ -113,6 +114,10 @@ fn serve_team(edit connection: listener.Connection) {
 fn respond(request: protocol.Request) -> Text {
   match request {
     :query(query) => store.read_state(database.state(), state => queries.run(state, query))
+    :command(command) => {
+      database.change(rules.no_caller(), (state, _) => commands.run(edit state, command))
+      "OK"
+    }
     :catalog(name, priority, entry) => {
       database.change(rules.no_caller(), (state, _) => state.add_observation(name, priority, entry))
       "OK"

@@ -1,0 +1,10 @@
+// The team's commands that make one change. A rejected command's edits are discarded.
+import ./protocol { Command }
+import ./state { State }
+
+pub fn run(edit state: State, command: Command) {
+  match command {
+    :trust(name) => state.edit_observation(name, observation => observation.trust())
+    :retry(name) => state.edit_observation(name, observation => observation.retry())
+  }
+}
