@@ -4,6 +4,7 @@ import ./state { State }
 
 pub fn run(edit state: State, command: Command) {
   match command {
+    :withdraw(name) => state.withdraw(name)
     :trust(name) => state.edit_observation(name, observation => observation.trust())
     :retry(name) => state.edit_observation(name, observation => observation.retry())
   }

@@ -28,6 +28,7 @@ fn run_listener(address: net.Address, credentials: Credentials) {
     port => Console.line("listening on {address.line_with_port(port)}"),
     connection => talk.handle_connection(edit connection, credentials),
     talk.send_goodbye,
+    background: talk.resume_merges,
   )
   if not has_listened { tasks.quit(1) }
 }

@@ -300,6 +300,59 @@ test "trust doesn't make up for a missing packet" {
   })
 }
 
+// ## Packets that come before their entry
+
+test "packets that come before their entry are counted when it arrives" {
+  with_server(() => {
+    neighbors = [packet(1, 99, 16_383), packet(1, 103, 0), packet(2, 101, 1)]
+    expect play("madrid", recorded(1, 100, [0, 2]) + neighbors) == "OK unmatched=5"
+    expect ask(catalog_line("dunes", 1, 100, 3)) == "OK"
+    expect ask("HOLES dunes") == "OK 1\nmissing 1 1"
+  })
+}
+
+test "a wrong entry can be withdrawn and corrected without losing its packets" {
+  with_server(() => {
+    expect ask(catalog_line("dunes", 1, 100, 3).replace("packets=3", "packets=2")) == "OK"
+    expect play("madrid", recorded(1, 100, [0, 1, 2])) == "OK new=2 disputed=1"
+    expect ask("WITHDRAW dunes") == "OK"
+    expect ask("WITHDRAW dunes") == "ERR missing"
+    expect ask(catalog_line("dunes", 1, 100, 3)) == "OK"
+    expect ask("ERASABLE") == "OK 1\ndunes"
+
+    // A name that's used again inherits nothing.
+    expect ask("WITHDRAW dunes") == "OK"
+    expect ask(catalog_line("dunes", 1, 200, 3)) == "OK"
+    expect ask("HOLES dunes") == "OK 1\nmissing 0 3"
+  })
+}
+
+test "an entry and its packets can arrive at the same time" {
+  with_server(() => {
+    expect play("madrid", recorded(1, 100, [0, 1])) == "OK unmatched=2"
+    _ = simulate(
+      only: [],
+      () => tasks.all(
+        () => ask(catalog_line("dunes", 1, 100, 4)),
+        () => play("madrid", recorded(1, 100, [1, 2])),
+        () => play("canberra", recorded(1, 100, [2, 3])),
+      ),
+    )
+    expect ask("ERASABLE") == "OK 1\ndunes"
+  })
+}
+
+test "a merge that a crash interrupts is finished by the next run" {
+  with_server(() => {
+    expect play("madrid", recorded(1, 100, [0, 1])) == "OK unmatched=2"
+    reply = simulate(only: [:crash, :power_loss], () => ask(catalog_line("dunes", 1, 100, 2)))
+    cut_power_and_restart()
+    listed = ask("LIST")
+    was_merged = listed == "OK 1\ndunes erasable priority=1 packets=2 missing=0"
+    expect was_merged or (listed == "OK 0" and reply != "OK")
+  })
+}
+
 // ## Connections
 
 test "a line that isn't a command closes the connection, and the lines after it aren't run" {

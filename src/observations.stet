@@ -1,5 +1,5 @@
 // One observation on the recorder, and how much of it has reached Earth. Other modules can't
-// write the fields that decide whether it's safe to erase.
+// write which packets are missing or disputed.
 import bitset { BitSet }
 import server/store
 import ./catalog { Entry, PacketNumber }
@@ -13,15 +13,19 @@ fn is_name(text: Str) -> Bool {
     and text.bytes.all(c => c is 'a'..='z' | 'A'..='Z' | '0'..='9' | '-' | '_' | '.')
 }
 
-pub type Status = incomplete | disputed | erasable
+pub type Status = merging | incomplete | disputed | erasable
 
 // Where a packet from an observation's instrument and time belongs. A misfit is one that the entry
 // has no number for, or that's larger than the entry allows.
 pub type Place = hole(PacketNumber) | filled(PacketNumber) | misfit
 
+// Packets can arrive before their entry does, so a new observation first goes through the archive.
+pub type Merge = pending(after: PacketId?) | done
+
 pub type Observation {
   pub readonly entry: Entry,
   pub priority: Priority,
+  pub merge: Merge = :pending(none),
   pub readonly missing: BitSet,                  // The packets that haven't arrived intact.
   pub readonly disputed: BitSet = BitSet.new(),  // Those that have arrived in two versions.
   pub readonly has_misfit: Bool = false,         // If so, the entry may be wrong.
@@ -40,9 +44,11 @@ pub fn Observation.new(entry: Entry, priority: Priority) -> Observation {
 pub fn Observation.status(self) -> Status {
   // **Erasing.** An observation is safe to erase exactly when no packet is missing or in doubt.
   claim (result is :erasable)
-    == (not @has_misfit
+    == (@merge is :done
+      and not @has_misfit
       and every n in 0..@entry.packets { not @missing.has(n) and not @disputed.has(n) })
 
+  if @merge is :pending(_) { return :merging }
   if @has_misfit or @disputed.first_from(0) is not none { return :disputed }
   if @missing.first_from(0) is not none { :incomplete } else { :erasable }
 }

@@ -13,7 +13,7 @@ pub type Request =
 
 pub type Query = status(Name) | list | holes(Name) | erasable
 
-pub type Command = trust(Name) | retry(Name)
+pub type Command = withdraw(Name) | trust(Name) | retry(Name)
 
 // Returns the role and the token in a connection's first line.
 pub fn parse_login(line: [u8]) -> (Role, Text) {
@@ -43,6 +43,7 @@ pub fn parse(line: [u8]) -> Request {
     ["LIST"] => :query(:list)
     ["HOLES", name] => :query(:holes(parse_name(name)))
     ["ERASABLE"] => :query(:erasable)
+    ["WITHDRAW", name] => :command(:withdraw(parse_name(name)))
     ["TRUST", name] => :command(:trust(parse_name(name)))
     ["RETRY", name] => :command(:retry(parse_name(name)))
     [word, ..] if is_command(word) => fail Rejection.args
@@ -51,7 +52,7 @@ pub fn parse(line: [u8]) -> Request {
 }
 
 fn is_command(word: Str) -> Bool {
-  word is "CATALOG" | "STATUS" | "LIST" | "HOLES" | "ERASABLE" | "TRUST" | "RETRY"
+  word is "CATALOG" | "STATUS" | "LIST" | "HOLES" | "ERASABLE" | "WITHDRAW" | "TRUST" | "RETRY"
 }
 
 fn parse_entry(words: [Str]) -> Entry {

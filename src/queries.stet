@@ -9,7 +9,7 @@ pub fn run(state: State, query: Query) -> Text {
     :status(name) => "OK {describe(name, state.observation(name))}"
     :list => listing(state.observations.all().map(row => describe(row.key(), row.value())))
     :holes(name) => listing(holes(state.observation(name)))
-    :erasable => listing(state.erasable())
+    :erasable => listing(state.names_with(:erasable))
   }
 }
 

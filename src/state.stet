@@ -2,7 +2,7 @@
 import server/saved_state
 import server/store
 import ./catalog { Entry, PacketNumber }
-import ./observations { Name, Observation, Place, Priority }
+import ./observations { Name, Observation, Place, Priority, Status }
 import ./packets { Instrument, Packet, PacketId, Stamp, Time }
 import ./playbacks { Arrival }
 import ./rejection { Rejection }
@@ -59,9 +59,9 @@ pub fn State.edit_observation(
   }
 }
 
-pub fn State.erasable(self) -> List<Name> {
+pub fn State.names_with(self, status: Status) -> List<Name> {
   @observations.all()
-    .filter_map(row => if row.value().status() is :erasable { row.key() } else { none })
+    .filter_map(row => if row.value().status() == status { row.key() } else { none })
 }
 
 // Repeating an entry changes nothing, so a client that got no reply can send it again.
@@ -78,6 +78,12 @@ pub fn State.add_observation(edit self, name: Name, priority: Priority, entry: E
 
   if @observations.size() >= max_observations { fail Rejection.full }
   @observations.insert(name, Observation(entry, priority))
+}
+
+// Its packets stay in the archive, where a corrected entry will find them.
+pub fn State.withdraw(edit self, name: Name) {
+  if not @observations.has(name) { fail Rejection.missing }
+  @observations.remove(name)
 }
 
 // Finds an observation that the instrument was making at any time from `start` through `end`. Its
@@ -104,6 +110,35 @@ pub fn State.receive(edit self, packet: Packet) -> Arrival {
   if not is_new and place is not :hole(_) { return :duplicate }
   @record(name, id, place)
   if place is :hole(_) { :new } else { :disputed }
+}
+
+// Counts up to `limit` more of the packets that arrived before an observation's entry. Returns true
+// if there are none left, or the observation has been withdrawn.
+pub fn State.merge_step(edit self, name: Name, limit: Int) -> Bool {
+  observation = @observations.get(name) else return true
+  :pending(after) = observation.merge else return true
+  Entry { instrument, start, end, .. } = observation.entry
+  ids = @archive.all()
+    .from(Stamp { instrument, time: start, counter: 0 })
+    .through(Stamp { instrument, time: end, counter: packets.wrap_size - 1 })
+    .after(after)
+    .limit(limit)
+    .keys()
+
+  for id in ids {
+    place = @place_of(name, id)
+
+    // A station may have delivered it since the merge began.
+    if place is :filled(number) and @placed.get((name, number))?.id == id { continue }
+    @record(name, id, place)
+  }
+
+  is_done = ids.size < limit
+  _ = @observations.update(name, merged => {
+    merged.merge = if is_done { :done } else { :pending(ids.last()) }
+  })
+
+  is_done
 }
 
 fn State.place_of(self, name: Name, id: PacketId) -> Place {

@@ -7,6 +7,7 @@ import server/rules
 import server/store
 import ./access { Credentials }
 import ./commands
+import ./observations { Name }
 import ./playbacks { Arrival }
 import ./protocol
 import ./queries
@@ -120,7 +121,26 @@ fn respond(request: protocol.Request) -> Text {
     }
     :catalog(name, priority, entry) => {
       database.change(rules.no_caller(), (state, _) => state.add_observation(name, priority, entry))
+      merge(name)
       "OK"
+    }
+  }
+}
+
+// ## Merging
+
+fn merge(name: Name) {
+  while not database.change(
+    rules.no_caller(),
+    (state, _) => state.merge_step(name, packets_per_change),
+  ) {}
+}
+
+// Finishes the merges that the last run was stopped in.
+pub fn resume_merges() {
+  for name in database.state().names_with(:merging) {
+    merge(name) catch failure {
+      Log.line("can't merge {name}, so send its entry again: {failure}")
     }
   }
 }

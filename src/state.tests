@@ -1,0 +1,46 @@
+// These tests need no server, so they can stop between the steps of a merge.
+
+const entry = Entry {
+  instrument: 1,
+  packets: 3,
+  packet_size: 100,
+  first_counter: 0,
+  start: 0,
+  end: 2,
+  wraps: [],
+}
+
+fn packet(number: Int, data: Str = "data") -> Packet {
+  stamp = Stamp { instrument: 1, time: number, counter: number }
+  packets.decode(packets.encode(stamp, data)) else panic("it was just encoded")
+}
+
+test "an observation isn't erasable until its merge has seen every early packet" {
+  var state = State {}
+  for early in [packet(0), packet(1), packet(2), packet(2, "rival")] { _ = state.receive(early) }
+  state.add_observation("dunes", 1, entry)
+
+  expect not state.merge_step("dunes", 3)
+  expect state.observation("dunes").missing.is_empty()
+  expect state.observation("dunes").status() == :merging
+  expect state.merge_step("dunes", 3)
+  expect state.observation("dunes").status() == :disputed
+}
+
+test "a packet that's delivered during a merge doesn't dispute itself" {
+  var state = State {}
+  for number in [0, 1] { _ = state.receive(packet(number)) }
+  state.add_observation("dunes", 1, entry)
+
+  expect not state.merge_step("dunes", 1)
+  expect [0, 1, 2].map(number => state.receive(packet(number))) == [:duplicate, :new, :new]
+  while not state.merge_step("dunes", 1) {}
+  expect state.observation("dunes").status() == :erasable
+}
+
+test "a merge stops if its observation is withdrawn" {
+  var state = State {}
+  state.add_observation("dunes", 1, entry)
+  state.withdraw("dunes")
+  expect state.merge_step("dunes", 1) and state.observations.size() == 0
+}
