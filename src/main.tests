@@ -1,6 +1,7 @@
 // These tests run the real main on a simulated network, disk and clock.
+import codec
 import tasks
-import server/scenarios { close, power_loss, start, write_bytes }
+import server/scenarios { close, power_loss, set_disk_fault, start, write_bytes }
 import ./packets { Stamp }
 
 with scenarios
@@ -76,6 +77,12 @@ fn playback_request(frames: [List<u8>]) -> List<u8> {
 fn play(station: Str, frames: [List<u8>]) -> Text {
   reply = write_bytes(station, playback_request(frames), 10s).bytes().utf8_lossy()
   reply.words().filter(word => not word.ends_with("=0")).join(" ")
+}
+
+// The reply to a FETCH that finds these packets.
+fn fetched(found: [(Int, List<u8>)]) -> Text {
+  lines = found.map(((number, bytes)) => "\n{number} {codec.base64(bytes)}")
+  "OK {found.size}{lines.join("")}"
 }
 
 // ## The catalog
@@ -261,6 +268,7 @@ test "two versions of a packet stop the erasing until the team trusts the first"
 
     expect ask("TRUST dunes") == "OK"
     expect play("canberra", [rival]) == "OK duplicate=1"
+    expect ask("FETCH dunes from=1") == fetched([(1, packet(1, 101, 1)), (2, packet(1, 102, 2))])
     expect ask("ERASABLE") == "OK 1\ndunes"
   })
 }
@@ -272,7 +280,11 @@ test "a disputed packet can be made a hole again, which either version fills" {
     expect play("madrid", versions) == "OK new=1 disputed=1"
     expect ask("RETRY dunes") == "OK"
     expect ask("HOLES dunes") == "OK 1\nmissing 0 1"
-    expect play("madrid", [versions[each(0, 1)]]) == "OK new=1"
+    expect ask("FETCH dunes from=0") == "OK 0"
+
+    replayed = versions[each(0, 1)]
+    expect play("madrid", [replayed]) == "OK new=1"
+    expect ask("FETCH dunes from=0") == fetched([(0, replayed)])
     expect ask("ERASABLE") == "OK 1\ndunes"
   })
 }
@@ -350,6 +362,50 @@ test "a merge that a crash interrupts is finished by the next run" {
     listed = ask("LIST")
     was_merged = listed == "OK 1\ndunes erasable priority=1 packets=2 missing=0"
     expect was_merged or (listed == "OK 0" and reply != "OK")
+  })
+}
+
+// ## Reading packets back
+
+test "the merged packets are read back in order, without the holes" {
+  with_server(() => {
+    expect ask(catalog_line("dunes", 1, 100, 4)) == "OK"
+    expect play("madrid", recorded(1, 100, [3, 0])) == "OK new=2"
+    expect play("canberra", recorded(1, 100, [1])) == "OK new=1"
+    expect ask("FETCH dunes from=0") == fetched([0, 1, 3].map(n => (n, packet(1, 100 + n, n))))
+    expect ask("FETCH dunes from=4") == "OK 0"
+    expect ask("FETCH dunes from=-1") == "ERR bad"
+    expect ask("FETCH other from=0") == "ERR missing"
+  })
+}
+
+// ## Failures
+
+test "a packet that can't be saved doesn't make its observation erasable" {
+  with_server(() => {
+    expect ask(catalog_line("dunes", 1, 100, 1)) == "OK"
+    set_disk_fault(:full)
+    expect play("madrid", recorded(1, 100, [0])) == "ERR down"
+    expect ask("ERASABLE") == "OK 0"
+
+    set_disk_fault(:ok)
+    expect play("madrid", recorded(1, 100, [0])) == "OK new=1"
+  })
+}
+
+// This runs many times, with a crash, a power loss, a full disk or a failed sync at each step.
+test "whatever fails, what was confirmed or called erasable can be read back" {
+  with_server(() => {
+    expect ask(catalog_line("dunes", 1, 100, 2)) == "OK"
+    expect play("madrid", recorded(1, 100, [0])) == "OK new=1"
+    (receipt, erasable) =
+      simulate(() => tasks.all(() => play("madrid", recorded(1, 100, [1])), () => ask("ERASABLE")))
+    cut_power_and_restart()
+
+    was_saved = ask("ERASABLE") == "OK 1\ndunes"
+    expect was_saved or (receipt != "OK new=1" and erasable != "OK 1\ndunes")
+    saved = List.filled_by(if was_saved { 2 } else { 1 }, n => (n, packet(1, 100 + n, n)))
+    expect ask("FETCH dunes from=0") == fetched(saved)
   })
 }
 

@@ -84,6 +84,14 @@ pub fn Observation.record(edit self, id: PacketId) {
   }
 }
 
+// Returns the packets that were missing from an earlier version of this observation, and aren't
+// now.
+pub fn Observation.filled_since(self, earlier: Observation?) -> List<Size> {
+  var filled = earlier?.missing else BitSet.new().complement(@entry.packets)
+  filled.remove_all(@missing)
+  filled.list()
+}
+
 // ## Disputes
 
 // Accepts the entry, and the version of each disputed packet that was counted first.

@@ -11,7 +11,7 @@ pub type Request =
   | command(Command)
   | catalog(name: Name, priority: Priority, entry: Entry)
 
-pub type Query = status(Name) | list | holes(Name) | erasable
+pub type Query = status(Name) | list | holes(Name) | erasable | fetch(name: Name, first: Int)
 
 pub type Command = withdraw(Name) | trust(Name) | retry(Name)
 
@@ -43,6 +43,7 @@ pub fn parse(line: [u8]) -> Request {
     ["LIST"] => :query(:list)
     ["HOLES", name] => :query(:holes(parse_name(name)))
     ["ERASABLE"] => :query(:erasable)
+    ["FETCH", name, first] => :query(:fetch(parse_name(name), number_of("from", first)))
     ["WITHDRAW", name] => :command(:withdraw(parse_name(name)))
     ["TRUST", name] => :command(:trust(parse_name(name)))
     ["RETRY", name] => :command(:retry(parse_name(name)))
@@ -52,7 +53,8 @@ pub fn parse(line: [u8]) -> Request {
 }
 
 fn is_command(word: Str) -> Bool {
-  word is "CATALOG" | "STATUS" | "LIST" | "HOLES" | "ERASABLE" | "WITHDRAW" | "TRUST" | "RETRY"
+  word is "CATALOG" | "STATUS" | "LIST" | "HOLES" | "ERASABLE" | "FETCH" | "WITHDRAW" | "TRUST"
+    | "RETRY"
 }
 
 fn parse_entry(words: [Str]) -> Entry {

@@ -1,8 +1,11 @@
 // The team's commands that only read. Each returns its reply.
 import bitset { BitSet }
+import codec
 import ./observations { Name, Observation }
 import ./protocol { Query }
 import ./state { State }
+
+const page_size = 1 << 20  // A FETCH ends with the packet that brings it to this many bytes.
 
 pub fn run(state: State, query: Query) -> Text {
   match query {
@@ -10,6 +13,7 @@ pub fn run(state: State, query: Query) -> Text {
     :list => listing(state.observations.all().map(row => describe(row.key(), row.value())))
     :holes(name) => listing(holes(state.observation(name)))
     :erasable => listing(state.names_with(:erasable))
+    :fetch(name, first) => listing(page_of_packets(state, name, first))
   }
 }
 
@@ -37,6 +41,20 @@ fn runs(label: Str, numbers: BitSet) -> List<Text> {
     end = first + 1
     while numbers.has(end) { end += 1 }
     lines.push("{label} {first} {end - first}")
+  }
+
+  lines
+}
+
+fn page_of_packets(state: State, name: Name, first: Int) -> List<Text> {
+  observation = state.observation(name)
+  var lines = List<Text>(), size = 0
+  for number in first..observation.entry.packets {
+    if observation.missing.has(number) { continue }
+    bytes = state.packet_bytes(name, number)
+    lines.push("{number} {codec.base64(bytes)}")
+    size += bytes.size
+    if size >= page_size { break }
   }
 
   lines

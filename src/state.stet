@@ -40,7 +40,23 @@ pub State is saved_state.Stored {
   fn rules(before: State, after: State, edit tx: saved_state.Tx) {
     archive_is_fixed = after.archive.all_old_rows(before.archive, _ => false)
     tx.guard_rule("a packet in the archive is never changed or removed", archive_is_fixed)
+
+    holes_are_filled = after.observations.all_changes(
+      before.observations,
+      (name, earlier, later) => {
+        observation = later else return true
+        filled = observation.filled_since(earlier)
+        filled.all(number => after.holds(name, observation, number))
+      },
+    )
+    tx.guard_rule("a hole is only filled by its own packet, from the archive", holes_are_filled)
   }
+}
+
+fn State.holds(self, name: Name, observation: Observation, number: PacketNumber) -> Bool {
+  @placed.get((name, number)) is some(placed)
+    and @archive.has(placed.id)
+    and observation.place_of(placed.id) == :filled(number)
 }
 
 // ## The catalog
@@ -139,6 +155,13 @@ pub fn State.merge_step(edit self, name: Name, limit: Int) -> Bool {
   })
 
   is_done
+}
+
+// Returns the packet that was counted under that number, which mustn't be missing.
+pub fn State.packet_bytes(self, name: Name, number: PacketNumber) -> List<u8> {
+  placed = @placed.get((name, number)) else panic("a hole is placed as it's filled")
+  archived = @archive.get(placed.id) else panic("a packet is archived before it's placed")
+  archived.bytes
 }
 
 fn State.place_of(self, name: Name, id: PacketId) -> Place {

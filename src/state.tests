@@ -1,4 +1,5 @@
-// These tests need no server, so they can stop between the steps of a merge.
+// These tests need no server, so they can stop between the steps of a merge, and break the rules
+// on purpose.
 
 const entry = Entry {
   instrument: 1,
@@ -43,4 +44,33 @@ test "a merge stops if its observation is withdrawn" {
   state.add_observation("dunes", 1, entry)
   state.withdraw("dunes")
   expect state.merge_step("dunes", 1) and state.observations.size() == 0
+}
+
+// Returns whether the rules allow this edit, starting from an observation that has its first
+// packet.
+fn is_allowed(make_edit: fn(edit State) fails Rejection) -> Bool {
+  var before = State {}
+  before.add_observation("dunes", 1, entry)
+  _ = before.receive(packet(0))
+
+  var after = copy before, tx = saved_state.fake_tx("", Moment.epoch())
+  make_edit(edit after)
+  saved_state.run_rules(before, after, edit tx)
+  tx.broken_rule is none
+}
+
+test "the rules keep the archive as it is" {
+  expect not is_allowed(state => state.archive.remove(packet(0).id()))
+  expect not is_allowed(state => state.archive.put(packet(0).id(), Archived { bytes: [] }))
+}
+
+test "the rules don't let a hole be filled without its packet" {
+  id = packet(1).id()
+  expect is_allowed(state => { _ = state.receive(packet(1)) })
+  expect not is_allowed(state => state.record("dunes", id, :hole(1)))
+  expect not is_allowed(state => state.edit_observation("dunes", dunes => dunes.record(id)))
+  expect not is_allowed(state => {
+    _ = state.receive(packet(1))
+    state.placed.put(("dunes", 1), Placed { id: packet(0).id() })
+  })
 }
