@@ -4,6 +4,7 @@ import ./state { State }
 
 pub fn run(edit state: State, command: Command) {
   match command {
+    :erased(name) => state.edit_observation(name, observation => observation.mark_erased())
     :withdraw(name) => state.withdraw(name)
     :trust(name) => state.edit_observation(name, observation => observation.trust())
     :retry(name) => state.edit_observation(name, observation => observation.retry())

@@ -365,6 +365,28 @@ test "a merge that a crash interrupts is finished by the next run" {
   })
 }
 
+// ## Erasing
+
+test "only a safe observation can be marked as erased, and its packets are kept" {
+  with_server(() => {
+    expect ask(catalog_line("dunes", 1, 100, 1)) == "OK"
+    expect ask("ERASED dunes") == "ERR unsafe"
+    expect play("madrid", [packet(1, 100, 0), packet(1, 100, 0, "rival")]) == "OK new=1 disputed=1"
+    expect ask("ERASED dunes") == "ERR unsafe"
+    expect ask("TRUST dunes") == "OK"
+    for _ in 0..2 { expect ask("ERASED dunes") == "OK" }
+    expect ask("ERASABLE") == "OK 0"
+
+    // Neither a repeat of its entry nor a late rival brings it back.
+    expect ask(catalog_line("dunes", 1, 100, 1)) == "OK"
+    expect play("canberra", [packet(1, 100, 0, "late")]) == "OK disputed=1"
+    expect ask("RETRY dunes") == "ERR erased"
+    cut_power_and_restart()
+    expect ask("STATUS dunes") == "OK dunes erased priority=1 packets=1 missing=0"
+    expect ask("FETCH dunes from=0") == fetched([(0, packet(1, 100, 0))])
+  })
+}
+
 // ## Reading packets back
 
 test "the merged packets are read back in order, without the holes" {

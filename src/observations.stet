@@ -4,6 +4,7 @@ import bitset { BitSet }
 import server/store
 import ./catalog { Entry, PacketNumber }
 import ./packets { PacketId }
+import ./rejection { Rejection }
 
 pub type Name = Text where is_name(it)
 pub type Priority = Int where 0 <= it <= 255  // A higher number is more important.
@@ -13,7 +14,7 @@ fn is_name(text: Str) -> Bool {
     and text.bytes.all(c => c is 'a'..='z' | 'A'..='Z' | '0'..='9' | '-' | '_' | '.')
 }
 
-pub type Status = merging | incomplete | disputed | erasable
+pub type Status = merging | incomplete | disputed | erasable | erased
 
 // Where a packet from an observation's instrument and time belongs. A misfit is one that the entry
 // has no number for, or that's larger than the entry allows.
@@ -29,9 +30,11 @@ pub type Observation {
   pub readonly missing: BitSet,                  // The packets that haven't arrived intact.
   pub readonly disputed: BitSet = BitSet.new(),  // Those that have arrived in two versions.
   pub readonly has_misfit: Bool = false,         // If so, the entry may be wrong.
+  pub readonly is_erased: Bool = false,
 }
   claim @missing.first_from(@entry.packets) is none
   claim @disputed.first_from(@entry.packets) is none
+  claim not @is_erased or @missing.first_from(0) is none
 
 pub Observation is store.Row
 
@@ -42,15 +45,27 @@ pub fn Observation.new(entry: Entry, priority: Priority) -> Observation {
 }
 
 pub fn Observation.status(self) -> Status {
-  // **Erasing.** An observation is safe to erase exactly when no packet is missing or in doubt.
+  // **Erasing.** An observation is safe to erase exactly when it's on the recorder, its merge is
+  // done, and no packet is missing or in doubt.
   claim (result is :erasable)
-    == (@merge is :done
+    == (not @is_erased
+      and @merge is :done
       and not @has_misfit
       and every n in 0..@entry.packets { not @missing.has(n) and not @disputed.has(n) })
 
+  if @is_erased { return :erased }
   if @merge is :pending(_) { return :merging }
   if @has_misfit or @disputed.first_from(0) is not none { return :disputed }
   if @missing.first_from(0) is not none { :incomplete } else { :erasable }
+}
+
+// Records that the recorder has freed it. Saying so again changes nothing.
+pub fn Observation.mark_erased(edit self) {
+  claim succeeds == ((old self).status() is :erasable | :erased)
+
+  if @status() is not :erasable | :erased { fail Rejection.unsafe }
+  @missing = BitSet.new()  // An empty set may still be holding its memory.
+  @is_erased = true
 }
 
 // ## Packets
@@ -104,12 +119,16 @@ pub fn Observation.trust(edit self) {
 
 // Turns the disputed packets back into holes, so that they're played again.
 pub fn Observation.retry(edit self) {
-  claim every n: Int {
-    @missing.has(n) == ((old self).missing.has(n) or (old self).disputed.has(n))
+  claim succeeds == not old @is_erased
+  claim if succeeds {
+    every n: Int {
+      @missing.has(n) == ((old self).missing.has(n) or (old self).disputed.has(n))
+    }
   }
 
   claim @has_misfit == old @has_misfit
 
+  if @is_erased { fail Rejection.erased }
   @missing.add_all(@disputed)
   @disputed = BitSet.new()
 }

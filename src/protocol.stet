@@ -13,7 +13,7 @@ pub type Request =
 
 pub type Query = status(Name) | list | holes(Name) | erasable | fetch(name: Name, first: Int)
 
-pub type Command = withdraw(Name) | trust(Name) | retry(Name)
+pub type Command = erased(Name) | withdraw(Name) | trust(Name) | retry(Name)
 
 // Returns the role and the token in a connection's first line.
 pub fn parse_login(line: [u8]) -> (Role, Text) {
@@ -44,6 +44,7 @@ pub fn parse(line: [u8]) -> Request {
     ["HOLES", name] => :query(:holes(parse_name(name)))
     ["ERASABLE"] => :query(:erasable)
     ["FETCH", name, first] => :query(:fetch(parse_name(name), number_of("from", first)))
+    ["ERASED", name] => :command(:erased(parse_name(name)))
     ["WITHDRAW", name] => :command(:withdraw(parse_name(name)))
     ["TRUST", name] => :command(:trust(parse_name(name)))
     ["RETRY", name] => :command(:retry(parse_name(name)))
@@ -53,8 +54,8 @@ pub fn parse(line: [u8]) -> Request {
 }
 
 fn is_command(word: Str) -> Bool {
-  word is "CATALOG" | "STATUS" | "LIST" | "HOLES" | "ERASABLE" | "FETCH" | "WITHDRAW" | "TRUST"
-    | "RETRY"
+  word is "CATALOG" | "STATUS" | "LIST" | "HOLES" | "ERASABLE" | "FETCH" | "ERASED" | "WITHDRAW"
+    | "TRUST" | "RETRY"
 }
 
 fn parse_entry(words: [Str]) -> Entry {

@@ -10,4 +10,6 @@ pub type Rejection =
   | missing       // There's no such observation.
   | exists        // A different entry already has that name.
   | overlap       // The instrument has another observation at that time.
+  | unsafe        // The observation isn't safe to erase.
+  | erased        // The observation has been erased, so it can't be played again.
   | full          // The catalog is full.
