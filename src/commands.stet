@@ -4,6 +4,8 @@ import ./state { State }
 
 pub fn run(edit state: State, command: Command) {
   match command {
+    :set_priority(name, priority) =>
+      state.edit_observation(name, observation => { observation.priority = priority })
     :erased(name) => state.edit_observation(name, observation => observation.mark_erased())
     :withdraw(name) => state.withdraw(name)
     :trust(name) => state.edit_observation(name, observation => observation.trust())

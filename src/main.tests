@@ -250,7 +250,50 @@ test "a rejected query is told why" {
     expect ask("STATUS nothing") == "ERR missing"
     expect ask("HOLES nothing") == "ERR missing"
     expect ask("HOLES") == "ERR args"
+    expect ask("PLAN budget=5") == "ERR args"
+    expect ask("PLAN budget=-1 overhead=0") == "ERR bad"
+    expect ask("PLAN budget=1 overhead=99999999999999999999") == "ERR bad"
     expect ask("ERASABLE now") == "ERR args"
+  })
+}
+
+// ## Replay lists
+
+test "the replay list goes by priority, and fits the budget with its overheads" {
+  with_server(() => {
+    expect ask(catalog_line("dunes", 1, 100, 10, priority: 1)) == "OK"
+    expect ask(catalog_line("storm", 2, 100, 10, priority: 9)) == "OK"
+    expect play("madrid", recorded(2, 100, [1, 3, 4, 5, 6, 7])) == "OK new=6"
+
+    // Packet 1 is cheaper to play again than to skip.
+    whole = "OK 3 cost=1950\nstorm 0 3\nstorm 8 2\ndunes 0 10"
+    expect ask("PLAN budget=1950 overhead=150") == whole
+    expect ask("PLAN budget=72057594037927936 overhead=150") == whole
+    expect ask("PLAN budget=1949 overhead=150") == "OK 3 cost=1850\nstorm 0 3\nstorm 8 2\ndunes 0 9"
+    expect ask("PLAN budget=1049 overhead=150") == "OK 2 cost=800\nstorm 0 3\nstorm 8 2"
+    expect ask("PLAN budget=249 overhead=150") == "OK 0 cost=0"
+
+    expect ask("SET dunes priority=10") == "OK"
+    expect ask("PLAN budget=1400 overhead=150") == "OK 2 cost=1400\ndunes 0 10\nstorm 0 1"
+  })
+}
+
+test "among equals, the observation that's closest to complete is asked for first" {
+  with_server(() => {
+    for (name, instrument, size) in [("a", 1, 3), ("c", 2, 2), ("b", 3, 2), ("done", 4, 1)] {
+      expect ask(catalog_line(name, instrument, 100, size)) == "OK"
+    }
+
+    expect play("madrid", recorded(4, 100, [0])) == "OK new=1"
+    expect ask("PLAN budget=500 overhead=0") == "OK 3 cost=500\nb 0 2\nc 0 2\na 0 1"
+  })
+}
+
+test "room that's too small for an important packet goes to a smaller one" {
+  with_server(() => {
+    expect ask(catalog_line("big", 1, 100, 2, priority: 9)) == "OK"
+    expect ask(catalog_line("small", 2, 100, 9).replace("size=100", "size=20")) == "OK"
+    expect ask("PLAN budget=199 overhead=10") == "OK 2 cost=180\nbig 0 1\nsmall 0 3"
   })
 }
 

@@ -11,9 +11,20 @@ pub type Request =
   | command(Command)
   | catalog(name: Name, priority: Priority, entry: Entry)
 
-pub type Query = status(Name) | list | holes(Name) | erasable | fetch(name: Name, first: Int)
+pub type Query =
+  | status(Name)
+  | list
+  | holes(Name)
+  | erasable
+  | plan(budget: Size, overhead: Size)
+  | fetch(name: Name, first: Size)
 
-pub type Command = erased(Name) | withdraw(Name) | trust(Name) | retry(Name)
+pub type Command =
+  | set_priority(name: Name, priority: Priority)
+  | erased(Name)
+  | withdraw(Name)
+  | trust(Name)
+  | retry(Name)
 
 // Returns the role and the token in a connection's first line.
 pub fn parse_login(line: [u8]) -> (Role, Text) {
@@ -43,7 +54,10 @@ pub fn parse(line: [u8]) -> Request {
     ["LIST"] => :query(:list)
     ["HOLES", name] => :query(:holes(parse_name(name)))
     ["ERASABLE"] => :query(:erasable)
-    ["FETCH", name, first] => :query(:fetch(parse_name(name), number_of("from", first)))
+    ["PLAN", budget, overhead] =>
+      :query(:plan(size_of("budget", budget), size_of("overhead", overhead)))
+    ["FETCH", name, first] => :query(:fetch(parse_name(name), size_of("from", first)))
+    ["SET", name, priority] => :command(:set_priority(parse_name(name), parse_priority(priority)))
     ["ERASED", name] => :command(:erased(parse_name(name)))
     ["WITHDRAW", name] => :command(:withdraw(parse_name(name)))
     ["TRUST", name] => :command(:trust(parse_name(name)))
@@ -54,8 +68,8 @@ pub fn parse(line: [u8]) -> Request {
 }
 
 fn is_command(word: Str) -> Bool {
-  word is "CATALOG" | "STATUS" | "LIST" | "HOLES" | "ERASABLE" | "FETCH" | "ERASED" | "WITHDRAW"
-    | "TRUST" | "RETRY"
+  word is "CATALOG" | "STATUS" | "LIST" | "HOLES" | "ERASABLE" | "PLAN" | "FETCH" | "SET" | "ERASED"
+    | "WITHDRAW" | "TRUST" | "RETRY"
 }
 
 fn parse_entry(words: [Str]) -> Entry {
@@ -86,6 +100,10 @@ fn value_of(label: Str, word: Str) -> Str {
 }
 
 fn number_of(label: Str, word: Str) -> Int { parse_number(value_of(label, word)) }
+
+fn size_of(label: Str, word: Str) -> Size {
+  Size.of(number_of(label, word)) else fail Rejection.bad
+}
 
 fn parse_number(digits: Str) -> Int { digits.parse_digits(10) else fail Rejection.bad }
 

@@ -3,6 +3,7 @@ import bitset { BitSet }
 import codec
 import ./observations { Name, Observation }
 import ./protocol { Query }
+import ./replays { Wanted }
 import ./state { State }
 
 const page_size = 1 << 20  // A FETCH ends with the packet that brings it to this many bytes.
@@ -13,12 +14,13 @@ pub fn run(state: State, query: Query) -> Text {
     :list => listing(state.observations.all().map(row => describe(row.key(), row.value())))
     :holes(name) => listing(holes(state.observation(name)))
     :erasable => listing(state.names_with(:erasable))
+    :plan(budget, overhead) => replay_list(state, overhead, budget)
     :fetch(name, first) => listing(page_of_packets(state, name, first))
   }
 }
 
-fn listing(lines: [Text]) -> Text {
-  var reply = "OK {lines.size}"
+fn listing(lines: [Text], summary: Str = "") -> Text {
+  var reply = "OK {lines.size}{summary}"
   for line in lines { reply.add("\n{line}") }
   reply
 }
@@ -44,6 +46,29 @@ fn runs(label: Str, numbers: BitSet) -> List<Text> {
   }
 
   lines
+}
+
+fn replay_list(state: State, overhead: Size, budget: Size) -> Text {
+  wanted = state.observations.all().filter_map(row => wanted_from(row.key(), row.value()))
+  var lines = List<Text>(), cost = 0
+  for replay in replays.plan(wanted, overhead, budget) {
+    cost += replay.cost
+    for range in replay.ranges {
+      lines.push("{replay.wanted.name} {range.first} {range.end - range.first}")
+    }
+  }
+
+  listing(lines, " cost={cost}")
+}
+
+fn wanted_from(name: Name, observation: Observation) -> Wanted? {
+  if observation.missing.is_empty() { return none }
+  Wanted {
+    name,
+    priority: observation.priority,
+    packet_size: observation.entry.packet_size,
+    missing: observation.missing,
+  }
 }
 
 fn page_of_packets(state: State, name: Name, first: Int) -> List<Text> {
