@@ -5,3 +5,6 @@ limits src/main.stet
   may listen on $--listen
   may edit $--data, data
   may read $BACKUP_SENT
+
+limits src/simulator/main.stet
+  may connect to $--server

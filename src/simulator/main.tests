@@ -1,0 +1,33 @@
+// These tests run the simulator and the real server together, on a simulated network.
+import server/scenarios { CommandResult, host }
+import ../main as accountant
+
+fn simulate_mission(options: Str, check: fn(CommandResult)) {
+  settings: [Str] = [
+    "--listen",
+    "0.0.0.0:8090",
+    "STATION_TOKENS=madrid:madrid-0123456789abcdef",
+    "TEAM_TOKENS=ann:ann-0123456789abcdef",
+  ]
+
+  scenarios.run(accountant.main, settings: settings, other_programs: _ => main(), () => {
+    tokens = "STATION_TOKEN=madrid-0123456789abcdef TEAM_TOKEN=ann-0123456789abcdef"
+    check(
+      host("earth").run_command("{tokens} --server server:8090 {options}", program: "simulator")
+    )
+  })
+}
+
+test "a small mission empties the recorder over several contacts" with scenarios {
+  simulate_mission("--packets 60 --budget 50000 --overhead 100", result => {
+    expect result.exit_code == 0
+    expect result.stdout.contains("contact 3:")
+      and result.stdout.ends_with("the recorder is empty\n")
+  })
+}
+
+test "a mission stops if no packet fits in a contact" with scenarios {
+  simulate_mission("--packets 10 --budget 100", result => {
+    expect result.exit_code == 1 and result.stderr.contains("nothing can be replayed")
+  })
+}
