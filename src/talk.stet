@@ -15,7 +15,11 @@ import ./rejection { Rejection }
 import ./state { database }
 
 const max_line_size = 4_096
-const packets_per_change = 1_000  // Other writers wait for a change, so a long job takes several.
+
+// Other writers wait for a change, so a long job takes several. A change may write 64 MiB, and each
+// packet of a playback could be for a different observation, whose row takes up to 250 KB.
+const received_per_change = 200
+const merged_per_change = 1_000
 
 // A station is silent while the orbiter is behind Mars.
 const signed_in_idle_timeout = 1h
@@ -89,7 +93,7 @@ fn serve_station(edit connection: listener.Connection) {
 fn save_playback(body: [u8]) -> Text {
   playback = playbacks.decode(body)
   var arrivals = List<Arrival>()
-  for batch in playback.intact.chunks(packets_per_change) {
+  for batch in playback.intact.chunks(received_per_change) {
     arrivals += database.change(
       rules.no_caller(),
       (state, _) => batch.map(packet => state.receive(packet)),
@@ -132,7 +136,7 @@ fn respond(request: protocol.Request) -> Text {
 fn merge(name: Name) {
   while not database.change(
     rules.no_caller(),
-    (state, _) => state.merge_step(name, packets_per_change),
+    (state, _) => state.merge_step(name, merged_per_change),
   ) {}
 }
 

@@ -1,0 +1,84 @@
+// Starts the built server, and talks to it.
+import exec
+import net
+import settings
+import server/listener
+import /src/packets { Stamp, wrap_size }
+
+pub unique type Client { socket: net.Conn, connection: listener.Connection }
+
+fn port() -> net.Port { settings.port("PORT") else panic("PORT isn't set") }
+
+pub fn connect(role: Str) -> Client {
+  socket = net.connect("127.0.0.1", port())
+  connection = listener.wrap_outgoing(socket.id(), 120s)
+  var client = Client { socket, connection }
+  client.check("LOGIN {role} {role}-0123456789abcdef", "OK {role}")
+  client
+}
+
+// Checks the first line of the reply, and reads the rest if it's a listing.
+pub fn Client.check(edit self, request: Str, expected: Str) {
+  @connection.send("{request}\n")
+  reply = @connection.read_line(4_096).utf8_lossy()
+  if reply != expected {
+    panic("{request.first_bytes(40)}: {reply}, and not {expected}")
+  }
+
+  if reply.words().get(1)?.to_int() is some(lines) {
+    for _ in 0..lines { @connection.skip_line() }
+  }
+}
+
+// Sends `count` packets, in playbacks that are as large as they can be.
+pub fn Client.play(edit self, count: Int, packet: fn(Int) -> List<u8>) {
+  var next = 0
+  while next < count {
+    var body = List<u8>()
+    while next < count {
+      bytes = packet(next)
+      if body.size + 4 + bytes.size > 1 << 20 { break }
+      body.put_be32(u32(bytes.size))
+      body.extend(bytes)
+      next += 1
+    }
+
+    @connection.send(concat(["PLAYBACK {body.size}\n", body]))
+    reply = @connection.read_line(4_096).utf8_lossy()
+    if not reply.starts_with("OK") { panic("a playback got {reply}") }
+  }
+}
+
+// In these observations, a packet's time is its number.
+pub fn packet(instrument: Int, number: Int, data: [u8] = []) -> List<u8> {
+  packets.encode(Stamp { instrument, time: number, counter: number % wrap_size }, data)
+}
+
+pub fn entry(name: Str, instrument: Int, count: Int, size: Int, start: Int = 0) -> Text {
+  wraps = List.filled_by((count - 1) / wrap_size, i => "{start + (i + 1) * wrap_size}")
+  sizes = "instrument={instrument} packets={count} size={size} counter=0"
+  line = "CATALOG {name} priority=1 {sizes} start={start} end={start + count - 1}"
+  if wraps.is_empty() { line } else { "{line} wraps={wraps.join(",")}" }
+}
+
+pub fn start_server() -> exec.Child {
+  program = Env.get("PROGRAM") else panic("PROGRAM isn't set")
+  tokens: List<exec.EnvVar> = [
+    exec.EnvVar { name: "STATION_TOKENS", value: "station:station-0123456789abcdef" },
+    exec.EnvVar { name: "TEAM_TOKENS", value: "team:team-0123456789abcdef" },
+  ]
+
+  command = exec.any_program(program, ["--listen", "127.0.0.1:{port()}"])
+  :started(server) = exec.start(command, exec.Start {
+    output: :pipe,
+    error: :inherit,
+    settings: tokens,
+  }) else panic("the server didn't start")
+
+  if Exec.stream(server, :output)?.next() is none { panic("the server didn't start") }
+  server
+}
+
+pub fn stop_server(server: exec.Child) {
+  if exec.stop(server, :term, 30s) is not :exited(0) { panic("the server didn't stop cleanly") }
+}
