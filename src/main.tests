@@ -1,7 +1,7 @@
 // These tests run the real main on a simulated network, disk and clock.
 import codec
 import tasks
-import server/scenarios { close, power_loss, set_disk_fault, start, write_bytes }
+import server/scenarios { checkpoint, close, power_loss, set_disk_fault, start, write_bytes }
 import ./packets { Stamp }
 
 with scenarios
@@ -422,7 +422,9 @@ test "only a safe observation can be marked as erased, and its packets are kept"
 
     // Neither a repeat of its entry nor a late rival brings it back.
     expect ask(catalog_line("dunes", 1, 100, 1)) == "OK"
+    since = checkpoint()
     expect play("canberra", [packet(1, 100, 0, "late")]) == "OK disputed=1"
+    expect since.was_logged("disputed packets, first from instrument 1 at time 100")
     expect ask("RETRY dunes") == "ERR erased"
     cut_power_and_restart()
     expect ask("STATUS dunes") == "OK dunes erased priority=1 packets=1 missing=0"

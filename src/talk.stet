@@ -8,6 +8,7 @@ import server/store
 import ./access { Credentials }
 import ./commands
 import ./observations { Name }
+import ./packets { Stamp }
 import ./playbacks { Arrival }
 import ./protocol
 import ./queries
@@ -42,7 +43,7 @@ pub fn handle_connection(edit connection: listener.Connection, credentials: Cred
   connection.idle_timeout = signed_in_idle_timeout
   connection.send("OK {client.name}\n")
   match client.role {
-    :station => serve_station(edit connection)
+    :station => serve_station(edit connection, client.name)
     :team => serve_team(edit connection)
   }
 }
@@ -76,7 +77,7 @@ pub fn send_goodbye(socket: net.Conn, reason: listener.EndReason) {
 
 // ## Stations
 
-fn serve_station(edit connection: listener.Connection) {
+fn serve_station(edit connection: listener.Connection, station: Str) {
   loop {
     line = read_request(edit connection)
 
@@ -86,11 +87,11 @@ fn serve_station(edit connection: listener.Connection) {
     }
 
     body = connection.read_exact(size)
-    connection.send("{reply_or_error(() => save_playback(body))}\n")
+    connection.send("{reply_or_error(() => save_playback(station, body))}\n")
   }
 }
 
-fn save_playback(body: [u8]) -> Text {
+fn save_playback(station: Str, body: [u8]) -> Text {
   playback = playbacks.decode(body)
   var arrivals = List<Arrival>()
   for batch in playback.intact.chunks(received_per_change) {
@@ -98,6 +99,11 @@ fn save_playback(body: [u8]) -> Text {
       rules.no_caller(),
       (state, _) => batch.map(packet => state.receive(packet)),
     )
+  }
+
+  if arrivals.find(:disputed) is some(at) {
+    Stamp { instrument, time, .. } = playback.intact[at].stamp
+    Log.line("{station} sent disputed packets, first from instrument {instrument} at time {time}")
   }
 
   playbacks.receipt(arrivals, playback.damaged)
