@@ -58,12 +58,12 @@ pub fn main() {
 
     erased = erase_what_is_safe(edit team, edit recorder)
     news = if erased.is_empty() { "" } else { ", erased {erased.join(" ")}" }
-    Console.line(
+    Console.print(
       "contact {contact}: {ranges.size.with_noun("range", "ranges")}, {cost.with_commas()} bytes{news}"
     )
   }
 
-  Console.line("the recorder is empty")
+  Console.print("the recorder is empty")
 }
 
 fn number(word: Str) -> Int {

@@ -21,6 +21,7 @@ fn simulate_mission(options: Str, check: fn(CommandResult)) {
 test "a small mission empties the recorder over several contacts" with scenarios {
   simulate_mission("--packets 60 --budget 50000 --overhead 100", result => {
     expect result.exit_code == 0
+    expect result.stdout.starts_with("contact 1: ") and not result.stdout.contains(`"`)
     expect result.stdout.contains("contact 3:")
       and result.stdout.ends_with("the recorder is empty\n")
   })
