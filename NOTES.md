@@ -14,3 +14,17 @@ SPEC.md is a brief, so these were decided here. The owner may want them otherwis
 4. A less important observation never gets room in a contact that a more important one could use.
 5. A packet that the server has confirmed is never lost or changed, even if the power fails.
 6. Only a station can deliver packets, and only the team can read or change the catalog.
+
+## Other rules
+- Among equal priorities, the observation with the fewest bytes missing is replayed first, and then by name.
+- An observation's holes are asked for from its first packet on, and the last range is cut short to fit. Room that's too small for its next packet goes to later observations.
+- Two holes share a range if replaying the packets between them costs no more than another range would.
+- A replay list doesn't reserve anything. Asking again gives the same list until something changes.
+- A name has 1 to 64 letters, digits, `-`, `_` or `.`.
+- One instrument's observations can't overlap in time, even by a tick, or after one has been erased.
+- Repeating an entry changes nothing, not even its priority. A different entry under the same name is refused.
+- A packet that arrives again with the same bytes never reopens a dispute. Withdrawing an entry and adding it again does, and forgets that it was erased.
+- After `RETRY`, the next intact version to arrive is accepted. `RETRY` doesn't clear a misfit, which takes `TRUST` or a corrected entry.
+- A dispute about an erased observation is logged and shown by `HOLES`, but the observation stays erased and can't be retried.
+- A playback that ends inside a frame saves nothing.
+- The server closes a connection after a failed `LOGIN`, an unknown command, a line that's too long or a `PLAYBACK` without a good size, and after an hour's silence once it's signed in.
