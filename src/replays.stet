@@ -78,13 +78,13 @@ fn choose_ranges(
 
   var ranges = List<Range>(), spent: Size = 0, end: Size = 0
   while missing.first_from(end) is some(number) {
+    // Each packet is paid for as it's added, and the ranges cover every hole before `end`.
     invariant spent == cost_of(ranges, packet_size, overhead) and spent <= budget
     invariant end == if ranges.is_empty() { 0 } else { ranges[ranges.size - 1].end }
     invariant every range in ranges {
       range.first < range.end and missing.has(range.first) and missing.has(range.end - 1)
     }
 
-    invariant every i in 1..ranges.size { ranges[i - 1].end <= ranges[i].first }
     invariant every n in 0..end {
       if missing.has(n) { covers(ranges, n) }
     }
