@@ -1,53 +1,218 @@
 // Runs generated requests on the accounting and on a plain model, which knows which packet was
 // really sent and so never has to work that out from a counter.
+import codec
 import ./commands
 import ./packets { Stamp }
+import ./playbacks { Arrival }
 import ./protocol
 import ./queries
 import ./state { State }
 
-// All three are from one instrument. The first two cross a wrap, and the last has the same counters
-// in two wraps.
-table Recording | packets: Int | counter: Int | start: Int | wraps: Str     | priority: Int {
-  a             | 2            | 16_383       | 0          | " wraps=1"     | 5
-  b             | 3            | 16_382       | 2          | " wraps=4"     | 9
-  c             | 16_387       | 0            | 5          | " wraps=16389" | 1
+// a and b cross a wrap, and c has the same counters in two wraps. d is another instrument's, from
+// the same time. A packet's time is its recording's start plus its number.
+table Recording | instrument: Int | packets: Int | size: Int | counter: Int | start: Int
+    | priority: Int {
+  a | 1 | 2      | 100 | 16_383 | 0 | 5
+  b | 1 | 3      | 40  | 16_382 | 2 | 9
+  c | 1 | 16_387 | 100 | 0      | 5 | 1
+  d | 2 | 5      | 40  | 16_383 | 0 | 5
 }
 
+// What was sent as one of a recording's packets. They're in the order that a merge reaches them.
+type Version = real | rival | oversized
+
 type Pick = Int where 0 <= it < 6
+type Priority = Int where 4 <= it <= 6
 type Budget = Int where 0 <= it <= 2_000
 
 type Step =
   | catalog(Recording)
   | withdraw(Recording)
-  | deliver(Recording, Pick)
-  | deliver_rival(Recording)
-  | deliver_first_three(Recording)
+  | deliver(Recording, Pick, Version)
+  | deliver_first_five(Recording)
+  | trust(Recording)
+  | retry(Recording)
+  | erased(Recording)
+  | set_priority(Recording, Priority)
 
-type Model { cataloged: Set<Recording> = Set(), sent: Set<(Recording, Int, Text)> = Set() }
-
-fn Model.has(self, recording: Recording, number: Int) -> Bool {
-  @sent.any(sent => sent.0 == recording and sent.1 == number)
+fn Recording.catalog_line(self) -> Text {
+  sizes = "packets={@packets} size={@size} counter={@counter}"
+  times = "start={@start} end={@start + @packets - 1} wraps={@start + 16_384 - @counter}"
+  "CATALOG {@name} priority={@priority} instrument={@instrument} {sizes} {times}"
 }
 
-fn Model.missing(self, recording: Recording) -> Int {
-  recording.packets - [0, 1, 2, 16_384, 16_385, 16_386].count(number => @has(recording, number))
+// The picks of a long recording are the first three packets of each wrap.
+fn Recording.number_for(self, pick: Pick) -> Int {
+  if @packets > 16_384 { pick % 3 + pick / 3 * 16_384 } else { pick % @packets }
 }
 
-fn Model.status(self, recording: Recording) -> Text {
-  if not @cataloged.has(recording) { return "ERR missing" }
-  missing = @missing(recording)
-  has_two_versions = @sent.has((recording, 0, "real")) and @sent.has((recording, 0, "rival"))
-  status = if has_two_versions {
-    "disputed"
-  } else if missing > 0 {
-    "incomplete"
-  } else {
-    "erasable"
+fn Recording.packet(self, number: Int, version: Version) -> List<u8> {
+  counter = (@counter + number) % 16_384
+  data = match version {
+    :real => "{@name} {number}"
+    :rival => "{@name} {number} again"
+    :oversized => "x".repeat(@size - 15)
   }
 
-  "OK {recording.name} {status} priority={recording.priority} packets={recording.packets} missing={missing}"
+  packets.encode(Stamp { instrument: @instrument, time: @start + number, counter }, data)
 }
+
+// ## The model
+
+// What's known of a recording that's in the catalog.
+type Account {
+  recording: Recording,
+  priority: Int,
+  counted: Map<Int, Version> = Map(),
+  disputed: Set<Int> = Set(),
+  has_misfit: Bool = false,
+  is_erased: Bool = false,
+}
+
+type Model {
+  accounts: Map<Recording, Account> = Map(),
+  sent: Set<(Recording, Int, Version)> = Set(),
+}
+
+fn Account.count(edit self, number: Int, version: Version) -> Arrival {
+  if version == :oversized {
+    @has_misfit = true
+    return :disputed
+  }
+
+  if @counted.has(number) {
+    @disputed.add(number)
+    return :disputed
+  }
+
+  @counted[number] = version
+  :new
+}
+
+fn Model.deliver(edit self, recording: Recording, number: Int, version: Version) -> Arrival {
+  is_new = @sent.add((recording, number, version))
+  edit account = @accounts.get(recording) else return if is_new { :unmatched } else { :duplicate }
+  fills_hole = version != :oversized and not account.counted.has(number)
+  if is_new or fills_hole { account.count(number, version) } else { :duplicate }
+}
+
+fn Model.catalog(edit self, recording: Recording) {
+  if @accounts.has(recording) { return }
+  var account = Account { recording, priority: recording.priority }
+  for (from, number, version) in @sent.keys().sorted_by(sent => (sent.1, Int(sent.2))) {
+    if from == recording { _ = account.count(number, version) }
+  }
+
+  @accounts[recording] = account
+}
+
+// Returns the reply to a command about one recording.
+fn Model.command(edit self, recording: Recording, apply: fn(edit Account) -> Text) -> Text {
+  edit account = @accounts.get(recording) else return "ERR missing"
+  apply(edit account)
+}
+
+fn Account.trust(edit self) -> Text {
+  @disputed = Set()
+  @has_misfit = false
+  "OK"
+}
+
+fn Account.retry(edit self) -> Text {
+  if @is_erased { return "ERR erased" }
+  for number in @disputed { _ = @counted.swap_remove(number) }
+  @disputed = Set()
+  "OK"
+}
+
+fn Account.erase(edit self) -> Text {
+  if @status() is not "erasable" | "erased" { return "ERR unsafe" }
+  @is_erased = true
+  "OK"
+}
+
+// ## The model's replies
+
+fn listing(lines: [Text], summary: Str = "") -> Text {
+  "OK {lines.size}{summary}{lines.map(line => "\n{line}").join("")}"
+}
+
+fn Account.missing(self) -> Int { @recording.packets - @counted.size }
+
+fn Account.status(self) -> Text {
+  if @is_erased { return "erased" }
+  if @has_misfit or not @disputed.is_empty() { return "disputed" }
+  if @missing() > 0 { "incomplete" } else { "erasable" }
+}
+
+fn Account.description(self) -> Text {
+  counts = "packets={@recording.packets} missing={@missing()}"
+  "{@recording.name} {@status()} priority={@priority} {counts}"
+}
+
+// Joins numbers that have at most `max_gap` others between them. Returns each first number and end.
+fn joined(numbers: [Int], max_gap: Int) -> List<(Int, Int)> {
+  var ranges = List<(Int, Int)>()
+  for number in numbers {
+    if ranges.last() is some((first, end)) and number - end <= max_gap {
+      ranges[ranges.size - 1] = (first, number + 1)
+    } else {
+      ranges.push((number, number + 1))
+    }
+  }
+
+  ranges
+}
+
+fn Account.holes(self) -> Text {
+  var lines = List<Text>(), first = 0
+  for next in @counted.keys().sorted() + [@recording.packets] {
+    if next > first { lines.push("missing {first} {next - first}") }
+    first = next + 1
+  }
+
+  for (from, end) in joined(@disputed.keys().sorted(), 0) {
+    lines.push("disputed {from} {end - from}")
+  }
+
+  if @has_misfit { lines.push("misfit") }
+  listing(lines)
+}
+
+fn Account.fetched(self, first: Int) -> Text {
+  numbers = @counted.keys().sorted().filter(number => number >= first)
+  listing(numbers.map(n => "{n} {codec.base64(@recording.packet(n, @counted[n]))}"))
+}
+
+// Tries one more missing packet at a time, and prices the whole request afresh.
+fn Account.replay(self, overhead: Int, budget: Int) -> (List<(Int, Int)>, Int) {
+  var asked = List<Int>(), best = (List<(Int, Int)>(), 0)
+  for number in 0..@recording.packets {
+    if @counted.has(number) { continue }
+    asked.push(number)
+    ranges = joined(asked, overhead / @recording.size)
+    cost = ranges.sum(((first, end)) => overhead + (end - first) * @recording.size)
+    if cost > budget { break }
+    best = (ranges, cost)
+  }
+
+  best
+}
+
+fn Model.by_name(self) -> List<Account> { @accounts.values().sorted_by(it => Int(it.recording)) }
+
+fn Model.plan(self, overhead: Int, budget: Int) -> Text {
+  var lines = List<Text>(), spent = 0
+  for account in @by_name().sorted_by(it => (-it.priority, it.missing() * it.recording.size)) {
+    (ranges, cost) = account.replay(overhead, budget - spent)
+    for (first, end) in ranges { lines.push("{account.recording.name} {first} {end - first}") }
+    spent += cost
+  }
+
+  listing(lines, " cost={spent}")
+}
+
+// ## Comparing them
 
 fn ask(edit state: State, line: Str) -> Text {
   {
@@ -66,66 +231,65 @@ fn ask(edit state: State, line: Str) -> Text {
   }
 }
 
-fn deliver(edit state: State, edit model: Model, recording: Recording, number: Int, data: Str) {
-  if number >= recording.packets { return }
-  stamp = Stamp {
-    instrument: 1,
-    time: recording.start + number,
-    counter: (recording.counter + number) % 16_384,
-  }
-
-  _ = state.receive(packets.decode(packets.encode(stamp, data)) else panic("it was just encoded"))
-  model.sent.add((recording, number, data))
+fn deliver(edit state: State, edit model: Model, it: Recording, number: Int, version: Version) {
+  packet = packets.decode(it.packet(number, version)) else panic("it was just encoded")
+  expect state.receive(packet) == model.deliver(it, number, version)
 }
 
 fn take_step(edit state: State, edit model: Model, step: Step) {
   match step {
     :catalog(it) => {
-      sizes = "packets={it.packets} size=100 counter={it.counter}"
-      times = "start={it.start} end={it.start + it.packets - 1}{it.wraps}"
-      expect ask(
-        edit state,
-        "CATALOG {it.name} priority={it.priority} instrument=1 {sizes} {times}",
-      ) == "OK"
-      model.cataloged.add(it)
+      expect ask(edit state, it.catalog_line()) == "OK"
+      model.catalog(it)
     }
     :withdraw(it) => {
-      expect (ask(edit state, "WITHDRAW {it.name}") == "OK") == model.cataloged.has(it)
-      model.cataloged.swap_remove(it)
+      expect ask(edit state, "WITHDRAW {it.name}") == model.command(it, _ => "OK")
+      _ = model.accounts.swap_remove(it)
     }
-    :deliver(it, pick) => deliver(edit state, edit model, it, pick % 3 + pick / 3 * 16_384, "real")
-    :deliver_rival(it) => deliver(edit state, edit model, it, 0, "rival")
-    :deliver_first_three(it) => for number in 0..3 {
-      deliver(edit state, edit model, it, number, "real")
+    :deliver(it, pick, version) => deliver(edit state, edit model, it, it.number_for(pick), version)
+    :deliver_first_five(it) => for number in 0..min(5, it.packets) {
+      deliver(edit state, edit model, it, number, :real)
+    }
+    :trust(it) => {
+      expect ask(edit state, "TRUST {it.name}") == model.command(it, account => account.trust())
+    }
+    :retry(it) => {
+      expect ask(edit state, "RETRY {it.name}") == model.command(it, account => account.retry())
+    }
+    :erased(it) => {
+      expect ask(edit state, "ERASED {it.name}") == model.command(it, account => account.erase())
+    }
+    :set_priority(it, priority) => {
+      expected = model.command(it, account => {
+        account.priority = priority
+        "OK"
+      })
+
+      expect ask(edit state, "SET {it.name} priority={priority}") == expected
     }
   }
 }
 
-// With no overhead, a replay list is just the most important missing packets.
-fn Model.first_missing(self, count: Int) -> List<(Text, Int)> {
-  var found = List<(Text, Int)>()
-  for recording in [Recording.b, :a, :c] {
-    if not @cataloged.has(recording) { continue }
-    for number in 0..recording.packets {
-      if found.size == count { return found }
-      if not @has(recording, number) { found.push((recording.name, number)) }
-    }
+fn compare_queries(edit state: State, model: Model, budget: Int, overhead: Int) {
+  accounts = model.by_name()
+  erasable = accounts.filter(it => it.status() == "erasable")
+  expect ask(edit state, "LIST") == listing(accounts.map(it => it.description()))
+  expect ask(edit state, "ERASABLE") == listing(erasable.map(it => "{it.recording.name}"))
+  for price in [0, overhead] {
+    expect ask(edit state, "PLAN budget={budget} overhead={price}") == model.plan(price, budget)
   }
 
-  found
-}
-
-// Returns each packet that a replay list asks for.
-fn asked_for(reply: Str) -> List<(Text, Int)> {
-  var found = List<(Text, Int)>()
-  for line in reply.lines()[1..] {
-    [name, first, count] = line.words().list()[..] else panic("a range has three words")
-    for offset in 0..(count.to_int() else panic("no count")) {
-      found.push((name, (first.to_int() else panic("no number")) + offset))
+  for it in Recording.all {
+    account = model.accounts.get(it) else {
+      expect ask(edit state, "STATUS {it.name}") == "ERR missing"
+      continue
     }
-  }
 
-  found
+    expect ask(edit state, "STATUS {it.name}") == "OK {account.description()}"
+    expect ask(edit state, "HOLES {it.name}") == account.holes()
+    first = budget % 3
+    expect ask(edit state, "FETCH {it.name} from={first}") == account.fetched(first)
+  }
 }
 
 test "the accounting agrees with a plain model" (
@@ -136,16 +300,35 @@ test "the accounting agrees with a plain model" (
   var state = State.new(), model = Model {}
   for step in steps {
     take_step(edit state, edit model, step)
-    for recording in Recording.all {
-      expect ask(edit state, "STATUS {recording.name}") == model.status(recording)
-    }
+    compare_queries(edit state, model, budget, overhead)
+  }
+}
 
-    expect asked_for(ask(edit state, "PLAN budget={budget} overhead=0"))
-      == model.first_missing(budget / 100)
+// Generated steps seldom stay on one recording for long, so this tries every short history of one.
+test "every short history of a recording agrees with the model" {
+  it = Recording.a
+  steps: List<Step> = [
+    :catalog(it),
+    :withdraw(it),
+    :deliver_first_five(it),
+    :deliver(it, 1, :rival),
+    :deliver(it, 0, :oversized),
+    :trust(it),
+    :retry(it),
+    :erased(it),
+  ]
 
-    plan = ask(edit state, "PLAN budget={budget} overhead={overhead}")
-    ranges = plan.lines().size - 1
-    cost = 100 * asked_for(plan).size + overhead * ranges
-    expect cost <= budget and plan.lines()[0] == "OK {ranges} cost={cost}"
+  var state = State.new(), model = Model {}
+  take_step(edit state, edit model, :catalog(it))
+  try_histories(state, model, steps, length: 4)
+}
+
+fn try_histories(state: State, model: Model, steps: [Step], length: Int) {
+  if length == 0 { return }
+  for step in steps {
+    var next_state = copy state, next_model = copy model
+    take_step(edit next_state, edit next_model, step)
+    compare_queries(edit next_state, next_model, budget: 300, overhead: 50)
+    try_histories(next_state, next_model, steps, length - 1)
   }
 }
