@@ -36,9 +36,26 @@ pub fn Entry.number_of(self, stamp: Stamp) -> PacketNumber? {
       and stamp.counter == (@first_counter + number) % 16_384
   }
 
+  // Even if the entry is false, a packet can't stand in for one that it gives another time for.
+  claim if result is some(number) {
+    (number > 0 or stamp.time == @start)
+      and (number < @packets - 1 or stamp.time == @end)
+      and every i, wrap in @wraps {
+        if number == (i + 1) * 16_384 - @first_counter { stamp.time == wrap }
+      }
+  }
+
   if stamp.instrument != @instrument or stamp.time < @start or stamp.time > @end { return none }
   number = @wraps_before(stamp) * wrap_size + stamp.counter - @first_counter
-  if 0 <= number < @packets { number } else { none }
+  if 0 <= number < @packets and @allows_time(number, stamp.time) { number } else { none }
+}
+
+// Returns false if the entry gives some other time for that packet.
+fn Entry.allows_time(self, number: PacketNumber, time: Time) -> Bool {
+  if number == 0 and time != @start { return false }
+  if number == @packets - 1 and time != @end { return false }
+  count = @first_counter + number
+  number == 0 or count % wrap_size != 0 or @wraps.get(count / wrap_size - 1) == time
 }
 
 // Returns how many times the counter had wrapped by that packet. Packets on both sides of a wrap

@@ -33,6 +33,12 @@ test number_at {
   1_000, 16_373 => none
   9_000, 12     => none
   9_001, 11     => none
+
+  // The entry gives other times for its first packet, its last and those at its wraps.
+  1_001, 16_374 => none
+  8_999, 11     => none
+  1_101, 0      => none
+  8_001, 0      => none
 }
 
 expect long.is_consistent()

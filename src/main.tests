@@ -355,6 +355,39 @@ test "trust doesn't make up for a missing packet" {
   })
 }
 
+// ## False entries
+
+test "packets that don't have the entry's first and last times can't complete it" {
+  with_server(() => {
+    expect ask(catalog_line("dunes", 1, 10, 3).replace("end=12", "end=20")) == "OK"
+    _ = play("madrid", [packet(1, 15, 0), packet(1, 12, 1), packet(1, 11, 2)])
+    expect ask("HOLES dunes") == "OK 3\nmissing 0 1\nmissing 2 1\nmisfit"
+    expect ask("TRUST dunes") == "OK"
+    expect ask("ERASABLE") == "OK 0"
+  })
+}
+
+// The counter really wraps at time 17,384.
+fn catalog_with_wrap_at(time: Int) -> Text {
+  ask("{catalog_line("long", 1, 1_000, 20_000)} wraps={time}")
+}
+
+fn from_long(numbers: [Int]) -> List<List<u8>> {
+  numbers.map(number => packet(1, 1_000 + number, number % 16_384))
+}
+
+test "the packet at a wrap shows up a wrong time for that wrap" {
+  with_server(() => {
+    expect catalog_with_wrap_at(each(17_284, 17_383, 17_385, 17_484)) == "OK"
+    expect play("madrid", from_long([16_384])) == "OK disputed=1"
+    expect ask("HOLES long") == "OK 2\nmissing 0 20000\nmisfit"
+
+    expect ask("WITHDRAW long") == "OK"
+    expect catalog_with_wrap_at(17_384) == "OK"
+    expect ask("HOLES long") == "OK 2\nmissing 0 16384\nmissing 16385 3615"
+  })
+}
+
 // ## Packets that come before their entry
 
 test "packets that come before their entry are counted when it arrives" {
@@ -369,7 +402,7 @@ test "packets that come before their entry are counted when it arrives" {
 test "a wrong entry can be withdrawn and corrected without losing its packets" {
   with_server(() => {
     expect ask(catalog_line("dunes", 1, 100, 3).replace("packets=3", "packets=2")) == "OK"
-    expect play("madrid", recorded(1, 100, [0, 1, 2])) == "OK new=2 disputed=1"
+    expect play("madrid", recorded(1, 100, [0, 1, 2])) == "OK new=1 disputed=2"
     expect ask("WITHDRAW dunes") == "OK"
     expect ask("WITHDRAW dunes") == "ERR missing"
     expect ask(catalog_line("dunes", 1, 100, 3)) == "OK"
