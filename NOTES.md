@@ -5,7 +5,7 @@ SPEC.md is a brief, so these were decided here. The owner may want them otherwis
 - **What does the recorder's catalog say?** It's taken to give, for each observation, the times of its first and last packets and of each packet at which the counter went back to 0. That tells wraps apart without assuming that an instrument sends at a steady rate.
 - **What does the spacecraft's clock promise?** It's taken never to go back, to stamp at most half a wrap (8,192) of an instrument's packets with one time, and to tick between two observations by one instrument.
 - **What is a budget counted in?** Bytes. Each packet costs the size that the catalog gives for its observation's largest, and each range costs an overhead that the team names.
-- **What if an entry is false?** Its times are taken to be exact, so a first packet, a last one or one at a wrap that has any other time is a misfit. `TRUST` doesn't count a misfit, so such an entry has to be corrected before its observation can be erased.
+- **What if an entry is false?** Its times are taken to be exact, so a first packet, a last one or one at a wrap that has any other time is a misfit. `TRUST` doesn't count a misfit, so such an entry has to be corrected before its observation can be erased. Two consecutive packets whose times are out of order are both disputed.
 - **What if two intact packets disagree?** Both are kept, and the observation isn't safe to erase until the team settles it.
 
 ## Rules that must always hold
@@ -24,7 +24,7 @@ SPEC.md is a brief, so these were decided here. The owner may want them otherwis
 - A name has 1 to 64 letters, digits, `-`, `_` or `.`.
 - One instrument's observations can't overlap in time, even by a tick, or after one has been erased.
 - Repeating an entry changes nothing, not even its priority. A different entry under the same name is refused.
-- A packet that arrives again with the same bytes never reopens a dispute. Withdrawing an entry and adding it again does, and forgets that it was erased.
+- A packet that arrives again with the same bytes never reopens a dispute, unless it fills a hole that `RETRY` opened and is out of order. Withdrawing an entry and adding it again does, and forgets that it was erased.
 - After `RETRY`, the next intact version to arrive is accepted. `RETRY` doesn't clear a misfit, which takes `TRUST` or a corrected entry.
 - A dispute about an erased observation is logged and shown by `HOLES`, but the observation stays erased and can't be retried.
 - A playback that ends inside a frame saves nothing.

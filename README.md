@@ -35,7 +35,7 @@ A station sends `PLAYBACK n`, followed by n bytes of frames, up to 1 MiB. A fram
 
     OK new=940 unmatched=0 disputed=0 duplicate=57 damaged=3
 
-`new` packets filled holes. `unmatched` ones have no catalog entry yet, and are counted when it arrives. A `disputed` one differs from another packet with the same place, or doesn't fit its entry.
+`new` packets filled holes. `unmatched` ones have no catalog entry yet, and are counted when it arrives. A `disputed` one differs from another packet with the same place, has a time that's out of order with the packet next to it, or doesn't fit its entry.
 
 ### The team
 

@@ -388,6 +388,41 @@ test "the packet at a wrap shows up a wrong time for that wrap" {
   })
 }
 
+test "packets that a wrong wrap time puts in the wrong wrap are disputed" {
+  with_server(() => {
+    is_entry_first = each(true, false)
+    if is_entry_first { expect catalog_with_wrap_at(17_484) == "OK" }
+    _ = play("madrid", from_long([100, 101, 16_482, 16_483]))
+    expect catalog_with_wrap_at(17_484) == "OK"
+    expect ask("HOLES long") == "OK 3\nmissing 0 98\nmissing 102 19898\ndisputed 99 2"
+
+    expect ask("WITHDRAW long") == "OK"
+    expect catalog_with_wrap_at(17_384) == "OK"
+    expect ask("HOLES long") == "OK 3\nmissing 0 100\nmissing 102 16380\nmissing 16484 3516"
+  })
+}
+
+test "neighbors whose times are out of order stop the erasing until the team settles it" {
+  with_server(() => {
+    expect ask(catalog_line("dunes", 1, 100, 4)) == "OK"
+    swapped = [packet(1, 102, 1), packet(1, 101, 2)]
+    first = each(0, 1)
+    expect play("madrid", recorded(1, 100, [0, 3]) + [swapped[first]]) == "OK new=3"
+    expect play("canberra", [swapped[1 - first]]) == "OK disputed=1"
+    expect ask("HOLES dunes") == "OK 1\ndisputed 1 2"
+    expect ask("ERASABLE") == "OK 0"
+
+    if each(true, false) {
+      expect ask("TRUST dunes") == "OK"
+    } else {
+      expect ask("RETRY dunes") == "OK"
+      expect play("madrid", recorded(1, 100, [1, 2])) == "OK new=2"
+    }
+
+    expect ask("ERASABLE") == "OK 1\ndunes"
+  })
+}
+
 // ## Packets that come before their entry
 
 test "packets that come before their entry are counted when it arrives" {

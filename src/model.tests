@@ -9,7 +9,7 @@ import ./queries
 import ./state { State }
 
 // a and b cross a wrap, and c has the same counters in two wraps. d is another instrument's, from
-// the same time. A packet's time is its recording's start plus its number.
+// the same time.
 table Recording | instrument: Int | packets: Int | size: Int | counter: Int | start: Int
     | priority: Int {
   a | 1 | 2      | 100 | 16_383 | 0 | 5
@@ -18,8 +18,8 @@ table Recording | instrument: Int | packets: Int | size: Int | counter: Int | st
   d | 2 | 5      | 40  | 16_383 | 0 | 5
 }
 
-// What was sent as one of a recording's packets. They're in the order that a merge reaches them.
-type Version = real | rival | oversized
+// What was sent as one of a recording's packets, from the smallest to the largest.
+type Version = real | rival | late | oversized
 
 type Pick = Int where 0 <= it < 6
 type Priority = Int where 4 <= it <= 6
@@ -46,15 +46,27 @@ fn Recording.number_for(self, pick: Pick) -> Int {
   if @packets > 16_384 { pick % 3 + pick / 3 * 16_384 } else { pick % @packets }
 }
 
+fn Recording.stamp(self, number: Int, version: Version) -> Stamp {
+  ticks = if version == :late { min(number + 2, @packets - 1) } else { number }
+  Stamp { instrument: @instrument, time: @start + ticks, counter: (@counter + number) % 16_384 }
+}
+
+// The catalog gives the times of the first packet and of the one at the wrap.
+fn Recording.fits(self, number: Int, version: Version) -> Bool {
+  is_listed = number == 0 or number == 16_384 - @counter
+  is_on_time = @stamp(number, version) == @stamp(number, :real)
+  version != :oversized and (is_on_time or not is_listed)
+}
+
 fn Recording.packet(self, number: Int, version: Version) -> List<u8> {
-  counter = (@counter + number) % 16_384
   data = match version {
     :real => "{@name} {number}"
     :rival => "{@name} {number} again"
+    :late => "{@name} {number} much later"
     :oversized => "x".repeat(@size - 15)
   }
 
-  packets.encode(Stamp { instrument: @instrument, time: @start + number, counter }, data)
+  packets.encode(@stamp(number, version), data)
 }
 
 // ## The model
@@ -75,7 +87,7 @@ type Model {
 }
 
 fn Account.count(edit self, number: Int, version: Version) -> Arrival {
-  if version == :oversized {
+  if not @recording.fits(number, version) {
     @has_misfit = true
     return :disputed
   }
@@ -86,20 +98,29 @@ fn Account.count(edit self, number: Int, version: Version) -> Arrival {
   }
 
   @counted[number] = version
-  :new
+  clashes = @counted.keys().filter(
+    other => (other - number).abs() == 1
+      and @time_of(min(number, other)) > @time_of(max(number, other))
+  )
+  if clashes.is_empty() { return :new }
+  @disputed.extend(clashes + [number])
+  :disputed
 }
+
+fn Account.time_of(self, number: Int) -> Int { @recording.stamp(number, @counted[number]).time }
 
 fn Model.deliver(edit self, recording: Recording, number: Int, version: Version) -> Arrival {
   is_new = @sent.add((recording, number, version))
   edit account = @accounts.get(recording) else return if is_new { :unmatched } else { :duplicate }
-  fills_hole = version != :oversized and not account.counted.has(number)
+  fills_hole = recording.fits(number, version) and not account.counted.has(number)
   if is_new or fills_hole { account.count(number, version) } else { :duplicate }
 }
 
 fn Model.catalog(edit self, recording: Recording) {
   if @accounts.has(recording) { return }
   var account = Account { recording, priority: recording.priority }
-  for (from, number, version) in @sent.keys().sorted_by(sent => (sent.1, Int(sent.2))) {
+  in_order = @sent.keys().sorted_by(((it, n, version)) => (it.stamp(n, version), Int(version)))
+  for (from, number, version) in in_order {
     if from == recording { _ = account.count(number, version) }
   }
 
@@ -306,12 +327,13 @@ test "the accounting agrees with a plain model" (
 
 // Generated steps seldom stay on one recording for long, so this tries every short history of one.
 test "every short history of a recording agrees with the model" {
-  it = Recording.a
+  it = Recording.d
   steps: List<Step> = [
     :catalog(it),
     :withdraw(it),
     :deliver_first_five(it),
     :deliver(it, 1, :rival),
+    :deliver(it, 2, :late),
     :deliver(it, 0, :oversized),
     :trust(it),
     :retry(it),

@@ -28,7 +28,7 @@ pub type Observation {
   pub priority: Priority,
   pub merge: Merge = :pending(none),
   pub readonly missing: BitSet,                  // The packets that haven't arrived intact.
-  pub readonly disputed: BitSet = BitSet.new(),  // Those that have arrived in two versions.
+  pub readonly disputed: BitSet = BitSet.new(),  // Those in two versions, or out of order.
   pub readonly has_misfit: Bool = false,         // If so, the entry may be wrong.
   pub readonly is_erased: Bool = false,
 }
@@ -70,6 +70,10 @@ pub fn Observation.mark_erased(edit self) {
 
 // ## Packets
 
+pub fn Observation.has_arrived(self, number: Int) -> Bool {
+  0 <= number < @entry.packets and not @missing.has(number)
+}
+
 pub fn Observation.place_of(self, id: PacketId) -> Place {
   (stamp, size, _) = id
   number = @entry.number_of(stamp) else return :misfit
@@ -108,6 +112,14 @@ pub fn Observation.filled_since(self, earlier: Observation?) -> List<Size> {
 }
 
 // ## Disputes
+
+// Puts a packet and the next one in doubt, since either may be the one that's out of order.
+pub fn Observation.dispute_order(edit self, number: PacketNumber) {
+  require @has_arrived(number), @has_arrived(number + 1)
+
+  @disputed.add(number)
+  @disputed.add(number + 1)
+}
 
 // Accepts the entry, and the version of each disputed packet that was counted first.
 pub fn Observation.trust(edit self) {

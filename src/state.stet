@@ -127,7 +127,6 @@ pub fn State.receive(edit self, packet: Packet) -> Arrival {
   // A repeat can fill a hole that RETRY opened, but it doesn't raise a settled dispute again.
   if not is_new and place is not :hole(_) { return :duplicate }
   @record(name, id, place)
-  if place is :hole(_) { :new } else { :disputed }
 }
 
 // Counts up to `limit` more of the packets that arrived before an observation's entry. Returns true
@@ -148,7 +147,7 @@ pub fn State.merge_step(edit self, name: Name, limit: Int) -> Bool {
 
     // A station may have delivered it since the merge began.
     if place is :filled(number) and @placed.get((name, number))?.id == id { continue }
-    @record(name, id, place)
+    _ = @record(name, id, place)
   }
 
   is_done = ids.size < limit
@@ -171,7 +170,31 @@ fn State.place_of(self, name: Name, id: PacketId) -> Place {
     else panic("the observation was just found")
 }
 
-fn State.record(edit self, name: Name, id: PacketId, place: Place) {
-  if place is :hole(number) { @placed.put((name, number), Placed { id }) }
-  _ = @observations.update(name, observation => observation.record(id))
+fn State.record(edit self, name: Name, id: PacketId, place: Place) -> Arrival {
+  :hole(number) = place else {
+    _ = @observations.update(name, observation => observation.record(id))
+    return :disputed
+  }
+
+  // The clock never goes back. If it seems to, the entry may have put a packet in the wrong wrap.
+  is_too_early = @time_of(name, number - 1) is some(previous) and id.0.time < previous
+  is_too_late = @time_of(name, number + 1) is some(next) and id.0.time > next
+  @placed.put((name, number), Placed { id })
+  _ = @observations.update(name, observation => {
+    observation.record(id)
+    if is_too_early { observation.dispute_order(number - 1) }
+    if is_too_late { observation.dispute_order(number) }
+  })
+
+  if is_too_early or is_too_late { :disputed } else { :new }
+}
+
+// Returns the time of the packet that was counted under that number, if one has arrived.
+fn State.time_of(self, name: Name, number: Int) -> Time? {
+  if @observations.read(name, observation => observation.has_arrived(number)) != true {
+    return none
+  }
+
+  placed = @placed.get((name, number)) else panic("a hole is placed as it's filled")
+  placed.id.0.time
 }

@@ -67,7 +67,7 @@ test "the rules keep the archive as it is" {
 test "the rules don't let a hole be filled without its packet" {
   id = packet(1).id()
   expect is_allowed(state => { _ = state.receive(packet(1)) })
-  expect not is_allowed(state => state.record("dunes", id, :hole(1)))
+  expect not is_allowed(state => { _ = state.record("dunes", id, :hole(1)) })
   expect not is_allowed(state => state.edit_observation("dunes", dunes => dunes.record(id)))
   expect not is_allowed(state => {
     _ = state.receive(packet(1))
