@@ -5,6 +5,7 @@ limits src/main.stet
   may listen on $--listen
   may edit $--data, data
   may read $BACKUP_SENT
+  nobody may use saved_state.Tx.skip_proof
 
 limits src/simulator/main.stet
   may connect to $--server

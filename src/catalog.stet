@@ -96,3 +96,10 @@ pub proof fn each_packet_gets_its_own_number(
 
   claim entry.number_of(stamp) == number
 }
+
+// A true entry is never refused as inconsistent.
+pub proof fn a_true_entry_is_consistent(entry: Entry, times: [Time]) {
+  require entry.describes(times)
+
+  claim entry.is_consistent()
+}

@@ -1,4 +1,6 @@
 // The stored data, and the rules that every change to it has to follow.
+part promises
+
 import server/saved_state
 import server/store
 import ./catalog { Entry, PacketNumber }
@@ -52,6 +54,11 @@ pub State is saved_state.Stored {
       },
     )
     tx.guard_rule("a hole is only filled by its own packet, from the archive", holes_are_filled)
+
+    // These never run. They're proved of every change, including any that's added later.
+    if not tx.skips_proof {
+      proved require if before.is_valid() { after.is_valid() }
+    }
   }
 }
 
@@ -84,6 +91,18 @@ pub fn State.names_with(self, status: Status) -> List<Name> {
 
 // Repeating an entry changes nothing, so a client that got no reply can send it again.
 pub fn State.add_observation(edit self, name: Name, priority: Priority, entry: Entry) {
+  // A consistent entry with a new name is accepted if there's room, and the instrument was idle.
+  claim if (old self).has_no_overlaps() and (old @observations).row(name) is none {
+    succeeds
+      == (entry.is_consistent()
+        and (old self).is_idle(entry.instrument, entry.start, entry.end)
+        and (old @observations).size() < 100_000)
+  }
+
+  claim if succeeds {
+    @observations.row(name) is some(added) and added.entry == entry
+  }
+
   if not entry.is_consistent() { fail Rejection.inconsistent }
   if @observations.read(name, known => known.entry == entry) is some(is_repeat) {
     if is_repeat { return }
@@ -107,9 +126,55 @@ pub fn State.withdraw(edit self, name: Name) {
 // Finds an observation that the instrument was making at any time from `start` through `end`. Its
 // observations never overlap, so only the latest to start by `end` has to be tried.
 fn State.observation_during(self, instrument: Instrument, start: Time, end: Time) -> Name? {
-  started = @observations.all_by(it => it.start).under(instrument).through((instrument, end))
-  name = try started.reversed().limit(1).keys().pop()
-  if @observations.read(name, latest => latest.entry.end >= start) == true { name } else { none }
+  claim if result is some(name) {
+    @observations.row(name) is some(found) and is_during(found.entry, instrument, start, end)
+  }
+
+  claim if result is none and @has_no_overlaps() { @is_idle(instrument, start, end) }
+
+  name = try @latest_to_start(instrument, end).pop()
+  is_found =
+    @observations.read(name, it => it.entry.instrument == instrument and it.entry.end >= start)
+  if is_found == true { name } else { none }
+}
+
+// Lists at most one name, which is the last in the index up to that instrument and time.
+fn State.latest_to_start(self, instrument: Instrument, time: Time) -> List<Name> {
+  claim result.size <= 1
+  claim every name in result {
+    @observations.row(name) is some(found)
+      and (found.entry.instrument, found.entry.start) <= (instrument, time)
+  }
+
+  claim every name: Name {
+    if @starts_by(name, instrument, time) { result.size > 0 }
+  }
+
+  claim every name: Name {
+    if @starts_by(name, instrument, time)
+        and not result.has(name)
+        and @observations.row(name) is some(other) {
+      every latest in result {
+        if @observations.row(latest) is some(found) {
+          found.entry.instrument >= instrument
+            and (found.entry.instrument > instrument or found.entry.start >= other.entry.start)
+        }
+      }
+    }
+  }
+
+  walk = @observations.all_by(it => it.start).through((instrument, time)).reversed().limit(1)
+  prove every name: Name {
+    if @starts_by(name, instrument, time) { walk.plan.rows.get(name) is not none }
+  }
+
+  walk.keys()
+}
+
+spec fn State.starts_by(self, name: Name, instrument: Int, time: Int) -> Bool {
+  @observations.row(name) is some(it)
+    and it.entry.instrument == instrument
+    and it.entry.start <= time
 }
 
 // ## Packets
