@@ -1,5 +1,5 @@
 // What the recorder's catalog says about an observation, and where a packet belongs in it.
-import ./packets { Counter, Instrument, PacketSize, Stamp, Time, wrap_size }
+import ./packets { Counter, Instrument, PacketId, PacketSize, Stamp, Time, wrap_size }
 
 pub const max_packets = 1_000_000
 const half_wrap = wrap_size / 2
@@ -48,6 +48,11 @@ pub fn Entry.number_of(self, stamp: Stamp) -> PacketNumber? {
   if stamp.instrument != @instrument or stamp.time < @start or stamp.time > @end { return none }
   number = @wraps_before(stamp) * wrap_size + stamp.counter - @first_counter
   if 0 <= number < @packets and @allows_time(number, stamp.time) { number } else { none }
+}
+
+// Whether that packet has this number, and is no larger than the entry allows.
+pub spec fn Entry.fits(self, id: PacketId, number: Int) -> Bool {
+  id.1 <= @packet_size and @number_of(id.0) is some(own) and own == number
 }
 
 // Returns false if the entry gives some other time for that packet.

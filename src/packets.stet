@@ -32,9 +32,23 @@ pub type PacketId = (Stamp, PacketSize, [u8; 32])
 
 // An intact packet. Only `decode` makes one.
 pub type Packet { pub readonly stamp: Stamp, pub readonly bytes: List<u8> }
-  claim is_intact(@bytes)
+  claim is_intact_with(@bytes, @stamp)
 
-pub fn Packet.id(self) -> PacketId { (@stamp, @bytes.size, sha256.sha256(@bytes)) }
+pub fn Packet.id(self) -> PacketId {
+  claim result.0 == @stamp and result.1 == @bytes.size
+
+  (@stamp, @bytes.size, sha256.sha256(@bytes))
+}
+
+// Whether these bytes are an intact packet that says so about itself.
+pub spec fn is_intact_with(bytes: [u8], stamp: Stamp) -> Bool {
+  opaque
+
+  is_intact(bytes)
+    and stamp.instrument == big_endian(bytes[0..2]) % 2_048
+    and stamp.counter == big_endian(bytes[2..4]) % 16_384
+    and stamp.time == big_endian(bytes[6..12])
+}
 
 spec fn is_intact(bytes: [u8]) -> Bool {
   bytes.size >= 16

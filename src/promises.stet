@@ -1,7 +1,9 @@
 // What's proved of the stored data. `State.rules` has every change keep these promises.
 part of state
 
-spec fn State.is_valid(self) -> Bool { @has_no_overlaps() }
+pub spec fn State.is_valid(self) -> Bool {
+  @has_no_overlaps() and @has_only_intact_packets() and @has_what_arrived()
+}
 
 pub proof fn a_new_state_is_valid() { claim State.new().is_valid() }
 
@@ -38,4 +40,55 @@ pub proof fn a_packet_has_one_observation(state: State, stamp: Stamp, one: Name,
   require state.observations.row(other) is some(it) and it.entry.number_of(stamp) is not none
 
   claim one == other
+}
+
+// ## What has arrived is in the archive
+
+spec fn State.has_only_intact_packets(self) -> Bool {
+  every id: PacketId {
+    if @archive.row(id) is some(saved) {
+      packets.is_intact_with(saved.bytes, id.0) and saved.bytes.size == id.1
+    }
+  }
+}
+
+spec fn State.keeps_archive_of(self, before: State) -> Bool {
+  @archive.has_same_origin(before.archive) and every id: PacketId {
+    if before.archive.row(id) is not none { identical(@archive.row(id), before.archive.row(id)) }
+  }
+}
+
+// Whether the packet that's counted under that number is in the archive, and has that number.
+spec fn State.has_own_packet(self, name: Name, entry: Entry, number: PacketNumber) -> Bool {
+  @placed.row((name, number)) is some(placed)
+    and @archive.row(placed.id) is not none
+    and entry.fits(placed.id, number)
+}
+
+spec fn State.has_what_arrived(self) -> Bool {
+  every name: Name {
+    every number: PacketNumber {
+      if @observations.row(name) is some(it) and it.has_arrived(number) {
+        @has_own_packet(name, it.entry, number)
+      }
+    }
+  }
+}
+
+// Whether the archive holds an intact packet for each of that observation's numbers.
+pub spec fn State.has_every_packet(self, name: Name) -> Bool {
+  @observations.row(name) is some(it) and every number in 0..it.entry.packets {
+    @placed.row((name, number)) is some(placed)
+      and @archive.row(placed.id) is some(saved)
+      and packets.is_intact_with(saved.bytes, placed.id.0)
+      and it.entry.number_of(placed.id.0) == number
+  }
+}
+
+// An observation is only recorded as erased if all of its packets are on Earth.
+pub proof fn what_is_erased_has_arrived(state: State, name: Name) {
+  require state.is_valid()
+  require state.observations.row(name) is some(it) and it.status() is :erasable | :erased
+
+  claim state.has_every_packet(name)
 }

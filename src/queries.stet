@@ -9,20 +9,37 @@ import ./state { State }
 const page_size = 1 << 20  // A FETCH ends with the packet that brings it to this many bytes.
 
 pub fn run(state: State, query: Query) -> Text {
+  claim if query is :erasable { succeeds and result == listing(erasable_names(state)) }
+
   match query {
     :status(name) => "OK {describe(name, state.observation(name))}"
     :list => listing(state.observations.all().map(row => describe(row.key(), row.value())))
     :holes(name) => listing(holes(state.observation(name)))
-    :erasable => listing(state.names_with(:erasable))
+    :erasable => listing(erasable_names(state))
     :plan(budget, overhead) => replay_list(state, overhead, budget)
     :fetch(name, first) => listing(page_of_packets(state, name, first))
   }
 }
 
 fn listing(lines: [Text], summary: Str = "") -> Text {
+  claim result == "OK {lines.size}{summary}".bytes + lines.flat_map(line => "\n{line}".bytes)
+
   var reply = "OK {lines.size}{summary}"
   for line in lines { reply.add("\n{line}") }
   reply
+}
+
+fn erasable_names(state: State) -> List<Name> {
+  // **Erasing.** A name is only listed if each of its packets is intact in the archive.
+  claim if state.is_valid() {
+    every name in result { state.has_every_packet(name) }
+  }
+
+  claim every name: Name {
+    result.has(name) == (state.observations.row(name) is some(it) and it.status() is :erasable)
+  }
+
+  state.names_with(:erasable)
 }
 
 fn describe(name: Name, observation: Observation) -> Text {

@@ -43,7 +43,9 @@ pub State is saved_state.Stored {
   // This runs after every change, and nothing is saved if a rule is broken.
   fn rules(before: State, after: State, edit tx: saved_state.Tx) {
     archive_is_fixed = after.archive.all_old_rows(before.archive, _ => false)
-    tx.guard_rule("a packet in the archive is never changed or removed", archive_is_fixed)
+    kept_archive =
+      tx.keeps_rule("a packet in the archive is never changed or removed", archive_is_fixed)
+    proved require kept_archive
 
     holes_are_filled = after.observations.all_changes(
       before.observations,
@@ -85,6 +87,10 @@ pub fn State.edit_observation(
 }
 
 pub fn State.names_with(self, status: Status) -> List<Name> {
+  claim every name: Name {
+    result.has(name) == (@observations.row(name) is some(it) and it.status() == status)
+  }
+
   @observations.all()
     .filter_map(row => if row.value().status() == status { row.key() } else { none })
 }
@@ -179,7 +185,30 @@ spec fn State.starts_by(self, name: Name, instrument: Int, time: Int) -> Bool {
 
 // ## Packets
 
+pub fn State.receive_all(edit self, batch: [Packet]) -> List<Arrival> {
+  claim if (old self).is_valid() { @is_valid() }
+
+  // **Nothing is lost.** Each packet is archived, whatever the catalog says, and no other is
+  // changed.
+  claim every packet in batch { @archive.row(packet.id()) is not none }
+  claim @keeps_archive_of(old self)
+
+  var arrivals = List<Arrival>()
+  for at, packet in batch {
+    invariant if (old self).is_valid() { @is_valid() }
+    invariant every earlier in batch[..at] { @archive.row(earlier.id()) is not none }
+    invariant @keeps_archive_of(old self)
+
+    arrivals.push(@receive(packet))
+  }
+
+  arrivals
+}
+
 pub fn State.receive(edit self, packet: Packet) -> Arrival {
+  claim if (old self).is_valid() { @is_valid() }
+  claim @keeps_archive_of(old self) and @archive.row(packet.id()) is not none
+
   id = packet.id()
   is_new = not @archive.has(id)
   if is_new { @archive.insert(id, Archived { bytes: packet.bytes }) }
@@ -197,6 +226,8 @@ pub fn State.receive(edit self, packet: Packet) -> Arrival {
 // Counts up to `limit` more of the packets that arrived before an observation's entry. Returns true
 // if there are none left, or the observation has been withdrawn.
 pub fn State.merge_step(edit self, name: Name, limit: Int) -> Bool {
+  claim if (old self).is_valid() { @is_valid() }
+
   observation = @observations.get(name) else return true
   :pending(after) = observation.merge else return true
   Entry { instrument, start, end, .. } = observation.entry
@@ -208,6 +239,9 @@ pub fn State.merge_step(edit self, name: Name, limit: Int) -> Bool {
     .keys()
 
   for id in ids {
+    invariant if (old self).is_valid() { @is_valid() }
+    invariant identical(@archive, old @archive)
+
     place = @place_of(name, id)
 
     // A station may have delivered it since the merge began.
@@ -225,6 +259,12 @@ pub fn State.merge_step(edit self, name: Name, limit: Int) -> Bool {
 
 // Returns the packet that was counted under that number, which mustn't be missing.
 pub fn State.packet_bytes(self, name: Name, number: PacketNumber) -> List<u8> {
+  claim if @is_valid() and @observations.row(name) is some(it) and it.has_arrived(number) {
+    @placed.row((name, number)) is some(placed)
+      and packets.is_intact_with(result, placed.id.0)
+      and it.entry.fits(placed.id, number)
+  }
+
   placed = @placed.get((name, number)) else panic("a hole is placed as it's filled")
   archived = @archive.get(placed.id) else panic("a packet is archived before it's placed")
   archived.bytes
@@ -236,6 +276,15 @@ fn State.place_of(self, name: Name, id: PacketId) -> Place {
 }
 
 fn State.record(edit self, name: Name, id: PacketId, place: Place) -> Arrival {
+  claim identical(@archive, old @archive)
+  claim if (old self).has_no_overlaps() { @has_no_overlaps() }
+  claim if (old self).has_what_arrived()
+      and @archive.row(id) is not none
+      and (old @observations).row(name) is some(it)
+      and place == it.place_of(id) {
+    @has_what_arrived()
+  }
+
   :hole(number) = place else {
     _ = @observations.update(name, observation => observation.record(id))
     return :disputed

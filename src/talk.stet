@@ -95,10 +95,7 @@ fn save_playback(station: Str, body: [u8]) -> Text {
   playback = playbacks.decode(body)
   var arrivals = List<Arrival>()
   for batch in playback.intact.chunks(received_per_change) {
-    arrivals += database.change(
-      rules.no_caller(),
-      (state, _) => batch.map(packet => state.receive(packet)),
-    )
+    arrivals += database.change(rules.no_caller(), (state, _) => state.receive_all(batch))
   }
 
   if arrivals.find(:disputed) is some(at) {
