@@ -26,7 +26,7 @@ pub type Merge = pending(after: PacketId?) | done
 pub type Observation {
   pub readonly entry: Entry,
   pub priority: Priority,
-  pub merge: Merge = :pending(none),
+  pub readonly merge: Merge = :pending(none),
   pub readonly missing: BitSet,                  // The packets that haven't arrived intact.
   pub readonly disputed: BitSet = BitSet.new(),  // Those in two versions, or out of order.
   pub readonly has_misfit: Bool = false,         // If so, the entry may be wrong.
@@ -102,6 +102,9 @@ pub fn Observation.record(edit self, id: PacketId) {
     :misfit => @has_misfit = true
   }
 }
+
+// `State.rules` has the caller prove that it counted the packets that this passes.
+pub fn Observation.advance_merge(edit self, merge: Merge) { @merge = merge }
 
 // Returns the packets that were missing from an earlier version of this observation, and aren't
 // now.

@@ -92,3 +92,91 @@ pub proof fn what_is_erased_has_arrived(state: State, name: Name) {
 
   claim state.has_every_packet(name)
 }
+
+// ## No packet is overlooked
+
+// Whether that packet is from this observation's instrument and time.
+spec fn spans(entry: Entry, id: PacketId) -> Bool {
+  is_during(entry, id.0.instrument, id.0.time, id.0.time)
+}
+
+spec fn is_through(cursor: PacketId?, id: PacketId) -> Bool { cursor is some(last) and id <= last }
+
+spec fn has_reached(merge: Merge, id: PacketId) -> Bool {
+  match merge {
+    :pending(cursor) => is_through(cursor, id)
+    :done => true
+  }
+}
+
+// Whether that packet's number is disputed, or it has none and the observation has a misfit.
+spec fn State.doubts(self, name: Name, id: PacketId) -> Bool {
+  @observations.row(name) is some(it) and match it.place_of(id) {
+    :hole(_) => false
+    :filled(number) => it.disputed.has(number)
+    :misfit => it.has_misfit
+  }
+}
+
+// Whether that packet is the one that filled its hole, or else is holding up the erasing.
+spec fn State.accounts_for(self, name: Name, id: PacketId) -> Bool {
+  @doubts(name, id)
+    or (@observations.row(name) is some(it)
+      and it.place_of(id) is :filled(number)
+      and @placed.row((name, number)) is some(placed)
+      and placed.id == id)
+}
+
+// Whether the observation should have counted that packet by now, and shows no sign of it.
+spec fn State.overlooks(self, name: Name, id: PacketId) -> Bool {
+  @archive.row(id) is not none
+    and @observations.row(name) is some(it)
+    and spans(it.entry, id)
+    and has_reached(it.merge, id)
+    and not @accounts_for(name, id)
+}
+
+spec fn State.overlooks_no_more_than(self, before: State) -> Bool {
+  every name: Name {
+    every id: PacketId {
+      if @overlooks(name, id) { before.overlooks(name, id) }
+    }
+  }
+}
+
+// **Every packet is counted,** whether it arrives before its entry or after. The only way for one
+// to be set aside is that it raised a doubt, which the team has since settled.
+spec fn State.overlooks_only_doubts_of(self, before: State) -> Bool {
+  every name: Name {
+    every id: PacketId {
+      if @overlooks(name, id) { before.overlooks(name, id) or before.doubts(name, id) }
+    }
+  }
+}
+
+// ## How the store orders the archive
+
+// The store's claims about a walk are in these terms.
+spec fn follows(bound: store.Prefix<PacketId>, id: PacketId) -> Bool { bound.follows(id) }
+spec fn covers(bound: store.Prefix<PacketId>, id: PacketId) -> Bool { bound.covers(id) }
+
+proof fn stamps_bound_a_walk(bound: Stamp, id: PacketId) {
+  claim follows(bound, id) == (id.0 < bound)
+  claim covers(bound, id) == (id.0 == bound)
+}
+
+proof fn ids_bound_a_walk(bound: PacketId, id: PacketId) {
+  claim if follows(bound, id) or covers(bound, id) { id <= bound }
+
+  ids_follow_in_order(bound, id)
+  ids_follow_in_order(id, bound)
+  a_covered_id_does_not_follow(bound, id)
+}
+
+proof fn ids_follow_in_order(bound: PacketId, id: PacketId) {
+  claim follows(bound, id) == (id < bound)
+}
+
+proof fn a_covered_id_does_not_follow(bound: PacketId, id: PacketId) {
+  claim if covers(bound, id) { not follows(id, bound) }
+}

@@ -4,7 +4,7 @@ part promises
 import server/saved_state
 import server/store
 import ./catalog { Entry, PacketNumber }
-import ./observations { Name, Observation, Place, Priority, Status }
+import ./observations { Merge, Name, Observation, Place, Priority, Status }
 import ./packets { Instrument, Packet, PacketId, Stamp, Time }
 import ./playbacks { Arrival }
 import ./rejection { Rejection }
@@ -60,6 +60,7 @@ pub State is saved_state.Stored {
     // These never run. They're proved of every change, including any that's added later.
     if not tx.skips_proof {
       proved require if before.is_valid() { after.is_valid() }
+      proved require if before.is_valid() { after.overlooks_only_doubts_of(before) }
     }
   }
 }
@@ -186,7 +187,7 @@ spec fn State.starts_by(self, name: Name, instrument: Int, time: Int) -> Bool {
 // ## Packets
 
 pub fn State.receive_all(edit self, batch: [Packet]) -> List<Arrival> {
-  claim if (old self).is_valid() { @is_valid() }
+  claim if (old self).is_valid() { @is_valid() and @overlooks_no_more_than(old self) }
 
   // **Nothing is lost.** Each packet is archived, whatever the catalog says, and no other is
   // changed.
@@ -195,7 +196,7 @@ pub fn State.receive_all(edit self, batch: [Packet]) -> List<Arrival> {
 
   var arrivals = List<Arrival>()
   for at, packet in batch {
-    invariant if (old self).is_valid() { @is_valid() }
+    invariant if (old self).is_valid() { @is_valid() and @overlooks_no_more_than(old self) }
     invariant every earlier in batch[..at] { @archive.row(earlier.id()) is not none }
     invariant @keeps_archive_of(old self)
 
@@ -206,7 +207,7 @@ pub fn State.receive_all(edit self, batch: [Packet]) -> List<Arrival> {
 }
 
 pub fn State.receive(edit self, packet: Packet) -> Arrival {
-  claim if (old self).is_valid() { @is_valid() }
+  claim if (old self).is_valid() { @is_valid() and @overlooks_no_more_than(old self) }
   claim @keeps_archive_of(old self) and @archive.row(packet.id()) is not none
 
   id = packet.id()
@@ -227,19 +228,18 @@ pub fn State.receive(edit self, packet: Packet) -> Arrival {
 // if there are none left, or the observation has been withdrawn.
 pub fn State.merge_step(edit self, name: Name, limit: Int) -> Bool {
   claim if (old self).is_valid() { @is_valid() }
+  claim @overlooks_no_more_than(old self)
 
   observation = @observations.get(name) else return true
   :pending(after) = observation.merge else return true
-  Entry { instrument, start, end, .. } = observation.entry
-  ids = @archive.all()
-    .from(Stamp { instrument, time: start, counter: 0 })
-    .through(Stamp { instrument, time: end, counter: packets.wrap_size - 1 })
-    .after(after)
-    .limit(limit)
-    .keys()
-
-  for id in ids {
+  ids = @archived_during(observation.entry, after, limit)
+  for at, id in ids {
     invariant if (old self).is_valid() { @is_valid() }
+    invariant @overlooks_no_more_than(old self)
+    invariant @observations.row(name) is some(it)
+      and identical(it.entry, observation.entry)
+      and identical(it.merge, observation.merge)
+    invariant every earlier in ids[..at] { @accounts_for(name, earlier) }
     invariant identical(@archive, old @archive)
 
     place = @place_of(name, id)
@@ -250,11 +250,61 @@ pub fn State.merge_step(edit self, name: Name, limit: Int) -> Bool {
   }
 
   is_done = ids.size < limit
-  _ = @observations.update(name, merged => {
-    merged.merge = if is_done { :done } else { :pending(ids.last()) }
-  })
+  merge: Merge = if is_done { :done } else { :pending(ids.last()) }
+  prove every id: PacketId {
+    if @archive.row(id) is not none and spans(observation.entry, id) and has_reached(merge, id) {
+      is_through(after, id) or ids.has(id)
+    }
+  }
 
+  prove every id: PacketId {
+    if ids.has(id) { @accounts_for(name, id) }
+  }
+
+  @advance_merge(name, merge)
   is_done
+}
+
+fn State.advance_merge(edit self, name: Name, merge: Merge) {
+  proved require @observations.row(name) is some(it) and every id: PacketId {
+    if @archive.row(id) is not none and spans(it.entry, id) and has_reached(merge, id) {
+      has_reached(it.merge, id) or @accounts_for(name, id)
+    }
+  }
+
+  claim if (old self).is_valid() { @is_valid() }
+  claim @overlooks_no_more_than(old self)
+
+  _ = @observations.update(name, observation => observation.advance_merge(merge))
+}
+
+// Returns the first `limit` packets from an observation's instrument and time that follow `after`.
+fn State.archived_during(self, entry: Entry, after: PacketId?, limit: Int) -> List<PacketId> {
+  claim every id in result { @archive.row(id) is not none }
+  claim every id: PacketId {
+    if @archive.row(id) is not none
+        and spans(entry, id)
+        and not is_through(after, id)
+        and not result.has(id) {
+      result.size >= limit and every earlier in result { earlier < id }
+    }
+  }
+
+  Entry { instrument, start, end, .. } = entry
+  first = Stamp { instrument, time: start, counter: 0 }
+  last = Stamp { instrument, time: end, counter: packets.wrap_size - 1 }
+  walk = @archive.all().from(first).through(last).after(after).limit(limit)
+  prove every id: PacketId {
+    if @archive.row(id) is not none and spans(entry, id) and not is_through(after, id) {
+      walk.plan.rows.get(id) is not none
+    }
+  } by {
+    stamps_bound_a_walk(first, id)
+    stamps_bound_a_walk(last, id)
+    if after is some(cursor) { ids_bound_a_walk(cursor, id) }
+  }
+
+  walk.keys()
 }
 
 // Returns the packet that was counted under that number, which mustn't be missing.
@@ -276,13 +326,20 @@ fn State.place_of(self, name: Name, id: PacketId) -> Place {
 }
 
 fn State.record(edit self, name: Name, id: PacketId, place: Place) -> Arrival {
+  proved require @observations.row(name) is some(it) and place == it.place_of(id)
   claim identical(@archive, old @archive)
+  claim @observations.differs_only_at(old @observations, name)
+  claim @observations.row(name) is some(now)
+    and (old @observations).row(name) is some(was)
+    and identical(now.entry, was.entry)
+    and identical(now.merge, was.merge)
   claim if (old self).has_no_overlaps() { @has_no_overlaps() }
-  claim if (old self).has_what_arrived()
-      and @archive.row(id) is not none
-      and (old @observations).row(name) is some(it)
-      and place == it.place_of(id) {
-    @has_what_arrived()
+  claim if (old self).has_what_arrived() and @archive.row(id) is not none { @has_what_arrived() }
+  claim @accounts_for(name, id)
+  claim every any_name: Name {
+    every other: PacketId {
+      if (old self).accounts_for(any_name, other) { @accounts_for(any_name, other) }
+    }
   }
 
   :hole(number) = place else {
