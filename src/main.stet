@@ -12,8 +12,14 @@ import server/listener
 import server/saved_state
 import server/saved_state_disk
 import ./access { Credentials }
+import ./commands
+import ./observations
 import ./state { database }
 import ./talk
+
+// A doubt is only settled by one of the team's commands.
+claim never uses observations.Observation.trust except [commands.run]
+claim never uses observations.Observation.retry except [commands.run]
 
 data Options is cli.Cli {
   listen: net.Address,  // where the stations and the team connect

@@ -35,6 +35,12 @@ pub type Observation {
   claim @missing.first_from(@entry.packets) is none
   claim @disputed.first_from(@entry.packets) is none
   claim not @is_erased or @missing.first_from(0) is none
+  // Only the team's TRUST and RETRY settle a doubt.
+  claim every method except [trust, retry] {
+    (@has_misfit or not old @has_misfit) and every n: Int {
+      if (old @disputed).has(n) { @disputed.has(n) }
+    }
+  }
 
 pub Observation is store.Row
 

@@ -93,7 +93,7 @@ pub proof fn what_is_erased_has_arrived(state: State, name: Name) {
   claim state.has_every_packet(name)
 }
 
-// ## No packet is overlooked
+// ## No conflict is hidden
 
 // Whether that packet is from this observation's instrument and time.
 spec fn spans(entry: Entry, id: PacketId) -> Bool {
@@ -136,21 +136,41 @@ spec fn State.overlooks(self, name: Name, id: PacketId) -> Bool {
     and not @accounts_for(name, id)
 }
 
-spec fn State.overlooks_no_more_than(self, before: State) -> Bool {
+// Whether the packet with that number has a later time than the next one, and isn't disputed.
+spec fn State.hides_disorder(self, name: Name, number: PacketNumber) -> Bool {
+  @observations.row(name) is some(it)
+    and it.has_arrived(number)
+    and it.has_arrived(number + 1)
+    and @placed.row((name, number)) is some(first)
+    and @placed.row((name, number + 1)) is some(second)
+    and first.id.0.time > second.id.0.time
+    and not it.disputed.has(number)
+}
+
+spec fn State.hides_no_more_than(self, before: State) -> Bool {
   every name: Name {
-    every id: PacketId {
+    (every id: PacketId {
       if @overlooks(name, id) { before.overlooks(name, id) }
-    }
+    })
+      and every number: PacketNumber {
+        if @hides_disorder(name, number) { before.hides_disorder(name, number) }
+      }
   }
 }
 
-// **Every packet is counted,** whether it arrives before its entry or after. The only way for one
-// to be set aside is that it raised a doubt, which the team has since settled.
-spec fn State.overlooks_only_doubts_of(self, before: State) -> Bool {
+// **Every packet is counted,** whether it arrives before its entry or after, and compared with its
+// neighbors. A conflict can only be set aside by settling the doubt that it raised.
+spec fn State.hides_only_doubts_of(self, before: State) -> Bool {
   every name: Name {
-    every id: PacketId {
+    (every id: PacketId {
       if @overlooks(name, id) { before.overlooks(name, id) or before.doubts(name, id) }
-    }
+    })
+      and every number: PacketNumber {
+        if @hides_disorder(name, number) {
+          before.hides_disorder(name, number)
+            or (before.observations.row(name) is some(was) and was.disputed.has(number))
+        }
+      }
   }
 }
 

@@ -60,7 +60,7 @@ pub State is saved_state.Stored {
     // These never run. They're proved of every change, including any that's added later.
     if not tx.skips_proof {
       proved require if before.is_valid() { after.is_valid() }
-      proved require if before.is_valid() { after.overlooks_only_doubts_of(before) }
+      proved require if before.is_valid() { after.hides_only_doubts_of(before) }
     }
   }
 }
@@ -187,7 +187,7 @@ spec fn State.starts_by(self, name: Name, instrument: Int, time: Int) -> Bool {
 // ## Packets
 
 pub fn State.receive_all(edit self, batch: [Packet]) -> List<Arrival> {
-  claim if (old self).is_valid() { @is_valid() and @overlooks_no_more_than(old self) }
+  claim if (old self).is_valid() { @is_valid() and @hides_no_more_than(old self) }
 
   // **Nothing is lost.** Each packet is archived, whatever the catalog says, and no other is
   // changed.
@@ -196,7 +196,7 @@ pub fn State.receive_all(edit self, batch: [Packet]) -> List<Arrival> {
 
   var arrivals = List<Arrival>()
   for at, packet in batch {
-    invariant if (old self).is_valid() { @is_valid() and @overlooks_no_more_than(old self) }
+    invariant if (old self).is_valid() { @is_valid() and @hides_no_more_than(old self) }
     invariant every earlier in batch[..at] { @archive.row(earlier.id()) is not none }
     invariant @keeps_archive_of(old self)
 
@@ -207,8 +207,20 @@ pub fn State.receive_all(edit self, batch: [Packet]) -> List<Arrival> {
 }
 
 pub fn State.receive(edit self, packet: Packet) -> Arrival {
-  claim if (old self).is_valid() { @is_valid() and @overlooks_no_more_than(old self) }
+  claim if (old self).is_valid() { @is_valid() and @hides_no_more_than(old self) }
   claim @keeps_archive_of(old self) and @archive.row(packet.id()) is not none
+
+  // It fills the hole that an entry has for it, in whichever observation that is.
+  claim every name: Name {
+    if (old self).is_valid()
+        and (old @observations).row(name) is some(was)
+        and was.place_of(packet.id()) is :hole(number) {
+      @observations.row(name) is some(now)
+        and now.has_arrived(number)
+        and @placed.row((name, number)) is some(placed)
+        and placed.id == packet.id()
+    }
+  }
 
   id = packet.id()
   is_new = not @archive.has(id)
@@ -228,14 +240,14 @@ pub fn State.receive(edit self, packet: Packet) -> Arrival {
 // if there are none left, or the observation has been withdrawn.
 pub fn State.merge_step(edit self, name: Name, limit: Int) -> Bool {
   claim if (old self).is_valid() { @is_valid() }
-  claim @overlooks_no_more_than(old self)
+  claim @hides_no_more_than(old self)
 
   observation = @observations.get(name) else return true
   :pending(after) = observation.merge else return true
   ids = @archived_during(observation.entry, after, limit)
   for at, id in ids {
     invariant if (old self).is_valid() { @is_valid() }
-    invariant @overlooks_no_more_than(old self)
+    invariant @hides_no_more_than(old self)
     invariant @observations.row(name) is some(it)
       and identical(it.entry, observation.entry)
       and identical(it.merge, observation.merge)
@@ -273,7 +285,7 @@ fn State.advance_merge(edit self, name: Name, merge: Merge) {
   }
 
   claim if (old self).is_valid() { @is_valid() }
-  claim @overlooks_no_more_than(old self)
+  claim @hides_no_more_than(old self)
 
   _ = @observations.update(name, observation => observation.advance_merge(merge))
 }
@@ -335,6 +347,19 @@ fn State.record(edit self, name: Name, id: PacketId, place: Place) -> Arrival {
     and identical(now.merge, was.merge)
   claim if (old self).has_no_overlaps() { @has_no_overlaps() }
   claim if (old self).has_what_arrived() and @archive.row(id) is not none { @has_what_arrived() }
+  claim if place is :hole(number) {
+    @observations.row(name) is some(now)
+      and now.has_arrived(number)
+      and @placed.row((name, number)) is some(placed)
+      and placed.id == id
+  }
+
+  claim every any_name: Name {
+    every first: PacketNumber {
+      if @hides_disorder(any_name, first) { (old self).hides_disorder(any_name, first) }
+    }
+  }
+
   claim @accounts_for(name, id)
   claim every any_name: Name {
     every other: PacketId {
@@ -357,11 +382,21 @@ fn State.record(edit self, name: Name, id: PacketId, place: Place) -> Arrival {
     if is_too_late { observation.dispute_order(number) }
   })
 
+  // These steps keep the proof short.
+  prove not @hides_disorder(name, number)
+  prove number == 0 or not @hides_disorder(name, number - 1)
+
   if is_too_early or is_too_late { :disputed } else { :new }
 }
 
 // Returns the time of the packet that was counted under that number, if one has arrived.
 fn State.time_of(self, name: Name, number: Int) -> Time? {
+  claim if @observations.row(name) is some(it) and it.has_arrived(number) {
+    @placed.row((name, number)) is some(placed) and result == placed.id.0.time
+  } else {
+    result is none
+  }
+
   if @observations.read(name, observation => observation.has_arrived(number)) != true {
     return none
   }
