@@ -15,22 +15,10 @@ pub data Replay { wanted: Wanted, ranges: List<Range>, cost: Size }
 // Shares the budget among the observations, most important first. Among equals, the one with the
 // fewest bytes missing goes first, since it frees recorder space soonest.
 pub fn plan(wanted: [Wanted], overhead: Size, budget: Size) -> List<Replay> {
-  // **The budget.** The ranges fit in it, with the overhead of each.
-  claim result.sum(replay => replay.cost) <= budget
-  claim every replay in result {
-    replay.cost == cost_of(replay.ranges, replay.wanted.packet_size, overhead)
-      and every range in replay.ranges { range.first < range.end }
-  }
-
-  // **Priority.** Every observation is considered, in order. If one of its missing packets is left
-  // out, then all that remained for the later ones was too little to ask for that packet.
   claim is_permutation(result.map(replay => replay.wanted), wanted)
-  claim every i in 1..result.size { result[i - 1].wanted.priority >= result[i].wanted.priority }
-  claim every i, replay in result {
-    covers_all(replay.ranges, replay.wanted.missing)
-      or budget - result[..i + 1].sum(earlier => earlier.cost)
-        < overhead + replay.wanted.packet_size
-  }
+  claim fits_budget(result, overhead, budget)
+  claim respects_priority(result, overhead, budget)
+  claim every replay in result { asks_for_holes(replay.ranges, replay.wanted.missing) }
 
   in_order = wanted.sorted_by(it => (-it.priority, it.missing.count() * it.packet_size))
   var replays = List<Replay>(), left = budget
@@ -45,6 +33,35 @@ pub fn plan(wanted: [Wanted], overhead: Size, budget: Size) -> List<Replay> {
   replays
 }
 
+// **The budget.** The ranges fit in it, with the overhead of each.
+pub spec fn fits_budget(replays: [Replay], overhead: Int, budget: Int) -> Bool {
+  replays.sum(replay => replay.cost) <= budget and every replay in replays {
+    replay.cost == cost_of(replay.ranges, replay.wanted.packet_size, overhead)
+  }
+}
+
+// **Priority.** The observations are in order, and each leaves only what it can't use.
+pub spec fn respects_priority(replays: [Replay], overhead: Int, budget: Int) -> Bool {
+  (every i in 1..replays.size { replays[i - 1].wanted.priority >= replays[i].wanted.priority })
+    and every i, replay in replays {
+      has_no_use_for(
+        budget - replays[..i + 1].sum(earlier => earlier.cost),
+        replay.ranges,
+        replay.wanted.missing,
+        replay.wanted.packet_size,
+        overhead,
+      )
+    }
+}
+
+// **No waste.** The ranges are in order and don't overlap, and each begins and ends with a missing
+// packet.
+pub spec fn asks_for_holes(ranges: [Range], missing: BitSet) -> Bool {
+  (every range in ranges {
+    range.first < range.end and missing.has(range.first) and missing.has(range.end - 1)
+  }) and every i in 1..ranges.size { ranges[i - 1].end <= ranges[i].first }
+}
+
 spec fn cost_of(ranges: [Range], packet_size: Int, overhead: Int) -> Int {
   ranges.sum(range => overhead + (range.end - range.first) * packet_size)
 }
@@ -53,9 +70,23 @@ spec fn covers(ranges: [Range], number: Int) -> Bool {
   any range in ranges { range.first <= number < range.end }
 }
 
-spec fn covers_all(ranges: [Range], missing: BitSet) -> Bool {
+spec fn end_of(ranges: [Range]) -> Int { ranges.last()?.end else 0 }
+
+// Whether each missing packet that's left out comes after all of the ranges, and would take more
+// than `room`, both in a range of its own and by making the last range longer.
+spec fn has_no_use_for(
+  room: Int,
+  ranges: [Range],
+  missing: BitSet,
+  packet_size: Int,
+  overhead: Int,
+) -> Bool {
   every n: Size {
-    if missing.has(n) { covers(ranges, n) }
+    if missing.has(n) and not covers(ranges, n) {
+      n >= end_of(ranges)
+        and room < overhead + packet_size
+        and (ranges.is_empty() or room < (n + 1 - end_of(ranges)) * packet_size)
+    }
   }
 }
 
@@ -69,22 +100,14 @@ fn choose_ranges(
   budget: Size,
 ) -> (List<Range>, Size) {
   claim result.1 == cost_of(result.0, packet_size, overhead) and result.1 <= budget
-  claim every range in result.0 {
-    range.first < range.end and missing.has(range.first) and missing.has(range.end - 1)
-  }
-
-  claim every i in 1..result.0.size { result.0[i - 1].end <= result.0[i].first }
-  claim covers_all(result.0, missing) or budget - result.1 < overhead + packet_size
+  claim asks_for_holes(result.0, missing)
+  claim has_no_use_for(budget - result.1, result.0, missing, packet_size, overhead)
 
   var ranges = List<Range>(), spent: Size = 0, end: Size = 0
   while missing.first_from(end) is some(number) {
     // Each packet is paid for as it's added, and the ranges cover every hole before `end`.
     invariant spent == cost_of(ranges, packet_size, overhead) and spent <= budget
-    invariant end == if ranges.is_empty() { 0 } else { ranges[ranges.size - 1].end }
-    invariant every range in ranges {
-      range.first < range.end and missing.has(range.first) and missing.has(range.end - 1)
-    }
-
+    invariant end == end_of(ranges) and asks_for_holes(ranges, missing)
     invariant every n in 0..end {
       if missing.has(n) { covers(ranges, n) }
     }
