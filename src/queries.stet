@@ -3,13 +3,18 @@ import bitset { BitSet }
 import codec
 import ./observations { Name, Observation }
 import ./protocol { Query }
-import ./replays { Wanted }
+import ./replays { Replay, Wanted }
 import ./state { State }
 
 const page_size = 1 << 20  // A FETCH ends with the packet that brings it to this many bytes.
 
 pub fn run(state: State, query: Query) -> Text {
+  // These two replies are made of nothing but what's proved below.
   claim if query is :erasable { succeeds and result == listing(erasable_names(state)) }
+  claim if query is :plan(budget, overhead) {
+    planned = plan_contact(state, overhead, budget)
+    succeeds and result == listing(range_lines(planned), " cost={planned.sum(it => it.cost)}")
+  }
 
   match query {
     :status(name) => "OK {describe(name, state.observation(name))}"
@@ -65,21 +70,95 @@ fn runs(label: Str, numbers: BitSet) -> List<Text> {
   lines
 }
 
+// ## The replay list
+
 fn replay_list(state: State, overhead: Size, budget: Size) -> Text {
-  wanted = state.observations.all().filter_map(row => wanted_from(row.key(), row.value()))
-  var lines = List<Text>(), cost = 0
-  for replay in replays.plan(wanted, overhead, budget) {
-    cost += replay.cost
-    for range in replay.ranges {
-      lines.push("{replay.wanted.name} {range.first} {range.end - range.first}")
+  planned = plan_contact(state, overhead, budget)
+  listing(range_lines(planned), " cost={planned.sum(replay => replay.cost)}")
+}
+
+fn plan_contact(state: State, overhead: Size, budget: Size) -> List<Replay> {
+  // **The replay list** is made from each observation that has a hole, once, as it's stored.
+  claim every replay in result { is_as_stored(replay.wanted, state) }
+  claim result.all_distinct(replay => replay.wanted.name)
+  claim every name: Name {
+    if has_a_hole(state, name) {
+      any replay in result { replay.wanted.name == name }
     }
   }
 
-  listing(lines, " cost={cost}")
+  claim replays.fits_budget(result, overhead, budget)
+  claim replays.respects_priority(result, overhead, budget)
+  claim every replay in result {
+    replays.asks_for_holes(replay.ranges, replay.wanted.missing)
+      and state.observations.row(replay.wanted.name) is some(it)
+      and every range in replay.ranges { range.end <= it.entry.packets }
+  }
+
+  replays.plan(all_wanted(state), overhead, budget)
+}
+
+spec fn has_a_hole(state: State, name: Name) -> Bool {
+  state.observations.row(name) is some(it) and it.missing.first_from(0) is not none
+}
+
+spec fn is_as_stored(wanted: Wanted, state: State) -> Bool {
+  state.observations.row(wanted.name) is some(it)
+    and wanted.priority == it.priority
+    and wanted.packet_size == it.entry.packet_size
+    and identical(wanted.missing, it.missing)
+}
+
+fn range_lines(planned: [Replay]) -> List<Text> {
+  // Each range is printed once, in order.
+  claim result.map(line => line.bytes)
+    == planned.flat_map(replay => replay.ranges.map(range => printed(replay.wanted.name, range)))
+
+  planned.flat_map(
+    replay => replay.ranges.map(
+      range => "{replay.wanted.name} {range.first} {range.end - range.first}"
+    )
+  )
+}
+
+spec fn printed(name: Name, range: replays.Range) -> [u8] {
+  name.bytes
+    + " ".bytes
+    + signed_decimal(range.first)
+    + " ".bytes
+    + signed_decimal(range.end - range.first)
+}
+
+fn all_wanted(state: State) -> List<Wanted> {
+  claim every wanted in result { is_as_stored(wanted, state) }
+  claim result.all_distinct(wanted => wanted.name)
+  claim every name: Name {
+    if has_a_hole(state, name) {
+      any wanted in result { wanted.name == name }
+    }
+  }
+
+  var found = List<Wanted>()
+  for row in state.observations.all() {
+    invariant every wanted in found {
+      is_as_stored(wanted, state) and _rest.rows_left().get(wanted.name) is none
+    }
+
+    invariant found.all_distinct(wanted => wanted.name)
+    invariant every name: Name {
+      if has_a_hole(state, name) and _rest.rows_left().get(name) is none {
+        any wanted in found { wanted.name == name }
+      }
+    }
+
+    if wanted_from(row.key(), row.value()) is some(wanted) { found.push(wanted) }
+  }
+
+  found
 }
 
 fn wanted_from(name: Name, observation: Observation) -> Wanted? {
-  if observation.missing.is_empty() { return none }
+  if observation.missing.first_from(0) is none { return none }
   Wanted {
     name,
     priority: observation.priority,
@@ -87,6 +166,8 @@ fn wanted_from(name: Name, observation: Observation) -> Wanted? {
     missing: observation.missing,
   }
 }
+
+// ## Reading packets back
 
 fn page_of_packets(state: State, name: Name, first: Int) -> List<Text> {
   observation = state.observation(name)
