@@ -17,6 +17,15 @@ pub fn Credentials.from_env() -> Credentials {
 
 // The client names its role, so that a good token never counts as a wrong try at the other one.
 pub fn Credentials.sign_in(self, socket: net.Conn, role: Role, token: Str) -> Client {
+  // A client gets a role only by a token from that role's list.
+  claim if succeeds {
+    result.role == role and any auth_throttle.verify_token_text(_, given, known) returned outcome {
+      outcome is :valid(_)
+        and given == token
+        and identical(known, if role == :team { @team } else { @stations })
+    }
+  }
+
   tokens = match role {
     :station => @stations
     :team => @team

@@ -14,8 +14,18 @@ import server/saved_state_disk
 import ./access { Credentials }
 import ./commands
 import ./observations
-import ./state { database }
+import ./queries
+import ./state { State, database }
 import ./talk
+
+// Only a station delivers packets, and only the team reads or changes the catalog.
+claim never uses talk.serve_station except [talk.handle_connection]
+claim never uses talk.serve_team except [talk.handle_connection]
+claim never uses State.receive except [talk.serve_station]
+claim never uses State.add_observation except [talk.serve_team]
+claim never uses State.edit_observation except [talk.serve_team]
+claim never uses State.withdraw except [talk.serve_team]
+claim never uses queries.run except [talk.serve_team]
 
 // A doubt is only settled by one of the team's commands.
 claim never uses observations.Observation.trust except [commands.run]

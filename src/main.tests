@@ -573,6 +573,39 @@ test "a client that doesn't begin with a good token for its role is turned away"
   })
 }
 
+test "neither a station nor a stranger can make any of the team's requests" {
+  with_server(() => {
+    expect ask(catalog_line("dunes", 1, 100, 1)) == "OK"
+    expect play("madrid", [packet(1, 100, 0), packet(1, 100, 0, "rival")]) == "OK new=1 disputed=1"
+    request = each(
+      "LIST",
+      "ERASABLE",
+      "PLAN budget=1000 overhead=0",
+      "STATUS dunes",
+      "HOLES dunes",
+      "FETCH dunes from=0",
+      "SET dunes priority=9",
+      "ERASED dunes",
+      "WITHDRAW dunes",
+      "TRUST dunes",
+      "RETRY dunes",
+    )
+    for (client, refusal) in [("madrid", "ERR unknown\n"), ("stranger", "ERR denied\n")] {
+      reply = write_bytes(client, "{request}\n", 1s)
+      expect reply.bytes() == refusal and reply.is_closed()
+    }
+
+    expect ask("LIST") == "OK 1\ndunes disputed priority=1 packets=1 missing=0"
+  })
+}
+
+test "a stranger can't deliver packets" {
+  with_server(() => {
+    expect play("stranger", [packet(1, 100, 0)]) == "ERR denied"
+    expect play("madrid", [packet(1, 100, 0)]) == "OK unmatched=1"
+  })
+}
+
 test "a station can't change the catalog, and the team can't deliver packets" {
   with_server(() => {
     expect send("madrid", catalog_line("dunes", 1, 100, 5)) == "ERR unknown"

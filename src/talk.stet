@@ -4,6 +4,7 @@ import error
 import net
 import server/listener
 import server/rules
+import server/saved_state
 import server/store
 import ./access { Credentials }
 import ./commands
@@ -32,6 +33,11 @@ pub const options: listener.Options = listener.Options {
 }
 
 pub fn handle_connection(edit connection: listener.Connection, credentials: Credentials) {
+  // **Roles.** A client reaches the store only as the role that it has signed in for.
+  claim never uses saved_state.Store except [serve_station, serve_team]
+  claim before serve_station(_, _) { last Credentials.sign_in returned it and it.role == :station }
+  claim before serve_team(_) { last Credentials.sign_in returned it and it.role == :team }
+
   greeting = read_request(edit connection)
   client = {
     (role, token) = protocol.parse_login(greeting)
@@ -78,6 +84,8 @@ pub fn send_goodbye(socket: net.Conn, reason: listener.EndReason) {
 // ## Stations
 
 fn serve_station(edit connection: listener.Connection, station: Str) {
+  claim never uses saved_state.Store except [save_playback]
+
   loop {
     line = read_request(edit connection)
 
