@@ -465,6 +465,24 @@ test "an entry and its packets can arrive at the same time" {
   })
 }
 
+test "an entry can be withdrawn while it's being merged, and packets are arriving" {
+  with_server(() => {
+    expect play("madrid", recorded(1, 100, [0])) == "OK unmatched=1"
+    (added, withdrawn, _) = simulate(
+      only: [],
+      () => tasks.all(
+        () => ask(catalog_line("dunes", 1, 100, 2)),
+        () => send("bo", "WITHDRAW dunes"),
+        () => play("madrid", recorded(1, 100, [1])),
+      ),
+    )
+    expect added == "OK" and withdrawn is "OK" | "ERR missing"
+    expect ask("ERASABLE") == if withdrawn == "OK" { "OK 0" } else { "OK 1\ndunes" }
+    expect ask(catalog_line("dunes", 1, 100, 2)) == "OK"
+    expect ask("ERASABLE") == "OK 1\ndunes"
+  })
+}
+
 test "a merge that a crash interrupts is finished by the next run" {
   with_server(() => {
     expect play("madrid", recorded(1, 100, [0, 1])) == "OK unmatched=2"
@@ -497,6 +515,23 @@ test "only a safe observation can be marked as erased, and its packets are kept"
     cut_power_and_restart()
     expect ask("STATUS dunes") == "OK dunes erased priority=1 packets=1 missing=0"
     expect ask("FETCH dunes from=0") == fetched([(0, packet(1, 100, 0))])
+  })
+}
+
+test "when a rival arrives as the team erases, the reply says which came first" {
+  with_server(() => {
+    expect ask(catalog_line("dunes", 1, 100, 1)) == "OK"
+    expect play("madrid", recorded(1, 100, [0])) == "OK new=1"
+    (reply, receipt) = simulate(
+      only: [],
+      () => tasks.all(
+        () => ask("ERASED dunes"),
+        () => play("madrid", [packet(1, 100, 0, "rival")]),
+      ),
+    )
+    expect receipt == "OK disputed=1" and reply is "OK" | "ERR unsafe"
+    status = if reply == "OK" { "erased" } else { "disputed" }
+    expect ask("STATUS dunes") == "OK dunes {status} priority=1 packets=1 missing=0"
   })
 }
 
@@ -541,6 +576,56 @@ test "whatever fails, what was confirmed or called erasable can be read back" {
     expect was_saved or (receipt != "OK new=1" and erasable != "OK 1\ndunes")
     saved = List.filled_by(if was_saved { 2 } else { 1 }, n => (n, packet(1, 100 + n, n)))
     expect ask("FETCH dunes from=0") == fetched(saved)
+  })
+}
+
+// The server saves this many in two changes.
+test "whatever fails, a long playback that came before its entry is kept if it was confirmed" {
+  with_server(() => {
+    frames = recorded(1, 100, List.filled_by(201, n => n))
+    receipt = simulate(() => play("madrid", frames))
+    cut_power_and_restart()
+    expect ask(catalog_line("dunes", 1, 100, 201)) == "OK"
+
+    if receipt.starts_with("OK") {
+      expect receipt == "OK unmatched=201"
+    } else {
+      expect play("madrid", frames).starts_with("OK")
+    }
+
+    expect ask("ERASABLE") == "OK 1\ndunes"
+    expect ask("FETCH dunes from=0") == fetched(List.filled_by(201, n => (n, frames[n])))
+  })
+}
+
+test "whatever fails, a rival that was saved stops the erasing" {
+  with_server(() => {
+    rival = packet(1, 100, 0, "rival")
+    expect ask(catalog_line("dunes", 1, 100, 1)) == "OK"
+    expect play("madrid", recorded(1, 100, [0])) == "OK new=1"
+    receipt = simulate(() => play("madrid", [rival]))
+    cut_power_and_restart()
+
+    erasable = ask("ERASABLE")
+    was_saved = play("canberra", [rival]) == "OK duplicate=1"
+    expect was_saved or not receipt.starts_with("OK")
+    expect erasable == if was_saved { "OK 0" } else { "OK 1\ndunes" }
+  })
+}
+
+test "the team's commands outlast a power failure" {
+  with_server(() => {
+    expect ask(catalog_line("dunes", 1, 100, 1)) == "OK"
+    expect play("madrid", [packet(1, 100, 0), packet(1, 100, 0, "rival")]) == "OK new=1 disputed=1"
+    (command, status) = each(
+      ("TRUST dunes", "OK dunes erasable priority=1 packets=1 missing=0"),
+      ("RETRY dunes", "OK dunes incomplete priority=1 packets=1 missing=1"),
+      ("SET dunes priority=7", "OK dunes disputed priority=7 packets=1 missing=0"),
+      ("WITHDRAW dunes", "ERR missing"),
+    )
+    expect ask(command) == "OK"
+    cut_power_and_restart()
+    expect ask("STATUS dunes") == status
   })
 }
 

@@ -100,6 +100,9 @@ fn serve_station(edit connection: listener.Connection, station: Str) {
 }
 
 fn save_playback(station: Str, body: [u8]) -> Text {
+  // There's no receipt if a change wasn't saved.
+  claim if succeeds { saved_state.Database.change never failed }
+
   playback = playbacks.decode(body)
   var arrivals = List<Arrival>()
   for batch in playback.intact.chunks(received_per_change) {
