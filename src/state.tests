@@ -46,6 +46,49 @@ test "a merge stops if its observation is withdrawn" {
   expect state.merge_step("dunes", 1) and state.observations.size() == 0
 }
 
+// Delivers packets from a recording that begins at time 1,000, and wraps at 17,384.
+fn deliver_long(edit state: State, first: Int, end: Int) {
+  for number in first..end {
+    stamp = Stamp { instrument: 1, time: 1_000 + number, counter: number % 16_384 }
+    _ = state.receive(packets.decode(packets.encode(stamp, "")) else panic("it was just encoded"))
+  }
+}
+
+test "a wrong wrap time can't complete an observation, even if the team trusts it" {
+  var state = State {}
+  state.add_observation("long", 1, Entry {
+    ..entry,
+    packets: 20_000,
+    start: 1_000,
+    end: 20_999,
+    wraps: [17_484],
+  })
+
+  expect state.merge_step("long", 1)
+  deliver_long(edit state, 100, 20_000)
+  long = state.observation("long")
+  expect long.status() == :disputed and long.has_misfit
+  expect long.missing.has(0) and long.disputed.list() == [99, 100]
+
+  deliver_long(edit state, 0, 100)
+  state.edit_observation("long", observation => observation.trust())
+  expect state.observation("long").status() == :incomplete
+}
+
+// README.md warns of this.
+test "an entry that leaves out a whole wrap is only found out by a packet from that wrap" {
+  var state = State {}
+  state.add_observation("long", 1, Entry { ..entry, packets: 4, start: 1_000, end: 17_387 })
+  expect state.merge_step("long", 1)
+  deliver_long(edit state, 0, 2)
+  deliver_long(edit state, 16_386, 16_388)
+  expect state.observation("long").status() == :erasable
+
+  number = each(2, 9_000, 16_384, 16_385)
+  deliver_long(edit state, number, number + 1)
+  expect state.observation("long").status() == :disputed
+}
+
 // Returns whether the rules allow this edit, starting from an observation that has its first
 // packet.
 fn is_allowed(make_edit: fn(edit State) fails Rejection) -> Bool {
