@@ -188,15 +188,9 @@ proof fn stamps_bound_a_walk(bound: Stamp, id: PacketId) {
 proof fn ids_bound_a_walk(bound: PacketId, id: PacketId) {
   claim if follows(bound, id) or covers(bound, id) { id <= bound }
 
-  ids_follow_in_order(bound, id)
   ids_follow_in_order(id, bound)
-  a_covered_id_does_not_follow(bound, id)
 }
 
 proof fn ids_follow_in_order(bound: PacketId, id: PacketId) {
   claim follows(bound, id) == (id < bound)
-}
-
-proof fn a_covered_id_does_not_follow(bound: PacketId, id: PacketId) {
-  claim if covers(bound, id) { not follows(id, bound) }
 }

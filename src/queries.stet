@@ -144,7 +144,6 @@ fn all_wanted(state: State) -> List<Wanted> {
       is_as_stored(wanted, state) and _rest.rows_left().get(wanted.name) is none
     }
 
-    invariant found.all_distinct(wanted => wanted.name)
     invariant every name: Name {
       if has_a_hole(state, name) and _rest.rows_left().get(name) is none {
         any wanted in found { wanted.name == name }

@@ -194,16 +194,7 @@ pub fn State.receive_all(edit self, batch: [Packet]) -> List<Arrival> {
   claim every packet in batch { @archive.row(packet.id()) is not none }
   claim @keeps_archive_of(old self)
 
-  var arrivals = List<Arrival>()
-  for at, packet in batch {
-    invariant if (old self).is_valid() { @is_valid() and @hides_no_more_than(old self) }
-    invariant every earlier in batch[..at] { @archive.row(earlier.id()) is not none }
-    invariant @keeps_archive_of(old self)
-
-    arrivals.push(@receive(packet))
-  }
-
-  arrivals
+  batch.map(packet => @receive(packet))
 }
 
 pub fn State.receive(edit self, packet: Packet) -> Arrival {
@@ -246,8 +237,6 @@ pub fn State.merge_step(edit self, name: Name, limit: Int) -> Bool {
   :pending(after) = observation.merge else return true
   ids = @archived_during(observation.entry, after, limit)
   for at, id in ids {
-    invariant if (old self).is_valid() { @is_valid() }
-    invariant @hides_no_more_than(old self)
     invariant @observations.row(name) is some(it)
       and identical(it.entry, observation.entry)
       and identical(it.merge, observation.merge)
