@@ -5,8 +5,9 @@ SPEC.md is a brief, so these were decided here. The owner may want them otherwis
 - **What does the recorder's catalog say?** It's taken to give, for each observation, the times of its first and last packets and of each packet at which the counter went back to 0. That tells wraps apart without assuming that an instrument sends at a steady rate.
 - **What does the spacecraft's clock promise?** It's taken never to go back, to stamp at most half a wrap (8,192) of an instrument's packets with one time, and to tick between two observations by one instrument.
 - **What is a budget counted in?** Bytes. Each packet costs the size that the catalog gives for its observation's largest, and each range costs an overhead that the team names.
-- **What if an entry is false?** Its times are taken to be exact, so a first packet, a last one or one at a wrap that has any other time is a misfit. `TRUST` doesn't count a misfit, so such an entry has to be corrected before its observation can be erased. Two consecutive packets whose times are out of order are both disputed.
+- **What if an entry is false?** Its times are taken to be exact, so a first packet, a last one or one at a wrap that has any other time is a misfit. `TRUST` doesn't count a misfit, so such an entry has to be corrected before its observation can be erased. Two consecutive packets whose times are out of order are both disputed. Some false entries can still pass for true ones, as README.md explains.
 - **What if two intact packets disagree?** Both are kept, and the observation isn't safe to erase until the team settles it.
+- **May a station learn anything of the catalog?** Its receipt counts the packets that were new, unmatched or disputed, so it can work out when an instrument has an observation. That's taken not to be reading the catalog.
 
 ## Rules that must always hold
 1. We're never told to erase an observation until every one of its packets has arrived intact.
@@ -25,7 +26,7 @@ SPEC.md is a brief, so these were decided here. The owner may want them otherwis
 - One instrument's observations can't overlap in time, even by a tick, or after one has been erased.
 - Repeating an entry changes nothing, not even its priority. A different entry under the same name is refused.
 - A packet that arrives again with the same bytes never reopens a dispute, unless it fills a hole that `RETRY` opened and is out of order. Withdrawing an entry and adding it again does, and forgets that it was erased.
-- After `RETRY`, the next intact version to arrive is accepted. `RETRY` doesn't clear a misfit, which takes `TRUST` or a corrected entry.
+- After `RETRY`, the next intact version to arrive is accepted, if its time is in order. `RETRY` doesn't clear a misfit, which takes `TRUST` or a corrected entry.
 - A dispute about an erased observation is logged and shown by `HOLES`, but the observation stays erased and can't be retried.
 - A playback that ends inside a frame saves nothing.
 - The server closes a connection after a failed `LOGIN`, an unknown command, a line that's too long or a `PLAYBACK` without a good size, and after an hour's silence once it's signed in.

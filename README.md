@@ -68,17 +68,36 @@ Packets are numbered from 0 within their observation, so a number means the same
 
 An observation can have 1,000,000 packets, and the catalog 100,000 observations. Packets are never deleted, so the data folder only grows.
 
+## If an entry is false
+
+The server only knows of an observation from its entry, so it compares each packet with the entry and with the packets next to it.
+
+- A first packet, a last one or one at a wrap is a misfit unless it has the time that the entry gives. It isn't counted, so the observation can't be completed by it, even after `TRUST`.
+- A wrong wrap time can get packets counted in the wrong wrap. They're disputed once they have a neighbor whose time is out of order, or the real packet arrives. Only those numbers are marked, and `FETCH` gives the misplaced packets until the entry is corrected.
+- Some false entries can't be told from true ones, and their observations do become erasable. One describes just a part of a recording, with the right times for that part. Another leaves out 16,384 consecutive packets, none of which ever arrives.
+- If `size` is too small, the larger packets are misfits, and a replay takes more than `PLAN` says.
+
+To correct an entry, `WITHDRAW` it and send the right one. Its packets are then counted afresh.
+
 ## What's proved
 
-- **Damage is noticed.** A packet is accepted exactly when its kind, length and CRC-32 are right, and its instrument, time and counter are read from the right bits. A CRC-32 misses about one in four billion randomly damaged packets.
-- **Wraps are never confused.** If the catalog entry is true and the clock behaves as NOTES.md says, each recorded packet is given its own number, however unevenly the instrument sends.
-- **Nothing is erasable early.** A new observation is missing all of its packets, and a packet fills only its own hole. An observation is erasable exactly when it's still on the recorder, its early packets have been counted, and nothing is missing or disputed. Finding a packet's observation, counting the early packets and listing the erasable names are only tested.
-- **A replay list fits its budget,** with the overhead of each range.
-- **Priority is respected.** Observations are served in order of priority. If a missing packet is left out, then all that remained for later observations was too little to ask for that packet in a range of its own. For this rule and the last, gathering the observations and printing the list are only tested.
+The numbers are those of the rules in NOTES.md. What's said of every change also covers code that's added later.
 
-Two rules are checked on every change, and nothing is saved if one is broken: a saved packet is never changed or removed, and a hole is only filled by a saved packet with that number.
+- **Damage is noticed.** A packet is accepted exactly when its kind, length and CRC-32 are right, and its instrument, time and counter are read from the right bits. A CRC-32 misses about one in four billion randomly damaged packets. Splitting a playback into packets is only tested.
+- **Nothing is erasable early (1).** `ERASABLE` lists exactly the observations that are still on the recorder, have finished merging, and have nothing missing or in doubt. For each of those, and each that's recorded as erased, the archive holds an intact packet for every number in the entry.
+- **No conflict is hidden (1).** Every change counts each new packet that arrives for an observation, and each early one that its merge passes: the packet fills its hole, or else raises a dispute or a misfit. Consecutive packets whose times are out of order are disputed. Only the team's commands can settle such a doubt. That the right command does so, that a merge finishes and that good packets raise no doubt are only tested.
+- **Wraps are never confused (2).** If the catalog entry is true and the clock behaves as NOTES.md says, each recorded packet is given its own number, however unevenly the instrument sends. Even if it's false, a packet is only counted as the first, the last or one at a wrap if it has the entry's time for that.
+- **Observations are never confused (2).** No change lets one instrument's observations overlap, so no two have a number for the same packet. A packet that arrives for a hole fills it. A true entry with a new name is accepted, if it overlaps no other and the catalog has room.
+- **A replay list fits its budget (3).** The ranges that `PLAN` prints cost what it says, at the catalog's sizes and with the overhead of each, and that's within the budget. They're inside their observations, don't overlap, and each begins and ends with a missing packet.
+- **Priority is respected (4).** `PLAN` goes through every observation that has a hole, in order of priority. If it leaves out a missing packet, then all that remained for later observations was too little to ask for that packet, by a new range or by a longer one.
+- **The archive only grows (5).** No change alters or removes a saved packet, each packet that a change receives is archived, and a playback gets no receipt if one of its changes failed. That all of a playback's packets are passed to those changes, and that they survive crashes and power failures, are only tested.
+- **Roles are kept apart (6).** A client gets a role only by a token from that role's list. Only a station's connection delivers packets, and only the team's runs the queries and commands. Reading the lists from the settings is only tested.
 
-The rest is only tested. That includes signing in, that confirmed packets survive crashes and power failures, stations that deliver at once, the order among equal priorities, and that no other ranges would cover the same holes for less.
+These proofs start from a parsed request and end at the reply's text, so parsing and sending are only tested. They take the word of the toolchain's store and token check. They also start from an empty data folder. Packets that were counted before the server compared their times aren't compared now, unless their entry is withdrawn and sent again.
+
+Two rules are also checked on every change, and nothing is saved if one is broken: a saved packet is never changed or removed, and a hole is only filled by a saved packet with that number.
+
+The rest is only tested. That includes the counts in a receipt, the other queries' replies, clients that act at once, the order among equal priorities, and that no other ranges would cover the same holes for less. src/model.tests compares each command and query with a plain model.
 
 ## Where things are
 
@@ -88,7 +107,7 @@ The rest is only tested. That includes signing in, that confirmed packets surviv
 | catalog | An entry, and which packet a time and a counter stand for |
 | observations | Holes, disputes, and when it's safe to erase |
 | replays | The replay list |
-| state | The stored tables, and their rules |
+| state, promises | The stored tables, their rules, and what's proved of every change to them |
 | protocol, commands, queries, rejection | Requests and replies |
 | main, talk, access | Starting up, connections and signing in |
 | simulator/ | The orbiter and the stations |
