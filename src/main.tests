@@ -152,6 +152,25 @@ test "a rejected entry is told why" {
   })
 }
 
+test "an entry is refused if its packets couldn't all be given their own numbers" {
+  with_server(() => {
+    for numbering in [
+      // More than half a wrap shares a wrap's tick.
+      "packets=20000 size=100 counter=0 start=5 end=5 wraps=5",
+      "packets=10001 size=100 counter=16383 start=4 end=5 wraps=5",
+
+      // One packet has two times.
+      "packets=1 size=100 counter=0 start=5 end=9",
+      "packets=2 size=100 counter=16383 start=5 end=9 wraps=7",
+    ] {
+      expect ask("CATALOG burst priority=1 instrument=1 {numbering}") == "ERR inconsistent"
+    }
+
+    half_a_wrap_each_side = "packets=16384 size=100 counter=8192 start=5 end=5 wraps=5"
+    expect ask("CATALOG burst priority=1 instrument=1 {half_a_wrap_each_side}") == "OK"
+  })
+}
+
 // ## Playbacks
 
 test "overlapping playbacks are saved once, and outlast a power failure" {
