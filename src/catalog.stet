@@ -108,3 +108,20 @@ pub proof fn a_true_entry_is_consistent(entry: Entry, times: [Time]) {
 
   claim entry.is_consistent()
 }
+
+// **An accepted entry can be completed.** It has no hole that no packet could fill.
+pub proof fn each_hole_can_be_filled(entry: Entry, number: PacketNumber, stamp: Stamp) {
+  require entry.is_consistent(), number < entry.packets
+  require stamp.instrument == entry.instrument, stamp.time == entry.nearby_time(number)
+  require stamp.counter == (entry.first_counter + number) % 16_384
+
+  claim entry.number_of(stamp) == number
+}
+
+// A time that the packet with this number could have: that of the nearer end of its wrap.
+spec fn Entry.nearby_time(self, number: PacketNumber) -> Time {
+  if number == 0 { return @start }
+  if number == @packets - 1 { return @end }
+  nearest_wrap = (@first_counter + number + 8_192) / 16_384
+  if nearest_wrap == 0 { @start } else { @wraps.get(nearest_wrap - 1) else @end }
+}
