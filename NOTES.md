@@ -24,6 +24,7 @@ SPEC.md is a brief, so these were decided here. The owner may want them otherwis
 - A replay list doesn't reserve anything. Asking again gives the same list until something changes.
 - A name has 1 to 64 letters, digits, `-`, `_` or `.`.
 - One instrument's observations can't overlap in time, even by a tick, or after one has been erased.
+- An entry that could never be completed is refused as inconsistent. That includes one that gives a packet two times, and one whose `start` or `end` shares a wrap's tick from more than half a wrap away.
 - Repeating an entry changes nothing, not even its priority. A different entry under the same name is refused.
 - A packet that arrives again with the same bytes never reopens a dispute, unless it fills a hole that `RETRY` opened and is out of order. Withdrawing an entry and adding it again does, and forgets that it was erased.
 - After `RETRY`, the next intact version to arrive is accepted, if its time is in order. `RETRY` doesn't clear a misfit, which takes `TRUST` or a corrected entry.

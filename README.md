@@ -87,7 +87,7 @@ The numbers are those of the rules in NOTES.md. What's said of every change also
 - **Nothing is erasable early (1).** `ERASABLE` lists exactly the observations that are still on the recorder, have finished merging, and have nothing missing or in doubt. For each of those, and each that's recorded as erased, the archive holds an intact packet for every number in the entry.
 - **No conflict is hidden (1).** Every change counts each new packet that arrives for an observation, and each early one that its merge passes: the packet fills its hole, or else raises a dispute or a misfit. Consecutive packets whose times are out of order are disputed. Only the team's commands can settle such a doubt. That the right command does so, that a merge finishes and that good packets raise no doubt are only tested.
 - **Wraps are never confused (2).** If the catalog entry is true and the clock behaves as NOTES.md says, each recorded packet is given its own number, however unevenly the instrument sends. Even if it's false, a packet is only counted as the first, the last or one at a wrap if it has the entry's time for that.
-- **Observations are never confused (2).** No change lets one instrument's observations overlap, so no two have a number for the same packet. A packet that arrives for a hole fills it. A true entry with a new name is accepted, if it overlaps no other and the catalog has room.
+- **Observations are never confused (2).** No change lets one instrument's observations overlap, so no two have a number for the same packet. A packet that arrives for a hole fills it. A true entry with a new name is accepted, if it overlaps no other and the catalog has room. An accepted entry has no hole that no packet could fill.
 - **A replay list fits its budget (3).** The ranges that `PLAN` prints cost what it says, at the catalog's sizes and with the overhead of each, and that's within the budget. They're inside their observations, don't overlap, and each begins and ends with a missing packet.
 - **Priority is respected (4).** `PLAN` goes through every observation that has a hole, in order of priority. If it leaves out a missing packet, then all that remained for later observations was too little to ask for that packet, by a new range or by a longer one.
 - **The archive only grows (5).** No change alters or removes a saved packet, each packet that a change receives is archived, and a playback gets no receipt if one of its changes failed. That all of a playback's packets are passed to those changes, and that they survive crashes and power failures, are only tested.

@@ -19,12 +19,20 @@ pub data Entry {
   wraps: List<Time>,  // The time of each packet after the first whose counter is 0.
 }
 
-// Returns whether it lists one time for each wrap of the counter, with all of its times in order.
+// Returns whether it lists one time for each wrap of the counter, with all of its times in order,
+// and its first and last packets would be given their own numbers.
 pub fn Entry.is_consistent(self) -> Bool {
   @start <= @end
     and @wraps.size == (@first_counter + @packets - 1) / wrap_size
     and @wraps.all(time => @start <= time <= @end)
     and every i in 1..@wraps.size { @wraps[i - 1] < @wraps[i] }
+    and @gives_own_number(0, @start)
+    and @gives_own_number(@packets - 1, @end)
+}
+
+fn Entry.gives_own_number(self, number: PacketNumber, time: Time) -> Bool {
+  counter = (@first_counter + number) % wrap_size
+  @number_of(Stamp { instrument: @instrument, time, counter }) == number
 }
 
 // Returns which of this observation's packets has that stamp, or none if none of them could.

@@ -6,7 +6,7 @@ pub type Rejection =
   | args          // It has the wrong number of arguments.
   | bad           // An argument is malformed or out of range.
   | framing       // A playback ends partway through a frame.
-  | inconsistent  // The entry's times are out of order, or it has the wrong number of wraps.
+  | inconsistent  // The entry's times and wraps don't give each of its packets its own number.
   | missing       // There's no such observation.
   | exists        // A different entry already has that name.
   | overlap       // The instrument has another observation at that time.
