@@ -513,6 +513,29 @@ test "a merge that a crash interrupts is finished by the next run" {
   })
 }
 
+// Sends an entry to a slow disk, and makes the request once the entry is saved but not yet merged.
+fn ask_during_merge(entry: Str, request: Str) -> Text {
+  set_disk_fault(:slow(1s))
+  (added, reply) = tasks.all(
+    () => ask(entry),
+    () => {
+      scenarios.wait(1.5s)
+      send("bo", request)
+    },
+  )
+  expect added == "OK"
+  reply
+}
+
+test "a replay list that's made during a merge doesn't ask for packets that have arrived" {
+  with_server(() => {
+    expect ask(catalog_line("crater", 2, 100, 2)) == "OK"
+    expect play("madrid", recorded(1, 100, List.filled_by(2_500, n => n))) == "OK unmatched=2500"
+    entry = catalog_line("dunes", 1, 100, 2_500, priority: 9)
+    expect ask_during_merge(entry, "PLAN budget=200 overhead=0") == "OK 1 cost=200\ncrater 0 2"
+  })
+}
+
 // ## Erasing
 
 test "only a safe observation can be marked as erased, and its packets are kept" {
