@@ -536,6 +536,22 @@ test "a replay list that's made during a merge doesn't ask for packets that have
   })
 }
 
+test "a query that's made during a merge says so, or is answered as it would be afterward" {
+  with_server(() => {
+    query = each(
+      "LIST",
+      "ERASABLE",
+      "PLAN budget=1000 overhead=0",
+      "STATUS dunes",
+      "HOLES dunes",
+      "FETCH dunes from=2498",
+    )
+    expect play("madrid", recorded(1, 100, List.filled_by(2_500, n => n))) == "OK unmatched=2500"
+    reply = ask_during_merge(catalog_line("dunes", 1, 100, 2_502), query)
+    expect reply.contains("dunes merging") or reply == ask(query)
+  })
+}
+
 // ## Erasing
 
 test "only a safe observation can be marked as erased, and its packets are kept" {

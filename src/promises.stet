@@ -109,6 +109,13 @@ spec fn has_reached(merge: Merge, id: PacketId) -> Bool {
   }
 }
 
+// Whether none of that observation's archived packets is still waiting for its merge.
+pub spec fn State.has_counted_archive(self, name: Name) -> Bool {
+  @observations.row(name) is some(it) and every id: PacketId {
+    if @archive.row(id) is not none and spans(it.entry, id) { has_reached(it.merge, id) }
+  }
+}
+
 // Whether that packet's number is disputed, or it has none and the observation has a misfit.
 spec fn State.doubts(self, name: Name, id: PacketId) -> Bool {
   @observations.row(name) is some(it) and match it.place_of(id) {

@@ -95,6 +95,9 @@ fn plan_contact(state: State, overhead: Size, budget: Size) -> List<Replay> {
       and every range in replay.ranges { range.end <= it.entry.packets }
   }
 
+  // No packet that's on Earth is taken for a hole just because it hasn't been counted yet.
+  claim every replay in result { state.has_counted_archive(replay.wanted.name) }
+
   replays.plan(all_wanted(state), overhead, budget)
 }
 
