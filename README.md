@@ -89,7 +89,7 @@ The numbers are those of the rules in NOTES.md. What's said of every change also
 - **Wraps are never confused (2).** If the catalog entry is true and the clock behaves as NOTES.md says, each recorded packet is given its own number, however unevenly the instrument sends. Even if it's false, a packet is only counted as the first, the last or one at a wrap if it has the entry's time for that.
 - **Observations are never confused (2).** No change lets one instrument's observations overlap, so no two have a number for the same packet. A packet that arrives for a hole fills it. A true entry with a new name is accepted, if it overlaps no other and the catalog has room. An accepted entry has no hole that no packet could fill.
 - **A replay list fits its budget (3).** The ranges that `PLAN` prints cost what it says, at the catalog's sizes and with the overhead of each, and that's within the budget. They're inside their observations, don't overlap, and each begins and ends with a missing packet.
-- **Priority is respected (4).** `PLAN` goes through every observation that has a hole, in order of priority. If it leaves out a missing packet, then all that remained for later observations was too little to ask for that packet, by a new range or by a longer one.
+- **Priority is respected (4).** `PLAN` goes through every observation that has finished merging and has a hole, in order of priority. If it leaves out a missing packet, then all that remained for later observations was too little to ask for that packet, by a new range or by a longer one. That it first waits for unfinished merges is only tested.
 - **The archive only grows (5).** No change alters or removes a saved packet, each packet that a change receives is archived, and a playback gets no receipt if one of its changes failed. That all of a playback's packets are passed to those changes, and that they survive crashes and power failures, are only tested.
 - **Roles are kept apart (6).** A client gets a role only by a token from that role's list. Only a station's connection delivers packets, and only the team's runs the queries and commands. Reading the lists from the settings is only tested.
 

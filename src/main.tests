@@ -552,6 +552,17 @@ test "a query that's made during a merge says so, or is answered as it would be 
   })
 }
 
+test "a replay list finishes a merge that the disk stopped" {
+  with_server(() => {
+    expect play("madrid", recorded(1, 100, [0, 1])) == "OK unmatched=2"
+    reply = simulate(only: [:disk_full], () => ask(catalog_line("dunes", 1, 100, 3)))
+    plan = ask("PLAN budget=1000 overhead=0")
+    was_added = ask("STATUS dunes") != "ERR missing"
+    expect was_added or reply != "OK"
+    expect plan == if was_added { "OK 1 cost=100\ndunes 2 1" } else { "OK 0 cost=0" }
+  })
+}
+
 // ## Erasing
 
 test "only a safe observation can be marked as erased, and its packets are kept" {

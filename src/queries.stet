@@ -8,6 +8,20 @@ import ./state { State }
 
 const page_size = 1 << 20  // A FETCH ends with the packet that brings it to this many bytes.
 
+// Returns the merges to finish before a query is run. Until one is done, packets that have arrived
+// look like holes.
+pub fn merges_needed(state: State, query: Query) -> List<Name> {
+  match query {
+    :plan(_, _) => state.names_with(:merging)
+    :holes(name) | :fetch(name, _) => if state.observation(name).status() is :merging {
+      [name]
+    } else {
+      []
+    }
+    :status(_) | :list | :erasable => []
+  }
+}
+
 pub fn run(state: State, query: Query) -> Text {
   // These two replies are made of nothing but what's proved below.
   claim if query is :erasable { succeeds and result == listing(erasable_names(state)) }
@@ -101,8 +115,12 @@ fn plan_contact(state: State, overhead: Size, budget: Size) -> List<Replay> {
   replays.plan(all_wanted(state), overhead, budget)
 }
 
+// An observation's holes aren't known until its merge is done. PLAN waits for the merges that had
+// begun, so it only leaves out an entry that was added while it waited.
 spec fn has_a_hole(state: State, name: Name) -> Bool {
-  state.observations.row(name) is some(it) and it.missing.first_from(0) is not none
+  state.observations.row(name) is some(it)
+    and it.merge is :done
+    and it.missing.first_from(0) is not none
 }
 
 spec fn is_as_stored(wanted: Wanted, state: State) -> Bool {
@@ -160,7 +178,7 @@ fn all_wanted(state: State) -> List<Wanted> {
 }
 
 fn wanted_from(name: Name, observation: Observation) -> Wanted? {
-  if observation.missing.first_from(0) is none { return none }
+  if observation.merge is :pending(_) or observation.missing.first_from(0) is none { return none }
   Wanted {
     name,
     priority: observation.priority,

@@ -132,7 +132,11 @@ fn serve_team(edit connection: listener.Connection) {
 
 fn respond(request: protocol.Request) -> Text {
   match request {
-    :query(query) => store.read_state(database.state(), state => queries.run(state, query))
+    :query(query) => {
+      unmerged = queries.merges_needed(database.state(), query)
+      for name in unmerged { merge(name) }
+      store.read_state(database.state(), state => queries.run(state, query))
+    }
     :command(command) => {
       database.change(rules.no_caller(), (state, _) => commands.run(edit state, command))
       "OK"
@@ -157,8 +161,6 @@ fn merge(name: Name) {
 // Finishes the merges that the last run was stopped in.
 pub fn resume_merges() {
   for name in database.state().names_with(:merging) {
-    merge(name) catch failure {
-      Log.line("can't merge {name}, so send its entry again: {failure}")
-    }
+    merge(name) catch failure { Log.line("can't finish merging {name} for now: {failure}") }
   }
 }
