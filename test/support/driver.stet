@@ -61,18 +61,20 @@ pub fn entry(name: Str, instrument: Int, count: Int, size: Int, start: Int = 0) 
   if wraps.is_empty() { line } else { "{line} wraps={wraps.join(",")}" }
 }
 
-pub fn start_server() -> exec.Child {
+pub fn start_server(memory_limit: Setting? = none) -> exec.Child {
   program = Env.get("PROGRAM") else panic("PROGRAM isn't set")
-  tokens: List<exec.EnvVar> = [
+  var variables: List<exec.EnvVar> = [
     exec.EnvVar { name: "STATION_TOKENS", value: "station:station-0123456789abcdef" },
     exec.EnvVar { name: "TEAM_TOKENS", value: "team:team-0123456789abcdef" },
   ]
+
+  if memory_limit is some(value) { variables.push(exec.EnvVar { name: "STET_MEMORY", value }) }
 
   command = exec.any_program(program, ["--listen", "127.0.0.1:{port()}"])
   :started(server) = exec.start(command, exec.Start {
     output: :pipe,
     error: :inherit,
-    settings: tokens,
+    settings: variables,
   }) else panic("the server didn't start")
 
   if Exec.stream(server, :output)?.next() is none { panic("the server didn't start") }
