@@ -1,10 +1,26 @@
-// Queries a catalog that takes much of the built server's memory.
-import ./support/driver { connect, entry, start_server, stop_server }
+// Fills the built server's memory with entries, and checks that each query is still answered.
+import ./support/driver { Client, connect, entry, start_server, stop_server }
+
+// Returns how many entries were accepted.
+fn fill_memory(edit team: Client) -> Int {
+  for count in 0..2_048 {
+    reply = team.ask(entry("long-{count}", count, 1_000_000, 16))
+    if reply == "ERR down" and count >= 1_000 { return count }
+    if reply != "OK" { panic("entry {count} got {reply}") }
+  }
+
+  panic("the memory never filled")
+}
 
 fn main() {
   server = start_server(memory_limit: "256M")
   var team = connect("team")
-  for i in 0..700 { team.check(entry("long-{i}", i, 1_000_000, 16), "OK") }
+  count = fill_memory(edit team)
+  team.check("LIST", "OK {count}")
+  team.check("ERASABLE", "OK 0")
+  team.check("STATUS long-0", "OK long-0 incomplete priority=1 packets=1000000 missing=1000000")
+  team.check("HOLES long-0", "OK 1")
+  team.check("FETCH long-0 from=0", "OK 0")
   team.check("PLAN budget=1000 overhead=8", "OK 1 cost=1000")
   stop_server(server)
 }

@@ -17,16 +17,21 @@ pub fn connect(role: Str) -> Client {
   client
 }
 
-// Checks the first line of the reply, and reads the rest if it's a listing.
-pub fn Client.check(edit self, request: Str, expected: Str) {
+// Returns the first line of the reply, and reads the rest if it's a listing.
+pub fn Client.ask(edit self, request: Str) -> Text {
   @connection.send("{request}\n")
   reply = @connection.read_line(4_096).utf8_lossy()
-  if reply != expected {
-    panic("{request.first_bytes(40)}: {reply}, and not {expected}")
-  }
-
   if reply.words().get(1)?.to_int() is some(lines) {
     for _ in 0..lines { @connection.skip_line() }
+  }
+
+  reply
+}
+
+pub fn Client.check(edit self, request: Str, expected: Str) {
+  reply = @ask(request)
+  if reply != expected {
+    panic("{request.first_bytes(40)}: {reply}, and not {expected}")
   }
 }
 
