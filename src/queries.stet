@@ -102,17 +102,17 @@ fn plan_contact(state: State, overhead: Size, budget: Size) -> List<Replay> {
   }
 
   claim replays.fits_budget(result, overhead, budget)
-  claim replays.respects_priority(result, overhead, budget)
+  claim replays.respects_priority(state, result, overhead, budget)
   claim every replay in result {
-    replays.asks_for_holes(replay.ranges, replay.wanted.missing)
-      and state.observations.row(replay.wanted.name) is some(it)
+    state.observations.row(replay.wanted.name) is some(it)
+      and replays.asks_for_holes(replay.ranges, it.missing)
       and every range in replay.ranges { range.end <= it.entry.packets }
   }
 
   // No packet that's on Earth is taken for a hole just because it hasn't been counted yet.
   claim every replay in result { state.has_counted_archive(replay.wanted.name) }
 
-  replays.plan(all_wanted(state), overhead, budget)
+  replays.plan(state, all_wanted(state), overhead, budget)
 }
 
 // An observation's holes aren't known until its merge is done. PLAN waits for the merges that had
@@ -125,9 +125,10 @@ spec fn has_a_hole(state: State, name: Name) -> Bool {
 
 spec fn is_as_stored(wanted: Wanted, state: State) -> Bool {
   state.observations.row(wanted.name) is some(it)
+    and it.merge is :done
     and wanted.priority == it.priority
     and wanted.packet_size == it.entry.packet_size
-    and identical(wanted.missing, it.missing)
+    and wanted.missing_count == it.missing.count()
 }
 
 fn range_lines(planned: [Replay]) -> List<Text> {
@@ -183,7 +184,7 @@ fn wanted_from(name: Name, observation: Observation) -> Wanted? {
     name,
     priority: observation.priority,
     packet_size: observation.entry.packet_size,
-    missing: observation.missing,
+    missing_count: observation.missing.count(),
   }
 }
 

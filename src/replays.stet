@@ -2,35 +2,46 @@
 import bitset { BitSet }
 import ./observations { Name, Priority }
 import ./packets { PacketSize }
+import ./state { State }
 
 // The packets numbered from `first` up to, but not including, `end`.
 pub data Range { first: Size, end: Size }
 
-// An observation that has holes.
-pub data Wanted { name: Name, priority: Priority, packet_size: PacketSize, missing: BitSet }
+// An observation that has holes. The holes themselves stay in the state, since a copy of them all
+// would take as much memory as the catalog does.
+pub data Wanted { name: Name, priority: Priority, packet_size: PacketSize, missing_count: Size }
 
 // What to ask for from one observation, which may be nothing.
 pub data Replay { wanted: Wanted, ranges: List<Range>, cost: Size }
 
 // Shares the budget among the observations, most important first. Among equals, the one with the
 // fewest bytes missing goes first, since it frees recorder space soonest.
-pub fn plan(wanted: [Wanted], overhead: Size, budget: Size) -> List<Replay> {
+pub fn plan(state: State, wanted: [Wanted], overhead: Size, budget: Size) -> List<Replay> {
   claim is_permutation(result.map(replay => replay.wanted), wanted)
   claim fits_budget(result, overhead, budget)
-  claim respects_priority(result, overhead, budget)
-  claim every replay in result { asks_for_holes(replay.ranges, replay.wanted.missing) }
+  claim respects_priority(state, result, overhead, budget)
+  claim every replay in result {
+    asks_for_holes(replay.ranges, missing_from(state, replay.wanted.name))
+  }
 
-  in_order = wanted.sorted_by(it => (-it.priority, it.missing.count() * it.packet_size))
+  in_order = wanted.sorted_by(it => (-it.priority, it.missing_count * it.packet_size))
   var replays = List<Replay>(), left = budget
   for at, next in in_order {
     invariant identical(replays.map(replay => replay.wanted), in_order[..at])
 
-    (ranges, cost) = choose_ranges(next.missing, next.packet_size, overhead, left)
+    (ranges, cost) = state.observations.read(
+      next.name,
+      it => choose_ranges(it.missing, next.packet_size, overhead, left),
+    ) else panic("only a stored observation is wanted")
     replays.push(Replay { wanted: next, ranges, cost })
     left -= cost
   }
 
   replays
+}
+
+pub spec fn missing_from(state: State, name: Name) -> BitSet {
+  state.observations.row(name)?.missing else BitSet.new()
 }
 
 // **The budget.** The ranges fit in it, with the overhead of each.
@@ -41,13 +52,13 @@ pub spec fn fits_budget(replays: [Replay], overhead: Int, budget: Int) -> Bool {
 }
 
 // **Priority.** The observations are in order, and each leaves only what it can't use.
-pub spec fn respects_priority(replays: [Replay], overhead: Int, budget: Int) -> Bool {
+pub spec fn respects_priority(state: State, replays: [Replay], overhead: Int, budget: Int) -> Bool {
   (every i in 1..replays.size { replays[i - 1].wanted.priority >= replays[i].wanted.priority })
     and every i, replay in replays {
       has_no_use_for(
         budget - replays[..i + 1].sum(earlier => earlier.cost),
         replay.ranges,
-        replay.wanted.missing,
+        missing_from(state, replay.wanted.name),
         replay.wanted.packet_size,
         overhead,
       )
