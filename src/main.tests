@@ -210,6 +210,25 @@ test "a playback without a good size closes the connection" {
   })
 }
 
+fn bytes_on_disk() -> Int {
+  scenarios.main_host().edit_disk(disk => disk.files.map((_, contents) => contents.size).sum())
+}
+
+// Each of these observations' rows takes 125 KB.
+test "a playback that interleaves instruments doesn't save their observations over and over" {
+  with_server(() => {
+    wraps = List.filled_by(61, i => "{(i + 1) * 16_384}").join(",")
+    for i in 0..20 {
+      expect ask("{catalog_line("long-{i}", i, 0, 1_000_000)} wraps={wraps}") == "OK"
+    }
+
+    before = bytes_on_disk()
+    frames = List.filled_by(1_000, i => packet(i % 20, i / 20, i / 20))
+    expect play("madrid", frames) == "OK new=1000"
+    expect bytes_on_disk() - before < 2 * 20 * 125_000
+  })
+}
+
 // ## Holes
 
 test "an observation is erasable only once its last packet has arrived intact" {
