@@ -1,5 +1,6 @@
 // These tests run the real main on a simulated network, disk and clock.
 import codec
+import random
 import tasks
 import server/scenarios { checkpoint, close, power_loss, set_disk_fault, start, write_bytes }
 import ./packets { Stamp }
@@ -215,15 +216,22 @@ fn bytes_on_disk() -> Int {
 }
 
 // Each of these observations' rows takes 125 KB.
-test "a playback that interleaves instruments doesn't save their observations over and over" {
+test "however a playback mixes its observations, they aren't saved over and over" {
   with_server(() => {
-    wraps = List.filled_by(61, i => "{(i + 1) * 16_384}").join(",")
+    instruments = each(20, 4, 1)
     for i in 0..20 {
-      expect ask("{catalog_line("long-{i}", i, 0, 1_000_000)} wraps={wraps}") == "OK"
+      wraps = List.filled_by(61, wrap => "{i * 1_000_000 + (wrap + 1) * 16_384}").join(",")
+      line = catalog_line("long-{i}", i % instruments, i * 1_000_000, 1_000_000)
+      expect ask("{line} wraps={wraps}") == "OK"
     }
 
+    var frames = List<List<u8>>(), rng = random.new(1)
+    for number in 0..50 {
+      for i in 0..20 { frames += recorded(i % instruments, i * 1_000_000, [number]) }
+    }
+
+    if each(false, true) { rng.shuffle(edit frames) }
     before = bytes_on_disk()
-    frames = List.filled_by(1_000, i => packet(i % 20, i / 20, i / 20))
     expect play("madrid", frames) == "OK new=1000"
     expect bytes_on_disk() - before < 2 * 20 * 125_000
   })
