@@ -30,5 +30,6 @@ SPEC.md is a brief, so these were decided here. The owner may want them otherwis
 - A packet that arrives again with the same bytes never reopens a dispute, unless it fills a hole that `RETRY` opened and is out of order. Withdrawing an entry and adding it again does, and forgets that it was erased.
 - After `RETRY`, the next intact version to arrive is accepted, if its time is in order. `RETRY` doesn't clear a misfit, which takes `TRUST` or a corrected entry.
 - A dispute about an erased observation is logged and shown by `HOLES`, but the observation stays erased and can't be retried.
+- A playback's packets are counted in order of their times, and those with the same time in the order sent. That decides which of two versions in one playback comes first.
 - A playback that ends inside a frame saves nothing.
 - The server closes a connection after a failed `LOGIN`, an unknown command, a line that's too long or a `PLAYBACK` without a good size, and after an hour's silence once it's signed in.

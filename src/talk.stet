@@ -103,7 +103,11 @@ fn save_playback(station: Str, body: [u8]) -> Text {
   // There's no receipt if a change wasn't saved.
   claim if succeeds { saved_state.Database.change never failed }
 
-  playback = playbacks.decode(body)
+  var playback = playbacks.decode(body)
+
+  // Each change saves the whole row of any observation that it edits, so keep their packets
+  // together.
+  playback.intact.sort_by(packet => (packet.stamp.instrument, packet.stamp.time))
   var arrivals = List<Arrival>()
   for batch in playback.intact.chunks(received_per_change) {
     arrivals += database.change(rules.no_caller(), (state, _) => state.receive_all(batch))
