@@ -614,6 +614,20 @@ test "only a safe observation can be marked as erased, and its packets are kept"
   })
 }
 
+test "a dispute about an erased observation is logged, even after another in its playback" {
+  with_server(() => {
+    expect ask(catalog_line("crater", 1, 100, 1)) == "OK"
+    expect ask(catalog_line("dunes", 2, 200, 1)) == "OK"
+    expect play("madrid", [packet(1, 100, 0), packet(2, 200, 0)]) == "OK new=2"
+    expect ask("ERASED dunes") == "OK"
+
+    since = checkpoint()
+    rivals = [packet(1, 100, 0, "rival"), packet(2, 200, 0, "rival")]
+    expect play("canberra", rivals) == "OK disputed=2"
+    expect since.was_logged("disputed packets, first from instrument 2 at time 200")
+  })
+}
+
 test "when a rival arrives as the team erases, the reply says which came first" {
   with_server(() => {
     expect ask(catalog_line("dunes", 1, 100, 1)) == "OK"
