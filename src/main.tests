@@ -723,6 +723,22 @@ test "whatever fails, a rival that was saved stops the erasing" {
   })
 }
 
+test "whatever fails, each observation whose dispute was saved is in the log" {
+  with_server(() => {
+    instruments: List<Int> = [1, 2]
+    for i in instruments { expect ask(catalog_line("dunes-{i}", i, 100, 1)) == "OK" }
+    expect play("madrid", instruments.map(i => packet(i, 100, 0))) == "OK new=2"
+
+    since = checkpoint()
+    _ = simulate(() => play("madrid", instruments.map(i => packet(i, 100, 0, "rival"))))
+    cut_power_and_restart()
+    for i in instruments {
+      was_logged = since.was_logged("disputed packets, first from instrument {i} at time 100")
+      expect was_logged or ask("HOLES dunes-{i}") == "OK 0"
+    }
+  })
+}
+
 test "the team's commands outlast a power failure" {
   with_server(() => {
     expect ask(catalog_line("dunes", 1, 100, 1)) == "OK"
