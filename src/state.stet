@@ -132,7 +132,7 @@ pub fn State.withdraw(edit self, name: Name) {
 
 // Finds an observation that the instrument was making at any time from `start` through `end`. Its
 // observations never overlap, so only the latest to start by `end` has to be tried.
-fn State.observation_during(self, instrument: Instrument, start: Time, end: Time) -> Name? {
+pub fn State.observation_during(self, instrument: Instrument, start: Time, end: Time) -> Name? {
   claim if result is some(name) {
     @observations.row(name) is some(found) and is_during(found.entry, instrument, start, end)
   }

@@ -9,12 +9,12 @@ import server/store
 import ./access { Credentials }
 import ./commands
 import ./observations { Name }
-import ./packets { Stamp }
+import ./packets { Packet, Stamp }
 import ./playbacks { Arrival }
 import ./protocol
 import ./queries
 import ./rejection { Rejection }
-import ./state { database }
+import ./state { State, database }
 
 const max_line_size = 4_096
 
@@ -110,15 +110,32 @@ fn save_playback(station: Str, body: [u8]) -> Text {
   playback.intact.sort_by(packet => (packet.stamp.instrument, packet.stamp.time))
   var arrivals = List<Arrival>()
   for batch in playback.intact.chunks(received_per_change) {
-    arrivals += database.change(rules.no_caller(), (state, _) => state.receive_all(batch))
-  }
-
-  if arrivals.find(:disputed) is some(at) {
-    Stamp { instrument, time, .. } = playback.intact[at].stamp
-    Log.line("{station} sent disputed packets, first from instrument {instrument} at time {time}")
+    arrivals += database.change(rules.no_caller(), (state, _) => {
+      received = state.receive_all(batch)
+      log_disputes(state, station, batch, received)
+      received
+    })
   }
 
   playbacks.receipt(arrivals, playback.damaged)
+}
+
+// Logs each observation's first disputed packet. This is done before they're saved, since the log
+// is the only warning of a dispute about an erased observation, and a repeat doesn't raise it
+// again.
+fn log_disputes(state: State, station: Str, batch: [Packet], arrivals: [Arrival]) {
+  var logged = Set<Name>()
+  for at, packet in batch {
+    if arrivals[at] != :disputed { continue }
+    Stamp { instrument, time, .. } = packet.stamp
+    name = state.observation_during(instrument, time, time)
+      else panic("a disputed packet has an observation")
+    if logged.add(name) {
+      Log.line(
+        "{name}: {station} sent disputed packets, first from instrument {instrument} at time {time}"
+      )
+    }
+  }
 }
 
 // ## The team
