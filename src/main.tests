@@ -689,6 +689,18 @@ test "whatever fails, what was confirmed or called erasable can be read back" {
   })
 }
 
+// A duplicate writes nothing, so its receipt depends on the other station's write.
+test "whatever fails, a packet is kept if either of two racing stations got a receipt" {
+  with_server(() => {
+    frames = recorded(1, 100, [0])
+    receipts = simulate(() => tasks.map(["madrid", "canberra"], station => play(station, frames)))
+    cut_power_and_restart()
+
+    was_saved = play("madrid", frames) == "OK duplicate=1"
+    expect was_saved or not receipts.any(receipt => receipt.starts_with("OK"))
+  })
+}
+
 // The server saves this many in two changes.
 test "whatever fails, a long playback that came before its entry is kept if it was confirmed" {
   with_server(() => {
