@@ -25,7 +25,7 @@ Once the server says that it's listening, the simulator can play the orbiter, th
 
 ## The protocol
 
-A request is one line of words, in the order shown. The reply is `OK …` or `ERR word`, and a listing is `OK n` followed by n lines. src/rejection.stet explains the words. There's also `ERR long` for a line over 4,096 bytes, and `ERR down` if the disk failed or memory or disk is full. After `ERR down` or no reply, a write may or may not have happened. A `CATALOG` or a `PLAYBACK` is always safe to send again.
+A request is one line of words, in the order shown. The reply is `OK …` or `ERR word`, and a listing is `OK n` followed by n lines. src/rejection.stet explains the words. There's also `ERR long` for a line over 4,096 bytes, and `ERR down` if the disk failed or memory or disk is full. A request that itself runs out of memory gets no reply. After `ERR down` or no reply, a write may or may not have happened. A `CATALOG` or a `PLAYBACK` is safe to send again, except that after a `RETRY`, an old playback that's sent again is taken for the replay.
 
 A connection begins with `LOGIN station TOKEN` or `LOGIN team TOKEN`.
 
@@ -66,7 +66,7 @@ Packets are numbered from 0 within their observation, so a number means the same
     OK 1 cost=999376
     dunes 0 974
 
-An observation can have 1,000,000 packets, and the catalog 100,000 observations. Packets are never deleted, so the data folder only grows.
+An observation can have 1,000,000 packets, and the catalog 100,000 observations. Until it's erased, each takes about 125 KB of memory for each million packets. Packets are never deleted, so the data folder only grows.
 
 ## If an entry is false
 
@@ -85,9 +85,9 @@ The numbers are those of the rules in NOTES.md. What's said of every change also
 
 - **Damage is noticed.** A packet is accepted exactly when its kind, length and CRC-32 are right, and its instrument, time and counter are read from the right bits. A CRC-32 misses about one in four billion randomly damaged packets. Splitting a playback into packets is only tested.
 - **Nothing is erasable early (1).** `ERASABLE` lists exactly the observations that are still on the recorder, have finished merging, and have nothing missing or in doubt. For each of those, and each that's recorded as erased, the archive holds an intact packet for every number in the entry.
-- **No conflict is hidden (1).** Every change counts each new packet that arrives for an observation, and each early one that its merge passes: the packet fills its hole, or else raises a dispute or a misfit. Consecutive packets whose times are out of order are disputed. Only the team's commands can settle such a doubt. That the right command does so, that a merge finishes and that good packets raise no doubt are only tested.
+- **No new conflict is hidden (1).** Every change counts each new packet that arrives for an observation, and each early one that its merge passes: the packet fills its hole, or else raises a dispute or a misfit. Consecutive packets whose times are out of order are disputed. Only the team's commands can settle such a doubt, and the same two versions don't raise it again, even after `RETRY`. That the right command settles it, that a merge finishes and that good packets raise no doubt are only tested.
 - **Wraps are never confused (2).** If the catalog entry is true and the clock behaves as NOTES.md says, each recorded packet is given its own number, however unevenly the instrument sends. Even if it's false, a packet is only counted as the first, the last or one at a wrap if it has the entry's time for that.
-- **Observations are never confused (2).** No change lets one instrument's observations overlap, so no two have a number for the same packet. A packet that arrives for a hole fills it. A true entry with a new name is accepted, if it overlaps no other and the catalog has room. An accepted entry has no hole that no packet could fill.
+- **Observations are never confused (2).** No change lets one instrument's observations overlap, so no two have a number for the same packet. A packet that arrives for a hole fills it. A true entry with a new name is accepted, if it overlaps no other and the catalog has room. An entry is only accepted if some packet could fill each of its holes.
 - **A replay list fits its budget (3).** The ranges that `PLAN` prints cost what it says, at the catalog's sizes and with the overhead of each, and that's within the budget. They're inside their observations, don't overlap, and each begins and ends with a missing packet.
 - **Priority is respected (4).** `PLAN` goes through every observation that has finished merging and has a hole, in order of priority. If it leaves out a missing packet, then all that remained for later observations was too little to ask for that packet, by a new range or by a longer one. That it first waits for unfinished merges is only tested.
 - **The archive only grows (5).** No change alters or removes a saved packet, each packet that a change receives is archived, and a playback gets no receipt if one of its changes failed. That all of a playback's packets are passed to those changes, and that they survive crashes and power failures, are only tested.
