@@ -112,4 +112,7 @@ The rest is only tested. That includes the counts in a receipt, the other querie
 | main, talk, access | Starting up, connections and signing in |
 | simulator/ | The orbiter and the stations |
 
-The scripts in test/ run a simulated mission and the largest inputs through the built server.
+The scripts in test/ run a simulated mission, a full catalog and a full memory through the built server. The one for the largest observation and packets can take over a minute, so it's run by hand:
+
+    stet build && stet build slow/largest_observation.stet -o tmp/largest
+    (built=$PWD/tmp && cd "$(mktemp -d)" && PROGRAM=$built/main PORT=7100 "$built/largest")

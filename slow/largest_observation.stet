@@ -1,6 +1,6 @@
 // Runs the largest observation and the largest packets through the built server.
 import exec
-import ./support/driver { Client, connect, entry, packet, start_server, stop_server }
+import /test/support/driver { Client, connect, entry, packet, start_server, stop_server }
 
 const largest = 1_000_000
 
