@@ -2,16 +2,9 @@
 
 ## Open questions
 SPEC.md is a brief, so these were decided here. The owner may want them otherwise.
-- **What does the recorder's catalog say?** It's taken to give, for each observation, the times of its first and last packets and of each packet at which the counter went back to 0. That tells wraps apart without assuming that an instrument sends at a steady rate.
-- **What does the spacecraft's clock promise?** It's taken never to go back, to stamp at most half a wrap (8,192) of an instrument's packets with one time, and to tick between two observations by one instrument. If more than half a wrap on one side of a wrap shares its tick, the observation can't be completed, and unless its entry shows that and is refused, some packets may be counted in the wrong wrap.
-- **What is a budget counted in?** Bytes. Each packet costs the size that the catalog gives for its observation's largest, and each range costs an overhead that the team names.
-- **What if an entry is false?** Its times are taken to be exact, so a first packet, a last one or one at a wrap that has any other time is a misfit. `TRUST` doesn't count a misfit, so such an entry has to be corrected before its observation can be erased. Two consecutive packets whose times are out of order are both disputed. Some false entries can still pass for true ones, as README.md explains.
-- **What if two intact packets disagree?** Both are kept, and the observation isn't safe to erase until the team settles it.
 - **Which version should `RETRY` accept?** It's the next to arrive, even from an old playback that a station sends again. The other version is then only a duplicate, so the observation can become erasable with the wrong one counted. Telling a replay from a repeat would take a time of reception in `PLAYBACK`.
 - **What does `TRUST` vouch for?** Every doubt that the observation has, including one raised since the team last looked. No request shows the version that wasn't counted. It could instead name the packets and versions that it accepts.
 - **Should `PLAN` go on using a `size` that packets have exceeded?** It does, so each contact asks for those packets again and really takes more than its budget, until the entry is corrected. After `TRUST`, nothing shows why. It could instead leave the observation out, or use the largest size seen, but then one stray packet would hold back a replay.
-- **Does any data folder date from before times were compared?** If so, what it had counted may be erasable under a false entry. Counting it afresh at startup would undo the team's `TRUST`s, so that's left to `WITHDRAW`.
-- **May a station learn anything of the catalog?** Its receipt counts the packets that were new, unmatched or disputed, so it can work out when an instrument has an observation. That's taken not to be reading the catalog.
 
 ## Rules that must always hold
 1. We're never told to erase an observation until every one of its packets has arrived intact.
@@ -22,6 +15,9 @@ SPEC.md is a brief, so these were decided here. The owner may want them otherwis
 6. Only a station can deliver packets, and only the team can read or change the catalog.
 
 ## Other rules
+- The spacecraft's clock is taken never to go back, to stamp at most half a wrap (8,192) of an instrument's packets with one time, and to tick between two observations by one instrument. If more than half a wrap on one side of a wrap shares its tick, the observation can't be completed, and unless its entry shows that and is refused, some packets may be counted in the wrong wrap.
+- Two intact packets that disagree are both kept. Two consecutive packets whose times are out of order are both disputed.
+- A station can work out from its receipts when an instrument has an observation. That doesn't count as reading the catalog.
 - Among equal priorities, the observation with the fewest bytes missing is replayed first, and then by name.
 - An observation's holes are asked for from its first packet on, and the last range is cut short to fit. Room that's too small for its next packet goes to later observations.
 - Two holes share a range if replaying the packets between them costs no more than another range would.
