@@ -48,6 +48,7 @@ A station sends `PLAYBACK n`, followed by n bytes of frames, up to 1 MiB. A fram
 | `STATUS name`, `LIST` | Describe one observation or all. Each is `merging`, `incomplete`, `disputed`, `erasable` or `erased`. |
 | `HOLES name` | Lists `missing first count` and `disputed first count`, and `misfit` if a packet didn't fit the entry. |
 | `FETCH name from=K` | Lists the packets that have arrived, from K on, as `number base64`. A reply holds about 1 MiB of packets, so ask again until one is empty. |
+| `VERSIONS name packet=K` | Lists each saved packet that fits the entry as number K, as `digest counted base64` or `digest other base64`, in order of digest. The digest is the whole packet's SHA-256, in lowercase hex. A missing packet has no counted version. |
 | `SET name priority=P` | Changes a priority. |
 | `TRUST name` | Ends a dispute, by accepting the entry and the version of each packet that was counted first. |
 | `RETRY name` | Turns the disputed packets back into holes. |

@@ -63,6 +63,16 @@ pub spec fn Entry.fits(self, id: PacketId, number: Int) -> Bool {
   id.1 <= @packet_size and @number_of(id.0) is some(own) and own == number
 }
 
+// Returns the first and last times of the wrap that a packet with this number is in.
+pub fn Entry.times_for(self, number: PacketNumber) -> (Time, Time) {
+  claim every stamp: Stamp {
+    if @number_of(stamp) == number { result.0 <= stamp.time <= result.1 }
+  }
+
+  wrap = (@first_counter + number) / wrap_size
+  (@wraps.get(wrap - 1) else @start, @wraps.get(wrap) else @end)
+}
+
 // Returns false if the entry gives some other time for that packet.
 fn Entry.allows_time(self, number: PacketNumber, time: Time) -> Bool {
   if number == 0 and time != @start { return false }

@@ -1,6 +1,7 @@
 // These tests run the real main on a simulated network, disk and clock.
 import codec
 import random
+import sha256
 import tasks
 import server/scenarios { checkpoint, close, power_loss, set_disk_fault, start, write_bytes }
 import ./packets { Stamp }
@@ -122,7 +123,7 @@ test "when two clients catalog the same time at once, only one succeeds" {
 
 test "a rejected entry is told why" {
   with_server(() => {
-    good = "CATALOG a priority=1 instrument=2 packets=16386 size=16 counter=16383 start=5 end=9 wraps=5,9"
+    valid = "CATALOG a priority=1 instrument=2 packets=16386 size=16 counter=16383 start=5 end=9 wraps=5,9"
     for (part, replacement, reason) in [
       (" end=9 wraps=5,9", "", "args"),
       ("5,9", "5,9 more", "args"),
@@ -145,11 +146,11 @@ test "a rejected entry is told why" {
       ("5,9", "5,10", "inconsistent"),
       ("5,9", "7,7", "inconsistent"),
     ] {
-      expect ask(good.replace(part, replacement)) == "ERR {reason}"
+      expect ask(valid.replace(part, replacement)) == "ERR {reason}"
     }
 
     expect ask(catalog_line("b", 1, 9, 1).replace("end=9", "end=8")) == "ERR inconsistent"
-    expect ask(good) == "OK"
+    expect ask(valid) == "OK"
   })
 }
 
@@ -401,6 +402,75 @@ test "trust doesn't make up for a missing packet" {
   })
 }
 
+// ## Versions
+
+fn catalog_a(packets: Int = 3) {
+  expect ask(catalog_line("a", 1, 10, packets, priority: 9)) == "OK"
+}
+
+// Two versions of one of a's packets.
+fn good(number: Int) -> List<u8> { packet(1, 10 + number, number, "good") }
+fn bad(number: Int) -> List<u8> { packet(1, 10 + number, number, "bad") }
+
+fn digest(bytes: [u8]) -> Text { codec.hex(sha256.sha256(bytes)) }
+
+// The reply to a VERSIONS that finds these packets, each with its label.
+fn versions_reply(found: [(Str, List<u8>)]) -> Text {
+  lines = found.map(((label, bytes)) => "\n{digest(bytes)} {label} {codec.base64(bytes)}")
+  "OK {found.size}{lines.sorted().join("")}"
+}
+
+test "a packet's versions are listed in order of digest" {
+  with_server(() => {
+    catalog_a()
+    expect ask("VERSIONS a packet=1") == "OK 0"
+    expect play("madrid", [good(0), good(1), good(2)]) == "OK new=3"
+    expect play("madrid", [bad(1)]) == "OK disputed=1"
+    expect ask("VERSIONS a packet=1") == """
+      OK 2
+      103e2c5b5075f222d2e600f0bd0bc5445715ac60f7043ee1a4e99039b6288217 counted CAHAAQANAAAAAAALZ29vZMiLI/w=
+      6673aacc4e7e4ffe0b8e8f6fc0b00c4a497d4d6441d37be8140effa07451a46b other CAHAAQAMAAAAAAALYmFks0BRow==
+      """
+  })
+}
+
+test "a packet's versions can have any time in its wrap, but none is from another wrap" {
+  with_server(() => {
+    entry = "instrument=1 packets=40000 size=100 counter=0 start=10 end=90 wraps=30,60"
+    expect ask("CATALOG long priority=1 {entry}") == "OK"
+    for counter in [5, 9_000] {
+      _ = play("madrid", [9, 10, 29, 30, 31, 59, 60, 61, 90, 91].map(at => packet(1, at, counter)))
+    }
+
+    (number, times) = each<(Int, List<Int>)>(
+      (5, [10, 29]),
+      (9_000, [10, 29, 30]),
+      (16_389, [30, 31, 59]),
+      (25_384, [31, 59, 60]),
+      (32_773, [60, 61, 90]),
+    )
+    expect ask("VERSIONS long packet={number}") == versions_reply(
+      times.map(
+        time => (
+          if time == times[0] { "counted" } else { "other" },
+          packet(1, time, number % 16_384),
+        )
+      )
+    )
+  })
+}
+
+test "a rejected request for versions is told why" {
+  with_server(() => {
+    catalog_a()
+    expect ask("VERSIONS b packet=0") == "ERR missing"
+    expect ask("VERSIONS a") == "ERR args"
+    for word in ["packet=3", "packet=-1", "packet=1000000", "packet=", "from=1"] {
+      expect ask("VERSIONS a {word}") == "ERR bad"
+    }
+  })
+}
+
 // ## False entries
 
 test "packets that don't have the entry's first and last times can't complete it" {
@@ -572,6 +642,7 @@ test "a query that's made during a merge says so, or is answered as it would be 
       "STATUS dunes",
       "HOLES dunes",
       "FETCH dunes from=2498",
+      "VERSIONS dunes packet=2499",
     )
     expect play("madrid", recorded(1, 100, List.filled_by(2_500, n => n))) == "OK unmatched=2500"
     reply = ask_during_merge(catalog_line("dunes", 1, 100, 2_502), query)
@@ -807,6 +878,7 @@ test "neither a station nor a stranger can make any of the team's requests" {
       "STATUS dunes",
       "HOLES dunes",
       "FETCH dunes from=0",
+      "VERSIONS dunes packet=0",
       "SET dunes priority=9",
       "ERASED dunes",
       "WITHDRAW dunes",

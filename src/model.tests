@@ -1,6 +1,7 @@
 // Runs generated requests on the accounting and on a plain model, which knows which packet was
 // really sent and so never has to work that out from a counter.
 import codec
+import sha256
 import ./commands
 import ./packets { Stamp }
 import ./playbacks { Arrival }
@@ -67,6 +68,10 @@ fn Recording.packet(self, number: Int, version: Version) -> List<u8> {
   }
 
   packets.encode(@stamp(number, version), data)
+}
+
+fn Recording.digest(self, number: Int, version: Version) -> Text {
+  codec.hex(sha256.sha256(@packet(number, version)))
 }
 
 // ## The model
@@ -205,6 +210,20 @@ fn Account.fetched(self, first: Int) -> Text {
   listing(numbers.map(n => "{n} {codec.base64(@recording.packet(n, @counted[n]))}"))
 }
 
+fn Model.has_version(self, recording: Recording, number: Int, version: Version) -> Bool {
+  @sent.has((recording, number, version)) and recording.fits(number, version)
+}
+
+fn Model.versions(self, account: Account, number: Int) -> Text {
+  it = account.recording
+  lines = Version.all.filter(version => @has_version(it, number, version)).map(version => {
+    label = if account.counted.get(number) == version { "counted" } else { "other" }
+    "{it.digest(number, version)} {label} {codec.base64(it.packet(number, version))}"
+  })
+
+  listing(lines.sorted())
+}
+
 // Tries one more missing packet at a time, and prices the whole request afresh.
 fn Account.replay(self, overhead: Int, budget: Int) -> (List<(Int, Int)>, Int) {
   var asked = List<Int>(), best = (List<(Int, Int)>(), 0)
@@ -310,6 +329,11 @@ fn compare_queries(edit state: State, model: Model, budget: Int, overhead: Int) 
     expect ask(edit state, "HOLES {it.name}") == account.holes()
     first = budget % 3
     expect ask(edit state, "FETCH {it.name} from={first}") == account.fetched(first)
+    for pick in 0..min(6, it.packets) {
+      number = it.number_for(pick)
+      expect ask(edit state, "VERSIONS {it.name} packet={number}")
+        == model.versions(account, number)
+    }
   }
 }
 

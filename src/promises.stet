@@ -58,6 +58,11 @@ spec fn State.keeps_archive_of(self, before: State) -> Bool {
   }
 }
 
+// Whether that packet is in the archive, and fits the observation's entry as that number.
+spec fn State.has_version(self, name: Name, number: PacketNumber, id: PacketId) -> Bool {
+  @archive.row(id) is not none and @observations.row(name) is some(it) and it.entry.fits(id, number)
+}
+
 // Whether the packet that's counted under that number is in the archive, and has that number.
 spec fn State.has_own_packet(self, name: Name, entry: Entry, number: PacketNumber) -> Bool {
   @placed.row((name, number)) is some(placed)

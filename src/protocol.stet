@@ -1,6 +1,6 @@
 // Parses a line into a request. README.md lists the commands.
 import ./access { Role }
-import ./catalog { Entry, PacketCount }
+import ./catalog { Entry, PacketCount, PacketNumber }
 import ./observations { Name, Priority }
 import ./packets { Counter, Instrument, PacketSize, Time }
 import ./playbacks { PlaybackSize }
@@ -18,6 +18,7 @@ pub type Query =
   | erasable
   | plan(budget: Size, overhead: Size)
   | fetch(name: Name, first: Size)
+  | versions(name: Name, number: PacketNumber)
 
 pub type Command =
   | set_priority(name: Name, priority: Priority)
@@ -57,6 +58,7 @@ pub fn parse(line: [u8]) -> Request {
     ["PLAN", budget, overhead] =>
       :query(:plan(size_of("budget", budget), size_of("overhead", overhead)))
     ["FETCH", name, first] => :query(:fetch(parse_name(name), size_of("from", first)))
+    ["VERSIONS", name, number] => :query(:versions(parse_name(name), parse_packet_number(number)))
     ["SET", name, priority] => :command(:set_priority(parse_name(name), parse_priority(priority)))
     ["ERASED", name] => :command(:erased(parse_name(name)))
     ["WITHDRAW", name] => :command(:withdraw(parse_name(name)))
@@ -69,7 +71,7 @@ pub fn parse(line: [u8]) -> Request {
 
 fn is_command(word: Str) -> Bool {
   word is "CATALOG" | "STATUS" | "LIST" | "HOLES" | "ERASABLE" | "PLAN" | "FETCH" | "SET" | "ERASED"
-    | "WITHDRAW" | "TRUST" | "RETRY"
+    | "WITHDRAW" | "TRUST" | "RETRY" | "VERSIONS"
 }
 
 fn parse_entry(words: [Str]) -> Entry {
@@ -113,4 +115,8 @@ fn parse_name(word: Str) -> Name { Name.of(word) else fail Rejection.bad }
 
 fn parse_priority(word: Str) -> Priority {
   Priority.of(number_of("priority", word)) else fail Rejection.bad
+}
+
+fn parse_packet_number(word: Str) -> PacketNumber {
+  PacketNumber.of(number_of("packet", word)) else fail Rejection.bad
 }

@@ -1,6 +1,7 @@
 // The team's commands that only read. Each returns its reply.
 import bitset { BitSet }
 import codec
+import ./catalog { PacketNumber }
 import ./observations { Name, Observation }
 import ./protocol { Query }
 import ./replays { Replay, Wanted }
@@ -13,7 +14,8 @@ const page_size = 1 << 20  // A FETCH ends with the packet that brings it to thi
 pub fn merges_needed(state: State, query: Query) -> List<Name> {
   match query {
     :plan(_, _) => state.names_with(:merging)
-    :holes(name) | :fetch(name, _) => if state.observation(name).status() is :merging {
+    :holes(name) | :fetch(name, _) | :versions(name, _) => if state.observation(name).status()
+        is :merging {
       [name]
     } else {
       []
@@ -37,6 +39,7 @@ pub fn run(state: State, query: Query) -> Text {
     :erasable => listing(erasable_names(state))
     :plan(budget, overhead) => replay_list(state, overhead, budget)
     :fetch(name, first) => listing(page_of_packets(state, name, first))
+    :versions(name, number) => listing(version_lines(state, name, number))
   }
 }
 
@@ -202,4 +205,12 @@ fn page_of_packets(state: State, name: Name, first: Int) -> List<Text> {
   }
 
   lines
+}
+
+fn version_lines(state: State, name: Name, number: PacketNumber) -> List<Text> {
+  counted = state.counted(name, number)
+  state.versions(name, number).sorted_by(id => id.2).map(id => {
+    label = if counted == id { "counted" } else { "other" }
+    "{codec.hex(id.2)} {label} {codec.base64(state.archived_bytes(id))}"
+  })
 }

@@ -317,7 +317,11 @@ pub fn State.packet_bytes(self, name: Name, number: PacketNumber) -> List<u8> {
   }
 
   placed = @placed.get((name, number)) else panic("a hole is placed as it's filled")
-  archived = @archive.get(placed.id) else panic("a packet is archived before it's placed")
+  @archived_bytes(placed.id)
+}
+
+pub fn State.archived_bytes(self, id: PacketId) -> List<u8> {
+  archived = @archive.get(id) else panic("the id came from the archive, which only grows")
   archived.bytes
 }
 
@@ -362,8 +366,8 @@ fn State.record(edit self, name: Name, id: PacketId, place: Place) -> Arrival {
   }
 
   // The clock never goes back. If it seems to, the entry may have put a packet in the wrong wrap.
-  is_too_early = @time_of(name, number - 1) is some(previous) and id.0.time < previous
-  is_too_late = @time_of(name, number + 1) is some(next) and id.0.time > next
+  is_too_early = @counted(name, number - 1) is some(previous) and id.0.time < previous.0.time
+  is_too_late = @counted(name, number + 1) is some(next) and id.0.time > next.0.time
   @placed.put((name, number), Placed { id })
   _ = @observations.update(name, observation => {
     observation.record(id)
@@ -378,10 +382,10 @@ fn State.record(edit self, name: Name, id: PacketId, place: Place) -> Arrival {
   if is_too_early or is_too_late { :disputed } else { :new }
 }
 
-// Returns the time of the packet that was counted under that number, if one has arrived.
-fn State.time_of(self, name: Name, number: Int) -> Time? {
+// Returns the packet that's counted under that number, if one has arrived.
+pub fn State.counted(self, name: Name, number: Int) -> PacketId? {
   claim if @observations.row(name) is some(it) and it.has_arrived(number) {
-    @placed.row((name, number)) is some(placed) and result == placed.id.0.time
+    @placed.row((name, number)) is some(placed) and result == placed.id
   } else {
     result is none
   }
@@ -391,5 +395,42 @@ fn State.time_of(self, name: Name, number: Int) -> Time? {
   }
 
   placed = @placed.get((name, number)) else panic("a hole is placed as it's filled")
-  placed.id.0.time
+  placed.id
+}
+
+// ## Versions
+
+pub fn State.versions(self, name: Name, number: PacketNumber) -> List<PacketId> {
+  // **Versions.** They're exactly the saved packets that fit the entry as that number.
+  claim succeeds == (@observations.row(name) is some(it) and number < it.entry.packets)
+  claim if succeeds {
+    every id: PacketId { result.has(id) == @has_version(name, number, id) }
+  }
+
+  entry = @observation(name).entry
+  if number >= entry.packets { fail Rejection.bad }
+
+  // The archive is in order of time, and a version may have any time in its wrap.
+  (start, end) = entry.times_for(number)
+  first = Stamp { instrument: entry.instrument, time: start, counter: 0 }
+  last = Stamp { instrument: entry.instrument, time: end, counter: packets.wrap_size - 1 }
+  walk = @archive.all().from(first).through(last)
+  prove every id: PacketId {
+    if @has_version(name, number, id) { walk.plan.rows.get(id) is not none }
+  } by {
+    stamps_bound_a_walk(first, id)
+    stamps_bound_a_walk(last, id)
+  }
+
+  var found = List<PacketId>()
+  for row in walk {
+    invariant every id: PacketId {
+      found.has(id) == (@has_version(name, number, id) and _rest.rows_left().get(id) is none)
+    }
+
+    id = row.key()
+    if id.1 <= entry.packet_size and entry.number_of(id.0) == number { found.push(id) }
+  }
+
+  found
 }
