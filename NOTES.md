@@ -21,9 +21,10 @@ SPEC.md is a brief, so these were decided here. The owner may want them otherwis
 - Among equal priorities, the observation with the fewest bytes missing is replayed first, and then by name.
 - An observation's holes are asked for from its first packet on, and the last range is cut short to fit. Room that's too small for its next packet goes to later observations.
 - Two holes share a range if replaying the packets between them costs no more than another range would.
-- `PLAN`, `HOLES`, `FETCH` and `VERSIONS` first finish any merge that they depend on, so they may wait, or get `ERR down` if it can't be saved. An entry that's added during that wait may be left for the next `PLAN`.
+- `PLAN`, `HOLES`, `FETCH`, `VERSIONS` and a `TRUST` of one packet first finish any merge that they depend on, so they may wait, or get `ERR down` if it can't be saved. An entry that's added during that wait may be left for the next `PLAN`.
 - A replay list doesn't reserve anything. Asking again gives the same list until something changes.
 - A name has 1 to 64 letters, digits, `-`, `_` or `.`.
+- A `packet` that's outside its observation is `ERR bad`, and so is a `version` that isn't 64 lowercase hex digits.
 - One instrument's observations can't overlap in time, even by a tick, or after one has been erased.
 - An entry that could never be completed is refused as inconsistent. That includes one that gives a packet two times, and one whose `start` or `end` shares a wrap's tick from more than half a wrap away.
 - Repeating an entry changes nothing, not even its priority. A different entry under the same name is refused.

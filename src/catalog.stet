@@ -63,6 +63,11 @@ pub spec fn Entry.fits(self, id: PacketId, number: Int) -> Bool {
   id.1 <= @packet_size and @number_of(id.0) is some(own) and own == number
 }
 
+pub fn Entry.accepts_as(self, id: PacketId, number: PacketNumber) -> Bool {
+  (stamp, size, _) = id
+  size <= @packet_size and @number_of(stamp) == number
+}
+
 // Returns the first and last times of the wrap that a packet with this number is in.
 pub fn Entry.times_for(self, number: PacketNumber) -> (Time, Time) {
   claim every stamp: Stamp {

@@ -25,11 +25,14 @@ claim never uses State.receive except [talk.serve_station]
 claim never uses State.add_observation except [talk.serve_team]
 claim never uses State.edit_observation except [talk.serve_team]
 claim never uses State.withdraw except [talk.serve_team]
+claim never uses talk.trust_version except [talk.serve_team]
 claim never uses queries.run except [talk.serve_team]
 
 // A doubt is only settled by one of the team's commands.
 claim never uses observations.Observation.trust except [commands.run]
 claim never uses observations.Observation.retry except [commands.run]
+claim never uses observations.Observation.settle except [State.trust_version]
+claim never uses State.trust_version except [talk.trust_version]
 
 data Options is cli.Cli {
   listen: net.Address,  // where the stations and the team connect

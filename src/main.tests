@@ -471,6 +471,109 @@ test "a rejected request for versions is told why" {
   })
 }
 
+fn trust_line(name: Str, number: Int, version: [u8]) -> Text {
+  "TRUST {name} packet={number} version={digest(version)}"
+}
+
+test "the version that the team chooses is counted, and the other is kept" {
+  with_server(() => {
+    catalog_a()
+    expect play("madrid", [good(0), good(1), good(2)]) == "OK new=3"
+    expect play("madrid", [bad(1)]) == "OK disputed=1"
+    expect ask(trust_line("a", 1, bad(1))) == "OK"
+    expect ask("ERASABLE") == "OK 1\na"
+    chosen = fetched([(0, good(0)), (1, bad(1)), (2, good(2))])
+    expect ask("FETCH a from=0") == chosen
+
+    expect ask(trust_line("a", 1, bad(1))) == "OK"
+    expect ask(trust_line("a", 1, good(1))) == "ERR undisputed"
+    expect ask(trust_line("a", 1, good(2))) == "ERR version"
+    expect ask(trust_line("a", 3, bad(1))) == "ERR bad"
+    expect play("madrid", [good(1)]) == "OK duplicate=1"
+    expect ask("ERASABLE") == "OK 1\na"
+    expect ask("FETCH a from=0") == chosen
+    expect ask("VERSIONS a packet=1") == versions_reply([("counted", bad(1)), ("other", good(1))])
+  })
+}
+
+test "a chosen version disputes the neighbor that it's out of order with" {
+  with_server(() => {
+    (number, time, neighbor) = each((1, 13, 2), (2, 10, 1))
+    chosen = packet(1, time, number, "good")
+    catalog_a(packets: 4)
+    expect play("madrid", [good(0), good(1), good(2), good(3)]) == "OK new=4"
+    expect play("madrid", [chosen]) == "OK disputed=1"
+    expect ask("VERSIONS a packet={number}")
+      == versions_reply([("counted", good(number)), ("other", chosen)])
+
+    since = checkpoint()
+    expect ask(trust_line("a", number, chosen)) == "OK"
+    expect ask("HOLES a") == "OK 1\ndisputed {neighbor} 1"
+    expect since.was_logged("a neighbor of packet {number} is disputed")
+
+    // The neighbor's version doesn't change, so the dispute isn't passed back.
+    expect ask(trust_line("a", neighbor, good(neighbor))) == "OK"
+    expect ask("ERASABLE") == "OK 1\na"
+  })
+}
+
+test "a version can be chosen after its observation has been erased" {
+  with_server(() => {
+    catalog_a()
+    expect play("madrid", [good(0), bad(1), good(2)]) == "OK new=3"
+    expect ask("ERASED a") == "OK"
+    expect play("madrid", [good(1)]) == "OK disputed=1"
+    expect ask(trust_line("a", 1, good(1))) == "OK"
+    expect ask("HOLES a") == "OK 0"
+    expect ask("FETCH a from=1") == fetched([(1, good(1)), (2, good(2))])
+    expect ask("STATUS a") == "OK a erased priority=9 packets=3 missing=0"
+  })
+}
+
+test "a rejected choice is told why, and settles nothing" {
+  with_server(() => {
+    misfits = [packet(1, 10, 0, "x".repeat(85)), packet(1, 11, 0)]
+    catalog_a()
+    expect play("madrid", [good(0), bad(0), misfits[0], misfits[1]]) == "OK new=1 disputed=3"
+    for misfit in misfits { expect ask(trust_line("a", 0, misfit)) == "ERR version" }
+    expect ask(trust_line("a", 1, good(1))) == "ERR version"
+    expect ask(trust_line("b", 0, good(0))) == "ERR missing"
+    expect ask("TRUST a packet=0") == "ERR args"
+
+    hex = digest(good(0))
+    malformed: List<Text> = ["", hex[2..], "{hex}00", "g{hex[1..]}", hex.upper_ascii()]
+    for word in malformed { expect ask("TRUST a packet=0 version={word}") == "ERR bad" }
+    expect ask("HOLES a") == "OK 3\nmissing 1 2\ndisputed 0 1\nmisfit"
+  })
+}
+
+test "a choice that's made during a merge waits for the dispute to be found" {
+  with_server(() => {
+    rival = packet(1, 2_599, 2_499, "rival")
+    frames = recorded(1, 100, List.filled_by(2_500, n => n)) + [rival]
+    expect play("madrid", frames) == "OK unmatched=2501"
+    entry = catalog_line("dunes", 1, 100, 2_500)
+    expect ask_during_merge(entry, trust_line("dunes", 2_499, rival)) == "OK"
+    expect ask("ERASABLE") == "OK 1\ndunes"
+    expect ask("FETCH dunes from=2499") == fetched([(2_499, rival)])
+  })
+}
+
+test "when two clients choose different versions at once, only one succeeds" {
+  with_server(() => {
+    catalog_a(packets: 1)
+    expect play("madrid", [good(0), bad(0)]) == "OK new=1 disputed=1"
+    choices = [("ann", good(0)), ("bo", bad(0))]
+    replies = simulate(
+      only: [],
+      () => tasks.map(choices, ((client, version)) => send(client, trust_line("a", 0, version))),
+    )
+    expect replies.sorted() == ["ERR undisputed", "OK"]
+    chosen = if replies[0] == "OK" { good(0) } else { bad(0) }
+    expect ask("FETCH a from=0") == fetched([(0, chosen)])
+  })
+}
+
 // ## False entries
 
 test "packets that don't have the entry's first and last times can't complete it" {
@@ -822,6 +925,19 @@ test "whatever fails, each observation whose dispute was saved is in the log" {
   })
 }
 
+test "whatever fails, a packet is only settled with the version that was chosen" {
+  with_server(() => {
+    catalog_a(packets: 1)
+    expect play("madrid", [bad(0), good(0)]) == "OK new=1 disputed=1"
+    reply = simulate(() => ask(trust_line("a", 0, good(0))))
+    cut_power_and_restart()
+
+    was_saved = ask("ERASABLE") == "OK 1\na"
+    expect was_saved or reply != "OK"
+    expect ask("FETCH a from=0") == fetched([(0, if was_saved { good(0) } else { bad(0) })])
+  })
+}
+
 test "the team's commands outlast a power failure" {
   with_server(() => {
     expect ask(catalog_line("dunes", 1, 100, 1)) == "OK"
@@ -883,6 +999,7 @@ test "neither a station nor a stranger can make any of the team's requests" {
       "ERASED dunes",
       "WITHDRAW dunes",
       "TRUST dunes",
+      trust_line("dunes", 0, packet(1, 100, 0)),
       "RETRY dunes",
     )
     for (client, refusal) in [("madrid", "ERR unknown\n"), ("stranger", "ERR denied\n")] {

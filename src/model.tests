@@ -32,6 +32,7 @@ type Step =
   | deliver(Recording, Pick, Version)
   | deliver_first_five(Recording)
   | trust(Recording)
+  | choose(Recording, Pick, Version)
   | retry(Recording)
   | erased(Recording)
   | set_priority(Recording, Priority)
@@ -103,13 +104,17 @@ fn Account.count(edit self, number: Int, version: Version) -> Arrival {
   }
 
   @counted[number] = version
-  clashes = @counted.keys().filter(
-    other => (other - number).abs() == 1
-      and @time_of(min(number, other)) > @time_of(max(number, other))
-  )
+  clashes = @clashes_with(number)
   if clashes.is_empty() { return :new }
   @disputed.extend(clashes + [number])
   :disputed
+}
+
+fn Account.clashes_with(self, number: Int) -> List<Int> {
+  @counted.keys().filter(
+    other => (other - number).abs() == 1
+      and @time_of(min(number, other)) > @time_of(max(number, other))
+  )
 }
 
 fn Account.time_of(self, number: Int) -> Int { @recording.stamp(number, @counted[number]).time }
@@ -141,6 +146,18 @@ fn Model.command(edit self, recording: Recording, apply: fn(edit Account) -> Tex
 fn Account.trust(edit self) -> Text {
   @disputed = Set()
   @has_misfit = false
+  "OK"
+}
+
+fn Account.choose(edit self, number: Int, version: Version) -> Text {
+  was_counted = @counted.get(number) == version
+  if not @disputed.has(number) {
+    return if was_counted { "OK" } else { "ERR undisputed" }
+  }
+
+  @counted[number] = version
+  @disputed.swap_remove(number)
+  if not was_counted { @disputed.extend(@clashes_with(number)) }
   "OK"
 }
 
@@ -263,6 +280,8 @@ fn ask(edit state: State, line: Str) -> Text {
         state.add_observation(name, priority, entry)
         while not state.merge_step(name, 2) {}
       }
+      :trust_version(name, number, digest) =>
+        _ = state.trust_version(name, number, state.find_version(name, number, digest))
     }
 
     "OK"
@@ -292,6 +311,18 @@ fn take_step(edit state: State, edit model: Model, step: Step) {
     }
     :trust(it) => {
       expect ask(edit state, "TRUST {it.name}") == model.command(it, account => account.trust())
+    }
+    :choose(it, pick, version) => {
+      number = it.number_for(pick)
+      is_listed = model.has_version(it, number, version)
+      expected = model.command(it, account => if is_listed {
+        account.choose(number, version)
+      } else {
+        "ERR version"
+      })
+
+      request = "TRUST {it.name} packet={number} version={it.digest(number, version)}"
+      expect ask(edit state, request) == expected
     }
     :retry(it) => {
       expect ask(edit state, "RETRY {it.name}") == model.command(it, account => account.retry())
@@ -366,6 +397,33 @@ test "every short history of a recording agrees with the model" {
 
   var state = State.new(), model = Model {}
   take_step(edit state, edit model, :catalog(it))
+  try_histories(state, model, steps, length: 4)
+}
+
+test "every short history of a dispute agrees with the model" {
+  it = Recording.d
+  opening: List<Step> = [
+    :catalog(it),
+    :deliver_first_five(it),
+    :deliver(it, 2, :late),
+    :deliver(it, 3, :rival),
+  ]
+
+  steps: List<Step> = [
+    :deliver_first_five(it),
+    :deliver(it, 2, :late),
+    :deliver(it, 2, :rival),
+    :choose(it, 2, :real),
+    :choose(it, 2, :late),
+    :choose(it, 3, :real),
+    :choose(it, 3, :rival),
+    :trust(it),
+    :retry(it),
+    :erased(it),
+  ]
+
+  var state = State.new(), model = Model {}
+  for step in opening { take_step(edit state, edit model, step) }
   try_histories(state, model, steps, length: 4)
 }
 

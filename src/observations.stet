@@ -36,7 +36,7 @@ pub type Observation {
   claim @disputed.first_from(@entry.packets) is none
   claim not @is_erased or @missing.first_from(0) is none
   // Only the team's TRUST and RETRY settle a doubt.
-  claim every method except [trust, retry] {
+  claim every method except [settle, trust, retry] {
     (@has_misfit or not old @has_misfit) and every n: Int {
       if (old @disputed).has(n) { @disputed.has(n) }
     }
@@ -128,6 +128,13 @@ pub fn Observation.dispute_order(edit self, number: PacketNumber) {
 
   @disputed.add(number)
   @disputed.add(number + 1)
+}
+
+// Ends the dispute about one packet, once the team has chosen its version.
+pub fn Observation.settle(edit self, number: PacketNumber) {
+  require @has_arrived(number)
+
+  @disputed.remove(number)
 }
 
 // Accepts the entry, and the version of each disputed packet that was counted first.

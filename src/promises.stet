@@ -186,6 +186,27 @@ spec fn State.hides_only_doubts_of(self, before: State) -> Bool {
   }
 }
 
+// ## The team chooses among versions
+
+// Whether that packet is the one that's counted under that number.
+spec fn State.counts(self, name: Name, number: PacketNumber, id: PacketId) -> Bool {
+  @observations.row(name) is some(it)
+    and it.has_arrived(number)
+    and @placed.row((name, number)) is some(placed)
+    and placed.id == id
+}
+
+spec fn State.disputes(self, name: Name, number: PacketNumber) -> Bool {
+  @observations.row(name) is some(it) and it.disputed.has(number)
+}
+
+// Whether that packet is still disputed if it was, and any version that was counted still is.
+spec fn State.keeps_packet_of(self, before: State, name: Name, number: PacketNumber) -> Bool {
+  (@disputes(name, number) or not before.disputes(name, number)) and every id: PacketId {
+    if before.counts(name, number, id) { @counts(name, number, id) }
+  }
+}
+
 // ## How the store orders the archive
 
 // The store's claims about a walk are in these terms.

@@ -1,4 +1,5 @@
 // Parses a line into a request. README.md lists the commands.
+import codec
 import ./access { Role }
 import ./catalog { Entry, PacketCount, PacketNumber }
 import ./observations { Name, Priority }
@@ -10,6 +11,7 @@ pub type Request =
   | query(Query)
   | command(Command)
   | catalog(name: Name, priority: Priority, entry: Entry)
+  | trust_version(name: Name, number: PacketNumber, digest: List<u8>)
 
 pub type Query =
   | status(Name)
@@ -63,6 +65,8 @@ pub fn parse(line: [u8]) -> Request {
     ["ERASED", name] => :command(:erased(parse_name(name)))
     ["WITHDRAW", name] => :command(:withdraw(parse_name(name)))
     ["TRUST", name] => :command(:trust(parse_name(name)))
+    ["TRUST", name, number, digest] =>
+      :trust_version(parse_name(name), parse_packet_number(number), parse_digest(digest))
     ["RETRY", name] => :command(:retry(parse_name(name)))
     [word, ..] if is_command(word) => fail Rejection.args
     else => fail Rejection.unknown
@@ -119,4 +123,10 @@ fn parse_priority(word: Str) -> Priority {
 
 fn parse_packet_number(word: Str) -> PacketNumber {
   PacketNumber.of(number_of("packet", word)) else fail Rejection.bad
+}
+
+fn parse_digest(word: Str) -> List<u8> {
+  digits = value_of("version", word)
+  if digits.size != 64 or digits != digits.lower_ascii() { fail Rejection.bad }
+  codec.from_hex(digits) else fail Rejection.bad
 }

@@ -12,4 +12,6 @@ pub type Rejection =
   | overlap       // The instrument has another observation at that time.
   | unsafe        // The observation isn't safe to erase.
   | erased        // The observation has been erased, so it can't be played again.
+  | version       // The packet has no version with that digest.
+  | undisputed    // The packet isn't disputed, so another version can't be counted.
   | full          // The catalog is full.

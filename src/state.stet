@@ -365,9 +365,7 @@ fn State.record(edit self, name: Name, id: PacketId, place: Place) -> Arrival {
     return :disputed
   }
 
-  // The clock never goes back. If it seems to, the entry may have put a packet in the wrong wrap.
-  is_too_early = @counted(name, number - 1) is some(previous) and id.0.time < previous.0.time
-  is_too_late = @counted(name, number + 1) is some(next) and id.0.time > next.0.time
+  (is_too_early, is_too_late) = @compare_with_neighbors(name, number, id.0.time)
   @placed.put((name, number), Placed { id })
   _ = @observations.update(name, observation => {
     observation.record(id)
@@ -380,6 +378,15 @@ fn State.record(edit self, name: Name, id: PacketId, place: Place) -> Arrival {
   prove number == 0 or not @hides_disorder(name, number - 1)
 
   if is_too_early or is_too_late { :disputed } else { :new }
+}
+
+// Returns whether that time is before the previous packet's, and whether it's after the next one's.
+// The clock never goes back. If it seems to, the entry may have put a packet in the wrong wrap.
+fn State.compare_with_neighbors(self, name: Name, number: Int, time: Time) -> (Bool, Bool) {
+  (
+    @counted(name, number - 1) is some(previous) and time < previous.0.time,
+    @counted(name, number + 1) is some(next) and time > next.0.time,
+  )
 }
 
 // Returns the packet that's counted under that number, if one has arrived.
@@ -429,8 +436,71 @@ pub fn State.versions(self, name: Name, number: PacketNumber) -> List<PacketId> 
     }
 
     id = row.key()
-    if id.1 <= entry.packet_size and entry.number_of(id.0) == number { found.push(id) }
+    if entry.accepts_as(id, number) { found.push(id) }
   }
 
   found
+}
+
+pub fn State.find_version(self, name: Name, number: PacketNumber, digest: [u8]) -> PacketId {
+  claim if succeeds { @has_version(name, number, result) and result.2 == digest }
+  claim every id: PacketId {
+    if @has_version(name, number, id) and id.2 == digest { succeeds }
+  }
+
+  @versions(name, number).first_where(id => id.2 == digest) else fail Rejection.version
+}
+
+// Counts that version of a disputed packet. Returns true if that puts a neighbor in dispute.
+pub fn State.trust_version(edit self, name: Name, number: PacketNumber, id: PacketId) -> Bool {
+  // **Choosing.** The team can choose any version of a disputed packet, or repeat its choice.
+  claim succeeds
+    == ((old self).has_version(name, number, id)
+      and ((old self).disputes(name, number) or (old self).counts(name, number, id)))
+  claim if fails or not (old self).disputes(name, number) { identical(self, old self) }
+
+  // That settles one packet, and no other.
+  claim if succeeds { @counts(name, number, id) and not @disputes(name, number) }
+  claim every any_name: Name {
+    every other: PacketNumber {
+      if any_name != name or other != number { @keeps_packet_of(old self, any_name, other) }
+    }
+  }
+
+  claim if succeeds and not (old self).counts(name, number, id) {
+    every neighbor: PacketNumber {
+      every other: PacketId {
+        if @counts(name, neighbor, other)
+            and ((neighbor == number - 1 and other.0.time > id.0.time)
+              or (neighbor == number + 1 and other.0.time < id.0.time)) {
+          @disputes(name, neighbor)
+        }
+      }
+    }
+  }
+
+  // The entry may have been replaced since the version was found.
+  observation = @observation(name)
+  if not @archive.has(id) or not observation.entry.accepts_as(id, number) { fail Rejection.version }
+
+  is_counted = @counted(name, number) == id
+  if not observation.disputed.has(number) {
+    if is_counted { return false }
+    fail Rejection.undisputed
+  }
+
+  (is_too_early, is_too_late) = if is_counted {
+    (false, false)
+  } else {
+    @compare_with_neighbors(name, number, id.0.time)
+  }
+
+  @placed.put((name, number), Placed { id })
+  _ = @observations.update(name, it => {
+    if is_too_early { it.dispute_order(number - 1) }
+    if is_too_late { it.dispute_order(number) }
+    it.settle(number)
+  })
+
+  is_too_early or is_too_late
 }

@@ -46,6 +46,19 @@ test "a merge stops if its observation is withdrawn" {
   expect state.merge_step("dunes", 1) and state.observations.size() == 0
 }
 
+test "a version can't be chosen if the entry that it was found for has been replaced" {
+  var state = State {}
+  large = packet(1, "much larger")
+  for early in [packet(1), packet(1, "more"), large] { _ = state.receive(early) }
+  state.add_observation("dunes", 1, entry)
+  id = state.find_version("dunes", 1, large.id().2)
+
+  state.withdraw("dunes")
+  state.add_observation("dunes", 1, Entry { ..entry, packet_size: 20 })
+  expect state.merge_step("dunes", 9)
+  expect state.trust_version("dunes", 1, id) fails :version
+}
+
 // Delivers packets from a recording that begins at time 1,000, and wraps at 17,384.
 fn deliver_long(edit state: State, first: Int, end: Int) {
   for number in first..end {

@@ -7,6 +7,7 @@ import server/rules
 import server/saved_state
 import server/store
 import ./access { Credentials }
+import ./catalog { PacketNumber }
 import ./commands
 import ./observations { Name }
 import ./packets { Packet, Stamp }
@@ -167,7 +168,23 @@ fn respond(request: protocol.Request) -> Text {
       merge(name)
       "OK"
     }
+    :trust_version(name, number, digest) => {
+      merge(name)
+      trust_version(name, number, digest)
+      "OK"
+    }
   }
+}
+
+fn trust_version(name: Name, number: PacketNumber, digest: [u8]) {
+  // This may read a whole wrap's packets, so it's done before the change, which others wait for.
+  id = store.read_state(database.state(), state => state.find_version(name, number, digest))
+  database.change(rules.no_caller(), (state, _) => {
+    has_disputed_neighbor = state.trust_version(name, number, id)
+    if has_disputed_neighbor {
+      Log.line("{name}: a neighbor of packet {number} is disputed by the version that was chosen")
+    }
+  })
 }
 
 // ## Merging
