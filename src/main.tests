@@ -496,6 +496,22 @@ test "the version that the team chooses is counted, and the other is kept" {
   })
 }
 
+test "trust doesn't settle a dispute that the team hasn't named" {
+  with_server(() => {
+    catalog_a()
+    expect play("madrid", [good(0), good(1), bad(2)]) == "OK new=3"
+    expect play("madrid", [bad(1)]) == "OK disputed=1"
+    expect ask("HOLES a") == "OK 1\ndisputed 1 1"
+    expect play("madrid", [good(2)]) == "OK disputed=1"
+
+    expect ask("TRUST a") == "OK"
+    expect ask("HOLES a") == "OK 1\ndisputed 1 2"
+    expect ask(trust_line("a", 1, good(1))) == "OK"
+    expect ask("HOLES a") == "OK 1\ndisputed 2 1"
+    expect ask("ERASABLE") == "OK 0"
+  })
+}
+
 test "a chosen version disputes the neighbor that it's out of order with" {
   with_server(() => {
     (number, time, neighbor) = each((1, 13, 2), (2, 10, 1))
