@@ -35,9 +35,11 @@ pub type Observation {
   claim @missing.first_from(@entry.packets) is none
   claim @disputed.first_from(@entry.packets) is none
   claim not @is_erased or @missing.first_from(0) is none
-  // Only the team's TRUST and RETRY settle a doubt.
-  claim every method except [settle, trust, retry] {
-    (@has_misfit or not old @has_misfit) and every n: Int {
+  // A misfit stands until the team vouches for the entry.
+  claim every method except [trust] { @has_misfit or not old @has_misfit }
+  // A dispute stands until the team chooses that packet's version, or retries it.
+  claim every method except [settle, retry] {
+    every n: Int {
       if (old @disputed).has(n) { @disputed.has(n) }
     }
   }
