@@ -3,7 +3,6 @@
 ## Open questions
 SPEC.md is a brief, so these were decided here. The owner may want them otherwise.
 - **Which version should `RETRY` accept?** It's the next to arrive, even from an old playback that a station sends again. The other version is then only a duplicate, so the observation can become erasable with the wrong one counted. Telling a replay from a repeat would take a time of reception in `PLAYBACK`.
-- **What does `TRUST` vouch for?** Every doubt that the observation has, including one raised since the team last looked. No request shows the version that wasn't counted. It could instead name the packets and versions that it accepts.
 - **Should `PLAN` go on using a `size` that packets have exceeded?** It does, so each contact asks for those packets again and really takes more than its budget, until the entry is corrected. After `TRUST`, nothing shows why. It could instead leave the observation out, or use the largest size seen, but then one stray packet would hold back a replay.
 
 ## Rules that must always hold

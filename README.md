@@ -51,7 +51,7 @@ A station sends `PLAYBACK n`, followed by n bytes of frames, up to 1 MiB. A fram
 | `VERSIONS name packet=K` | Lists each saved packet that fits the entry as number K, as `digest counted base64` or `digest other base64`, in order of digest. The digest is the whole packet's SHA-256, in lowercase hex. A missing packet has no counted version. |
 | `SET name priority=P` | Changes a priority. |
 | `TRUST name packet=K version=DIGEST` | Counts that version and settles that packet alone, even in an erased observation. If the counted version changes, any neighbor that's out of time order with it becomes disputed. A digest that `VERSIONS` doesn't list gets `ERR version`. If K isn't disputed, nothing changes, and the reply is `OK` for the counted version and `ERR undisputed` for another. |
-| `TRUST name` | Ends a dispute, by accepting the entry and the version of each packet that was counted first. |
+| `TRUST name` | Vouches for the entry. It clears the misfit, and no disputed packet. |
 | `RETRY name` | Turns the disputed packets back into holes. |
 | `WITHDRAW name` | Removes an entry, to correct it or to make room. Its packets are kept. |
 

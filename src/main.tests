@@ -356,7 +356,7 @@ test "two versions of a packet stop the erasing until the team trusts the first"
     expect ask("STATUS dunes") == "OK dunes disputed priority=1 packets=3 missing=0"
     expect ask("HOLES dunes") == "OK 1\ndisputed 1 1"
 
-    expect ask("TRUST dunes") == "OK"
+    expect ask(trust_line("dunes", 1, packet(1, 101, 1))) == "OK"
     expect play("canberra", [rival]) == "OK duplicate=1"
     expect ask("FETCH dunes from=1") == fetched([(1, packet(1, 101, 1)), (2, packet(1, 102, 2))])
     expect ask("ERASABLE") == "OK 1\ndunes"
@@ -389,6 +389,7 @@ test "a packet that its entry has no room for stops the erasing" {
     expect ask("RETRY dunes") == "OK"
     expect ask("ERASABLE") == "OK 0"
     expect ask("TRUST dunes") == "OK"
+    cut_power_and_restart()
     expect ask("ERASABLE") == "OK 1\ndunes"
   })
 }
@@ -648,7 +649,7 @@ test "neighbors whose times are out of order stop the erasing until the team set
     expect ask("ERASABLE") == "OK 0"
 
     if each(true, false) {
-      expect ask("TRUST dunes") == "OK"
+      for at, version in swapped { expect ask(trust_line("dunes", 1 + at, version)) == "OK" }
     } else {
       expect ask("RETRY dunes") == "OK"
       expect play("madrid", recorded(1, 100, [1, 2])) == "OK new=2"
@@ -788,7 +789,7 @@ test "only a safe observation can be marked as erased, and its packets are kept"
     expect ask("ERASED dunes") == "ERR unsafe"
     expect play("madrid", [packet(1, 100, 0), packet(1, 100, 0, "rival")]) == "OK new=1 disputed=1"
     expect ask("ERASED dunes") == "ERR unsafe"
-    expect ask("TRUST dunes") == "OK"
+    expect ask(trust_line("dunes", 0, packet(1, 100, 0))) == "OK"
     for _ in 0..2 { expect ask("ERASED dunes") == "OK" }
     expect ask("ERASABLE") == "OK 0"
 
@@ -958,8 +959,9 @@ test "the team's commands outlast a power failure" {
   with_server(() => {
     expect ask(catalog_line("dunes", 1, 100, 1)) == "OK"
     expect play("madrid", [packet(1, 100, 0), packet(1, 100, 0, "rival")]) == "OK new=1 disputed=1"
+    choice = trust_line("dunes", 0, packet(1, 100, 0))
     (command, status) = each(
-      ("TRUST dunes", "OK dunes erasable priority=1 packets=1 missing=0"),
+      (choice[..], "OK dunes erasable priority=1 packets=1 missing=0"),
       ("RETRY dunes", "OK dunes incomplete priority=1 packets=1 missing=1"),
       ("SET dunes priority=7", "OK dunes disputed priority=7 packets=1 missing=0"),
       ("WITHDRAW dunes", "ERR missing"),

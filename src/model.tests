@@ -144,7 +144,6 @@ fn Model.command(edit self, recording: Recording, apply: fn(edit Account) -> Tex
 }
 
 fn Account.trust(edit self) -> Text {
-  @disputed = Set()
   @has_misfit = false
   "OK"
 }

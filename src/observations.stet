@@ -139,11 +139,10 @@ pub fn Observation.settle(edit self, number: PacketNumber) {
   @disputed.remove(number)
 }
 
-// Accepts the entry, and the version of each disputed packet that was counted first.
+// Accepts the entry, despite the packets that didn't fit it.
 pub fn Observation.trust(edit self) {
   claim identical(@missing, old @missing)
 
-  @disputed = BitSet.new()
   @has_misfit = false
 }
 

@@ -85,6 +85,11 @@ test "a wrong wrap time can't complete an observation, even if the team trusts i
 
   deliver_long(edit state, 0, 100)
   state.edit_observation("long", observation => observation.trust())
+  for number in state.observation("long").disputed.list() {
+    id = state.counted("long", number) else panic("nothing was retried")
+    _ = state.trust_version("long", number, id)
+  }
+
   expect state.observation("long").status() == :incomplete
 }
 
