@@ -497,6 +497,28 @@ test "the version that the team chooses is counted, and the other is kept" {
   })
 }
 
+test "a retried packet is disputed again when it arrives, even after a restart" {
+  with_server(() => {
+    catalog_a()
+    expect play("madrid", [good(0), good(1), good(2)]) == "OK new=3"
+    expect play("madrid", [bad(1)]) == "OK disputed=1"
+    expect ask("RETRY a") == "OK"
+    expect ask("HOLES a") == "OK 1\nmissing 1 1"
+    expect ask("VERSIONS a packet=1") == versions_reply([("other", good(1)), ("other", bad(1))])
+    expect ask(trust_line("a", 1, good(1))) == "ERR undisputed"
+
+    cut_power_and_restart()
+    expect play("madrid", [bad(1)]) == "OK disputed=1"
+    expect play("madrid", [good(1)]) == "OK duplicate=1"
+    expect ask("HOLES a") == "OK 1\ndisputed 1 1"
+    expect ask("ERASED a") == "ERR unsafe"
+
+    expect ask(trust_line("a", 1, good(1))) == "OK"
+    expect ask("ERASABLE") == "OK 1\na"
+    expect ask("FETCH a from=1") == fetched([(1, good(1)), (2, good(2))])
+  })
+}
+
 test "trust doesn't settle a dispute that the team hasn't named" {
   with_server(() => {
     catalog_a()
