@@ -37,8 +37,8 @@ pub type Observation {
   claim not @is_erased or @missing.first_from(0) is none
   // A misfit stands until the team vouches for the entry.
   claim every method except [trust] { @has_misfit or not old @has_misfit }
-  // A dispute stands until the team chooses that packet's version, or retries it.
-  claim every method except [settle, retry] {
+  // A dispute stands until the team chooses that packet's version.
+  claim every method except [settle] {
     every n: Int {
       if (old @disputed).has(n) { @disputed.has(n) }
     }
