@@ -2,7 +2,6 @@
 
 ## Open questions
 SPEC.md is a brief, so these were decided here. The owner may want them otherwise.
-- **Which version should `RETRY` accept?** It's the next to arrive, even from an old playback that a station sends again. The other version is then only a duplicate, so the observation can become erasable with the wrong one counted. Telling a replay from a repeat would take a time of reception in `PLAYBACK`.
 - **Should `PLAN` go on using a `size` that packets have exceeded?** It does, so each contact asks for those packets again and really takes more than its budget, until the entry is corrected. After `TRUST`, nothing shows why. It could instead leave the observation out, or use the largest size seen, but then one stray packet would hold back a replay.
 
 ## Rules that must always hold
@@ -12,6 +11,8 @@ SPEC.md is a brief, so these were decided here. The owner may want them otherwis
 4. A less important observation never gets room in a contact that a more important one could use.
 5. A packet that the server has confirmed is never lost or changed, even if the power fails.
 6. Only a station can deliver packets, and only the team can read or change the catalog.
+7. Once a packet is disputed, its observation isn't erasable until the team has named that packet's version or withdrawn the entry, whatever is retried, resent or restarted.
+8. `FETCH` gives the version that the team chose, and the others are kept.
 
 ## Other rules
 - The spacecraft's clock is taken never to go back, to stamp at most half a wrap (8,192) of an instrument's packets with one time, and to tick between two observations by one instrument. If more than half a wrap on one side of a wrap shares its tick, the observation can't be completed, and unless its entry shows that and is refused, some packets may be counted in the wrong wrap.
@@ -27,8 +28,9 @@ SPEC.md is a brief, so these were decided here. The owner may want them otherwis
 - One instrument's observations can't overlap in time, even by a tick, or after one has been erased.
 - An entry that could never be completed is refused as inconsistent. That includes one that gives a packet two times, and one whose `start` or `end` shares a wrap's tick from more than half a wrap away.
 - Repeating an entry changes nothing, not even its priority. A different entry under the same name is refused.
-- A packet that arrives again with the same bytes never reopens a dispute, unless it fills a hole that `RETRY` opened and is out of order. Withdrawing an entry and adding it again does, and forgets that it was erased.
-- After `RETRY`, the next intact version to arrive is accepted, if its time is in order. `RETRY` doesn't clear a misfit, which takes `TRUST` or a corrected entry.
+- A packet that arrives again with the same bytes never reopens a dispute, unless it fills a hole that `RETRY` opened. Withdrawing an entry and adding it again does, and forgets that it was erased.
+- A retried packet is only missing until it arrives again, so a `TRUST` of one of its versions gets `ERR undisputed` until then. `RETRY` doesn't clear a misfit, which takes a plain `TRUST` or a corrected entry.
+- A hole that was left by a `RETRY` in a build without `VERSIONS` is an ordinary hole.
 - A dispute about an erased observation is logged and shown by `HOLES`, but the observation stays erased and can't be retried.
 - A playback's packets are counted in order of their times, and those with the same time in the order sent. That decides which of two versions in one playback comes first.
 - A playback that ends inside a frame saves nothing.

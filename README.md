@@ -25,7 +25,7 @@ Once the server says that it's listening, the simulator can play the orbiter, th
 
 ## The protocol
 
-A request is one line of words, in the order shown. The reply is `OK …` or `ERR word`, and a listing is `OK n` followed by n lines. src/rejection.stet explains the words. There's also `ERR long` for a line over 4,096 bytes, and `ERR down` if the disk failed or memory or disk is full. A request that itself runs out of memory gets no reply. After `ERR down` or no reply, a write may or may not have happened. A `CATALOG` or a `PLAYBACK` is safe to send again, except that after a `RETRY`, an old playback that's sent again is taken for the replay.
+A request is one line of words, in the order shown. The reply is `OK …` or `ERR word`, and a listing is `OK n` followed by n lines. src/rejection.stet explains the words. There's also `ERR long` for a line over 4,096 bytes, and `ERR down` if the disk failed or memory or disk is full. A request that itself runs out of memory gets no reply. After `ERR down` or no reply, a write may or may not have happened. A `CATALOG` or a `PLAYBACK` is safe to send again.
 
 A connection begins with `LOGIN station TOKEN` or `LOGIN team TOKEN`.
 
@@ -35,7 +35,7 @@ A station sends `PLAYBACK n`, followed by n bytes of frames, up to 1 MiB. A fram
 
     OK new=940 unmatched=0 disputed=0 duplicate=57 damaged=3
 
-`new` packets filled holes. `unmatched` ones have no catalog entry yet, and are counted when it arrives. A `disputed` one differs from another packet with the same place, has a time that's out of order with the packet next to it, or doesn't fit its entry.
+`new` packets filled holes. `unmatched` ones have no catalog entry yet, and are counted when it arrives. A `disputed` one differs from another packet with the same place, has a time that's out of order with the packet next to it, fills a hole that `RETRY` made, or doesn't fit its entry.
 
 ### The team
 
@@ -52,7 +52,7 @@ A station sends `PLAYBACK n`, followed by n bytes of frames, up to 1 MiB. A fram
 | `SET name priority=P` | Changes a priority. |
 | `TRUST name packet=K version=DIGEST` | Counts that version and settles that packet alone, even in an erased observation. If the counted version changes, any neighbor that's out of time order with it becomes disputed. A digest that `VERSIONS` doesn't list gets `ERR version`. If K isn't disputed, nothing changes, and the reply is `OK` for the counted version and `ERR undisputed` for another. |
 | `TRUST name` | Vouches for the entry. It clears the misfit, and no disputed packet. |
-| `RETRY name` | Turns the disputed packets back into holes. |
+| `RETRY name` | Turns the disputed packets back into holes. It settles nothing, since a replay can't be told from a repeat. Whichever version fills such a hole is counted, and the packet is disputed again. |
 | `WITHDRAW name` | Removes an entry, to correct it or to make room. Its packets are kept. |
 
 Packets are numbered from 0 within their observation, so a number means the same packet whichever wrap it's in.

@@ -363,7 +363,7 @@ test "two versions of a packet stop the erasing until the team trusts the first"
   })
 }
 
-test "a disputed packet can be made a hole again, which either version fills" {
+test "a disputed packet can be made a hole again, which any version fills" {
   with_server(() => {
     versions = [packet(1, 100, 0, "one"), packet(1, 100, 0, "two")]
     expect ask(catalog_line("dunes", 1, 100, 1)) == "OK"
@@ -372,9 +372,11 @@ test "a disputed packet can be made a hole again, which either version fills" {
     expect ask("HOLES dunes") == "OK 1\nmissing 0 1"
     expect ask("FETCH dunes from=0") == "OK 0"
 
-    replayed = versions[each(0, 1)]
-    expect play("madrid", [replayed]) == "OK new=1"
+    replayed = each(versions[0], versions[1], packet(1, 100, 0, "three"))
+    expect play("madrid", [replayed]) == "OK disputed=1"
     expect ask("FETCH dunes from=0") == fetched([(0, replayed)])
+    expect ask("ERASABLE") == "OK 0"
+    expect ask(trust_line("dunes", 0, replayed)) == "OK"
     expect ask("ERASABLE") == "OK 1\ndunes"
   })
 }
@@ -674,7 +676,10 @@ test "neighbors whose times are out of order stop the erasing until the team set
       for at, version in swapped { expect ask(trust_line("dunes", 1 + at, version)) == "OK" }
     } else {
       expect ask("RETRY dunes") == "OK"
-      expect play("madrid", recorded(1, 100, [1, 2])) == "OK new=2"
+      expect play("madrid", recorded(1, 100, [1, 2])) == "OK disputed=2"
+      for n in [1, 2] {
+        expect ask(trust_line("dunes", n, packet(1, 100 + n, n))) == "OK"
+      }
     }
 
     expect ask("ERASABLE") == "OK 1\ndunes"

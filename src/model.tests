@@ -83,6 +83,7 @@ type Account {
   priority: Int,
   counted: Map<Int, Version> = Map(),
   disputed: Set<Int> = Set(),
+  retried: Set<Int> = Set(),
   has_misfit: Bool = false,
   is_erased: Bool = false,
 }
@@ -105,7 +106,8 @@ fn Account.count(edit self, number: Int, version: Version) -> Arrival {
 
   @counted[number] = version
   clashes = @clashes_with(number)
-  if clashes.is_empty() { return :new }
+  was_retried = @retried.swap_remove(number)
+  if clashes.is_empty() and not was_retried { return :new }
   @disputed.extend(clashes + [number])
   :disputed
 }
@@ -163,6 +165,7 @@ fn Account.choose(edit self, number: Int, version: Version) -> Text {
 fn Account.retry(edit self) -> Text {
   if @is_erased { return "ERR erased" }
   for number in @disputed { _ = @counted.swap_remove(number) }
+  @retried.add_all(@disputed)
   @disputed = Set()
   "OK"
 }

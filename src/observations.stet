@@ -28,7 +28,7 @@ pub type Observation {
   pub priority: Priority,
   pub readonly merge: Merge = :pending(none),
   pub readonly missing: BitSet,                  // The packets that haven't arrived intact.
-  pub readonly disputed: BitSet = BitSet.new(),  // Those in two versions, or out of order.
+  pub readonly disputed: BitSet = BitSet.new(),  // Those whose version the team has to choose.
   pub readonly has_misfit: Bool = false,         // If so, the entry may be wrong.
   pub readonly is_erased: Bool = false,
 }
@@ -63,7 +63,7 @@ pub fn Observation.status(self) -> Status {
 
   if @is_erased { return :erased }
   if @merge is :pending(_) { return :merging }
-  if @has_misfit or @disputed.first_from(0) is not none { return :disputed }
+  if @has_misfit or not @missing.has_all(@disputed) { return :disputed }
   if @missing.first_from(0) is not none { :incomplete } else { :erasable }
 }
 
@@ -124,6 +124,13 @@ pub fn Observation.filled_since(self, earlier: Observation?) -> List<Size> {
 
 // ## Disputes
 
+// Returns the disputed packets, apart from those that have been retried and are still missing.
+pub fn Observation.open_disputes(self) -> BitSet {
+  var numbers = copy @disputed
+  numbers.remove_all(@missing)
+  numbers
+}
+
 // Puts a packet and the next one in doubt, since either may be the one that's out of order.
 pub fn Observation.dispute_order(edit self, number: PacketNumber) {
   require @has_arrived(number), @has_arrived(number + 1)
@@ -146,7 +153,8 @@ pub fn Observation.trust(edit self) {
   @has_misfit = false
 }
 
-// Turns the disputed packets back into holes, so that they're played again.
+// Turns the disputed packets back into holes, so that they're played again. A replay can't be told
+// from a repeat, so their disputes are kept, and open again when any version arrives.
 pub fn Observation.retry(edit self) {
   claim succeeds == not old @is_erased
   claim if succeeds {
@@ -159,5 +167,4 @@ pub fn Observation.retry(edit self) {
 
   if @is_erased { fail Rejection.erased }
   @missing.add_all(@disputed)
-  @disputed = BitSet.new()
 }

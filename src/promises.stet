@@ -200,6 +200,10 @@ spec fn State.disputes(self, name: Name, number: PacketNumber) -> Bool {
   @observations.row(name) is some(it) and it.disputed.has(number)
 }
 
+spec fn State.has_open_dispute(self, name: Name, number: PacketNumber) -> Bool {
+  @observations.row(name) is some(it) and it.disputed.has(number) and it.has_arrived(number)
+}
+
 // Whether that packet is still disputed if it was, and any version that was counted still is.
 spec fn State.keeps_packet_of(self, before: State, name: Name, number: PacketNumber) -> Bool {
   (@disputes(name, number) or not before.disputes(name, number)) and every id: PacketId {

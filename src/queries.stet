@@ -70,7 +70,7 @@ fn describe(name: Name, observation: Observation) -> Text {
 }
 
 fn holes(observation: Observation) -> List<Text> {
-  var lines = runs("missing", observation.missing) + runs("disputed", observation.disputed)
+  var lines = runs("missing", observation.missing) + runs("disputed", observation.open_disputes())
   if observation.has_misfit { lines.push("misfit") }
   lines
 }

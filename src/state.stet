@@ -367,17 +367,19 @@ fn State.record(edit self, name: Name, id: PacketId, place: Place) -> Arrival {
 
   (is_too_early, is_too_late) = @compare_with_neighbors(name, number, id.0.time)
   @placed.put((name, number), Placed { id })
+  var is_disputed = false
   _ = @observations.update(name, observation => {
     observation.record(id)
     if is_too_early { observation.dispute_order(number - 1) }
     if is_too_late { observation.dispute_order(number) }
+    is_disputed = observation.disputed.has(number)
   })
 
   // These steps keep the proof short.
   prove not @hides_disorder(name, number)
   prove number == 0 or not @hides_disorder(name, number - 1)
 
-  if is_too_early or is_too_late { :disputed } else { :new }
+  if is_disputed { :disputed } else { :new }
 }
 
 // Returns whether that time is before the previous packet's, and whether it's after the next one's.
@@ -456,8 +458,8 @@ pub fn State.trust_version(edit self, name: Name, number: PacketNumber, id: Pack
   // **Choosing.** The team can choose any version of a disputed packet, or repeat its choice.
   claim succeeds
     == ((old self).has_version(name, number, id)
-      and ((old self).disputes(name, number) or (old self).counts(name, number, id)))
-  claim if fails or not (old self).disputes(name, number) { identical(self, old self) }
+      and ((old self).has_open_dispute(name, number) or (old self).counts(name, number, id)))
+  claim if fails or not (old self).has_open_dispute(name, number) { identical(self, old self) }
 
   // That settles one packet, and no other.
   claim if succeeds { @counts(name, number, id) and not @disputes(name, number) }
@@ -484,7 +486,7 @@ pub fn State.trust_version(edit self, name: Name, number: PacketNumber, id: Pack
   if not @archive.has(id) or not observation.entry.accepts_as(id, number) { fail Rejection.version }
 
   is_counted = @counted(name, number) == id
-  if not observation.disputed.has(number) {
+  if not observation.open_disputes().has(number) {
     if is_counted { return false }
     fail Rejection.undisputed
   }
