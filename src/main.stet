@@ -28,7 +28,7 @@ claim never uses State.withdraw except [talk.serve_team]
 claim never uses talk.trust_version except [talk.serve_team]
 claim never uses queries.run except [talk.serve_team]
 
-// A doubt is only settled by one of the team's commands.
+// A doubt is only settled or retried by one of the team's commands.
 claim never uses observations.Observation.trust except [commands.run]
 claim never uses observations.Observation.retry except [commands.run]
 claim never uses observations.Observation.settle except [State.trust_version]

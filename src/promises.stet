@@ -196,7 +196,7 @@ spec fn State.counts(self, name: Name, number: PacketNumber, id: PacketId) -> Bo
     and placed.id == id
 }
 
-spec fn State.disputes(self, name: Name, number: PacketNumber) -> Bool {
+pub spec fn State.disputes(self, name: Name, number: PacketNumber) -> Bool {
   @observations.row(name) is some(it) and it.disputed.has(number)
 }
 
@@ -208,6 +208,25 @@ spec fn State.has_open_dispute(self, name: Name, number: PacketNumber) -> Bool {
 spec fn State.keeps_packet_of(self, before: State, name: Name, number: PacketNumber) -> Bool {
   (@disputes(name, number) or not before.disputes(name, number)) and every id: PacketId {
     if before.counts(name, number, id) { @counts(name, number, id) }
+  }
+}
+
+// **Only a choice settles a dispute.** Whatever is sent or merged keeps every one.
+spec fn State.keeps_packets_of(self, before: State) -> Bool {
+  every name: Name {
+    every number: PacketNumber { @keeps_packet_of(before, name, number) }
+  }
+}
+
+// **A choice stands.** A counted version only gives way if it's disputed, or its entry is
+// withdrawn.
+spec fn State.keeps_choices_of(self, before: State) -> Bool {
+  every name: Name {
+    every number: PacketNumber {
+      if @observations.row(name) is not none and not before.disputes(name, number) {
+        @keeps_packet_of(before, name, number)
+      }
+    }
   }
 }
 

@@ -61,6 +61,7 @@ pub State is saved_state.Stored {
     if not tx.skips_proof {
       proved require if before.is_valid() { after.is_valid() }
       proved require if before.is_valid() { after.hides_only_doubts_of(before) }
+      proved require after.keeps_choices_of(before)
     }
   }
 }
@@ -109,6 +110,8 @@ pub fn State.add_observation(edit self, name: Name, priority: Priority, entry: E
   claim if succeeds {
     @observations.row(name) is some(added) and added.entry == entry
   }
+
+  claim @keeps_packets_of(old self)
 
   if not entry.is_consistent() { fail Rejection.inconsistent }
   if @observations.read(name, known => known.entry == entry) is some(is_repeat) {
@@ -187,6 +190,7 @@ spec fn State.starts_by(self, name: Name, instrument: Int, time: Int) -> Bool {
 // ## Packets
 
 pub fn State.receive_all(edit self, batch: [Packet]) -> List<Arrival> {
+  claim @keeps_packets_of(old self)
   claim if (old self).is_valid() { @is_valid() and @hides_no_more_than(old self) }
 
   // **Nothing is lost.** Each packet is archived, whatever the catalog says, and no other is
@@ -198,6 +202,7 @@ pub fn State.receive_all(edit self, batch: [Packet]) -> List<Arrival> {
 }
 
 pub fn State.receive(edit self, packet: Packet) -> Arrival {
+  claim @keeps_packets_of(old self)
   claim if (old self).is_valid() { @is_valid() and @hides_no_more_than(old self) }
   claim @keeps_archive_of(old self) and @archive.row(packet.id()) is not none
 
@@ -230,6 +235,7 @@ pub fn State.receive(edit self, packet: Packet) -> Arrival {
 // Counts up to `limit` more of the packets that arrived before an observation's entry. Returns true
 // if there are none left, or the observation has been withdrawn.
 pub fn State.merge_step(edit self, name: Name, limit: Int) -> Bool {
+  claim @keeps_packets_of(old self)
   claim if (old self).is_valid() { @is_valid() }
   claim @hides_no_more_than(old self)
 
@@ -275,6 +281,7 @@ fn State.advance_merge(edit self, name: Name, merge: Merge) {
 
   claim if (old self).is_valid() { @is_valid() }
   claim @hides_no_more_than(old self)
+  claim @keeps_packets_of(old self)
 
   _ = @observations.update(name, observation => observation.advance_merge(merge))
 }
@@ -312,6 +319,8 @@ fn State.archived_during(self, entry: Entry, after: PacketId?, limit: Int) -> Li
 pub fn State.packet_bytes(self, name: Name, number: PacketNumber) -> List<u8> {
   claim if @is_valid() and @observations.row(name) is some(it) and it.has_arrived(number) {
     @placed.row((name, number)) is some(placed)
+      and @archive.row(placed.id) is some(saved)
+      and result == saved.bytes
       and packets.is_intact_with(result, placed.id.0)
       and it.entry.fits(placed.id, number)
   }
@@ -333,6 +342,7 @@ fn State.place_of(self, name: Name, id: PacketId) -> Place {
 fn State.record(edit self, name: Name, id: PacketId, place: Place) -> Arrival {
   proved require @observations.row(name) is some(it) and place == it.place_of(id)
   claim identical(@archive, old @archive)
+  claim @keeps_packets_of(old self)
   claim @observations.differs_only_at(old @observations, name)
   claim @observations.row(name) is some(now)
     and (old @observations).row(name) is some(was)
