@@ -686,6 +686,31 @@ test "neighbors whose times are out of order stop the erasing until the team set
   })
 }
 
+// ## False sizes
+
+// One of a's packets, with that many bytes in all.
+fn sized(number: Int, size: Int) -> List<u8> {
+  packet(1, 10 + number, number, "x".repeat(size - 16))
+}
+
+test "an observation whose size is too small is left out of the plan until it's corrected" {
+  with_server(() => {
+    catalog_a(packets: 10)
+    expect ask(catalog_line("b", 2, 10, 10)) == "OK"
+    expect play("madrid", List.filled_by(10, n => sized(n, 1_000))) == "OK disputed=10"
+    for _ in 0..2 {
+      expect ask("PLAN budget=1010 overhead=10") == "OK 1 cost=1010 held=1\nb 0 10"
+      expect ask("HOLES a") == "OK 3\nmissing 0 10\nmisfit\noversize 1000"
+      cut_power_and_restart()
+    }
+
+    expect ask("WITHDRAW a") == "OK"
+    expect ask(catalog_line("a", 1, 10, 10, priority: 9).replace("size=100", "size=1000")) == "OK"
+    expect ask("ERASABLE") == "OK 1\na"
+    expect ask("PLAN budget=1010 overhead=10") == "OK 1 cost=1010\nb 0 10"
+  })
+}
+
 // ## Packets that come before their entry
 
 test "packets that come before their entry are counted when it arrives" {
