@@ -438,3 +438,45 @@ fn try_histories(state: State, model: Model, steps: [Step], length: Int) {
     try_histories(next_state, next_model, steps, length - 1)
   }
 }
+
+// ## Contacts under a size that may be false
+
+type Bytes = Int where 16 <= it <= 20
+type Recorded { size: Bytes, is_early: Bool }
+
+fn play_back(edit state: State, recording: [Recorded], number: Int) {
+  stamp = Stamp { instrument: 1, time: number, counter: number }
+  bytes = packets.encode(stamp, "x".repeat(recording[number].size - 16))
+  _ = state.receive(packets.decode(bytes) else panic("it was just encoded"))
+}
+
+// This needs no model. It plays back what each plan asks for, at the packets' real sizes.
+test "no contact is spent on a packet that has arrived since the team vouched for its entry" (
+  recording: [Recorded; 4],
+  size: Bytes,
+  is_trusted_before_contact: [Bool; 6],
+) {
+  var state = State.new(), arrived = Set<Int>()
+  for number, it in recording {
+    if not it.is_early { continue }
+    play_back(edit state, recording, number)
+    arrived.add(number)
+  }
+
+  entry = "instrument=1 packets=4 size={size} counter=0 start=0 end=3"
+  expect ask(edit state, "CATALOG a priority=1 {entry}") == "OK"
+  for is_trusted in is_trusted_before_contact {
+    if is_trusted {
+      expect ask(edit state, "TRUST a") == "OK"
+      arrived = Set()
+    }
+
+    // There's room for one packet.
+    plan = ask(edit state, "PLAN budget={size} overhead=0")
+    number = plan.lines().get(1)?.words().get(1)?.to_int() else continue
+    expect arrived.add(number)
+    play_back(edit state, recording, number)
+  }
+
+  expect (ask(edit state, "ERASABLE") == "OK 1\na") == recording.all(it => it.size <= size)
+}
