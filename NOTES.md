@@ -1,8 +1,7 @@
 # Notes
 
 ## Open questions
-SPEC.md is a brief, so these were decided here. The owner may want them otherwise.
-- **Should `PLAN` go on using a `size` that packets have exceeded?** It does, so each contact asks for those packets again and really takes more than its budget, until the entry is corrected. After `TRUST`, nothing shows why. It could instead leave the observation out, or use the largest size seen, but then one stray packet would hold back a replay.
+There are none.
 
 ## Rules that must always hold
 1. We're never told to erase an observation until every one of its packets has arrived intact.
@@ -13,6 +12,7 @@ SPEC.md is a brief, so these were decided here. The owner may want them otherwis
 6. Only a station can deliver packets, and only the team can read or change the catalog.
 7. Once a packet is disputed, its observation isn't erasable until the team has named that packet's version or withdrawn the entry, whatever is retried, resent or restarted.
 8. `FETCH` gives the version that the team chose, and the others are kept.
+9. `PLAN` never asks for a held observation, which can't use the room.
 
 ## Other rules
 - The spacecraft's clock is taken never to go back, to stamp at most half a wrap (8,192) of an instrument's packets with one time, and to tick between two observations by one instrument. If more than half a wrap on one side of a wrap shares its tick, the observation can't be completed, and unless its entry shows that and is refused, some packets may be counted in the wrong wrap.
@@ -22,6 +22,8 @@ SPEC.md is a brief, so these were decided here. The owner may want them otherwis
 - An observation's holes are asked for from its first packet on, and the last range is cut short to fit. Room that's too small for its next packet goes to later observations.
 - Two holes share a range if replaying the packets between them costs no more than another range would.
 - `PLAN`, `HOLES`, `FETCH`, `VERSIONS` and a `TRUST` of one packet first finish any merge that they depend on, so they may wait, or get `ERR down` if it can't be saved. An entry that's added during that wait may be left for the next `PLAN`.
+- An observation stays held, and counts in `held=N`, even once its holes are filled.
+- A merge counts packets in order of time, and then from the smallest. So a packet that's too large only holds the observation if no version that fits comes before it.
 - A replay list doesn't reserve anything. Asking again gives the same list until something changes.
 - A name has 1 to 64 letters, digits, `-`, `_` or `.`.
 - A `packet` that's outside its observation is `ERR bad`, and so is a `version` that isn't 64 lowercase hex digits.

@@ -44,14 +44,14 @@ A station sends `PLAYBACK n`, followed by n bytes of frames, up to 1 MiB. A fram
 | `CATALOG name priority=P instrument=I packets=N size=S counter=C start=T end=T [wraps=T,T…]` | Adds an observation. `size` is its largest packet's, in bytes, and `counter` is its first packet's. `start` and `end` are the times of its first and last packets, and `wraps` those of each later packet whose counter is 0. Priority goes from 0 to 255, the most important. |
 | `ERASABLE` | Lists the observations that are safe to erase. |
 | `ERASED name` | Records that the recorder has freed one. It's refused unless that was safe. |
-| `PLAN budget=B overhead=H` | Lists the ranges to replay, as `name first count`, most important first. A range costs H bytes, plus `size` for each packet. |
+| `PLAN budget=B overhead=H` | Lists the ranges to replay, as `name first count`, most important first. A range costs H bytes, plus `size` for each packet. Held observations are left out, and if there are N of them, the first line ends with ` held=N`. |
 | `STATUS name`, `LIST` | Describe one observation or all. Each is `merging`, `incomplete`, `disputed`, `erasable` or `erased`. |
-| `HOLES name` | Lists `missing first count` and `disputed first count`, and `misfit` if a packet didn't fit the entry. |
+| `HOLES name` | Lists `missing first count` and `disputed first count`, and `misfit` if a packet didn't fit the entry. For a held observation it ends with `oversize S`, the size of the largest packet that has held it since it was last released. |
 | `FETCH name from=K` | Lists the packets that have arrived, from K on, as `number base64`. A reply holds about 1 MiB of packets, so ask again until one is empty. |
 | `VERSIONS name packet=K` | Lists each saved packet that fits the entry as number K, as `digest counted base64` or `digest other base64`, in order of digest. The digest is the whole packet's SHA-256, in lowercase hex. A missing packet has no counted version. |
 | `SET name priority=P` | Changes a priority. |
 | `TRUST name packet=K version=DIGEST` | Counts that version and settles that packet alone, even in an erased observation. If the counted version changes, any neighbor that's out of time order with it becomes disputed. A digest that `VERSIONS` doesn't list gets `ERR version`. If K isn't disputed, nothing changes, and the reply is `OK` for the counted version and `ERR undisputed` for another. |
-| `TRUST name` | Vouches for the entry. It clears the misfit, and no disputed packet. |
+| `TRUST name` | Vouches for the entry. It clears the misfit and releases any hold, but settles no disputed packet. |
 | `RETRY name` | Turns the disputed packets back into holes. It settles nothing, since a replay can't be told from a repeat. Whichever version fills such a hole is counted, and the packet is disputed again. |
 | `WITHDRAW name` | Removes an entry, to correct it or to make room. Its packets are kept. |
 
@@ -77,7 +77,7 @@ The server only knows of an observation from its entry, so it compares each pack
 - A first packet, a last one or one at a wrap is a misfit unless it has the time that the entry gives. It isn't counted, so the observation can't be completed by it, even after `TRUST`.
 - A wrong wrap time can get packets counted in the wrong wrap. They're disputed once they have a neighbor whose time is out of order, or the real packet arrives. Only those numbers are marked, and `FETCH` gives the misplaced packets until the entry is corrected.
 - Some false entries can't be told from true ones, and their observations do become erasable. One describes just a part of a recording, with the right times for that part. Another leaves out 16,384 consecutive packets, none of which ever arrives.
-- If `size` is too small, the larger packets are misfits, and a replay takes more than `PLAN` says.
+- A packet that's larger than `size` is a misfit. If it would otherwise fill a hole, it also *holds* its observation, which `PLAN` then leaves out. That includes a packet that a merge finds, and a repeat, which the receipt counts as disputed. Only a plain `TRUST` or `WITHDRAW` releases a hold. `size` is believed until such a packet arrives, so the replay that brings it can take more than `PLAN` said.
 
 To correct an entry, `WITHDRAW` it and send the right one. Its packets are then counted afresh.
 

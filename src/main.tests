@@ -383,10 +383,13 @@ test "a disputed packet can be made a hole again, which any version fills" {
 
 test "a packet that its entry has no room for stops the erasing" {
   with_server(() => {
-    misfit = each(packet(1, 101, 2), packet(1, 101, 1, "x".repeat(85)))
+    (misfit, holes) = each(
+      (packet(1, 101, 2), "OK 2\nmissing 1 1\nmisfit"),
+      (packet(1, 101, 1, "x".repeat(85)), "OK 3\nmissing 1 1\nmisfit\noversize 101"),
+    )
     expect ask(catalog_line("dunes", 1, 100, 2)) == "OK"
     expect play("madrid", [packet(1, 100, 0), misfit]) == "OK new=1 disputed=1"
-    expect ask("HOLES dunes") == "OK 2\nmissing 1 1\nmisfit"
+    expect ask("HOLES dunes") == holes
     expect play("madrid", [packet(1, 101, 1, "x".repeat(84))]) == "OK new=1"
     expect ask("RETRY dunes") == "OK"
     expect ask("ERASABLE") == "OK 0"
@@ -708,6 +711,52 @@ test "an observation whose size is too small is left out of the plan until it's 
     expect ask(catalog_line("a", 1, 10, 10, priority: 9).replace("size=100", "size=1000")) == "OK"
     expect ask("ERASABLE") == "OK 1\na"
     expect ask("PLAN budget=1010 overhead=10") == "OK 1 cost=1010\nb 0 10"
+  })
+}
+
+test "a packet that's too large for its hole holds its observation, in a merge or as a repeat" {
+  with_server(() => {
+    large = sized(1, 101)
+    plan = "PLAN budget=1000 overhead=10"
+    expect play("madrid", [large]) == "OK unmatched=1"
+    catalog_a()
+    expect ask(plan) == "OK 0 cost=0 held=1"
+    expect ask("TRUST a") == "OK"
+    expect ask(plan) == "OK 1 cost=310\na 0 3"
+    expect play("madrid", [large]) == "OK disputed=1"
+    expect ask(plan) == "OK 0 cost=0 held=1"
+
+    expect play("madrid", [good(0), good(1), good(2)]) == "OK new=3"
+    expect ask("HOLES a") == "OK 2\nmisfit\noversize 101"
+    expect ask(plan) == "OK 0 cost=0 held=1"
+    expect ask("TRUST a") == "OK"
+    expect play("madrid", [large]) == "OK duplicate=1"
+    expect ask("ERASABLE") == "OK 1\na"
+  })
+}
+
+test "a hold shows the largest packet that has held it since the team vouched for the entry" {
+  with_server(() => {
+    catalog_a()
+    expect play("madrid", [good(0), bad(0)]) == "OK new=1 disputed=1"
+
+    // Neither of these would fill a hole, whatever its size.
+    expect play("madrid", [sized(0, 900), packet(1, 11, 2, "x".repeat(900))]) == "OK disputed=2"
+    expect ask("PLAN budget=1000 overhead=0") == "OK 1 cost=200\na 1 2"
+
+    for size in [200, 300, 150] { expect play("madrid", [sized(1, size)]) == "OK disputed=1" }
+    expect ask(trust_line("a", 0, good(0))) == "OK"
+    expect ask("RETRY a") == "OK"
+    catalog_a()
+    expect ask("HOLES a") == "OK 3\nmissing 1 2\nmisfit\noversize 300"
+
+    expect ask("TRUST a") == "OK"
+    expect play("madrid", [sized(1, 150)]) == "OK disputed=1"
+    expect ask("HOLES a") == "OK 3\nmissing 1 2\nmisfit\noversize 150"
+
+    expect ask(catalog_line("b", 2, 10, 3)) == "OK"
+    expect play("madrid", [packet(2, 10, 0, "x".repeat(85))]) == "OK disputed=1"
+    expect ask("PLAN budget=1000 overhead=0") == "OK 0 cost=0 held=2"
   })
 }
 

@@ -85,6 +85,7 @@ type Account {
   disputed: Set<Int> = Set(),
   retried: Set<Int> = Set(),
   has_misfit: Bool = false,
+  is_held: Bool = false,
   is_erased: Bool = false,
 }
 
@@ -93,7 +94,13 @@ type Model {
   sent: Set<(Recording, Int, Version)> = Set(),
 }
 
+// An oversized version has the real one's time and counter.
+fn Account.is_held_by(self, number: Int, version: Version) -> Bool {
+  version == :oversized and not @counted.has(number)
+}
+
 fn Account.count(edit self, number: Int, version: Version) -> Arrival {
+  if @is_held_by(number, version) { @is_held = true }
   if not @recording.fits(number, version) {
     @has_misfit = true
     return :disputed
@@ -125,7 +132,8 @@ fn Model.deliver(edit self, recording: Recording, number: Int, version: Version)
   is_new = @sent.add((recording, number, version))
   edit account = @accounts.get(recording) else return if is_new { :unmatched } else { :duplicate }
   fills_hole = recording.fits(number, version) and not account.counted.has(number)
-  if is_new or fills_hole { account.count(number, version) } else { :duplicate }
+  holds = account.is_held_by(number, version)
+  if is_new or fills_hole or holds { account.count(number, version) } else { :duplicate }
 }
 
 fn Model.catalog(edit self, recording: Recording) {
@@ -147,6 +155,7 @@ fn Model.command(edit self, recording: Recording, apply: fn(edit Account) -> Tex
 
 fn Account.trust(edit self) -> Text {
   @has_misfit = false
+  @is_held = false
   "OK"
 }
 
@@ -221,6 +230,7 @@ fn Account.holes(self) -> Text {
   }
 
   if @has_misfit { lines.push("misfit") }
+  if @is_held { lines.push("oversize {@recording.size + 1}") }
   listing(lines)
 }
 
@@ -263,12 +273,14 @@ fn Model.by_name(self) -> List<Account> { @accounts.values().sorted_by(it => Int
 fn Model.plan(self, overhead: Int, budget: Int) -> Text {
   var lines = List<Text>(), spent = 0
   for account in @by_name().sorted_by(it => (-it.priority, it.missing() * it.recording.size)) {
+    if account.is_held { continue }
     (ranges, cost) = account.replay(overhead, budget - spent)
     for (first, end) in ranges { lines.push("{account.recording.name} {first} {end - first}") }
     spent += cost
   }
 
-  listing(lines, " cost={spent}")
+  held = @accounts.count((_, account) => account.is_held)
+  listing(lines, if held > 0 { " cost={spent} held={held}" } else { " cost={spent}" })
 }
 
 // ## Comparing them

@@ -3,7 +3,7 @@
 import bitset { BitSet }
 import server/store
 import ./catalog { Entry, PacketNumber }
-import ./packets { PacketId }
+import ./packets { PacketId, PacketSize }
 import ./rejection { Rejection }
 
 pub type Name = Text where is_name(it)
@@ -17,8 +17,9 @@ fn is_name(text: Str) -> Bool {
 pub type Status = merging | incomplete | disputed | erasable | erased
 
 // Where a packet from an observation's instrument and time belongs. A misfit is one that the entry
-// has no number for, or that's larger than the entry allows.
-pub type Place = hole(PacketNumber) | filled(PacketNumber) | misfit
+// has no number for, or that's larger than the entry allows. It's `oversized` if it would otherwise
+// fill a hole.
+pub type Place = hole(PacketNumber) | filled(PacketNumber) | misfit | oversized
 
 // Packets can arrive before their entry does, so a new observation first goes through the archive.
 pub type Merge = pending(after: PacketId?) | done
@@ -31,12 +32,16 @@ pub type Observation {
   pub readonly disputed: BitSet = BitSet.new(),  // Those whose version the team has to choose.
   pub readonly has_misfit: Bool = false,         // If so, the entry may be wrong.
   pub readonly is_erased: Bool = false,
+  pub readonly oversize: PacketSize? = none,  // The largest packet that is holding it, if any.
 }
   claim @missing.first_from(@entry.packets) is none
   claim @disputed.first_from(@entry.packets) is none
   claim not @is_erased or @missing.first_from(0) is none
-  // A misfit stands until the team vouches for the entry.
-  claim every method except [trust] { @has_misfit or not old @has_misfit }
+  claim @has_misfit or @oversize is none
+  // A misfit or a hold stands until the team vouches for the entry.
+  claim every method except [trust] {
+    (@has_misfit or not old @has_misfit) and (@oversize else 0) >= (old @oversize else 0)
+  }
   // A dispute stands until the team chooses that packet's version.
   claim every method except [settle] {
     every n: Int {
@@ -67,6 +72,9 @@ pub fn Observation.status(self) -> Status {
   if @missing.first_from(0) is not none { :incomplete } else { :erasable }
 }
 
+// A held observation isn't replayed, since that would take more room than its entry says.
+pub fn Observation.is_held(self) -> Bool { @oversize is not none }
+
 // Records that the recorder has freed it. Saying so again changes nothing.
 pub fn Observation.mark_erased(edit self) {
   claim succeeds == ((old self).status() is :erasable | :erased)
@@ -85,7 +93,10 @@ pub fn Observation.has_arrived(self, number: Int) -> Bool {
 pub fn Observation.place_of(self, id: PacketId) -> Place {
   (stamp, size, _) = id
   number = @entry.number_of(stamp) else return :misfit
-  if size > @entry.packet_size { return :misfit }
+  if size > @entry.packet_size {
+    return if @missing.has(number) { :oversized } else { :misfit }
+  }
+
   if @missing.has(number) { :hole(number) } else { :filled(number) }
 }
 
@@ -104,10 +115,23 @@ pub fn Observation.record(edit self, id: PacketId) {
   claim @has_misfit == (old @has_misfit or own is none)
   claim if own is some(number) and not (old self).missing.has(number) { @disputed.has(number) }
 
+  // **Holds.** A packet holds its observation exactly when it would fill a hole, but for its size.
+  claim if id.1 > @entry.packet_size
+      and @entry.number_of(id.0) is some(number)
+      and (old self).missing.has(number) {
+    @oversize is some(size) and size == max(id.1, old @oversize else 0)
+  } else {
+    @oversize == old @oversize
+  }
+
   match @place_of(id) {
     :hole(number) => @missing.remove(number)
     :filled(number) => @disputed.add(number)
     :misfit => @has_misfit = true
+    :oversized => {
+      @has_misfit = true
+      if id.1 > (@oversize else 0) { @oversize = id.1 }
+    }
   }
 }
 
@@ -146,10 +170,11 @@ pub fn Observation.settle(edit self, number: PacketNumber) {
   @disputed.remove(number)
 }
 
-// Accepts the entry, despite the packets that didn't fit it.
+// Accepts the entry, despite the packets that didn't fit it, and releases any hold.
 pub fn Observation.trust(edit self) {
   claim identical(@missing, old @missing)
 
+  @oversize = none
   @has_misfit = false
 }
 

@@ -121,12 +121,13 @@ pub spec fn State.has_counted_archive(self, name: Name) -> Bool {
   }
 }
 
-// Whether that packet's number is disputed, or it has none and the observation has a misfit.
+// Whether that packet's number is disputed, or it doesn't fit and the observation shows that.
 spec fn State.doubts(self, name: Name, id: PacketId) -> Bool {
   @observations.row(name) is some(it) and match it.place_of(id) {
     :hole(_) => false
     :filled(number) => it.disputed.has(number)
     :misfit => it.has_misfit
+    :oversized => it.oversize is some(size) and size >= id.1
   }
 }
 

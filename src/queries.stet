@@ -29,7 +29,9 @@ pub fn run(state: State, query: Query) -> Text {
   claim if query is :erasable { succeeds and result == listing(erasable_names(state)) }
   claim if query is :plan(budget, overhead) {
     planned = plan_contact(state, overhead, budget)
-    succeeds and result == listing(range_lines(planned), " cost={planned.sum(it => it.cost)}")
+    succeeds
+      and result
+        == listing(range_lines(planned), " cost={planned.sum(it => it.cost)}{held_summary(state)}")
   }
 
   match query {
@@ -72,6 +74,7 @@ fn describe(name: Name, observation: Observation) -> Text {
 fn holes(observation: Observation) -> List<Text> {
   var lines = runs("missing", observation.missing) + runs("disputed", observation.open_disputes())
   if observation.has_misfit { lines.push("misfit") }
+  if observation.oversize is some(size) { lines.push("oversize {size}") }
   lines
 }
 
@@ -91,15 +94,25 @@ fn runs(label: Str, numbers: BitSet) -> List<Text> {
 
 fn replay_list(state: State, overhead: Size, budget: Size) -> Text {
   planned = plan_contact(state, overhead, budget)
-  listing(range_lines(planned), " cost={planned.sum(replay => replay.cost)}")
+  listing(range_lines(planned), " cost={planned.sum(replay => replay.cost)}{held_summary(state)}")
+}
+
+fn held_summary(state: State) -> Text {
+  var held = 0
+  for row in state.observations.all() {
+    if row.value().is_held() { held += 1 }
+  }
+
+  if held == 0 { "" } else { " held={held}" }
 }
 
 fn plan_contact(state: State, overhead: Size, budget: Size) -> List<Replay> {
-  // **The replay list** is made from each observation that has a hole, once, as it's stored.
+  // **The replay list** is made from each observation that has a hole and isn't held, once, as it's
+  // stored.
   claim every replay in result { is_as_stored(replay.wanted, state) }
   claim result.all_distinct(replay => replay.wanted.name)
   claim every name: Name {
-    if has_a_hole(state, name) {
+    if needs_replay(state, name) {
       any replay in result { replay.wanted.name == name }
     }
   }
@@ -115,20 +128,27 @@ fn plan_contact(state: State, overhead: Size, budget: Size) -> List<Replay> {
   // No packet that's on Earth is taken for a hole just because it hasn't been counted yet.
   claim every replay in result { state.has_counted_archive(replay.wanted.name) }
 
+  // A held observation is never asked for.
+  claim every replay in result {
+    state.observations.row(replay.wanted.name) is some(it) and it.oversize is none
+  }
+
   replays.plan(state, all_wanted(state), overhead, budget)
 }
 
 // An observation's holes aren't known until its merge is done. PLAN waits for the merges that had
 // begun, so it only leaves out an entry that was added while it waited.
-spec fn has_a_hole(state: State, name: Name) -> Bool {
+spec fn needs_replay(state: State, name: Name) -> Bool {
   state.observations.row(name) is some(it)
     and it.merge is :done
+    and it.oversize is none
     and it.missing.first_from(0) is not none
 }
 
 spec fn is_as_stored(wanted: Wanted, state: State) -> Bool {
   state.observations.row(wanted.name) is some(it)
     and it.merge is :done
+    and it.oversize is none
     and wanted.priority == it.priority
     and wanted.packet_size == it.entry.packet_size
     and wanted.missing_count == it.missing.count()
@@ -158,7 +178,7 @@ fn all_wanted(state: State) -> List<Wanted> {
   claim every wanted in result { is_as_stored(wanted, state) }
   claim result.all_distinct(wanted => wanted.name)
   claim every name: Name {
-    if has_a_hole(state, name) {
+    if needs_replay(state, name) {
       any wanted in result { wanted.name == name }
     }
   }
@@ -170,7 +190,7 @@ fn all_wanted(state: State) -> List<Wanted> {
     }
 
     invariant every name: Name {
-      if has_a_hole(state, name) and _rest.rows_left().get(name) is none {
+      if needs_replay(state, name) and _rest.rows_left().get(name) is none {
         any wanted in found { wanted.name == name }
       }
     }
@@ -183,6 +203,7 @@ fn all_wanted(state: State) -> List<Wanted> {
 
 fn wanted_from(name: Name, observation: Observation) -> Wanted? {
   if observation.merge is :pending(_) or observation.missing.first_from(0) is none { return none }
+  if observation.is_held() { return none }
   Wanted {
     name,
     priority: observation.priority,

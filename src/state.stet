@@ -218,6 +218,15 @@ pub fn State.receive(edit self, packet: Packet) -> Arrival {
     }
   }
 
+  // If it's too large for that hole, it holds the observation, even as a repeat.
+  claim every name: Name {
+    if (old self).is_valid()
+        and (old @observations).row(name) is some(was)
+        and was.place_of(packet.id()) is :oversized {
+      @observations.row(name) is some(now) and now.oversize is not none
+    }
+  }
+
   id = packet.id()
   is_new = not @archive.has(id)
   if is_new { @archive.insert(id, Archived { bytes: packet.bytes }) }
@@ -227,8 +236,9 @@ pub fn State.receive(edit self, packet: Packet) -> Arrival {
     else return if is_new { :unmatched } else { :duplicate }
   place = @place_of(name, id)
 
-  // A repeat can fill a hole that RETRY opened, but it doesn't raise a settled dispute again.
-  if not is_new and place is not :hole(_) { return :duplicate }
+  // A repeat can fill a hole that RETRY opened, or renew a hold, but it doesn't raise a settled
+  // dispute again.
+  if not is_new and place is not :hole(_) | :oversized { return :duplicate }
   @record(name, id, place)
 }
 
