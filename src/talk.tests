@@ -1,0 +1,38 @@
+// These tests use the store without a server, so nothing else finishes the merges that they leave.
+import system { FakeDisk }
+import server/saved_state_disk
+import ./catalog { Entry }
+
+with Fs, Disk, FileInfo, FileControl = FakeDisk.new()
+
+// Adds an entry for three packets, after the first two have arrived, and doesn't merge it.
+fn add_unmerged(name: Name, priority: Int, instrument: Int) {
+  early = List.filled_by(2, number => {
+    stamp = Stamp { instrument, time: 10 + number, counter: number }
+    packets.decode(packets.encode(stamp, "good")) else panic("it was just encoded")
+  })
+
+  entry = Entry {
+    instrument,
+    packets: 3,
+    packet_size: 100,
+    first_counter: 0,
+    start: 10,
+    end: 12,
+    wraps: [],
+  }
+
+  database.change(rules.no_caller(), (state, _) => {
+    _ = state.receive_all(early)
+    state.add_observation(name, priority, entry)
+  })
+}
+
+test "a replay list finishes every merge that had begun" {
+  with saved_state.Store = saved_state_disk.open_in(database, "data") {
+    add_unmerged("a", priority: 9, instrument: 1)
+    add_unmerged("b", priority: 200, instrument: 2)
+    expect database.state().names_with(:merging) == ["a", "b"]
+    expect respond(protocol.parse("PLAN budget=200 overhead=0")) == "OK 2 cost=200\nb 2 1\na 2 1"
+  }
+}
