@@ -12,6 +12,14 @@ const page_size = 1 << 20  // A FETCH ends with the packet that brings it to thi
 // Returns the merges to finish before a query is run. Until one is done, packets that have arrived
 // look like holes.
 pub fn merges_needed(state: State, query: Query) -> List<Name> {
+  claim if query is :plan(_, _) {
+    succeeds and every name: Name {
+      if state.observations.row(name) is some(it) and it.merge is :pending(_) and not it.is_erased {
+        result.has(name)
+      }
+    }
+  }
+
   match query {
     :plan(_, _) => state.names_with(:merging)
     :holes(name) | :fetch(name, _) | :versions(name, _) => if state.observation(name).status()

@@ -245,6 +245,7 @@ pub fn State.receive(edit self, packet: Packet) -> Arrival {
 // Counts up to `limit` more of the packets that arrived before an observation's entry. Returns true
 // if there are none left, or the observation has been withdrawn.
 pub fn State.merge_step(edit self, name: Name, limit: Int) -> Bool {
+  claim result == not (@observations.row(name) is some(it) and it.merge is :pending(_))
   claim @keeps_packets_of(old self)
   claim if (old self).is_valid() { @is_valid() }
   claim @hides_no_more_than(old self)

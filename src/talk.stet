@@ -153,6 +153,12 @@ fn serve_team(edit connection: listener.Connection) {
 }
 
 fn respond(request: protocol.Request) -> Text {
+  // **No observation loses its place.** A query is only run once each merge that it needs is done.
+  claim before queries.run(_, query) {
+    last queries.merges_needed(_, query) returned names
+      and every name in names { merge(name) returned _ }
+  }
+
   match request {
     :query(query) => {
       unmerged = queries.merges_needed(database.state(), query)
@@ -190,6 +196,8 @@ fn trust_version(name: Name, number: PacketNumber, digest: [u8]) {
 // ## Merging
 
 fn merge(name: Name) {
+  claim if succeeds { last saved_state.Database<State>.change<Bool> returned true }
+
   while not database.change(
     rules.no_caller(),
     (state, _) => state.merge_step(name, merged_per_change),
