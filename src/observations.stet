@@ -168,6 +168,7 @@ pub fn Observation.settle(edit self, number: PacketNumber) {
   require @has_arrived(number)
 
   @disputed.remove(number)
+  if @disputed.first_from(0) is none { @disputed = BitSet.new() }  // This frees its memory.
 }
 
 // Accepts the entry, despite the packets that didn't fit it, and releases any hold.
