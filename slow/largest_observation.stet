@@ -1,5 +1,7 @@
 // Runs the largest observation and the largest packets through the built server.
+import codec
 import exec
+import sha256
 import /test/support/driver { Client, connect, entry, packet, start_server, stop_server }
 
 const largest = 1_000_000
@@ -23,11 +25,22 @@ fn check_largest_packets(edit team: Client, edit station: Client) {
   team.check("ERASABLE", "OK 2")
 }
 
+fn check_choice(edit team: Client, edit station: Client, name: Str, number: Int, rival: [u8]) {
+  station.play(1, _ => rival)
+  team.check("RETRY {name}", "OK")
+  station.play(1, _ => rival)
+  team.check("ERASABLE", "OK 1")
+  team.check("VERSIONS {name} packet={number}", "OK 2")
+  team.check("TRUST {name} packet={number} version={codec.hex(sha256.sha256(rival))}", "OK")
+}
+
 fn main() {
   first_run = start_server()
   var team = connect("team"), station = connect("station")
   check_largest_observation(edit team, edit station)
   check_largest_packets(edit team, edit station)
+  check_choice(edit team, edit station, "long", 999_000, packet(1, 999_000, ticks_late: 1))
+  check_choice(edit team, edit station, "wide", 99, packet(2, 99, List.filled(65_526, u8(0))))
   _ = exec.stop(first_run, :kill, 10s)
 
   second_run = start_server()

@@ -21,6 +21,7 @@ fn main() {
   team.check("STATUS long-0", "OK long-0 incomplete priority=1 packets=1000000 missing=1000000")
   team.check("HOLES long-0", "OK 1")
   team.check("FETCH long-0 from=0", "OK 0")
+  team.check("VERSIONS long-0 packet=999999", "OK 0")
   team.check("PLAN budget=1000 overhead=8", "OK 1 cost=1000")
   stop_server(server)
 }

@@ -54,9 +54,9 @@ pub fn Client.play(edit self, count: Int, packet: fn(Int) -> List<u8>) {
   }
 }
 
-// In these observations, a packet's time is its number.
-pub fn packet(instrument: Int, number: Int, data: [u8] = []) -> List<u8> {
-  packets.encode(Stamp { instrument, time: number, counter: number % wrap_size }, data)
+// In these observations, a packet's time is its number, unless it's late.
+pub fn packet(instrument: Int, number: Int, data: [u8] = [], ticks_late: Int = 0) -> List<u8> {
+  packets.encode(Stamp { instrument, time: number + ticks_late, counter: number % wrap_size }, data)
 }
 
 pub fn entry(name: Str, instrument: Int, count: Int, size: Int, start: Int = 0) -> Text {
