@@ -1,7 +1,7 @@
 # Notes
 
 ## Open questions
-There are none.
+- **May the team choose a version of a retried packet that's still missing?** It's taken not to be disputed until it arrives again, so such a `TRUST` gets `ERR undisputed`. If it never arrives, the team has to `WITHDRAW` the entry and send it again, which brings back all of its disputes.
 
 ## Rules that must always hold
 1. We're never told to erase an observation until every one of its packets has arrived intact.
@@ -31,7 +31,7 @@ There are none.
 - An entry that could never be completed is refused as inconsistent. That includes one that gives a packet two times, and one whose `start` or `end` shares a wrap's tick from more than half a wrap away.
 - Repeating an entry changes nothing, not even its priority. A different entry under the same name is refused.
 - A packet that arrives again with the same bytes never reopens a dispute, unless it fills a hole that `RETRY` opened. Withdrawing an entry and adding it again does, and forgets that it was erased.
-- A retried packet is only missing until it arrives again, so a `TRUST` of one of its versions gets `ERR undisputed` until then. `RETRY` doesn't clear a misfit, which takes a plain `TRUST` or a corrected entry.
+- Until a retried packet arrives again, `STATUS` and `HOLES` show it only as missing. `RETRY` doesn't clear a misfit, which takes a plain `TRUST` or a corrected entry.
 - A hole that was left by a `RETRY` in a build without `VERSIONS` is an ordinary hole.
 - A dispute about an erased observation is logged and shown by `HOLES`, but the observation stays erased and can't be retried.
 - A playback's packets are counted in order of their times, and those with the same time in the order sent. That decides which of two versions in one playback comes first.

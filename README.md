@@ -70,6 +70,8 @@ Packets are numbered from 0 within their observation, so a number means the same
 
 An observation can have 1,000,000 packets, and the catalog 100,000 observations. Until it's erased, each takes about 125 KB of memory for each million packets. Packets are never deleted, so the data folder only grows.
 
+`VERSIONS` and a `TRUST` of one packet read through that packet's whole wrap, which takes about a second if it has 16,384 of the largest packets. `VERSIONS` gives every version in one reply, so they have to fit in memory about three times over.
+
 ## If an entry is false
 
 The server only knows of an observation from its entry, so it compares each packet with the entry and with the packets next to it.
@@ -87,11 +89,14 @@ The numbers are those of the rules in NOTES.md. What's said of every change also
 
 - **Damage is noticed.** A packet is accepted exactly when its kind, length and CRC-32 are right, and its instrument, time and counter are read from the right bits. A CRC-32 misses about one in four billion randomly damaged packets. Splitting a playback into packets is only tested.
 - **Nothing is erasable early (1).** `ERASABLE` lists exactly the observations that are still on the recorder, have finished merging, and have nothing missing or in doubt. For each of those, and each that's recorded as erased, the archive holds an intact packet for every number in the entry.
-- **No new conflict is hidden (1).** Every change counts each new packet that arrives for an observation, and each early one that its merge passes: the packet fills its hole, or else raises a dispute or a misfit. Consecutive packets whose times are out of order are disputed. Only the team's commands can settle such a doubt, and the same two versions don't raise it again, even after `RETRY`. That the right command settles it, that a merge finishes and that good packets raise no doubt are only tested.
+- **No new conflict is hidden (1).** Every change counts each new packet that arrives for an observation, and each early one that its merge passes: the packet fills its hole, or else raises a dispute or a misfit. Consecutive packets whose times are out of order are disputed. Only the team's commands can settle such a doubt. That a repeat doesn't raise it again, that a merge finishes and that good packets raise no doubt are only tested.
+- **Only a choice settles a dispute (7).** No playback, merge, `RETRY` or plain `TRUST` ends one. That takes `WITHDRAW`, or a `TRUST` that names a saved version that fits the entry. That version is then counted, and no other packet is settled. If it replaces another, each neighbor that's out of order with it is disputed. A digest finds just a version that has it, but passing that version on to the change is only tested, as are restarts.
+- **A choice stands (8).** No change replaces the counted version of a packet that isn't disputed, unless its entry is withdrawn. The bytes that `FETCH` reads for a number are that version's, and `VERSIONS` finds exactly the saved packets that fit. How those two replies are written is only tested.
+- **A held observation is never asked for (9).** A packet that's too large for its hole holds the observation, whether it's new, a repeat or found by a merge, and `PLAN` has no range for one that's held. That it's only a plain `TRUST` or `WITHDRAW` that releases it, and the count in `held=N`, are only tested.
 - **Wraps are never confused (2).** If the catalog entry is true and the clock behaves as NOTES.md says, each recorded packet is given its own number, however unevenly the instrument sends. Even if it's false, a packet is only counted as the first, the last or one at a wrap if it has the entry's time for that.
 - **Observations are never confused (2).** No change lets one instrument's observations overlap, so no two have a number for the same packet. A packet that arrives for a hole fills it. A true entry with a new name is accepted, if it overlaps no other and the catalog has room. An entry is only accepted if some packet could fill each of its holes.
 - **A replay list fits its budget (3).** The ranges that `PLAN` prints cost what it says, at the catalog's sizes and with the overhead of each, and that's within the budget. They're inside their observations, don't overlap, and each begins and ends with a missing packet.
-- **Priority is respected (4).** `PLAN` goes through every observation that has finished merging and has a hole, in order of priority. If it leaves out a missing packet, then all that remained for later observations was too little to ask for that packet, by a new range or by a longer one. That it first waits for unfinished merges is only tested.
+- **Priority is respected (4).** `PLAN` goes through every observation that has finished merging, has a hole and isn't held, in order of priority. If it leaves out a missing packet, then all that remained for later observations was too little to ask for that packet, by a new range or by a longer one. It's only answered once it has run the merge of every observation that was merging when it was asked. That running a merge completes it is only tested.
 - **The archive only grows (5).** No change alters or removes a saved packet, each packet that a change receives is archived, and a playback gets no receipt if one of its changes failed. That all of a playback's packets are passed to those changes, and that they survive crashes and power failures, are only tested.
 - **Roles are kept apart (6).** A client gets a role only by a token from that role's list. Only a station's connection delivers packets, and only the team's runs the queries and commands. Reading the lists from the settings is only tested.
 
@@ -107,7 +112,7 @@ The rest is only tested. That includes the counts in a receipt, the other querie
 |-|-|
 | packets, playbacks | The packet format, and the frames and receipts around it |
 | catalog | An entry, and which packet a time and a counter stand for |
-| observations | Holes, disputes, and when it's safe to erase |
+| observations | Holes, disputes, holds, and when it's safe to erase |
 | replays | The replay list |
 | state, promises | The stored tables, their rules, and what's proved of every change to them |
 | protocol, commands, queries, rejection | Requests and replies |
