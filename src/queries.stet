@@ -22,11 +22,9 @@ pub fn merges_needed(state: State, query: Query) -> List<Name> {
 
   match query {
     :plan(_, _) => state.names_with(:merging)
-    :holes(name) | :fetch(name, _) | :versions(name, _) => if state.observation(name).status()
-        is :merging {
-      [name]
-    } else {
-      []
+    :holes(name) | :fetch(name, _) | :versions(name, _) => {
+      status = state.observation(name).status()
+      if status is :merging { [name] } else { [] }
     }
     :status(_) | :list | :erasable => []
   }

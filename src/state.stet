@@ -326,7 +326,7 @@ fn State.archived_during(self, entry: Entry, after: PacketId?, limit: Int) -> Li
   walk.keys()
 }
 
-// Returns the packet that was counted under that number, which mustn't be missing.
+// Returns the bytes that are counted under that number, which mustn't be missing.
 pub fn State.packet_bytes(self, name: Name, number: PacketNumber) -> List<u8> {
   claim if @is_valid() and @observations.row(name) is some(it) and it.has_arrived(number) {
     @placed.row((name, number)) is some(placed)
