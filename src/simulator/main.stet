@@ -74,9 +74,9 @@ fn number(word: Str) -> Int {
 fn plan_contact(edit team: Client, recorder: Recorder, options: Options) -> (List<Range>, Int) {
   var ranges = List<Range>(), cost = 0
   for line in team.list("PLAN budget={options.budget} overhead={options.overhead}") {
-    [name, first, count] = line[..] else fail Problem { message: "{line} isn't a range" }
-    ranges.push(Range { name, first: number(first), count: number(count) })
-    cost += options.overhead + number(count) * find(recorder, name).packet_size()
+    range = parse_range(recorder, line)
+    cost += options.overhead + range.count * find(recorder, range.name).packet_size()
+    ranges.push(range)
   }
 
   if cost > options.budget {
@@ -88,6 +88,12 @@ fn plan_contact(edit team: Client, recorder: Recorder, options: Options) -> (Lis
   }
 
   (ranges, cost)
+}
+
+fn parse_range(recorder: Recorder, line: [Text]) -> Range {
+  [name, first, count] = line else fail Problem { message: "{line} isn't a range" }
+  recording = find(recorder, name)
+  Range { name: recording.name, first: number(first), count: number(count) }
 }
 
 fn find(recorder: Recorder, name: Str) -> read Recording {

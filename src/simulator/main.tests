@@ -32,3 +32,14 @@ test "a mission stops if no packet fits in a contact" with scenarios {
     expect result.exit_code == 1 and result.stderr.contains("nothing can be replayed")
   })
 }
+
+// Returns whether the simulator would play that range, from a recording of 47 packets.
+fn accepts_range(first: Int, count: Int) -> Bool {
+  var rng = random.new(1), recorder = Recorder()
+  recording = Recording { ..spacecraft.record(edit rng, 1, 60)[0], times: List.filled(47, 0) }
+  recorder[recording.name] = recording
+  _ = parse_range(recorder, [recording.name, "{first}", "{count}"]) catch _ { return false }
+  true
+}
+
+expect not accepts_range(45, 3)
