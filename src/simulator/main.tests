@@ -43,3 +43,9 @@ fn accepts_range(first: Int, count: Int) -> Bool {
 }
 
 expect not accepts_range(45, 3)
+
+test "a range is only played if it has packets, and the recording has them all" {
+  first = each(-1, 0, 1, 46, 47, Int.max_value())
+  count = each(-1, 0, 1, 2, 46, 47, 48, Int.max_value())
+  expect accepts_range(first, count) == (first >= 0 and count > 0 and i128(first) + count <= 47)
+}
