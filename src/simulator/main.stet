@@ -92,8 +92,13 @@ fn plan_contact(edit team: Client, recorder: Recorder, options: Options) -> (Lis
 
 fn parse_range(recorder: Recorder, line: [Text]) -> Range {
   [name, first, count] = line else fail Problem { message: "{line} isn't a range" }
-  recording = find(recorder, name)
-  Range { name: recording.name, first: number(first), count: number(count) }
+  range = Range { name, first: number(first), count: number(count) }
+  recorded = find(recorder, name).times.size
+  if range.first < 0 or range.count < 1 or range.count > recorded - range.first {
+    fail Problem { message: "{line} isn't inside its recording" }
+  }
+
+  range
 }
 
 fn find(recorder: Recorder, name: Str) -> read Recording {
