@@ -215,6 +215,7 @@ fn wanted_from(name: Name, observation: Observation) -> Wanted? {
     priority: observation.priority,
     packet_size: observation.entry.packet_size,
     missing_count: observation.missing.count(),
+    booked: [],
   }
 }
 

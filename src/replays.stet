@@ -9,7 +9,13 @@ pub data Range { first: Size, end: Size }
 
 // An observation that has holes. The holes themselves stay in the state, since a copy of them all
 // would take as much memory as the catalog does.
-pub data Wanted { name: Name, priority: Priority, packet_size: PacketSize, missing_count: Size }
+pub data Wanted {
+  name: Name,
+  priority: Priority,
+  packet_size: PacketSize,
+  missing_count: Size,  // This leaves out the holes that are booked.
+  booked: List<Range>,  // Its ranges in open contacts, in order.
+}
 
 // What to ask for from one observation, which may be nothing.
 pub data Replay { wanted: Wanted, ranges: List<Range>, cost: Size }
@@ -17,11 +23,13 @@ pub data Replay { wanted: Wanted, ranges: List<Range>, cost: Size }
 // Shares the budget among the observations, most important first. Among equals, the one with the
 // fewest bytes missing goes first, since it frees recorder space soonest.
 pub fn plan(state: State, wanted: [Wanted], overhead: Size, budget: Size) -> List<Replay> {
+  proved require every it in wanted { is_in_order(it.booked) }
   claim is_permutation(result.map(replay => replay.wanted), wanted)
   claim fits_budget(result, overhead, budget)
   claim respects_priority(state, result, overhead, budget)
   claim every replay in result {
     asks_for_holes(replay.ranges, missing_from(state, replay.wanted.name))
+      and avoids(replay.ranges, replay.wanted.booked)
   }
 
   in_order = wanted.sorted_by(it => (-it.priority, it.missing_count * it.packet_size))
@@ -31,7 +39,7 @@ pub fn plan(state: State, wanted: [Wanted], overhead: Size, budget: Size) -> Lis
 
     (ranges, cost) = state.observations.read(
       next.name,
-      it => choose_ranges(it.missing, next.packet_size, overhead, left),
+      it => choose_ranges(it.missing, next.booked, next.packet_size, overhead, left),
     ) else panic("only a stored observation is wanted")
     replays.push(Replay { wanted: next, ranges, cost })
     left -= cost
@@ -59,6 +67,7 @@ pub spec fn respects_priority(state: State, replays: [Replay], overhead: Int, bu
         budget - replays[..i + 1].sum(earlier => earlier.cost),
         replay.ranges,
         missing_from(state, replay.wanted.name),
+        replay.wanted.booked,
         replay.wanted.packet_size,
         overhead,
       )
@@ -73,6 +82,22 @@ pub spec fn asks_for_holes(ranges: [Range], missing: BitSet) -> Bool {
   }) and every i in 1..ranges.size { ranges[i - 1].end <= ranges[i].first }
 }
 
+// **No packet is asked for twice.** None of the ranges includes a booked packet.
+pub spec fn avoids(ranges: [Range], booked: [Range]) -> Bool {
+  every range in ranges { not overlaps(booked, range.first, range.end) }
+}
+
+// Whether each range has a packet, and they're in order of their first packets.
+pub spec fn is_in_order(ranges: [Range]) -> Bool {
+  every later, range in ranges {
+    range.first < range.end and every earlier in 0..later { ranges[earlier].first <= range.first }
+  }
+}
+
+spec fn overlaps(ranges: [Range], first: Int, end: Int) -> Bool {
+  any range in ranges { range.first < end and first < range.end }
+}
+
 spec fn cost_of(ranges: [Range], packet_size: Int, overhead: Int) -> Int {
   ranges.sum(range => overhead + (range.end - range.first) * packet_size)
 }
@@ -83,54 +108,69 @@ spec fn covers(ranges: [Range], number: Int) -> Bool {
 
 spec fn end_of(ranges: [Range]) -> Int { ranges.last()?.end else 0 }
 
-// Whether each missing packet that's left out comes after all of the ranges, and would take more
-// than `room`, both in a range of its own and by making the last range longer.
+// Whether each unbooked hole that's left out comes after all of the ranges, and would take more
+// than `room`, both in a range of its own and by making the last range longer, if that's allowed.
 spec fn has_no_use_for(
   room: Int,
   ranges: [Range],
   missing: BitSet,
+  booked: [Range],
   packet_size: Int,
   overhead: Int,
 ) -> Bool {
   every n: Size {
-    if missing.has(n) and not covers(ranges, n) {
+    if missing.has(n) and not covers(booked, n) and not covers(ranges, n) {
       n >= end_of(ranges)
         and room < overhead + packet_size
-        and (ranges.is_empty() or room < (n + 1 - end_of(ranges)) * packet_size)
+        and (ranges.is_empty()
+          or overlaps(booked, end_of(ranges), n)
+          or room < (n + 1 - end_of(ranges)) * packet_size)
     }
   }
 }
 
-// Returns ranges for as many of an observation's missing packets as the budget allows, from the
-// first on, and what they cost. Two holes share a range if playing the packets between them again
-// costs no more than the overhead of another.
+// Returns ranges for as many of an observation's unbooked holes as the budget allows, from the
+// first on, and what they cost. Two holes share a range if none of the packets between them is
+// booked, and playing those again costs no more than the overhead of another.
 fn choose_ranges(
   missing: BitSet,
+  booked: [Range],
   packet_size: PacketSize,
   overhead: Size,
   budget: Size,
 ) -> (List<Range>, Size) {
+  proved require is_in_order(booked)
   claim result.1 == cost_of(result.0, packet_size, overhead) and result.1 <= budget
-  claim asks_for_holes(result.0, missing)
-  claim has_no_use_for(budget - result.1, result.0, missing, packet_size, overhead)
+  claim asks_for_holes(result.0, missing) and avoids(result.0, booked)
+  claim has_no_use_for(budget - result.1, result.0, missing, booked, packet_size, overhead)
 
   var ranges = List<Range>(), spent: Size = 0, end: Size = 0
-  while missing.first_from(end) is some(number) {
-    // Each packet is paid for as it's added, and the ranges cover every hole before `end`.
+  var from: Size = 0, passed: Size = 0, may_extend = false
+  while missing.first_from(from) is some(number) {
+    // Each packet is paid for as it's added, and each hole before `from` is asked for or booked.
     invariant spent == cost_of(ranges, packet_size, overhead) and spent <= budget
     invariant end == end_of(ranges) and asks_for_holes(ranges, missing)
-    invariant every n in 0..end {
-      if missing.has(n) { covers(ranges, n) }
+    invariant every n in 0..from {
+      if missing.has(n) { covers(ranges, n) or covers(booked, n) }
+    }
+
+    if booked.get(passed) is some(next) and next.first <= number {
+      from = max(number, next.end)
+      passed += 1
+      may_extend = false
+      continue
     }
 
     to_extend = (number + 1 - end) * packet_size
     to_begin = overhead + packet_size
-    extends = not ranges.is_empty() and to_extend <= to_begin
+    extends = may_extend and to_extend <= to_begin
     price = if extends { to_extend } else { to_begin }
     if price > budget - spent { break }
 
     spent += price
     end = number + 1
+    from = end
+    may_extend = true
     if extends {
       ranges[ranges.size - 1].end = end
     } else {

@@ -1,6 +1,17 @@
 // Packets take 100 bytes here. Returns each range as its first number and its end.
 fn chosen(missing: [Size], overhead: Size, budget: Size) -> List<(Int, Int)> {
-  choose_ranges(BitSet.of(missing), 100, overhead, budget).0.map(range => (range.first, range.end))
+  chosen_around(missing, [], overhead, budget)
+}
+
+fn chosen_around(
+  missing: [Size],
+  booked: [(Size, Size)],
+  overhead: Size,
+  budget: Size,
+) -> List<(Int, Int)> {
+  taken = booked.map(((first, end)) => Range { first, end })
+  (ranges, _) = choose_ranges(BitSet.of(missing), taken, 100, overhead, budget)
+  ranges.map(range => (range.first, range.end))
 }
 
 test chosen {
@@ -15,11 +26,20 @@ test chosen {
   [0, 999_999], 1 << 56, 1 << 56 => []
 }
 
-// Tries every set of packets that includes the missing ones.
-fn cheapest_cover(missing: u8, overhead: Int) -> Int {
+test chosen_around {
+  [3, 4, 5], [(0, 9)], 50, 1_000             => []
+  [3, 4, 5], [(3, 4)], 50, 250               => [(4, 6)]
+  [3, 4, 5], [(4, 5)], 500, 1_200            => [(3, 4), (5, 6)]
+  [3, 5], [(4, 5)], 500, 1_200               => [(3, 4), (5, 6)]
+  [3, 5], [(4, 5)], 500, 1_199               => [(3, 4)]
+  [3, 5], [(0, 1), (2, 3), (6, 7)], 500, 800 => [(3, 6)]
+}
+
+// Tries every set of unbooked packets that includes the missing ones.
+fn cheapest_cover(missing: u8, booked: u8, overhead: Int) -> Int {
   var best = Int.max_value()
   for asked in u8(0)..=255 {
-    if (asked & missing) != missing { continue }
+    if (asked & missing) != missing or (asked & booked) != 0 { continue }
     range_starts = asked & ~(asked <<% 1)
     best = min(best, 100 * Int(asked.count_ones()) + overhead * Int(range_starts.count_ones()))
   }
@@ -27,10 +47,20 @@ fn cheapest_cover(missing: u8, overhead: Int) -> Int {
   best
 }
 
-test "no other ranges would fetch the same holes for less" {
+// Returns a range for each run of ones.
+fn ranges_in(bits: u8) -> List<Range> {
+  firsts = BitSet.of_words([u64(bits & ~(bits <<% 1))]).list()
+  lasts = BitSet.of_words([u64(bits & ~(bits >> 1))]).list()
+  List.filled_by(firsts.size, i => Range { first: firsts[i], end: lasts[i] + 1 })
+}
+
+test "no other ranges would fetch the same holes for less, whichever packets are booked" {
   overhead = each(0, 99, 100, 250, 1_000)
-  for holes in u8(0)..=255 {
-    (_, cost) = choose_ranges(BitSet.of_words([u64(holes)]), 100, overhead, 1_000_000)
-    expect cost == cheapest_cover(holes, overhead)
+  for booked in u8(0)..=255 {
+    taken = ranges_in(booked)
+    for holes in u8(0)..=255 {
+      (_, cost) = choose_ranges(BitSet.of_words([u64(holes)]), taken, 100, overhead, 1_000_000)
+      expect cost == cheapest_cover(holes & ~booked, booked, overhead)
+    }
   }
 }
