@@ -1,7 +1,10 @@
 // The team's commands that make one change. A rejected command's edits are discarded.
 import ./catalog { PacketNumber }
+import ./contacts { Terms }
 import ./observations { Name }
 import ./protocol { Command }
+import ./queries
+import ./rejection { Rejection }
 import ./state { State }
 
 pub fn run(edit state: State, command: Command) {
@@ -22,4 +25,18 @@ pub fn run(edit state: State, command: Command) {
     :trust(name) => state.edit_observation(name, observation => observation.trust())
     :retry(name) => state.edit_observation(name, observation => observation.retry())
   }
+}
+
+// Returns the reply. The list is made and saved in one change, so no other can take its packets.
+pub fn book(edit state: State, contact: Name, budget: Size, overhead: Size) -> Text {
+  terms = Terms { budget, overhead }
+  if state.contacts.open.get(contact) is some(known) {
+    if known != terms { fail Rejection.exists }
+    return queries.contact_list(state, contact)
+  }
+
+  planned = queries.plan_contact(state, overhead, budget)
+  reply = queries.replay_list(state, planned)
+  state.contacts.book(contact, terms, planned)
+  reply
 }

@@ -760,6 +760,90 @@ test "a hold shows the largest packet that has held it since the team vouched fo
   })
 }
 
+// ## Contacts
+
+const mon_list = "OK 1 cost=610\na 0 6"
+const tue_list = "OK 2 cost=720\na 6 4\nb 0 3"
+
+fn book_mon_and_tue() {
+  catalog_a(packets: 10)
+  expect ask(catalog_line("b", 2, 10, 10)) == "OK"
+  expect ask("BOOK mon budget=610 overhead=10") == mon_list
+  for request in ["PLAN", "BOOK tue"] {
+    expect ask("{request} budget=720 overhead=10") == "OK 2 cost=720 booked=6\na 6 4\nb 0 3"
+  }
+}
+
+test "a second contact asks for other packets, and both outlast a power failure" {
+  with_server(() => {
+    book_mon_and_tue()
+    cut_power_and_restart()
+    expect ask("CONTACT mon") == mon_list
+    expect ask("CONTACT tue") == tue_list
+  })
+}
+
+test "a booking can be repeated, but nothing that happens later changes it" {
+  with_server(() => {
+    book_mon_and_tue()
+    expect play("madrid", [good(6), good(7)]) == "OK new=2"
+    expect ask("SET b priority=200") == "OK"
+    expect ask("BOOK tue budget=720 overhead=10") == tue_list
+    expect ask("CONTACT tue") == tue_list
+    expect ask("BOOK tue budget=721 overhead=10") == "ERR exists"
+    expect ask("BOOK tue budget=720 overhead=9") == "ERR exists"
+    expect ask("CONTACT wed") == "ERR missing"
+    expect ask("BOOK a budget=109 overhead=10") == "OK 0 cost=0 booked=11"
+    expect ask("CONTACT a") == "OK 0 cost=0"
+  })
+}
+
+test "a hold leaves an observation's ranges booked, and withdrawing it takes them out" {
+  with_server(() => {
+    book_mon_and_tue()
+    expect play("madrid", [sized(0, 200)]) == "OK disputed=1"
+    expect ask("PLAN budget=5000 overhead=10") == "OK 1 cost=710 held=1 booked=13\nb 3 7"
+    expect ask("CONTACT tue") == tue_list
+
+    expect ask("WITHDRAW a") == "OK"
+    expect ask(catalog_line("a", 1, 10, 10, priority: 9).replace("size=100", "size=200")) == "OK"
+    expect ask("PLAN budget=1810 overhead=10") == "OK 1 cost=1810 booked=3\na 1 9"
+    expect ask("BOOK tue budget=720 overhead=10") == "OK 1 cost=310\nb 0 3"
+  })
+}
+
+test "among equals, only the unbooked holes count as missing" {
+  with_server(() => {
+    catalog_a(packets: 10)
+    expect ask("BOOK mon budget=700 overhead=0") == "OK 1 cost=700\na 0 7"
+    expect ask(catalog_line("b", 2, 10, 5, priority: 9)) == "OK"
+    expect ask("PLAN budget=400 overhead=0") == "OK 2 cost=400 booked=7\na 7 3\nb 0 1"
+  })
+}
+
+test "an observation's bookings aren't confused with those of one whose name begins the same" {
+  with_server(() => {
+    expect ask(catalog_line("ab", 2, 10, 2)) == "OK"
+    expect ask("BOOK mon budget=900 overhead=0") == "OK 1 cost=200\nab 0 2"
+    catalog_a()
+    expect ask("BOOK tue budget=900 overhead=0") == "OK 1 cost=300 booked=2\na 0 3"
+    expect ask("WITHDRAW a") == "OK"
+    expect ask("CONTACT mon") == "OK 1 cost=200\nab 0 2"
+  })
+}
+
+test "a rejected request about a contact is told why" {
+  with_server(() => {
+    for request in ["BOOK mon budget=5", "BOOK budget=5 overhead=0", "CONTACT"] {
+      expect ask(request) == "ERR args"
+    }
+
+    for request in ["BOOK a/b budget=5 overhead=0", "BOOK mon overhead=0 budget=5", "CONTACT a/b"] {
+      expect ask(request) == "ERR bad"
+    }
+  })
+}
+
 // ## Packets that come before their entry
 
 test "packets that come before their entry are counted when it arrives" {
@@ -1120,6 +1204,8 @@ test "neither a station nor a stranger can make any of the team's requests" {
       "TRUST dunes",
       trust_line("dunes", 0, packet(1, 100, 0)),
       "RETRY dunes",
+      "BOOK mon budget=1000 overhead=0",
+      "CONTACT mon",
     )
     for (client, refusal) in [("madrid", "ERR unknown\n"), ("stranger", "ERR denied\n")] {
       reply = write_bytes(client, "{request}\n", 1s)

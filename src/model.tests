@@ -296,6 +296,8 @@ fn ask(edit state: State, line: Str) -> Text {
       }
       :trust_version(name, number, digest) =>
         _ = state.trust_version(name, number, state.find_version(name, number, digest))
+      :book(contact, budget, overhead) =>
+        return commands.book(edit state, contact, budget, overhead)
     }
 
     "OK"

@@ -12,6 +12,7 @@ pub type Request =
   | command(Command)
   | catalog(name: Name, priority: Priority, entry: Entry)
   | trust_version(name: Name, number: PacketNumber, digest: List<u8>)
+  | book(contact: Name, budget: Size, overhead: Size)
 
 pub type Query =
   | status(Name)
@@ -21,6 +22,7 @@ pub type Query =
   | plan(budget: Size, overhead: Size)
   | fetch(name: Name, first: Size)
   | versions(name: Name, number: PacketNumber)
+  | contact(Name)
 
 pub type Command =
   | set_priority(name: Name, priority: Priority)
@@ -61,6 +63,9 @@ pub fn parse(line: [u8]) -> Request {
       :query(:plan(size_of("budget", budget), size_of("overhead", overhead)))
     ["FETCH", name, first] => :query(:fetch(parse_name(name), size_of("from", first)))
     ["VERSIONS", name, number] => :query(:versions(parse_name(name), parse_packet_number(number)))
+    ["BOOK", contact, budget, overhead] =>
+      :book(parse_name(contact), size_of("budget", budget), size_of("overhead", overhead))
+    ["CONTACT", contact] => :query(:contact(parse_name(contact)))
     ["SET", name, priority] => :command(:set_priority(parse_name(name), parse_priority(priority)))
     ["ERASED", name] => :command(:erased(parse_name(name)))
     ["WITHDRAW", name] => :command(:withdraw(parse_name(name)))
@@ -75,7 +80,7 @@ pub fn parse(line: [u8]) -> Request {
 
 fn is_command(word: Str) -> Bool {
   word is "CATALOG" | "STATUS" | "LIST" | "HOLES" | "ERASABLE" | "PLAN" | "FETCH" | "SET" | "ERASED"
-    | "WITHDRAW" | "TRUST" | "RETRY" | "VERSIONS"
+    | "WITHDRAW" | "TRUST" | "RETRY" | "VERSIONS" | "BOOK" | "CONTACT"
 }
 
 fn parse_entry(words: [Str]) -> Entry {

@@ -2,6 +2,7 @@
 import bitset { BitSet }
 import codec
 import ./catalog { PacketNumber }
+import ./contacts { Booking, BookingKey }
 import ./observations { Name, Observation }
 import ./protocol { Query }
 import ./replays { Replay, Wanted }
@@ -26,7 +27,7 @@ pub fn merges_needed(state: State, query: Query) -> List<Name> {
       status = state.observation(name).status()
       if status is :merging { [name] } else { [] }
     }
-    :status(_) | :list | :erasable => []
+    :status(_) | :list | :erasable | :contact(_) => []
   }
 }
 
@@ -35,9 +36,8 @@ pub fn run(state: State, query: Query) -> Text {
   claim if query is :erasable { succeeds and result == listing(erasable_names(state)) }
   claim if query is :plan(budget, overhead) {
     planned = plan_contact(state, overhead, budget)
-    succeeds
-      and result
-        == listing(range_lines(planned), " cost={planned.sum(it => it.cost)}{held_summary(state)}")
+    summary = " cost={planned.sum(it => it.cost)}{held_summary(state)}{booked_summary(state)}"
+    succeeds and result == listing(range_lines(planned), summary)
   }
 
   match query {
@@ -45,9 +45,10 @@ pub fn run(state: State, query: Query) -> Text {
     :list => listing(state.observations.all().map(row => describe(row.key(), row.value())))
     :holes(name) => listing(holes(state.observation(name)))
     :erasable => listing(erasable_names(state))
-    :plan(budget, overhead) => replay_list(state, overhead, budget)
+    :plan(budget, overhead) => replay_list(state, plan_contact(state, overhead, budget))
     :fetch(name, first) => listing(page_of_packets(state, name, first))
     :versions(name, number) => listing(version_lines(state, name, number))
+    :contact(contact) => contact_list(state, contact)
   }
 }
 
@@ -98,9 +99,9 @@ fn runs(label: Str, numbers: BitSet) -> List<Text> {
 
 // ## The replay list
 
-fn replay_list(state: State, overhead: Size, budget: Size) -> Text {
-  planned = plan_contact(state, overhead, budget)
-  listing(range_lines(planned), " cost={planned.sum(replay => replay.cost)}{held_summary(state)}")
+pub fn replay_list(state: State, planned: [Replay]) -> Text {
+  cost = planned.sum(replay => replay.cost)
+  listing(range_lines(planned), " cost={cost}{held_summary(state)}{booked_summary(state)}")
 }
 
 fn held_summary(state: State) -> Text {
@@ -112,7 +113,13 @@ fn held_summary(state: State) -> Text {
   if held == 0 { "" } else { " held={held}" }
 }
 
-fn plan_contact(state: State, overhead: Size, budget: Size) -> List<Replay> {
+fn booked_summary(state: State) -> Text {
+  var booked = 0
+  for row in state.contacts.bookings.all() { booked += missing_in(state, row.key(), row.value()) }
+  if booked == 0 { "" } else { " booked={booked}" }
+}
+
+pub fn plan_contact(state: State, overhead: Size, budget: Size) -> List<Replay> {
   // **The replay list** is made from each observation that has a hole and isn't held, once, as it's
   // stored.
   claim every replay in result { is_as_stored(replay.wanted, state) }
@@ -157,7 +164,7 @@ spec fn is_as_stored(wanted: Wanted, state: State) -> Bool {
     and it.oversize is none
     and wanted.priority == it.priority
     and wanted.packet_size == it.entry.packet_size
-    and wanted.missing_count == it.missing.count()
+    and wanted.missing_count == count_unbooked(it.missing, wanted.booked)
 }
 
 fn range_lines(planned: [Replay]) -> List<Text> {
@@ -201,22 +208,42 @@ fn all_wanted(state: State) -> List<Wanted> {
       }
     }
 
-    if wanted_from(row.key(), row.value()) is some(wanted) { found.push(wanted) }
+    if wanted_from(state, row.key(), row.value()) is some(wanted) { found.push(wanted) }
   }
 
   found
 }
 
-fn wanted_from(name: Name, observation: Observation) -> Wanted? {
+fn wanted_from(state: State, name: Name, observation: Observation) -> Wanted? {
   if observation.merge is :pending(_) or observation.missing.first_from(0) is none { return none }
   if observation.is_held() { return none }
+  booked = state.contacts.booked_ranges(name)
   Wanted {
     name,
     priority: observation.priority,
     packet_size: observation.entry.packet_size,
-    missing_count: observation.missing.count(),
-    booked: [],
+    missing_count: count_unbooked(observation.missing, booked),
+    booked,
   }
+}
+
+fn count_unbooked(missing: BitSet, booked: [replays.Range]) -> Size {
+  missing.count() - booked.sum(range => missing.count_in(range.first, range.end))
+}
+
+// ## Open contacts
+
+pub fn contact_list(state: State, contact: Name) -> Text {
+  booked = state.contacts.list_of(contact)
+  lines = booked.map((((name, first), booking)) => "{name} {first} {booking.count}")
+  listing(lines, " cost={booked.sum(((_, booking)) => booking.cost)}")
+}
+
+// Returns how many of a booked range's packets are missing now.
+fn missing_in(state: State, key: BookingKey, booking: Booking) -> Int {
+  (name, first) = key
+  state.observations.read(name, it => it.missing.count_in(first, first + booking.count))
+    else panic("a range is released when its entry is withdrawn")
 }
 
 // ## Reading packets back

@@ -7,8 +7,8 @@ pub type Rejection =
   | bad           // An argument is malformed or out of range.
   | framing       // A playback ends partway through a frame.
   | inconsistent  // The entry's times and wraps don't give each of its packets its own number.
-  | missing       // There's no such observation.
-  | exists        // A different entry already has that name.
+  | missing       // There's no such observation or open contact.
+  | exists        // A different entry or contact already has that name.
   | overlap       // The instrument has another observation at that time.
   | unsafe        // The observation isn't safe to erase.
   | erased        // The observation has been erased, so it can't be played again.

@@ -4,6 +4,7 @@ part promises
 import server/saved_state
 import server/store
 import ./catalog { Entry, PacketNumber }
+import ./contacts { Contacts }
 import ./observations { Merge, Name, Observation, Place, Priority, Status }
 import ./packets { Instrument, Packet, PacketId, Stamp, Time }
 import ./playbacks { Arrival }
@@ -31,6 +32,8 @@ pub type State {
 
   pub readonly observations: store.Table<Name, Observation, store.InMemory, ObservationIndexes> =
     store.Table(max_rows: max_observations),
+
+  pub contacts: Contacts = Contacts.new(),
 }
 
 pub State is store.Tables
@@ -127,10 +130,12 @@ pub fn State.add_observation(edit self, name: Name, priority: Priority, entry: E
   @observations.insert(name, Observation(entry, priority))
 }
 
-// Its packets stay in the archive, where a corrected entry will find them.
+// Its packets stay in the archive, where a corrected entry will find them. That may number them
+// differently, so its ranges don't stay booked.
 pub fn State.withdraw(edit self, name: Name) {
   if not @observations.has(name) { fail Rejection.missing }
   @observations.remove(name)
+  @contacts.release(name)
 }
 
 // Finds an observation that the instrument was making at any time from `start` through `end`. Its

@@ -161,8 +161,7 @@ fn respond(request: protocol.Request) -> Text {
 
   match request {
     :query(query) => {
-      unmerged = queries.merges_needed(database.state(), query)
-      for name in unmerged { merge(name) }
+      finish_merges_for(query)
       store.read_state(database.state(), state => queries.run(state, query))
     }
     :command(command) => {
@@ -179,6 +178,13 @@ fn respond(request: protocol.Request) -> Text {
       trust_version(name, number, digest)
       "OK"
     }
+    :book(contact, budget, overhead) => {
+      finish_merges_for(:plan(budget, overhead))
+      database.change(
+        rules.no_caller(),
+        (state, _) => commands.book(edit state, contact, budget, overhead),
+      )
+    }
   }
 }
 
@@ -194,6 +200,11 @@ fn trust_version(name: Name, number: PacketNumber, digest: [u8]) {
 }
 
 // ## Merging
+
+fn finish_merges_for(query: protocol.Query) {
+  unmerged = queries.merges_needed(database.state(), query)
+  for name in unmerged { merge(name) }
+}
 
 fn merge(name: Name) {
   claim if succeeds { last saved_state.Database<State>.change<Bool> returned true }

@@ -33,6 +33,7 @@ test "a replay list finishes every merge that had begun" {
     add_unmerged("a", priority: 9, instrument: 1)
     add_unmerged("b", priority: 200, instrument: 2)
     expect database.state().names_with(:merging) == ["a", "b"]
-    expect respond(protocol.parse("PLAN budget=200 overhead=0")) == "OK 2 cost=200\nb 2 1\na 2 1"
+    request = "{each("PLAN", "BOOK mon")} budget=200 overhead=0"
+    expect respond(protocol.parse(request)) == "OK 2 cost=200\nb 2 1\na 2 1"
   }
 }
