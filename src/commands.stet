@@ -40,3 +40,10 @@ pub fn book(edit state: State, contact: Name, budget: Size, overhead: Size) -> T
   state.contacts.book(contact, terms, planned)
   reply
 }
+
+// Returns the reply.
+pub fn close(edit state: State, contact: Name) -> Text {
+  reply = "OK {queries.describe_contact(state, contact)}"
+  state.contacts.close(contact)
+  reply
+}

@@ -60,5 +60,11 @@ pub fn Contacts.book(edit self, contact: Name, terms: Terms, planned: [Replay]) 
   }
 }
 
+// Forgets a contact, so that its packets can be asked for again.
+pub fn Contacts.close(edit self, contact: Name) {
+  for key in @bookings.all_with_key(it => it.contact, contact).keys() { @bookings.remove(key) }
+  @open.remove(contact)
+}
+
 // Takes an observation's ranges out of every contact.
 pub fn Contacts.release(edit self, name: Name) { _ = @bookings.remove_range(:under(name)) }

@@ -780,6 +780,36 @@ test "a second contact asks for other packets, and both outlast a power failure"
     cut_power_and_restart()
     expect ask("CONTACT mon") == mon_list
     expect ask("CONTACT tue") == tue_list
+    expect ask("CONTACTS") == """
+      OK 2
+      mon ranges=1 cost=610 asked=6 missing=6
+      tue ranges=2 cost=720 asked=7 missing=7
+      """
+  })
+}
+
+test "closing a contact frees its name, and whatever it didn't bring" {
+  with_server(() => {
+    book_mon_and_tue()
+    expect play("madrid", [0, 1, 3, 5].map(n => good(n))) == "OK new=4"
+    expect ask("CLOSE mon") == "OK mon ranges=1 cost=610 asked=6 missing=2"
+    expect ask("CLOSE mon") == "ERR missing"
+    expect ask("BOOK mon budget=1000 overhead=100") == "OK 2 cost=1000 booked=7\na 2 3\nb 3 5"
+  })
+}
+
+test "two holes don't share a range across a booked packet, even once it has arrived" {
+  with_server(() => {
+    plan = "PLAN budget=5000 overhead=500"
+    catalog_a(packets: 10)
+    expect ask("BOOK x budget=400 overhead=0") == "OK 1 cost=400\na 0 4"
+    expect ask("BOOK y budget=100 overhead=0") == "OK 1 cost=100 booked=4\na 4 1"
+    expect ask("CLOSE x") == "OK x ranges=1 cost=400 asked=4 missing=4"
+    expect ask(plan) == "OK 2 cost=1900 booked=1\na 0 4\na 5 5"
+    expect play("madrid", [good(4)]) == "OK new=1"
+    expect ask(plan) == "OK 2 cost=1900\na 0 4\na 5 5"
+    expect ask("CLOSE y") == "OK y ranges=1 cost=100 asked=1 missing=0"
+    expect ask(plan) == "OK 1 cost=1500\na 0 10"
   })
 }
 
@@ -795,6 +825,7 @@ test "a booking can be repeated, but nothing that happens later changes it" {
     expect ask("CONTACT wed") == "ERR missing"
     expect ask("BOOK a budget=109 overhead=10") == "OK 0 cost=0 booked=11"
     expect ask("CONTACT a") == "OK 0 cost=0"
+    expect ask("CONTACTS").starts_with("OK 3\na ranges=0 cost=0 asked=0 missing=0\n")
   })
 }
 
@@ -807,6 +838,11 @@ test "a hold leaves an observation's ranges booked, and withdrawing it takes the
 
     expect ask("WITHDRAW a") == "OK"
     expect ask(catalog_line("a", 1, 10, 10, priority: 9).replace("size=100", "size=200")) == "OK"
+    expect ask("CONTACTS") == """
+      OK 2
+      mon ranges=0 cost=0 asked=0 missing=0
+      tue ranges=1 cost=310 asked=3 missing=3
+      """
     expect ask("PLAN budget=1810 overhead=10") == "OK 1 cost=1810 booked=3\na 1 9"
     expect ask("BOOK tue budget=720 overhead=10") == "OK 1 cost=310\nb 0 3"
   })
@@ -834,11 +870,22 @@ test "an observation's bookings aren't confused with those of one whose name beg
 
 test "a rejected request about a contact is told why" {
   with_server(() => {
-    for request in ["BOOK mon budget=5", "BOOK budget=5 overhead=0", "CONTACT"] {
+    for request in [
+      "BOOK mon budget=5",
+      "BOOK budget=5 overhead=0",
+      "CONTACT",
+      "CONTACTS mon",
+      "CLOSE",
+    ] {
       expect ask(request) == "ERR args"
     }
 
-    for request in ["BOOK a/b budget=5 overhead=0", "BOOK mon overhead=0 budget=5", "CONTACT a/b"] {
+    for request in [
+      "BOOK a/b budget=5 overhead=0",
+      "BOOK mon overhead=0 budget=5",
+      "CONTACT a/b",
+      "CLOSE a/b",
+    ] {
       expect ask(request) == "ERR bad"
     }
   })
@@ -1206,6 +1253,8 @@ test "neither a station nor a stranger can make any of the team's requests" {
       "RETRY dunes",
       "BOOK mon budget=1000 overhead=0",
       "CONTACT mon",
+      "CONTACTS",
+      "CLOSE mon",
     )
     for (client, refusal) in [("madrid", "ERR unknown\n"), ("stranger", "ERR denied\n")] {
       reply = write_bytes(client, "{request}\n", 1s)

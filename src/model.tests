@@ -298,6 +298,7 @@ fn ask(edit state: State, line: Str) -> Text {
         _ = state.trust_version(name, number, state.find_version(name, number, digest))
       :book(contact, budget, overhead) =>
         return commands.book(edit state, contact, budget, overhead)
+      :close(contact) => return commands.close(edit state, contact)
     }
 
     "OK"

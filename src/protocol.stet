@@ -13,6 +13,7 @@ pub type Request =
   | catalog(name: Name, priority: Priority, entry: Entry)
   | trust_version(name: Name, number: PacketNumber, digest: List<u8>)
   | book(contact: Name, budget: Size, overhead: Size)
+  | close(contact: Name)
 
 pub type Query =
   | status(Name)
@@ -23,6 +24,7 @@ pub type Query =
   | fetch(name: Name, first: Size)
   | versions(name: Name, number: PacketNumber)
   | contact(Name)
+  | contacts
 
 pub type Command =
   | set_priority(name: Name, priority: Priority)
@@ -66,6 +68,8 @@ pub fn parse(line: [u8]) -> Request {
     ["BOOK", contact, budget, overhead] =>
       :book(parse_name(contact), size_of("budget", budget), size_of("overhead", overhead))
     ["CONTACT", contact] => :query(:contact(parse_name(contact)))
+    ["CONTACTS"] => :query(:contacts)
+    ["CLOSE", contact] => :close(parse_name(contact))
     ["SET", name, priority] => :command(:set_priority(parse_name(name), parse_priority(priority)))
     ["ERASED", name] => :command(:erased(parse_name(name)))
     ["WITHDRAW", name] => :command(:withdraw(parse_name(name)))
@@ -80,7 +84,7 @@ pub fn parse(line: [u8]) -> Request {
 
 fn is_command(word: Str) -> Bool {
   word is "CATALOG" | "STATUS" | "LIST" | "HOLES" | "ERASABLE" | "PLAN" | "FETCH" | "SET" | "ERASED"
-    | "WITHDRAW" | "TRUST" | "RETRY" | "VERSIONS" | "BOOK" | "CONTACT"
+    | "WITHDRAW" | "TRUST" | "RETRY" | "VERSIONS" | "BOOK" | "CONTACT" | "CONTACTS" | "CLOSE"
 }
 
 fn parse_entry(words: [Str]) -> Entry {

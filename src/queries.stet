@@ -27,7 +27,7 @@ pub fn merges_needed(state: State, query: Query) -> List<Name> {
       status = state.observation(name).status()
       if status is :merging { [name] } else { [] }
     }
-    :status(_) | :list | :erasable | :contact(_) => []
+    :status(_) | :list | :erasable | :contact(_) | :contacts => []
   }
 }
 
@@ -49,6 +49,7 @@ pub fn run(state: State, query: Query) -> Text {
     :fetch(name, first) => listing(page_of_packets(state, name, first))
     :versions(name, number) => listing(version_lines(state, name, number))
     :contact(contact) => contact_list(state, contact)
+    :contacts => listing(state.contacts.open.all().keys().map(it => describe_contact(state, it)))
   }
 }
 
@@ -237,6 +238,14 @@ pub fn contact_list(state: State, contact: Name) -> Text {
   booked = state.contacts.list_of(contact)
   lines = booked.map((((name, first), booking)) => "{name} {first} {booking.count}")
   listing(lines, " cost={booked.sum(((_, booking)) => booking.cost)}")
+}
+
+pub fn describe_contact(state: State, contact: Name) -> Text {
+  booked = state.contacts.list_of(contact)
+  cost = booked.sum(((_, booking)) => booking.cost)
+  asked = booked.sum(((_, booking)) => booking.count)
+  missing = booked.sum(((key, booking)) => missing_in(state, key, booking))
+  "{contact} ranges={booked.size} cost={cost} asked={asked} missing={missing}"
 }
 
 // Returns how many of a booked range's packets are missing now.

@@ -185,6 +185,8 @@ fn respond(request: protocol.Request) -> Text {
         (state, _) => commands.book(edit state, contact, budget, overhead),
       )
     }
+    :close(contact) =>
+      database.change(rules.no_caller(), (state, _) => commands.close(edit state, contact))
   }
 }
 
