@@ -785,6 +785,7 @@ test "a second contact asks for other packets, and both outlast a power failure"
       mon ranges=1 cost=610 asked=6 missing=6
       tue ranges=2 cost=720 asked=7 missing=7
       """
+    expect ask("HOLES a") == "OK 3\nmissing 0 10\nbooked 0 6 mon\nbooked 6 4 tue"
   })
 }
 
@@ -829,6 +830,24 @@ test "a booking can be repeated, but nothing that happens later changes it" {
   })
 }
 
+test "a booked packet that's retried stays booked, and its observation can be erased" {
+  with_server(() => {
+    catalog_a(packets: 10)
+    expect ask("BOOK mon budget=1010 overhead=10") == "OK 1 cost=1010\na 0 10"
+    expect play("madrid", List.filled_by(10, n => good(n))) == "OK new=10"
+    expect play("madrid", [bad(3)]) == "OK disputed=1"
+    expect ask("HOLES a") == "OK 2\nbooked 0 10 mon\ndisputed 3 1"
+    expect ask("RETRY a") == "OK"
+    expect ask("PLAN budget=1000 overhead=10") == "OK 0 cost=0 booked=1"
+    expect ask("HOLES a") == "OK 2\nmissing 3 1\nbooked 0 10 mon"
+
+    expect play("madrid", [good(3)]) == "OK disputed=1"
+    expect ask(trust_line("a", 3, good(3))) == "OK"
+    expect ask("ERASED a") == "OK"
+    expect ask("CLOSE mon") == "OK mon ranges=1 cost=1010 asked=10 missing=0"
+  })
+}
+
 test "a hold leaves an observation's ranges booked, and withdrawing it takes them out" {
   with_server(() => {
     book_mon_and_tue()
@@ -863,6 +882,7 @@ test "an observation's bookings aren't confused with those of one whose name beg
     expect ask("BOOK mon budget=900 overhead=0") == "OK 1 cost=200\nab 0 2"
     catalog_a()
     expect ask("BOOK tue budget=900 overhead=0") == "OK 1 cost=300 booked=2\na 0 3"
+    expect ask("HOLES a") == "OK 2\nmissing 0 3\nbooked 0 3 tue"
     expect ask("WITHDRAW a") == "OK"
     expect ask("CONTACT mon") == "OK 1 cost=200\nab 0 2"
   })

@@ -43,7 +43,7 @@ pub fn run(state: State, query: Query) -> Text {
   match query {
     :status(name) => "OK {describe(name, state.observation(name))}"
     :list => listing(state.observations.all().map(row => describe(row.key(), row.value())))
-    :holes(name) => listing(holes(state.observation(name)))
+    :holes(name) => listing(holes(state, name))
     :erasable => listing(erasable_names(state))
     :plan(budget, overhead) => replay_list(state, plan_contact(state, overhead, budget))
     :fetch(name, first) => listing(page_of_packets(state, name, first))
@@ -79,8 +79,15 @@ fn describe(name: Name, observation: Observation) -> Text {
   "{name} {observation.status().name} priority={observation.priority} {counts}"
 }
 
-fn holes(observation: Observation) -> List<Text> {
-  var lines = runs("missing", observation.missing) + runs("disputed", observation.open_disputes())
+fn holes(state: State, name: Name) -> List<Text> {
+  observation = state.observation(name)
+  var lines = runs("missing", observation.missing)
+  for row in state.contacts.bookings.all().under(name) {
+    booking = row.value()
+    lines.push("booked {row.key().1} {booking.count} {booking.contact}")
+  }
+
+  lines += runs("disputed", observation.open_disputes())
   if observation.has_misfit { lines.push("misfit") }
   if observation.oversize is some(size) { lines.push("oversize {size}") }
   lines
