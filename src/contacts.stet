@@ -5,6 +5,9 @@ import ./observations { Name }
 import ./rejection { Rejection }
 import ./replays { Range, Replay }
 
+const max_contacts = 1_000
+const max_bookings = 100_000
+
 // What a contact was booked with, which tells a repeated BOOK from a different one.
 pub data Terms { budget: Size, overhead: Size }
 
@@ -25,9 +28,9 @@ pub BookingIndexes is store.Indexes<BookingKey, Booking> {
 }
 
 pub type Contacts {
-  pub readonly open: store.Table<Name, Terms> = store.Table(),
+  pub readonly open: store.Table<Name, Terms> = store.Table(max_rows: max_contacts),
   pub readonly bookings: store.Table<BookingKey, Booking, store.InMemory, BookingIndexes> =
-    store.Table(),
+    store.Table(max_rows: max_bookings),
 }
 
 pub Contacts is store.Tables
@@ -50,6 +53,11 @@ pub fn Contacts.list_of(self, contact: Name) -> List<(BookingKey, Booking)> {
 
 // Opens a new contact with that list.
 pub fn Contacts.book(edit self, contact: Name, terms: Terms, planned: [Replay]) {
+  if @open.size() >= max_contacts { fail Rejection.full }
+  if planned.sum(replay => replay.ranges.size) > max_bookings - @bookings.size() {
+    fail Rejection.full
+  }
+
   @open.insert(contact, terms)
   for rank, replay in planned {
     for range in replay.ranges {

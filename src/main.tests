@@ -888,6 +888,22 @@ test "an observation's bookings aren't confused with those of one whose name beg
   })
 }
 
+test "a thousand contacts can be open, and each can still be booked again" {
+  with_server(() => {
+    for i in 0..1_000 {
+      expect ask("BOOK c{i} budget=100 overhead=0") == "OK 0 cost=0"
+    }
+
+    catalog_a()
+    expect ask("BOOK extra budget=100 overhead=0") == "ERR full"
+    expect ask("HOLES a") == "OK 1\nmissing 0 3"
+    expect ask("BOOK c0 budget=100 overhead=0") == "OK 0 cost=0"
+    expect ask("BOOK c0 budget=101 overhead=0") == "ERR exists"
+    expect ask("CLOSE c0") == "OK c0 ranges=0 cost=0 asked=0 missing=0"
+    expect ask("BOOK extra budget=100 overhead=0") == "OK 1 cost=100\na 0 1"
+  })
+}
+
 test "a rejected request about a contact is told why" {
   with_server(() => {
     for request in [

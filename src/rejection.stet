@@ -14,4 +14,4 @@ pub type Rejection =
   | erased        // The observation has been erased, so it can't be played again.
   | version       // The packet has no version with that digest.
   | undisputed    // The packet isn't disputed, so another version can't be counted.
-  | full          // The catalog is full.
+  | full          // The catalog is full, or there'd be too many open contacts or ranges.
