@@ -25,6 +25,8 @@ type Version = real | rival | late | oversized
 type Pick = Int where 0 <= it < 6
 type Priority = Int where 4 <= it <= 6
 type Budget = Int where 0 <= it <= 2_000
+type Overhead = Int where 0 <= it <= 250
+type Day = mon | tue | wed
 
 type Step =
   | catalog(Recording)
@@ -36,6 +38,8 @@ type Step =
   | retry(Recording)
   | erased(Recording)
   | set_priority(Recording, Priority)
+  | book(Day, Budget, Overhead)
+  | close(Day)
 
 fn Recording.catalog_line(self) -> Text {
   sizes = "packets={@packets} size={@size} counter={@counter}"
@@ -89,8 +93,12 @@ type Account {
   is_erased: Bool = false,
 }
 
+data Asked { recording: Recording, first: Int, end: Int }
+data Contact { budget: Int, overhead: Int, ranges: List<Asked> }
+
 type Model {
   accounts: Map<Recording, Account> = Map(),
+  contacts: Map<Day, Contact> = Map(),
   sent: Set<(Recording, Int, Version)> = Set(),
 }
 
@@ -204,11 +212,14 @@ fn Account.description(self) -> Text {
   "{@recording.name} {@status()} priority={@priority} {counts}"
 }
 
-// Joins numbers that have at most `max_gap` others between them. Returns each first number and end.
-fn joined(numbers: [Int], max_gap: Int) -> List<(Int, Int)> {
+// Joins numbers that have at most `max_gap` others between them, none of which is booked. Returns
+// each first number and end.
+fn joined(numbers: [Int], max_gap: Int, booked: [Int] = []) -> List<(Int, Int)> {
   var ranges = List<(Int, Int)>()
   for number in numbers {
-    if ranges.last() is some((first, end)) and number - end <= max_gap {
+    if ranges.last() is some((first, end))
+        and number - end <= max_gap
+        and not booked.any(n => end <= n < number) {
       ranges[ranges.size - 1] = (first, number + 1)
     } else {
       ranges.push((number, number + 1))
@@ -218,11 +229,15 @@ fn joined(numbers: [Int], max_gap: Int) -> List<(Int, Int)> {
   ranges
 }
 
-fn Account.holes(self) -> Text {
+fn Account.holes(self, bookings: [(Asked, Day)]) -> Text {
   var lines = List<Text>(), first = 0
   for next in @counted.keys().sorted() + [@recording.packets] {
     if next > first { lines.push("missing {first} {next - first}") }
     first = next + 1
+  }
+
+  for (it, day) in bookings {
+    lines.push("booked {it.first} {it.end - it.first} {day.name}")
   }
 
   for (from, end) in joined(@disputed.keys().sorted(), 0) {
@@ -254,33 +269,100 @@ fn Model.versions(self, account: Account, number: Int) -> Text {
 }
 
 // Tries one more missing packet at a time, and prices the whole request afresh.
-fn Account.replay(self, overhead: Int, budget: Int) -> (List<(Int, Int)>, Int) {
-  var asked = List<Int>(), best = (List<(Int, Int)>(), 0)
+fn Account.replay(self, booked: [Int], overhead: Int, budget: Int) -> List<Asked> {
+  var numbers = List<Int>(), best = List<Asked>()
   for number in 0..@recording.packets {
-    if @counted.has(number) { continue }
-    asked.push(number)
-    ranges = joined(asked, overhead / @recording.size)
-    cost = ranges.sum(((first, end)) => overhead + (end - first) * @recording.size)
-    if cost > budget { break }
-    best = (ranges, cost)
+    if @counted.has(number) or booked.has(number) { continue }
+    numbers.push(number)
+    ranges = joined(numbers, overhead / @recording.size, booked)
+      .map(((first, end)) => Asked { recording: @recording, first, end })
+    if cost_of(ranges, overhead) > budget { break }
+    best = ranges
   }
 
   best
 }
 
+fn Asked.numbers(self) -> List<Int> { List.filled_by(@end - @first, i => @first + i) }
+
+fn cost_of(ranges: [Asked], overhead: Int) -> Int {
+  ranges.sum(it => overhead + (it.end - it.first) * it.recording.size)
+}
+
+fn replay_list(ranges: [Asked], overhead: Int, notes: Str = "") -> Text {
+  lines = ranges.map(it => "{it.recording.name} {it.first} {it.end - it.first}")
+  listing(lines, " cost={cost_of(ranges, overhead)}{notes}")
+}
+
 fn Model.by_name(self) -> List<Account> { @accounts.values().sorted_by(it => Int(it.recording)) }
 
-fn Model.plan(self, overhead: Int, budget: Int) -> Text {
-  var lines = List<Text>(), spent = 0
-  for account in @by_name().sorted_by(it => (-it.priority, it.missing() * it.recording.size)) {
+fn Model.choose_ranges(self, overhead: Int, budget: Int) -> List<Asked> {
+  in_order = @by_name()
+    .sorted_by(it => (-it.priority, (it.missing() - @booked_holes(it)) * it.recording.size))
+  var ranges = List<Asked>()
+  for account in in_order {
     if account.is_held { continue }
-    (ranges, cost) = account.replay(overhead, budget - spent)
-    for (first, end) in ranges { lines.push("{account.recording.name} {first} {end - first}") }
-    spent += cost
+    left = budget - cost_of(ranges, overhead)
+    ranges += account.replay(@booked(account.recording), overhead, left)
   }
 
+  ranges
+}
+
+fn Model.plan(self, overhead: Int, budget: Int) -> Text {
   held = @accounts.count((_, account) => account.is_held)
-  listing(lines, if held > 0 { " cost={spent} held={held}" } else { " cost={spent}" })
+  booked = @by_name().sum(account => @booked_holes(account))
+  var notes = ""
+  if held > 0 { notes.add(" held={held}") }
+  if booked > 0 { notes.add(" booked={booked}") }
+  replay_list(@choose_ranges(overhead, budget), overhead, notes)
+}
+
+// ## The model's contacts
+
+fn Model.bookings(self, recording: Recording) -> List<(Asked, Day)> {
+  all = @contacts.keys().flat_map(day => @contacts[day].ranges.map(it => (it, day)))
+  all.filter(((it, _)) => it.recording == recording).sorted_by(((it, _)) => it.first)
+}
+
+fn Model.booked(self, recording: Recording) -> List<Int> {
+  @bookings(recording).flat_map(((it, _)) => it.numbers())
+}
+
+fn Model.booked_holes(self, account: Account) -> Int {
+  @booked(account.recording).count(number => not account.counted.has(number))
+}
+
+fn Model.book(edit self, day: Day, budget: Int, overhead: Int) -> Text {
+  if @contacts.get(day) is some(it) {
+    return if it.budget == budget and it.overhead == overhead {
+      @contact(day)
+    } else {
+      "ERR exists"
+    }
+  }
+
+  reply = @plan(overhead, budget)
+  @contacts[day] = Contact { budget, overhead, ranges: @choose_ranges(overhead, budget) }
+  reply
+}
+
+fn Model.contact(self, day: Day) -> Text {
+  it = @contacts.get(day) else return "ERR missing"
+  replay_list(it.ranges, it.overhead)
+}
+
+fn Model.contact_line(self, day: Day) -> Text? {
+  Contact { ranges, overhead, .. } = try @contacts.get(day)
+  asked = ranges.sum(it => it.numbers().size)
+  missing = ranges.sum(it => it.numbers().count(n => not @accounts[it.recording].counted.has(n)))
+  "{day.name} ranges={ranges.size} cost={cost_of(ranges, overhead)} asked={asked} missing={missing}"
+}
+
+fn Model.close(edit self, day: Day) -> Text {
+  line = @contact_line(day) else return "ERR missing"
+  _ = @contacts.swap_remove(day)
+  "OK {line}"
 }
 
 // ## Comparing them
@@ -321,6 +403,11 @@ fn take_step(edit state: State, edit model: Model, step: Step) {
     :withdraw(it) => {
       expect ask(edit state, "WITHDRAW {it.name}") == model.command(it, _ => "OK")
       _ = model.accounts.swap_remove(it)
+      for day in Day.all {
+        if edit model.contacts.get(day) is some(contact) {
+          contact.ranges.retain(asked => asked.recording != it)
+        }
+      }
     }
     :deliver(it, pick, version) => deliver(edit state, edit model, it, it.number_for(pick), version)
     :deliver_first_five(it) => for number in 0..min(5, it.packets) {
@@ -355,6 +442,13 @@ fn take_step(edit state: State, edit model: Model, step: Step) {
 
       expect ask(edit state, "SET {it.name} priority={priority}") == expected
     }
+    :book(day, budget, overhead) => {
+      request = "BOOK {day.name} budget={budget} overhead={overhead}"
+      expect ask(edit state, request) == model.book(day, budget, overhead)
+    }
+    :close(day) => {
+      expect ask(edit state, "CLOSE {day.name}") == model.close(day)
+    }
   }
 }
 
@@ -367,6 +461,11 @@ fn compare_queries(edit state: State, model: Model, budget: Int, overhead: Int) 
     expect ask(edit state, "PLAN budget={budget} overhead={price}") == model.plan(price, budget)
   }
 
+  expect ask(edit state, "CONTACTS") == listing(Day.all.filter_map(day => model.contact_line(day)))
+  for day in Day.all {
+    expect ask(edit state, "CONTACT {day.name}") == model.contact(day)
+  }
+
   for it in Recording.all {
     account = model.accounts.get(it) else {
       expect ask(edit state, "STATUS {it.name}") == "ERR missing"
@@ -374,7 +473,7 @@ fn compare_queries(edit state: State, model: Model, budget: Int, overhead: Int) 
     }
 
     expect ask(edit state, "STATUS {it.name}") == "OK {account.description()}"
-    expect ask(edit state, "HOLES {it.name}") == account.holes()
+    expect ask(edit state, "HOLES {it.name}") == account.holes(model.bookings(it))
     first = budget % 3
     expect ask(edit state, "FETCH {it.name} from={first}") == account.fetched(first)
     for pick in 0..min(6, it.packets) {
@@ -437,6 +536,32 @@ test "every short history of a dispute agrees with the model" {
     :trust(it),
     :retry(it),
     :erased(it),
+  ]
+
+  var state = State.new(), model = Model {}
+  for step in opening { take_step(edit state, edit model, step) }
+  try_histories(state, model, steps, length: 4)
+}
+
+// a and d have the same priority, and one range can span d's disputed packet.
+test "every short history of three contacts agrees with the model" {
+  opening: List<Step> = [
+    :catalog(:a),
+    :catalog(:d),
+    :deliver(:d, 1, :real),
+    :deliver(:d, 1, :rival),
+  ]
+  steps: List<Step> = [
+    :book(:mon, 170, 50),
+    :book(:tue, 40, 0),
+    :book(:wed, 400, 50),
+    :close(:mon),
+    :close(:tue),
+    :deliver(:d, 2, :real),
+    :deliver(:d, 0, :oversized),
+    :retry(:d),
+    :withdraw(:d),
+    :catalog(:d),
   ]
 
   var state = State.new(), model = Model {}
