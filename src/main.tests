@@ -888,6 +888,34 @@ test "an observation's bookings aren't confused with those of one whose name beg
   })
 }
 
+test "three clients that book at once get different packets" {
+  with_server(() => {
+    catalog_a(packets: 10)
+    expect send("cy", "LOGIN team bo-0123456789abcdef") == "OK bo"
+    replies = simulate(
+      only: [],
+      () => tasks.map(
+        ["ann", "bo", "cy"],
+        name => send(name, "BOOK {name} budget=310 overhead=10"),
+      ),
+    )
+    expect replies.sorted()
+      == ["OK 1 cost=310\na 0 3", "OK 1 cost=310 booked=3\na 3 3", "OK 1 cost=310 booked=6\na 6 3"]
+  })
+}
+
+test "a contact that's booked as its entry is withdrawn keeps none of its ranges" {
+  with_server(() => {
+    catalog_a(packets: 10)
+    (booked, withdrawn) = simulate(
+      only: [],
+      () => tasks.all(() => ask("BOOK mon budget=610 overhead=10"), () => send("bo", "WITHDRAW a")),
+    )
+    expect withdrawn == "OK" and (booked == mon_list or booked == "OK 0 cost=0")
+    expect ask("CONTACTS") == "OK 1\nmon ranges=0 cost=0 asked=0 missing=0"
+  })
+}
+
 test "a thousand contacts can be open, and each can still be booked again" {
   with_server(() => {
     for i in 0..1_000 {
@@ -1018,6 +1046,16 @@ test "a replay list that's made during a merge doesn't ask for packets that have
     expect play("madrid", recorded(1, 100, List.filled_by(2_500, n => n))) == "OK unmatched=2500"
     entry = catalog_line("dunes", 1, 100, 2_500, priority: 9)
     expect ask_during_merge(entry, "PLAN budget=200 overhead=0") == "OK 1 cost=200\ncrater 0 2"
+  })
+}
+
+test "a contact that's booked during a merge gets the holes that the merge leaves" {
+  with_server(() => {
+    expect ask(catalog_line("crater", 2, 100, 2)) == "OK"
+    expect play("madrid", recorded(1, 100, List.filled_by(2_500, n => n))) == "OK unmatched=2500"
+    entry = catalog_line("dunes", 1, 100, 2_501, priority: 9)
+    reply = ask_during_merge(entry, "BOOK mon budget=200 overhead=0")
+    expect reply == "OK 2 cost=200\ndunes 2500 1\ncrater 0 1"
   })
 }
 
@@ -1220,6 +1258,40 @@ test "whatever fails, a packet is only settled with the version that was chosen"
     was_saved = ask("ERASABLE") == "OK 1\na"
     expect was_saved or reply != "OK"
     expect ask("FETCH a from=0") == fetched([(0, if was_saved { good(0) } else { bad(0) })])
+  })
+}
+
+// A repeat writes nothing, so its reply depends on the other client's write.
+test "whatever fails, a contact is saved whole if either of two clients was told its list" {
+  with_server(() => {
+    catalog_a(packets: 2)
+    expect ask(catalog_line("b", 2, 10, 10)) == "OK"
+    request = "BOOK mon budget=520 overhead=10"
+    list = "OK 2 cost=520\na 0 2\nb 0 3"
+    replies = simulate(() => tasks.map(["ann", "bo"], client => send(client, request)))
+    cut_power_and_restart()
+
+    confirmed = replies.filter(reply => reply.starts_with("OK"))
+    saved = ask("CONTACT mon")
+    expect confirmed.all(reply => reply == list)
+    expect saved == list or (saved == "ERR missing" and confirmed.is_empty())
+    expect ask(request) == list
+  })
+}
+
+test "whatever fails, a contact loses its ranges only with its CLOSE or their entry" {
+  with_server(() => {
+    book_mon_and_tue()
+    (closed, withdrawn) =
+      simulate(() => tasks.all(() => ask("CLOSE mon"), () => send("bo", "WITHDRAW b")))
+    cut_power_and_restart()
+
+    mon = ask("CONTACT mon")
+    is_b_listed = ask("STATUS b") != "ERR missing"
+    expect mon == "ERR missing" or (mon == mon_list and not closed.starts_with("OK"))
+    expect not is_b_listed or withdrawn != "OK"
+    expect ask("CONTACT tue") == if is_b_listed { tue_list } else { "OK 1 cost=410\na 6 4" }
+    expect ask("HOLES a").contains("booked 0 6 mon") == (mon == mon_list)
   })
 }
 
