@@ -1,4 +1,5 @@
-// Fills the built server's memory with entries, and checks that each query is still answered.
+// Fills the built server's memory with entries, and checks that each query is still answered, and
+// that a contact can still be closed.
 import ./support/driver { Client, connect, entry, start_server, stop_server }
 
 // Returns how many entries were accepted.
@@ -15,13 +16,21 @@ fn fill_memory(edit team: Client) -> Int {
 fn main() {
   server = start_server(memory_limit: "256M")
   var team = connect("team")
-  count = fill_memory(edit team)
+  team.check(entry("booked", 2_047, 3, 16, start: 2_000_000), "OK")
+  team.check("BOOK mon budget=48 overhead=0", "OK 1 cost=48")
+  count = 1 + fill_memory(edit team)
   team.check("LIST", "OK {count}")
   team.check("ERASABLE", "OK 0")
   team.check("STATUS long-0", "OK long-0 incomplete priority=1 packets=1000000 missing=1000000")
   team.check("HOLES long-0", "OK 1")
   team.check("FETCH long-0 from=0", "OK 0")
   team.check("VERSIONS long-0 packet=999999", "OK 0")
+  team.check("CONTACTS", "OK 1")
+  team.check("CONTACT mon", "OK 1 cost=48")
+  team.check("BOOK mon budget=48 overhead=0", "OK 1 cost=48")
+  team.check("PLAN budget=1000 overhead=8", "OK 1 cost=1000 booked=3")
+  team.check("CLOSE mon", "OK mon ranges=1 cost=48 asked=3 missing=3")
+  team.check("WITHDRAW booked", "OK")
   team.check("PLAN budget=1000 overhead=8", "OK 1 cost=1000")
   stop_server(server)
 }
