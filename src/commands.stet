@@ -43,6 +43,7 @@ pub fn book(edit state: State, contact: Name, budget: Size, overhead: Size) -> T
 
 // Returns the reply.
 pub fn close(edit state: State, contact: Name) -> Text {
+  if not state.contacts.open.has(contact) { fail Rejection.missing }
   reply = "OK {queries.describe_contact(state, contact)}"
   state.contacts.close(contact)
   reply

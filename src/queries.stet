@@ -49,7 +49,7 @@ pub fn run(state: State, query: Query) -> Text {
     :fetch(name, first) => listing(page_of_packets(state, name, first))
     :versions(name, number) => listing(version_lines(state, name, number))
     :contact(contact) => contact_list(state, contact)
-    :contacts => listing(state.contacts.open.all().keys().map(it => describe_contact(state, it)))
+    :contacts => listing(state.contacts.open.all().map(row => describe_contact(state, row.key())))
   }
 }
 
@@ -248,11 +248,16 @@ pub fn contact_list(state: State, contact: Name) -> Text {
 }
 
 pub fn describe_contact(state: State, contact: Name) -> Text {
-  booked = state.contacts.list_of(contact)
-  cost = booked.sum(((_, booking)) => booking.cost)
-  asked = booked.sum(((_, booking)) => booking.count)
-  missing = booked.sum(((key, booking)) => missing_in(state, key, booking))
-  "{contact} ranges={booked.size} cost={cost} asked={asked} missing={missing}"
+  var ranges = 0, cost = 0, asked = 0, missing = 0
+  for row in state.contacts.bookings.all_with_key(it => it.contact, contact) {
+    booking = row.value()
+    ranges += 1
+    cost += booking.cost
+    asked += booking.count
+    missing += missing_in(state, row.key(), booking)
+  }
+
+  "{contact} ranges={ranges} cost={cost} asked={asked} missing={missing}"
 }
 
 // Returns how many of a booked range's packets are missing now.

@@ -22,9 +22,9 @@ pub data Replay { wanted: Wanted, ranges: List<Range>, cost: Size }
 
 // Shares the budget among the observations, most important first. Among equals, the one with the
 // fewest bytes missing goes first, since it frees recorder space soonest.
-pub fn plan(state: State, wanted: [Wanted], overhead: Size, budget: Size) -> List<Replay> {
+pub fn plan(state: State, take wanted: List<Wanted>, overhead: Size, budget: Size) -> List<Replay> {
   proved require every it in wanted { is_in_order(it.booked) }
-  claim is_permutation(result.map(replay => replay.wanted), wanted)
+  claim is_permutation(result.map(replay => replay.wanted), old wanted)
   claim fits_budget(result, overhead, budget)
   claim respects_priority(state, result, overhead, budget)
   claim every replay in result {
@@ -32,9 +32,10 @@ pub fn plan(state: State, wanted: [Wanted], overhead: Size, budget: Size) -> Lis
       and avoids(replay.ranges, replay.wanted.booked)
   }
 
-  in_order = wanted.sorted_by(it => (-it.priority, it.missing_count * it.packet_size))
+  wanted.sort_by(it => (-it.priority, it.missing_count * it.packet_size))
   var replays = List<Replay>(), left = budget
-  for at, next in in_order {
+  spec in_order = wanted
+  for at, next in take wanted {
     invariant identical(replays.map(replay => replay.wanted), in_order[..at])
 
     (ranges, cost) = state.observations.read(

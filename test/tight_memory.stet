@@ -1,6 +1,6 @@
 // Fills the built server's memory with entries, and checks that each query is still answered, and
 // that a contact can still be closed.
-import ./support/driver { Client, connect, entry, start_server, stop_server }
+import ./support/driver { Client, connect, entry, packet, start_server, stop_server }
 
 // Returns how many entries were accepted.
 fn fill_memory(edit team: Client) -> Int {
@@ -13,11 +13,19 @@ fn fill_memory(edit team: Client) -> Int {
   panic("the memory never filled")
 }
 
+// This leaves two holes unbooked.
+fn book_every_range(edit team: Client) {
+  var station = connect("station")
+  team.check(entry("booked", 2_047, 200_003, 16), "OK")
+  station.play(100_001, i => packet(2_047, 2 * i + 1))
+  team.check("BOOK mon budget=48 overhead=0", "OK 3 cost=48")
+  team.check("BOOK tue budget=1599952 overhead=0", "OK 99997 cost=1599952 booked=3")
+}
+
 fn main() {
   server = start_server(memory_limit: "256M")
   var team = connect("team")
-  team.check(entry("booked", 2_047, 3, 16, start: 2_000_000), "OK")
-  team.check("BOOK mon budget=48 overhead=0", "OK 1 cost=48")
+  book_every_range(edit team)
   count = 1 + fill_memory(edit team)
   team.check("LIST", "OK {count}")
   team.check("ERASABLE", "OK 0")
@@ -25,12 +33,10 @@ fn main() {
   team.check("HOLES long-0", "OK 1")
   team.check("FETCH long-0 from=0", "OK 0")
   team.check("VERSIONS long-0 packet=999999", "OK 0")
-  team.check("CONTACTS", "OK 1")
-  team.check("CONTACT mon", "OK 1 cost=48")
-  team.check("BOOK mon budget=48 overhead=0", "OK 1 cost=48")
-  team.check("PLAN budget=1000 overhead=8", "OK 1 cost=1000 booked=3")
-  team.check("CLOSE mon", "OK mon ranges=1 cost=48 asked=3 missing=3")
-  team.check("WITHDRAW booked", "OK")
-  team.check("PLAN budget=1000 overhead=8", "OK 1 cost=1000")
+  team.check("CONTACTS", "OK 2")
+  team.check("CONTACT mon", "OK 3 cost=48")
+  team.check("BOOK mon budget=48 overhead=0", "OK 3 cost=48")
+  team.check("PLAN budget=1000 overhead=8", "OK 3 cost=1000 booked=100000")
+  team.check("CLOSE mon", "OK mon ranges=3 cost=48 asked=3 missing=3")
   stop_server(server)
 }
