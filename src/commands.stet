@@ -29,6 +29,21 @@ pub fn run(edit state: State, command: Command) {
 
 // Returns the reply. The list is made and saved in one change, so no other can take its packets.
 pub fn book(edit state: State, contact: Name, budget: Size, overhead: Size) -> Text {
+  // **Booking.** A new contact gets PLAN's list and reply, and a repeat changes nothing.
+  claim if succeeds and (old state).contacts.open.row(contact) is none {
+    planned = queries.plan_contact(old state, overhead, budget)
+    result == queries.replay_list(old state, planned)
+      and state.contacts.adds_to((old state).contacts, contact, Terms { budget, overhead }, planned)
+  } else {
+    identical(state, old state)
+  }
+
+  claim if (old state).contacts.open.row(contact) is some(known) {
+    succeeds == (known.budget == budget and known.overhead == overhead)
+  } else {
+    succeeds == (old state).contacts.has_room_for(queries.plan_contact(old state, overhead, budget))
+  }
+
   terms = Terms { budget, overhead }
   if state.contacts.open.get(contact) is some(known) {
     if known != terms { fail Rejection.exists }

@@ -39,10 +39,29 @@ pub fn Contacts.new() -> Contacts { Contacts {} }
 
 // Returns an observation's ranges in all of the open contacts.
 pub fn Contacts.booked_ranges(self, name: Name) -> List<Range> {
-  @bookings.all().under(name).map(row => {
-    first = row.key().1
-    Range { first, end: first + row.value().count }
-  })
+  claim @are_ranges_of(name, result)
+
+  var ranges = List<Range>()
+  for row in @bookings.all().under(name) {
+    invariant every range in ranges { @booking_of(name, range) is not none }
+    invariant every first: PacketNumber {
+      if @bookings.row((name, first)) is some(it) and _rest.rows_left().get((name, first)) is none {
+        any range in ranges { range.first == first and range.end == first + it.count }
+      }
+    }
+
+    invariant replays.is_in_order(ranges)
+    invariant every first: PacketNumber {
+      if _rest.rows_left().get((name, first)) is not none {
+        every range in ranges { range.first <= first }
+      }
+    }
+
+    (_, number) = row.key()
+    ranges.push(Range { first: number, end: number + row.value().count })
+  }
+
+  ranges
 }
 
 // Returns a contact's ranges, in the order that they were listed.
@@ -53,6 +72,16 @@ pub fn Contacts.list_of(self, contact: Name) -> List<(BookingKey, Booking)> {
 
 // Opens a new contact with that list.
 pub fn Contacts.book(edit self, contact: Name, terms: Terms, planned: [Replay]) {
+  // Its ranges can't overlap each other, or any that's booked.
+  proved require planned.all_distinct(replay => replay.wanted.name)
+  proved require every replay in planned { @are_free(replay.wanted.name, replay.ranges) }
+  claim if (old self).has_no_overlaps() { @has_no_overlaps() }
+
+  // **Limits.** A list is booked exactly when it's within both, and otherwise nothing is.
+  claim succeeds == (old self).has_room_for(planned)
+  claim if fails { identical(self, old self) }
+  claim if succeeds { @adds_to(old self, contact, terms, planned) }
+
   if @open.size() >= max_contacts { fail Rejection.full }
   if planned.sum(replay => replay.ranges.size) > max_bookings - @bookings.size() {
     fail Rejection.full
@@ -70,9 +99,129 @@ pub fn Contacts.book(edit self, contact: Name, terms: Terms, planned: [Replay]) 
 
 // Forgets a contact, so that its packets can be asked for again.
 pub fn Contacts.close(edit self, contact: Name) {
-  for key in @bookings.all_with_key(it => it.contact, contact).keys() { @bookings.remove(key) }
+  claim @open.row(contact) is none and @open.differs_only_at(old @open, contact)
+  claim every key: BookingKey {
+    was = (old @bookings).row(key)
+    if was is some(it) and it.contact == contact {
+      @bookings.row(key) is none
+    } else {
+      identical(@bookings.row(key), was)
+    }
+  }
+
+  keys = @bookings.all_with_key(it => it.contact, contact).keys()
+  prove every key: BookingKey {
+    keys.has(key) == (@bookings.row(key) is some(it) and it.contact == contact)
+  }
+
+  for done, key in keys {
+    invariant every other: BookingKey {
+      if keys[..done].has(other) {
+        @bookings.row(other) is none
+      } else {
+        identical(@bookings.row(other), (old @bookings).row(other))
+      }
+    }
+
+    @bookings.remove(key)
+  }
+
   @open.remove(contact)
 }
 
 // Takes an observation's ranges out of every contact.
-pub fn Contacts.release(edit self, name: Name) { _ = @bookings.remove_range(:under(name)) }
+pub fn Contacts.release(edit self, name: Name) {
+  claim identical(@open, old @open)
+  claim every key: BookingKey {
+    if key.0 == name {
+      @bookings.row(key) is none
+    } else {
+      identical(@bookings.row(key), (old @bookings).row(key))
+    }
+  }
+
+  _ = @bookings.remove_range(:under(name))
+}
+
+// ## What's proved
+
+// Whether these are just that observation's booked ranges, in order.
+pub spec fn Contacts.are_ranges_of(self, name: Name, ranges: [Range]) -> Bool {
+  replays.is_in_order(ranges)
+    and (every range in ranges { @booking_of(name, range) is not none })
+    and every first: PacketNumber {
+      if @bookings.row((name, first)) is some(it) {
+        any range in ranges { range.first == first and range.end == first + it.count }
+      }
+    }
+}
+
+// The booking for exactly that range, if there is one.
+spec fn Contacts.booking_of(self, name: Name, range: Range) -> Booking? {
+  if range.first >= 1_000_000 { return none }
+  booking = try @bookings.row((name, range.first))
+  if booking.count == range.end - range.first { booking } else { none }
+}
+
+pub spec fn Contacts.has_room_for(self, planned: [Replay]) -> Bool {
+  @open.size() < 1_000 and @bookings.size() + planned.sum(replay => replay.ranges.size) <= 100_000
+}
+
+// Whether there's one new contact, which has just the planned ranges, and the rest is as it was.
+pub spec fn Contacts.adds_to(
+  self,
+  before: Contacts,
+  contact: Name,
+  terms: Terms,
+  planned: [Replay],
+) -> Bool {
+  before.open.row(contact) is none
+    and @open.row(contact) == terms
+    and @open.differs_only_at(before.open, contact)
+    and (every replay in planned {
+      every range in replay.ranges {
+        @booking_of(replay.wanted.name, range) is some(it) and it.contact == contact
+      }
+    })
+    and every key: BookingKey {
+      identical(@bookings.row(key), before.bookings.row(key))
+        or (before.bookings.row(key) is none
+          and @bookings.row(key) is some(it)
+          and it.contact == contact
+          and is_planned(planned, key, it.count))
+    }
+}
+
+spec fn is_planned(planned: [Replay], key: BookingKey, count: Int) -> Bool {
+  any replay in planned {
+    replay.wanted.name == key.0
+      and any range in replay.ranges { range.first == key.1 and range.end == key.1 + count }
+  }
+}
+
+// Whether none of these ranges shares a packet with another, or with one that's booked.
+pub spec fn Contacts.are_free(self, name: Name, ranges: [Range]) -> Bool {
+  (every later in 0..ranges.size {
+    every earlier in 0..later { ranges[earlier].end <= ranges[later].first }
+  })
+    and every range in ranges {
+      every first: PacketNumber {
+        if @bookings.row((name, first)) is some(it) {
+          range.end <= first or first + it.count <= range.first
+        }
+      }
+    }
+}
+
+pub spec fn Contacts.has_no_overlaps(self) -> Bool {
+  every one: BookingKey {
+    every later: BookingKey {
+      if one.0 == later.0
+          and one.1 < later.1
+          and @bookings.row(one) is some(it)
+          and @bookings.row(later) is not none {
+        one.1 + it.count <= later.1
+      }
+    }
+  }
+}

@@ -13,6 +13,7 @@ import server/saved_state
 import server/saved_state_disk
 import ./access { Credentials }
 import ./commands
+import ./contacts { Contacts }
 import ./observations
 import ./queries
 import ./state { State, database }
@@ -33,6 +34,14 @@ claim never uses observations.Observation.trust except [commands.run]
 claim never uses observations.Observation.retry except [commands.run]
 claim never uses observations.Observation.settle except [State.trust_version]
 claim never uses State.trust_version except [talk.trust_version]
+
+// Only the team books a contact, and it takes a CLOSE or a WITHDRAW to free its ranges.
+claim never uses talk.book except [talk.serve_team]
+claim never uses commands.book except [talk.book]
+claim never uses commands.close except [talk.serve_team]
+claim never uses Contacts.book except [commands.book]
+claim never uses Contacts.close except [commands.close]
+claim never uses Contacts.release except [State.withdraw]
 
 data Options is cli.Cli {
   listen: net.Address,  // where the stations and the team connect

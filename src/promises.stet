@@ -5,7 +5,9 @@ pub spec fn State.is_valid(self) -> Bool {
   @has_no_overlaps() and @has_only_intact_packets() and @has_what_arrived()
 }
 
-pub proof fn a_new_state_is_valid() { claim State.new().is_valid() }
+pub proof fn a_new_state_is_valid() {
+  claim State.new().is_valid() and State.new().has_valid_bookings()
+}
 
 // ## One observation at a time
 
@@ -228,6 +230,51 @@ spec fn State.keeps_choices_of(self, before: State) -> Bool {
         @keeps_packet_of(before, name, number)
       }
     }
+  }
+}
+
+// ## Contacts
+
+// No two booked ranges overlap, and each has an open contact and an observation in the catalog.
+pub spec fn State.has_valid_bookings(self) -> Bool {
+  @contacts.has_no_overlaps() and every key: BookingKey {
+    if @contacts.bookings.row(key) is some(it) {
+      @contacts.open.row(it.contact) is not none and @observations.row(key.0) is not none
+    }
+  }
+}
+
+spec fn State.keeps_entries_of(self, before: State) -> Bool {
+  every name: Name {
+    if before.observations.row(name) is not none { @observations.row(name) is not none }
+  }
+}
+
+// **No packet is in two open contacts,** or twice in one.
+pub proof fn a_packet_has_one_booking(
+  state: State,
+  name: Name,
+  number: Int,
+  one: PacketNumber,
+  other: PacketNumber,
+) {
+  require state.has_valid_bookings()
+  require state.contacts.bookings.row((name, one)) is some(it) and one <= number < one + it.count
+  require state.contacts.bookings.row((name, other)) is some(it)
+    and other <= number < other + it.count
+
+  claim one == other
+}
+
+// **A booking stands.** An open contact gains no range, and only loses one with its observation.
+spec fn State.keeps_bookings_of(self, before: State) -> Bool {
+  every key: BookingKey {
+    (was, now) = (before.contacts.bookings.row(key), @contacts.bookings.row(key))
+    identical(now, was)
+      or (was is none and now is some(added) and before.contacts.open.row(added.contact) is none)
+      or (now is none
+        and was is some(lost)
+        and (@contacts.open.row(lost.contact) is none or @observations.row(key.0) is none))
   }
 }
 

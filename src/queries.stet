@@ -149,6 +149,9 @@ pub fn plan_contact(state: State, overhead: Size, budget: Size) -> List<Replay> 
   // No packet that's on Earth is taken for a hole just because it hasn't been counted yet.
   claim every replay in result { state.has_counted_archive(replay.wanted.name) }
 
+  // A booked packet is never asked for.
+  claim every replay in result { state.contacts.are_free(replay.wanted.name, replay.ranges) }
+
   // A held observation is never asked for.
   claim every replay in result {
     state.observations.row(replay.wanted.name) is some(it) and it.oversize is none
@@ -173,6 +176,7 @@ spec fn is_as_stored(wanted: Wanted, state: State) -> Bool {
     and wanted.priority == it.priority
     and wanted.packet_size == it.entry.packet_size
     and wanted.missing_count == count_unbooked(it.missing, wanted.booked)
+    and state.contacts.are_ranges_of(wanted.name, wanted.booked)
 }
 
 fn range_lines(planned: [Replay]) -> List<Text> {

@@ -151,8 +151,22 @@ fn choose_ranges(
     // Each packet is paid for as it's added, and each hole before `from` is asked for or booked.
     invariant spent == cost_of(ranges, packet_size, overhead) and spent <= budget
     invariant end == end_of(ranges) and asks_for_holes(ranges, missing)
-    invariant every n in 0..from {
+    invariant every n in 0..end {
       if missing.has(n) { covers(ranges, n) or covers(booked, n) }
+    }
+
+    // The booked ranges that have been passed are behind `from`, and the others are ahead of `end`.
+    invariant end <= from and passed <= booked.size and avoids(ranges, booked)
+    invariant every i in 0..passed { booked[i].end <= from }
+    invariant every i in passed..booked.size { end <= booked[i].first }
+    invariant every n in end..from {
+      if missing.has(n) { covers(booked, n) }
+    }
+
+    invariant if may_extend {
+      from == end and not ranges.is_empty()
+    } else {
+      ranges.is_empty() or overlaps(booked, end, from)
     }
 
     if booked.get(passed) is some(next) and next.first <= number {

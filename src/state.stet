@@ -4,7 +4,7 @@ part promises
 import server/saved_state
 import server/store
 import ./catalog { Entry, PacketNumber }
-import ./contacts { Contacts }
+import ./contacts { BookingKey, Contacts }
 import ./observations { Merge, Name, Observation, Place, Priority, Status }
 import ./packets { Instrument, Packet, PacketId, Stamp, Time }
 import ./playbacks { Arrival }
@@ -65,6 +65,8 @@ pub State is saved_state.Stored {
       proved require if before.is_valid() { after.is_valid() }
       proved require if before.is_valid() { after.hides_only_doubts_of(before) }
       proved require after.keeps_choices_of(before)
+      proved require if before.has_valid_bookings() { after.has_valid_bookings() }
+      proved require after.keeps_bookings_of(before)
     }
   }
 }
@@ -254,6 +256,7 @@ pub fn State.merge_step(edit self, name: Name, limit: Int) -> Bool {
   claim @keeps_packets_of(old self)
   claim if (old self).is_valid() { @is_valid() }
   claim @hides_no_more_than(old self)
+  claim @keeps_entries_of(old self)
 
   observation = @observations.get(name) else return true
   :pending(after) = observation.merge else return true
@@ -264,6 +267,7 @@ pub fn State.merge_step(edit self, name: Name, limit: Int) -> Bool {
       and identical(it.merge, observation.merge)
     invariant every earlier in ids[..at] { @accounts_for(name, earlier) }
     invariant identical(@archive, old @archive)
+    invariant @keeps_entries_of(old self)
 
     place = @place_of(name, id)
 

@@ -159,6 +159,11 @@ fn respond(request: protocol.Request) -> Text {
       and every name in names { merge(name) returned _ }
   }
 
+  claim before book(_, budget, overhead) {
+    last queries.merges_needed(_, :plan(budget, overhead)) returned names
+      and every name in names { merge(name) returned _ }
+  }
+
   match request {
     :query(query) => {
       finish_merges_for(query)
@@ -180,14 +185,18 @@ fn respond(request: protocol.Request) -> Text {
     }
     :book(contact, budget, overhead) => {
       finish_merges_for(:plan(budget, overhead))
-      database.change(
-        rules.no_caller(),
-        (state, _) => commands.book(edit state, contact, budget, overhead),
-      )
+      book(contact, budget, overhead)
     }
     :close(contact) =>
       database.change(rules.no_caller(), (state, _) => commands.close(edit state, contact))
   }
+}
+
+fn book(contact: Name, budget: Size, overhead: Size) -> Text {
+  database.change(
+    rules.no_caller(),
+    (state, _) => commands.book(edit state, contact, budget, overhead),
+  )
 }
 
 fn trust_version(name: Name, number: PacketNumber, digest: [u8]) {
