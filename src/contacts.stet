@@ -89,11 +89,24 @@ pub fn Contacts.book(edit self, contact: Name, terms: Terms, planned: [Replay]) 
 
   @open.insert(contact, terms)
   for rank, replay in planned {
-    for range in replay.ranges {
-      count = range.end - range.first
-      cost = terms.overhead + count * replay.wanted.packet_size
-      @bookings.insert((replay.wanted.name, range.first), Booking { contact, rank, count, cost })
-    }
+    invariant @adds_to(old self, contact, terms, planned[..rank])
+
+    @add_ranges(contact, rank, replay, terms.overhead)
+  }
+
+  proof free_ranges_add_no_overlap(old self, self, contact, terms, planned)
+}
+
+fn Contacts.add_ranges(edit self, contact: Name, rank: Size, replay: Replay, overhead: Size) {
+  claim identical(@open, old @open)
+  claim @adds_ranges_to(old self, contact, replay.wanted.name, replay.ranges)
+
+  for done, range in replay.ranges {
+    invariant @adds_ranges_to(old self, contact, replay.wanted.name, replay.ranges[..done])
+
+    count = range.end - range.first
+    cost = overhead + count * replay.wanted.packet_size
+    @bookings.insert((replay.wanted.name, range.first), Booking { contact, rank, count, cost })
   }
 }
 
@@ -192,6 +205,28 @@ pub spec fn Contacts.adds_to(
     }
 }
 
+// Whether that contact has gained just those ranges of one observation, and no other row has
+// changed.
+spec fn Contacts.adds_ranges_to(
+  self,
+  before: Contacts,
+  contact: Name,
+  name: Name,
+  ranges: [Range],
+) -> Bool {
+  (every range in ranges {
+    @booking_of(name, range) is some(it) and it.contact == contact
+  })
+    and every key: BookingKey {
+      identical(@bookings.row(key), before.bookings.row(key))
+        or (before.bookings.row(key) is none
+          and @bookings.row(key) is some(it)
+          and it.contact == contact
+          and key.0 == name
+          and any range in ranges { range.first == key.1 and range.end == key.1 + it.count })
+    }
+}
+
 spec fn is_planned(planned: [Replay], key: BookingKey, count: Int) -> Bool {
   any replay in planned {
     replay.wanted.name == key.0
@@ -224,4 +259,18 @@ pub spec fn Contacts.has_no_overlaps(self) -> Bool {
       }
     }
   }
+}
+
+proof fn free_ranges_add_no_overlap(
+  before: Contacts,
+  after: Contacts,
+  contact: Name,
+  terms: Terms,
+  planned: [Replay],
+) {
+  require after.adds_to(before, contact, terms, planned)
+  require planned.all_distinct(replay => replay.wanted.name)
+  require every replay in planned { before.are_free(replay.wanted.name, replay.ranges) }
+
+  claim if before.has_no_overlaps() { after.has_no_overlaps() }
 }
