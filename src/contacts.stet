@@ -89,6 +89,7 @@ pub fn Contacts.book(edit self, contact: Name, terms: Terms, planned: [Replay]) 
 
   @open.insert(contact, terms)
   for rank, replay in planned {
+    // So far, the contact has just the ranges of the earlier observations.
     invariant @adds_to(old self, contact, terms, planned[..rank])
 
     @add_ranges(contact, rank, replay, terms.overhead)
@@ -101,9 +102,7 @@ fn Contacts.add_ranges(edit self, contact: Name, rank: Size, replay: Replay, ove
   claim identical(@open, old @open)
   claim @adds_ranges_to(old self, contact, replay.wanted.name, replay.ranges)
 
-  for done, range in replay.ranges {
-    invariant @adds_ranges_to(old self, contact, replay.wanted.name, replay.ranges[..done])
-
+  for range in replay.ranges {
     count = range.end - range.first
     cost = overhead + count * replay.wanted.packet_size
     @bookings.insert((replay.wanted.name, range.first), Booking { contact, rank, count, cost })
@@ -127,17 +126,7 @@ pub fn Contacts.close(edit self, contact: Name) {
     keys.has(key) == (@bookings.row(key) is some(it) and it.contact == contact)
   }
 
-  for done, key in keys {
-    invariant every other: BookingKey {
-      if keys[..done].has(other) {
-        @bookings.row(other) is none
-      } else {
-        identical(@bookings.row(other), (old @bookings).row(other))
-      }
-    }
-
-    @bookings.remove(key)
-  }
+  for key in keys { @bookings.remove(key) }
 
   @open.remove(contact)
 }
