@@ -25,7 +25,7 @@ Once the server says that it's listening, the simulator can play the orbiter, th
 
 ## The protocol
 
-A request is one line of words, in the order shown. The reply is `OK …` or `ERR word`, and a listing is `OK n` followed by n lines. src/rejection.stet explains the words. There's also `ERR long` for a line over 4,096 bytes, and `ERR down` if the disk failed or memory or disk is full. A request that itself runs out of memory gets no reply. After `ERR down` or no reply, a write may or may not have happened. A `CATALOG` or a `PLAYBACK` is safe to send again.
+A request is one line of words, in the order shown. The reply is `OK …` or `ERR word`, and a listing is `OK n` followed by n lines. src/rejection.stet explains the words. There's also `ERR long` for a line over 4,096 bytes, and `ERR down` if the disk failed or memory or disk is full. A request that itself runs out of memory gets no reply. After `ERR down` or no reply, a write may or may not have happened. A `CATALOG`, a `BOOK` or a `PLAYBACK` is safe to send again.
 
 A connection begins with `LOGIN station TOKEN` or `LOGIN team TOKEN`.
 
@@ -44,16 +44,20 @@ A station sends `PLAYBACK n`, followed by n bytes of frames, up to 1 MiB. A fram
 | `CATALOG name priority=P instrument=I packets=N size=S counter=C start=T end=T [wraps=T,T…]` | Adds an observation. `size` is its largest packet's, in bytes, and `counter` is its first packet's. `start` and `end` are the times of its first and last packets, and `wraps` those of each later packet whose counter is 0. Priority goes from 0 to 255, the most important. |
 | `ERASABLE` | Lists the observations that are safe to erase. |
 | `ERASED name` | Records that the recorder has freed one. It's refused unless that was safe. |
-| `PLAN budget=B overhead=H` | Lists the ranges to replay, as `name first count`, most important first. A range costs H bytes, plus `size` for each packet. Held observations are left out, and if there are N of them, the first line ends with ` held=N`. |
+| `PLAN budget=B overhead=H` | Lists the ranges to replay, as `name first count`, most important first. A range costs H bytes, plus `size` for each packet. Held observations are left out, and if there are N of them, the first line ends with ` held=N`. Booked packets are left out too, and if N of those are missing, ` booked=N` comes last. It reserves nothing. |
+| `BOOK contact budget=B overhead=H` | Gives `PLAN`'s reply, and saves that list as an open contact, even if it's empty. For a contact that's already open, it replies as `CONTACT` does, or with `ERR exists` if the budget or the overhead differs. |
+| `CONTACT contact` | Lists an open contact's ranges as `BOOK` did, after `OK n cost=C`. |
+| `CONTACTS` | Lists the open contacts by name, as `contact ranges=R cost=C asked=N missing=M`. N counts every packet in its ranges, and M those that are missing now. |
+| `CLOSE contact` | Forgets a contact whose pass is over or cancelled, so that whatever it didn't bring can be asked for again. The reply is `OK` and its line from `CONTACTS`. |
 | `STATUS name`, `LIST` | Describe one observation or all. Each is `merging`, `incomplete`, `disputed`, `erasable` or `erased`. |
-| `HOLES name` | Lists `missing first count` and `disputed first count`, and `misfit` if a packet didn't fit the entry. For a held observation it ends with `oversize S`, the size of the largest packet that has held it since it was last released. |
+| `HOLES name` | Lists `missing first count`, then `booked first count contact` for each of its ranges in an open contact, then `disputed first count`, and `misfit` if a packet didn't fit the entry. For a held observation it ends with `oversize S`, the size of the largest packet that has held it since it was last released. |
 | `FETCH name from=K` | Lists the packets that have arrived, from K on, as `number base64`. A reply holds about 1 MiB of packets, so ask again until one is empty. |
 | `VERSIONS name packet=K` | Lists each saved packet that fits the entry as number K, as `digest counted base64` or `digest other base64`, in order of digest. The digest is the whole packet's SHA-256, in lowercase hex. A missing packet has no counted version. |
 | `SET name priority=P` | Changes a priority. |
 | `TRUST name packet=K version=DIGEST` | Counts that version and settles that packet alone, even in an erased observation. If the counted version changes, any neighbor that's out of time order with it becomes disputed. A digest that `VERSIONS` doesn't list gets `ERR version`. If K isn't disputed, nothing changes, and the reply is `OK` for the counted version and `ERR undisputed` for another. |
 | `TRUST name` | Vouches for the entry. It clears the misfit and releases any hold, but settles no disputed packet. |
 | `RETRY name` | Turns the disputed packets back into holes. It settles nothing, since a replay can't be told from a repeat. Whichever version fills such a hole is counted, and the packet is disputed again. |
-| `WITHDRAW name` | Removes an entry, to correct it or to make room. Its packets are kept. |
+| `WITHDRAW name` | Removes an entry, to correct it or to make room. Its packets are kept. Its ranges, and their cost, are taken out of every contact, and those stay open. |
 
 Packets are numbered from 0 within their observation, so a number means the same packet whichever wrap it's in.
 
@@ -71,6 +75,34 @@ Packets are numbered from 0 within their observation, so a number means the same
 An observation can have 1,000,000 packets, and the catalog 100,000 observations. Until it's erased, each takes about 125 KB of memory for each million packets. Packets are never deleted, so the data folder only grows.
 
 `VERSIONS` and a `TRUST` of one packet read through that packet's whole wrap, which takes about a second if it has 16,384 of the largest packets. `VERSIONS` gives every version in one reply, so they have to fit in memory about three times over.
+
+## Booking contacts ahead
+
+A packet is *booked* while it's inside a range of an open contact, whether or not it has arrived, and no new range includes it. A booked list has been sent up, so only `WITHDRAW` changes it. Contacts' names have the same form as observations', and the two never clash.
+
+    > BOOK mon budget=1000000 overhead=2000
+    OK 1 cost=999376
+    dunes 0 974
+    > BOOK tue budget=500000 overhead=2000
+    OK 1 cost=499664 booked=974
+    dunes 974 486
+    > CONTACTS
+    OK 2
+    mon ranges=1 cost=999376 asked=974 missing=974
+    tue ranges=1 cost=499664 asked=486 missing=486
+
+Say that Monday's pass brings all but packets 100 to 102, and Tuesday's is cancelled.
+
+    > CLOSE mon
+    OK mon ranges=1 cost=999376 asked=974 missing=3
+    > PLAN budget=100000 overhead=2000
+    OK 2 cost=99232 booked=486
+    dunes 100 3
+    dunes 1460 90
+    > CLOSE tue
+    OK tue ranges=1 cost=499664 asked=486 missing=486
+
+There may be 1,000 open contacts, with 100,000 ranges among them, and a `BOOK` that would pass either limit gets `ERR full`. Other writes wait for a `BOOK`, which takes about a second for 100,000 ranges, and as long for each 100 million packets that it asks for. A `BOOK`, a `CLOSE` or a `WITHDRAW` needs about 1 KB of spare memory for each range that it books or frees. If it gets no reply for lack of that, raise `STET_MEMORY` and send it again.
 
 ## If an entry is false
 
@@ -96,7 +128,10 @@ The numbers are those of the rules in NOTES.md. What's said of every change also
 - **Wraps are never confused (2).** If the catalog entry is true and the clock behaves as NOTES.md says, each recorded packet is given its own number, however unevenly the instrument sends. Even if it's false, a packet is only counted as the first, the last or one at a wrap if it has the entry's time for that.
 - **Observations are never confused (2).** No change lets one instrument's observations overlap, so no two have a number for the same packet. A packet that arrives for a hole fills it. A true entry with a new name is accepted, if it overlaps no other and the catalog has room. An entry is only accepted if some packet could fill each of its holes.
 - **A replay list fits its budget (3).** The ranges that `PLAN` prints cost what it says, at the catalog's sizes and with the overhead of each, and that's within the budget. They're inside their observations, don't overlap, and each begins and ends with a missing packet.
-- **Priority is respected (4).** `PLAN` goes through every observation that has finished merging, has a hole and isn't held, in order of priority. If it leaves out a missing packet, then all that remained for later observations was too little to ask for that packet, by a new range or by a longer one. It's only answered once it has run the merge of every observation that was merging when it was asked. That running a merge completes it is only tested.
+- **Priority is respected (4).** `PLAN` goes through every observation that has finished merging, has a hole and isn't held, in order of priority. If it leaves out a missing packet that isn't booked, then all that remained for later observations was too little to ask for that packet, by a new range or by a longer one that includes no booked packet. It's only answered, as is `BOOK`, once it has run the merge of every observation that was merging when it was asked. That running a merge completes it is only tested.
+- **No packet is booked twice (10).** No range of a new list includes a booked packet, and no change leaves a packet in two open contacts. Each booked range belongs to an open contact, and to an observation that's in the catalog.
+- **A booked list is `PLAN`'s (3, 4, 9).** A `BOOK` of a new contact succeeds exactly when it's within both limits. It then gives the reply that `PLAN` would, and saves just those ranges. A repeat succeeds exactly when its budget and overhead are the same, and changes nothing. The count in `booked=N`, and the order, costs and counts that `CONTACT`, `CONTACTS`, `CLOSE` and `HOLES` report, are only tested.
+- **A booking stands (11).** No change adds a range to a contact that's already open, or alters one. A range is only lost when its contact is closed or its observation is withdrawn, and each of those frees all of its own ranges. That bookings survive crashes and power failures is only tested.
 - **The archive only grows (5).** No change alters or removes a saved packet, each packet that a change receives is archived, and a playback gets no receipt if one of its changes failed. That all of a playback's packets are passed to those changes, and that they survive crashes and power failures, are only tested.
 - **Roles are kept apart (6).** A client gets a role only by a token from that role's list. Only a station's connection delivers packets, and only the team's runs the queries and commands. Reading the lists from the settings is only tested.
 
@@ -114,12 +149,13 @@ The rest is only tested. That includes the counts in a receipt, the other querie
 | catalog | An entry, and which packet a time and a counter stand for |
 | observations | Holes, disputes, holds, and when it's safe to erase |
 | replays | The replay list |
+| contacts | The open contacts and their booked ranges |
 | state, promises | The stored tables, their rules, and what's proved of every change to them |
 | protocol, commands, queries, rejection | Requests and replies |
 | main, talk, access | Starting up, connections and signing in |
 | simulator/ | The orbiter and the stations |
 
-The scripts in test/ run a simulated mission, a full catalog and a full memory through the built server. The one for the largest observation and packets can take over a minute, so it's run by hand:
+The scripts in test/ run a simulated mission, a full catalog, the most ranges that can be booked and a full memory through the built server. The one for the largest observation and packets can take over a minute, so it's run by hand:
 
     stet build && stet build slow/largest_observation.stet -o tmp/largest
     (built=$PWD/tmp && cd "$(mktemp -d)" && PROGRAM=$built/main PORT=7100 "$built/largest")
