@@ -1,7 +1,7 @@
 # Notes
 
 ## Open questions
-None.
+1. Should `ranges=R` ever just cut a list off after R ranges, as trimming it by hand did? That would give a less important observation room that a more important one could use with longer ranges, against rule 4. So for now ranges are joined whenever the budget allows, although that replays packets that have arrived, and can leave much less for the others.
 
 ## Rules that must always hold
 1. We're never told to erase an observation until every one of its packets has arrived intact.
@@ -15,6 +15,8 @@ None.
 9. A new list never asks for a held observation, which can't use the room.
 10. No packet is ever in two open contacts, even when two of us book at once.
 11. A confirmed booking survives a power failure, and only its `CLOSE` or a `WITHDRAW` changes it.
+12. A list never has more ranges for one observation than its limit allows.
+13. A `BOOK` with a limit is safe to send again.
 
 ## Other rules
 - The spacecraft's clock is taken never to go back, to stamp at most half a wrap (8,192) of an instrument's packets with one time, and to tick between two observations by one instrument. If more than half a wrap on one side of a wrap shares its tick, the observation can't be completed, and unless its entry shows that and is refused, some packets may be counted in the wrong wrap.
@@ -23,12 +25,14 @@ None.
 - Among equal priorities, the observation with the fewest bytes missing and not booked is replayed first, and then by name.
 - An observation's unbooked holes are asked for from its first packet on, and the last range is cut short to fit. Room that's too small for its next packet goes to later observations.
 - Two holes share a range if replaying the packets between them costs no more than another range would, and none of those is booked.
+- An observation that needs more ranges than its limit still gets as many of its holes as any list within the limit and the budget could reach. Its ranges are joined across the narrowest gaps that have no booked packet, and among equal gaps, the last first. That's so even if no other observation wants the room.
 - `PLAN`, `BOOK`, `HOLES`, `FETCH`, `VERSIONS` and a `TRUST` of one packet first finish any merge that they depend on, so they may wait, or get `ERR down` if it can't be saved. An entry that's added during that wait may be left for the next list. A repeated `BOOK` waits too.
 - An observation stays held, and counts in `held=N`, even once its holes are filled.
 - A merge counts packets in order of time, and then from the smallest. So a packet that's too large only holds the observation if no version that fits comes before it.
 - `PLAN` doesn't reserve anything. Asking again gives the same list until something changes.
 - A `BOOK` of a contact that's open gets its list or `ERR exists`, even at the limits. An empty list can be booked when there's no room for another range.
 - `HOLES` puts its `booked` lines straight after the `missing` ones, before any `disputed`, `misfit` or `oversize`.
+- A word after `overhead=H` that isn't `ranges=R` is `ERR bad`, and a second one is `ERR args`.
 - A name has 1 to 64 letters, digits, `-`, `_` or `.`.
 - A `packet` that's outside its observation is `ERR bad`, and so is a `version` that isn't 64 lowercase hex digits.
 - One instrument's observations can't overlap in time, even by a tick, or after one has been erased.
