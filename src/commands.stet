@@ -28,29 +28,28 @@ pub fn run(edit state: State, command: Command) {
 }
 
 // Returns the reply. The list is made and saved in one change, so no other can take its packets.
-pub fn book(edit state: State, contact: Name, budget: Size, overhead: Size) -> Text {
+pub fn book(edit state: State, contact: Name, terms: Terms) -> Text {
   // **Booking.** A new contact gets PLAN's list and reply, and a repeat changes nothing.
   claim if succeeds and (old state).contacts.open.row(contact) is none {
-    planned = queries.plan_contact(old state, overhead, budget)
+    planned = queries.plan_contact(old state, terms)
     result == queries.replay_list(old state, planned)
-      and state.contacts.adds_to((old state).contacts, contact, Terms { budget, overhead }, planned)
+      and state.contacts.adds_to((old state).contacts, contact, terms, planned)
   } else {
     identical(state, old state)
   }
 
   claim if (old state).contacts.open.row(contact) is some(known) {
-    succeeds == (known.budget == budget and known.overhead == overhead)
+    succeeds == (known == terms)
   } else {
-    succeeds == (old state).contacts.has_room_for(queries.plan_contact(old state, overhead, budget))
+    succeeds == (old state).contacts.has_room_for(queries.plan_contact(old state, terms))
   }
 
-  terms = Terms { budget, overhead }
   if state.contacts.open.get(contact) is some(known) {
     if known != terms { fail Rejection.exists }
     return queries.contact_list(state, contact)
   }
 
-  planned = queries.plan_contact(state, overhead, budget)
+  planned = queries.plan_contact(state, terms)
   reply = queries.replay_list(state, planned)
   state.contacts.book(contact, terms, planned)
   reply

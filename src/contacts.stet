@@ -8,7 +8,7 @@ import ./replays { Range, Replay }
 const max_contacts = 1_000
 const max_bookings = 100_000
 
-// What a contact was booked with, which tells a repeated BOOK from a different one.
+// What a list is made for. A contact keeps them, to tell a repeated BOOK from a different one.
 pub data Terms { budget: Size, overhead: Size }
 
 // An observation, and the first packet of one of its ranges.

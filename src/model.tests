@@ -378,8 +378,7 @@ fn ask(edit state: State, line: Str) -> Text {
       }
       :trust_version(name, number, digest) =>
         _ = state.trust_version(name, number, state.find_version(name, number, digest))
-      :book(contact, budget, overhead) =>
-        return commands.book(edit state, contact, budget, overhead)
+      :book(contact, terms) => return commands.book(edit state, contact, terms)
       :close(contact) => return commands.close(edit state, contact)
     }
 

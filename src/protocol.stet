@@ -2,6 +2,7 @@
 import codec
 import ./access { Role }
 import ./catalog { Entry, PacketCount, PacketNumber }
+import ./contacts { Terms }
 import ./observations { Name, Priority }
 import ./packets { Counter, Instrument, PacketSize, Time }
 import ./playbacks { PlaybackSize }
@@ -12,7 +13,7 @@ pub type Request =
   | command(Command)
   | catalog(name: Name, priority: Priority, entry: Entry)
   | trust_version(name: Name, number: PacketNumber, digest: List<u8>)
-  | book(contact: Name, budget: Size, overhead: Size)
+  | book(contact: Name, terms: Terms)
   | close(contact: Name)
 
 pub type Query =
@@ -20,7 +21,7 @@ pub type Query =
   | list
   | holes(Name)
   | erasable
-  | plan(budget: Size, overhead: Size)
+  | plan(Terms)
   | fetch(name: Name, first: Size)
   | versions(name: Name, number: PacketNumber)
   | contact(Name)
@@ -61,12 +62,10 @@ pub fn parse(line: [u8]) -> Request {
     ["LIST"] => :query(:list)
     ["HOLES", name] => :query(:holes(parse_name(name)))
     ["ERASABLE"] => :query(:erasable)
-    ["PLAN", budget, overhead] =>
-      :query(:plan(size_of("budget", budget), size_of("overhead", overhead)))
+    ["PLAN", _, _] => :query(:plan(parse_terms(words[1..])))
     ["FETCH", name, first] => :query(:fetch(parse_name(name), size_of("from", first)))
     ["VERSIONS", name, number] => :query(:versions(parse_name(name), parse_packet_number(number)))
-    ["BOOK", contact, budget, overhead] =>
-      :book(parse_name(contact), size_of("budget", budget), size_of("overhead", overhead))
+    ["BOOK", contact, _, _] => :book(parse_name(contact), parse_terms(words[2..]))
     ["CONTACT", contact] => :query(:contact(parse_name(contact)))
     ["CONTACTS"] => :query(:contacts)
     ["CLOSE", contact] => :close(parse_name(contact))
@@ -103,6 +102,10 @@ fn parse_entry(words: [Str]) -> Entry {
     end: parse_time(value_of("end", words[5])),
     wraps,
   }
+}
+
+fn parse_terms(words: [Str]) -> Terms {
+  Terms { budget: size_of("budget", words[0]), overhead: size_of("overhead", words[1]) }
 }
 
 // Returns what follows the `=` in a word such as `start=100`.

@@ -2,7 +2,7 @@
 import bitset { BitSet }
 import codec
 import ./catalog { PacketNumber }
-import ./contacts { Booking, BookingKey }
+import ./contacts { Booking, BookingKey, Terms }
 import ./observations { Name, Observation }
 import ./protocol { Query }
 import ./replays { Replay, Wanted }
@@ -13,7 +13,7 @@ const page_size = 1 << 20  // A FETCH ends with the packet that brings it to thi
 // Returns the merges to finish before a query is run. Until one is done, packets that have arrived
 // look like holes.
 pub fn merges_needed(state: State, query: Query) -> List<Name> {
-  claim if query is :plan(_, _) {
+  claim if query is :plan(_) {
     succeeds and every name: Name {
       if state.observations.row(name) is some(it) and it.merge is :pending(_) and not it.is_erased {
         result.has(name)
@@ -22,7 +22,7 @@ pub fn merges_needed(state: State, query: Query) -> List<Name> {
   }
 
   match query {
-    :plan(_, _) => state.names_with(:merging)
+    :plan(_) => state.names_with(:merging)
     :holes(name) | :fetch(name, _) | :versions(name, _) => {
       status = state.observation(name).status()
       if status is :merging { [name] } else { [] }
@@ -34,8 +34,8 @@ pub fn merges_needed(state: State, query: Query) -> List<Name> {
 pub fn run(state: State, query: Query) -> Text {
   // These two replies are made of nothing but what's proved below.
   claim if query is :erasable { succeeds and result == listing(erasable_names(state)) }
-  claim if query is :plan(budget, overhead) {
-    planned = plan_contact(state, overhead, budget)
+  claim if query is :plan(terms) {
+    planned = plan_contact(state, terms)
     summary = " cost={planned.sum(it => it.cost)}{held_summary(state)}{booked_summary(state)}"
     succeeds and result == listing(range_lines(planned), summary)
   }
@@ -45,7 +45,7 @@ pub fn run(state: State, query: Query) -> Text {
     :list => listing(state.observations.all().map(row => describe(row.key(), row.value())))
     :holes(name) => listing(holes(state, name))
     :erasable => listing(erasable_names(state))
-    :plan(budget, overhead) => replay_list(state, plan_contact(state, overhead, budget))
+    :plan(terms) => replay_list(state, plan_contact(state, terms))
     :fetch(name, first) => listing(page_of_packets(state, name, first))
     :versions(name, number) => listing(version_lines(state, name, number))
     :contact(contact) => contact_list(state, contact)
@@ -127,7 +127,7 @@ fn booked_summary(state: State) -> Text {
   if booked == 0 { "" } else { " booked={booked}" }
 }
 
-pub fn plan_contact(state: State, overhead: Size, budget: Size) -> List<Replay> {
+pub fn plan_contact(state: State, terms: Terms) -> List<Replay> {
   // **The replay list** is made from each observation that has a hole and isn't held, once, as it's
   // stored.
   claim every replay in result { is_as_stored(replay.wanted, state) }
@@ -138,8 +138,8 @@ pub fn plan_contact(state: State, overhead: Size, budget: Size) -> List<Replay> 
     }
   }
 
-  claim replays.fits_budget(result, overhead, budget)
-  claim replays.respects_priority(state, result, overhead, budget)
+  claim replays.fits_budget(result, terms.overhead, terms.budget)
+  claim replays.respects_priority(state, result, terms)
   claim every replay in result {
     state.observations.row(replay.wanted.name) is some(it)
       and replays.asks_for_holes(replay.ranges, it.missing)
@@ -157,7 +157,7 @@ pub fn plan_contact(state: State, overhead: Size, budget: Size) -> List<Replay> 
     state.observations.row(replay.wanted.name) is some(it) and it.oversize is none
   }
 
-  replays.plan(state, all_wanted(state), overhead, budget)
+  replays.plan(state, all_wanted(state), terms)
 }
 
 // An observation's holes aren't known until its merge is done. PLAN waits for the merges that had

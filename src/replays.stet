@@ -1,5 +1,6 @@
 // Chooses which ranges of packets to ask for in the next contact. All sizes are in bytes.
 import bitset { BitSet }
+import ./contacts { Terms }
 import ./observations { Name, Priority }
 import ./packets { PacketSize }
 import ./state { State }
@@ -22,25 +23,25 @@ pub data Replay { wanted: Wanted, ranges: List<Range>, cost: Size }
 
 // Shares the budget among the observations, most important first. Among equals, the one with the
 // fewest bytes missing goes first, since it frees recorder space soonest.
-pub fn plan(state: State, take wanted: List<Wanted>, overhead: Size, budget: Size) -> List<Replay> {
+pub fn plan(state: State, take wanted: List<Wanted>, terms: Terms) -> List<Replay> {
   proved require every it in wanted { is_in_order(it.booked) }
   claim is_permutation(result.map(replay => replay.wanted), old wanted)
-  claim fits_budget(result, overhead, budget)
-  claim respects_priority(state, result, overhead, budget)
+  claim fits_budget(result, terms.overhead, terms.budget)
+  claim respects_priority(state, result, terms)
   claim every replay in result {
     asks_for_holes(replay.ranges, missing_from(state, replay.wanted.name))
       and avoids(replay.ranges, replay.wanted.booked)
   }
 
   wanted.sort_by(it => (-it.priority, it.missing_count * it.packet_size))
-  var replays = List<Replay>(), left = budget
+  var replays = List<Replay>(), left = terms.budget
   spec in_order = wanted
   for at, next in take wanted {
     invariant identical(replays.map(replay => replay.wanted), in_order[..at])
 
     (ranges, cost) = state.observations.read(
       next.name,
-      it => choose_ranges(it.missing, next.booked, next.packet_size, overhead, left),
+      it => choose_ranges(it.missing, next.booked, next.packet_size, terms.overhead, left),
     ) else panic("only a stored observation is wanted")
     replays.push(Replay { wanted: next, ranges, cost })
     left -= cost
@@ -61,16 +62,16 @@ pub spec fn fits_budget(replays: [Replay], overhead: Int, budget: Int) -> Bool {
 }
 
 // **Priority.** The observations are in order, and each leaves only what it can't use.
-pub spec fn respects_priority(state: State, replays: [Replay], overhead: Int, budget: Int) -> Bool {
+pub spec fn respects_priority(state: State, replays: [Replay], terms: Terms) -> Bool {
   (every i in 1..replays.size { replays[i - 1].wanted.priority >= replays[i].wanted.priority })
     and every i, replay in replays {
       has_no_use_for(
-        budget - replays[..i + 1].sum(earlier => earlier.cost),
+        terms.budget - replays[..i + 1].sum(earlier => earlier.cost),
         replay.ranges,
         missing_from(state, replay.wanted.name),
         replay.wanted.booked,
         replay.wanted.packet_size,
-        overhead,
+        terms.overhead,
       )
     }
 }

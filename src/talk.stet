@@ -9,6 +9,7 @@ import server/store
 import ./access { Credentials }
 import ./catalog { PacketNumber }
 import ./commands
+import ./contacts { Terms }
 import ./observations { Name }
 import ./packets { Packet, Stamp }
 import ./playbacks { Arrival }
@@ -159,8 +160,8 @@ fn respond(request: protocol.Request) -> Text {
       and every name in names { merge(name) returned _ }
   }
 
-  claim before book(_, budget, overhead) {
-    last queries.merges_needed(_, :plan(budget, overhead)) returned names
+  claim before book(_, terms) {
+    last queries.merges_needed(_, :plan(terms)) returned names
       and every name in names { merge(name) returned _ }
   }
 
@@ -183,20 +184,17 @@ fn respond(request: protocol.Request) -> Text {
       trust_version(name, number, digest)
       "OK"
     }
-    :book(contact, budget, overhead) => {
-      finish_merges_for(:plan(budget, overhead))
-      book(contact, budget, overhead)
+    :book(contact, terms) => {
+      finish_merges_for(:plan(terms))
+      book(contact, terms)
     }
     :close(contact) =>
       database.change(rules.no_caller(), (state, _) => commands.close(edit state, contact))
   }
 }
 
-fn book(contact: Name, budget: Size, overhead: Size) -> Text {
-  database.change(
-    rules.no_caller(),
-    (state, _) => commands.book(edit state, contact, budget, overhead),
-  )
+fn book(contact: Name, terms: Terms) -> Text {
+  database.change(rules.no_caller(), (state, _) => commands.book(edit state, contact, terms))
 }
 
 fn trust_version(name: Name, number: PacketNumber, digest: [u8]) {
