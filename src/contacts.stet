@@ -8,8 +8,11 @@ import ./replays { Range, Replay }
 const max_contacts = 1_000
 const max_bookings = 100_000
 
+// The most ranges that one list may have for each observation.
+pub type RangeLimit = Int where 1 <= it <= 100_000
+
 // What a list is made for. A contact keeps them, to tell a repeated BOOK from a different one.
-pub data Terms { budget: Size, overhead: Size }
+pub data Terms { budget: Size, overhead: Size, limit: RangeLimit? }
 
 // An observation, and the first packet of one of its ranges.
 pub type BookingKey = (Name, PacketNumber)

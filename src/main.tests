@@ -955,6 +955,116 @@ test "a rejected request about a contact is told why" {
   })
 }
 
+// ## Limits on ranges
+
+fn catalog_a_with_holes(holes: [Int] = [0, 6, 7, 13, 19]) {
+  catalog_a(packets: 20)
+  arrived = List.filled_by(20, n => n).filter(n => not holes.has(n))
+  expect play("madrid", arrived.map(n => good(n))) == "OK new={arrived.size}"
+}
+
+fn catalog_b() { expect ask(catalog_line("b", 2, 10, 10)) == "OK" }
+
+test "a limit leaves out the later holes, unless the list is already within it" {
+  with_server(() => {
+    catalog_a_with_holes()
+    plan = "PLAN budget=600 overhead=10"
+    for limit in ["", " ranges=4", " ranges=100000"] {
+      expect ask("{plan}{limit}") == "OK 4 cost=540\na 0 1\na 6 2\na 13 1\na 19 1"
+    }
+
+    expect ask("{plan} ranges=3") == "OK 3 cost=430\na 0 1\na 6 2\na 13 1"
+    expect ask("{plan} ranges=1") == "OK 1 cost=110\na 0 1"
+  })
+}
+
+test "room that an observation can't use within its limit goes to the next" {
+  with_server(() => {
+    catalog_a_with_holes()
+    catalog_b()
+    expect ask("PLAN budget=600 overhead=10 ranges=2") == "OK 3 cost=530\na 0 1\na 6 2\nb 0 2"
+    expect ask("PLAN budget=600 overhead=10 ranges=1") == "OK 2 cost=520\na 0 1\nb 0 4"
+  })
+}
+
+test "holes that share a range count once toward the limit" {
+  with_server(() => {
+    catalog_a_with_holes()
+    catalog_b()
+    for limit in ["", " ranges=1"] {
+      expect ask("PLAN budget=3300 overhead=500{limit}") == "OK 2 cost=3300\na 0 20\nb 0 3"
+    }
+  })
+}
+
+test "an observation at its limit takes a longer range before a less important one gets room" {
+  with_server(() => {
+    catalog_a_with_holes()
+    catalog_b()
+    expect ask("PLAN budget=709 overhead=10 ranges=1") == "OK 2 cost=620\na 0 1\nb 0 5"
+    expect ask("PLAN budget=710 overhead=10 ranges=1") == "OK 1 cost=710\na 0 7"
+    expect ask("PLAN budget=1700 overhead=10 ranges=2") == "OK 3 cost=1630\na 0 1\na 6 14\nb 0 1"
+  })
+}
+
+test "a range isn't made longer across a booked packet to keep within a limit" {
+  with_server(() => {
+    catalog_a_with_holes()
+    catalog_b()
+    expect ask("BOOK x budget=100 overhead=0") == "OK 1 cost=100\na 0 1"
+    expect ask("BOOK y budget=200 overhead=0") == "OK 1 cost=200 booked=1\na 6 2"
+    expect ask("CLOSE x") == "OK x ranges=1 cost=100 asked=1 missing=1"
+    expect ask("PLAN budget=9000 overhead=10 ranges=1") == "OK 2 cost=1120 booked=2\na 0 1\nb 0 10"
+  })
+}
+
+test "another contact's ranges don't count toward a limit" {
+  with_server(() => {
+    catalog_a_with_holes()
+    expect ask("BOOK mon budget=600 overhead=10 ranges=2") == "OK 2 cost=320\na 0 1\na 6 2"
+    expect ask("BOOK tue budget=600 overhead=10 ranges=2")
+      == "OK 2 cost=220 booked=3\na 13 1\na 19 1"
+    expect ask("CONTACTS") == """
+      OK 2
+      mon ranges=2 cost=320 asked=3 missing=3
+      tue ranges=2 cost=220 asked=2 missing=2
+      """
+  })
+}
+
+test "a repeated booking needs the same limit or none, even after a restart" {
+  with_server(() => {
+    catalog_a_with_holes()
+    (mon, tue) = ("BOOK mon budget=600 overhead=10", "BOOK tue budget=600 overhead=10")
+    expect ask("{mon} ranges=2") == "OK 2 cost=320\na 0 1\na 6 2"
+    expect ask(tue) == "OK 2 cost=220 booked=3\na 13 1\na 19 1"
+    cut_power_and_restart()
+
+    expect ask("{mon} ranges=2") == "OK 2 cost=320\na 0 1\na 6 2"
+    expect ask("{mon} ranges=3") == "ERR exists"
+    expect ask(mon) == "ERR exists"
+    expect ask(tue) == "OK 2 cost=220\na 13 1\na 19 1"
+    expect ask("{tue} ranges=100000") == "ERR exists"
+  })
+}
+
+test "a rejected limit is told why, and books nothing" {
+  with_server(() => {
+    catalog_a_with_holes()
+    for command in ["PLAN", "BOOK mon"] {
+      request = "{command} budget=600 overhead=10"
+      for limit in ["0", "100001", "-1", "two", "", "+2", "2.0", "99999999999999999999"] {
+        expect ask("{request} ranges={limit}") == "ERR bad"
+      }
+
+      expect ask("{request} limit=2") == "ERR bad"
+      expect ask("{request} ranges=2 ranges=2") == "ERR args"
+    }
+
+    expect ask("CONTACTS") == "OK 0"
+  })
+}
+
 // ## Packets that come before their entry
 
 test "packets that come before their entry are counted when it arrives" {

@@ -2,7 +2,7 @@
 import codec
 import ./access { Role }
 import ./catalog { Entry, PacketCount, PacketNumber }
-import ./contacts { Terms }
+import ./contacts { RangeLimit, Terms }
 import ./observations { Name, Priority }
 import ./packets { Counter, Instrument, PacketSize, Time }
 import ./playbacks { PlaybackSize }
@@ -62,10 +62,10 @@ pub fn parse(line: [u8]) -> Request {
     ["LIST"] => :query(:list)
     ["HOLES", name] => :query(:holes(parse_name(name)))
     ["ERASABLE"] => :query(:erasable)
-    ["PLAN", _, _] => :query(:plan(parse_terms(words[1..])))
+    ["PLAN", _, _, ..] => :query(:plan(parse_terms(words[1..])))
     ["FETCH", name, first] => :query(:fetch(parse_name(name), size_of("from", first)))
     ["VERSIONS", name, number] => :query(:versions(parse_name(name), parse_packet_number(number)))
-    ["BOOK", contact, _, _] => :book(parse_name(contact), parse_terms(words[2..]))
+    ["BOOK", contact, _, _, ..] => :book(parse_name(contact), parse_terms(words[2..]))
     ["CONTACT", contact] => :query(:contact(parse_name(contact)))
     ["CONTACTS"] => :query(:contacts)
     ["CLOSE", contact] => :close(parse_name(contact))
@@ -105,7 +105,13 @@ fn parse_entry(words: [Str]) -> Entry {
 }
 
 fn parse_terms(words: [Str]) -> Terms {
-  Terms { budget: size_of("budget", words[0]), overhead: size_of("overhead", words[1]) }
+  limit: RangeLimit? = match words[2..] {
+    [] => none
+    [word] => RangeLimit.of(number_of("ranges", word)) else fail Rejection.bad
+    else => fail Rejection.args
+  }
+
+  Terms { budget: size_of("budget", words[0]), overhead: size_of("overhead", words[1]), limit }
 }
 
 // Returns what follows the `=` in a word such as `start=100`.

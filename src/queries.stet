@@ -140,6 +140,7 @@ pub fn plan_contact(state: State, terms: Terms) -> List<Replay> {
 
   claim replays.fits_budget(result, terms.overhead, terms.budget)
   claim replays.respects_priority(state, result, terms)
+  claim every replay in result { replays.is_within(terms.limit, replay.ranges.size) }
   claim every replay in result {
     state.observations.row(replay.wanted.name) is some(it)
       and replays.asks_for_holes(replay.ranges, it.missing)

@@ -1,6 +1,6 @@
 // Chooses which ranges of packets to ask for in the next contact. All sizes are in bytes.
 import bitset { BitSet }
-import ./contacts { Terms }
+import ./contacts { RangeLimit, Terms }
 import ./observations { Name, Priority }
 import ./packets { PacketSize }
 import ./state { State }
@@ -31,6 +31,7 @@ pub fn plan(state: State, take wanted: List<Wanted>, terms: Terms) -> List<Repla
   claim every replay in result {
     asks_for_holes(replay.ranges, missing_from(state, replay.wanted.name))
       and avoids(replay.ranges, replay.wanted.booked)
+      and is_within(terms.limit, replay.ranges.size)
   }
 
   wanted.sort_by(it => (-it.priority, it.missing_count * it.packet_size))
@@ -41,7 +42,9 @@ pub fn plan(state: State, take wanted: List<Wanted>, terms: Terms) -> List<Repla
 
     (ranges, cost) = state.observations.read(
       next.name,
-      it => choose_ranges(it.missing, next.booked, next.packet_size, terms.overhead, left),
+      it => choose_ranges(
+        it.missing, next.booked, next.packet_size, terms.overhead, terms.limit, left,
+      ),
     ) else panic("only a stored observation is wanted")
     replays.push(Replay { wanted: next, ranges, cost })
     left -= cost
@@ -72,6 +75,7 @@ pub spec fn respects_priority(state: State, replays: [Replay], terms: Terms) -> 
         replay.wanted.booked,
         replay.wanted.packet_size,
         terms.overhead,
+        terms.limit,
       )
     }
 }
@@ -87,6 +91,11 @@ pub spec fn asks_for_holes(ranges: [Range], missing: BitSet) -> Bool {
 // **No packet is asked for twice.** None of the ranges includes a booked packet.
 pub spec fn avoids(ranges: [Range], booked: [Range]) -> Bool {
   every range in ranges { not overlaps(booked, range.first, range.end) }
+}
+
+// **The limit.** One observation may have that many ranges in a list.
+pub spec fn is_within(limit: RangeLimit?, count: Int) -> Bool {
+  if limit is some(most) { count <= most } else { true }
 }
 
 // Whether each range has a packet, and they're in order of their first packets.
@@ -111,7 +120,8 @@ spec fn covers(ranges: [Range], number: Int) -> Bool {
 spec fn end_of(ranges: [Range]) -> Int { ranges.last()?.end else 0 }
 
 // Whether each unbooked hole that's left out comes after all of the ranges, and would take more
-// than `room`, both in a range of its own and by making the last range longer, if that's allowed.
+// than `room`, both in a range of its own and by making the last range longer, where each is
+// allowed.
 spec fn has_no_use_for(
   room: Int,
   ranges: [Range],
@@ -119,11 +129,12 @@ spec fn has_no_use_for(
   booked: [Range],
   packet_size: Int,
   overhead: Int,
+  limit: RangeLimit?,
 ) -> Bool {
   every n: Size {
     if missing.has(n) and not covers(booked, n) and not covers(ranges, n) {
       n >= end_of(ranges)
-        and room < overhead + packet_size
+        and (not is_within(limit, ranges.size + 1) or room < overhead + packet_size)
         and (ranges.is_empty()
           or overlaps(booked, end_of(ranges), n)
           or room < (n + 1 - end_of(ranges)) * packet_size)
@@ -133,18 +144,21 @@ spec fn has_no_use_for(
 
 // Returns ranges for as many of an observation's unbooked holes as the budget allows, from the
 // first on, and what they cost. Two holes share a range if none of the packets between them is
-// booked, and playing those again costs no more than the overhead of another.
+// booked, and playing those again costs no more than the overhead of another, or the limit allows
+// no other. Stopping at the limit would give away room that this observation could use.
 fn choose_ranges(
   missing: BitSet,
   booked: [Range],
   packet_size: PacketSize,
   overhead: Size,
+  limit: RangeLimit?,
   budget: Size,
 ) -> (List<Range>, Size) {
   proved require is_in_order(booked)
   claim result.1 == cost_of(result.0, packet_size, overhead) and result.1 <= budget
   claim asks_for_holes(result.0, missing) and avoids(result.0, booked)
-  claim has_no_use_for(budget - result.1, result.0, missing, booked, packet_size, overhead)
+  claim is_within(limit, result.0.size)
+  claim has_no_use_for(budget - result.1, result.0, missing, booked, packet_size, overhead, limit)
 
   var ranges = List<Range>(), spent: Size = 0, end: Size = 0
   var from: Size = 0, passed: Size = 0, may_extend = false
@@ -152,6 +166,7 @@ fn choose_ranges(
     // Each packet is paid for as it's added, and each hole before `from` is asked for or booked.
     invariant spent == cost_of(ranges, packet_size, overhead) and spent <= budget
     invariant end == end_of(ranges) and asks_for_holes(ranges, missing)
+    invariant is_within(limit, ranges.size)
     invariant every n in 0..end {
       if missing.has(n) { covers(ranges, n) or covers(booked, n) }
     }
@@ -177,9 +192,12 @@ fn choose_ranges(
       continue
     }
 
+    may_begin = ranges.size != limit
+    if not may_begin and not may_extend { break }
+
     to_extend = (number + 1 - end) * packet_size
     to_begin = overhead + packet_size
-    extends = may_extend and to_extend <= to_begin
+    extends = may_extend and (to_extend <= to_begin or not may_begin)
     price = if extends { to_extend } else { to_begin }
     if price > budget - spent { break }
 

@@ -10,7 +10,7 @@ fn chosen_around(
   budget: Size,
 ) -> List<(Int, Int)> {
   taken = booked.map(((first, end)) => Range { first, end })
-  (ranges, _) = choose_ranges(BitSet.of(missing), taken, 100, overhead, budget)
+  (ranges, _) = choose_ranges(BitSet.of(missing), taken, 100, overhead, none, budget)
   ranges.map(range => (range.first, range.end))
 }
 
@@ -59,7 +59,8 @@ test "no other ranges would fetch the same holes for less, whichever packets are
   for booked in u8(0)..=255 {
     taken = ranges_in(booked)
     for holes in u8(0)..=255 {
-      (_, cost) = choose_ranges(BitSet.of_words([u64(holes)]), taken, 100, overhead, 1_000_000)
+      (_, cost) =
+        choose_ranges(BitSet.of_words([u64(holes)]), taken, 100, overhead, none, 1_000_000)
       expect cost == cheapest_cover(holes & ~booked, booked, overhead)
     }
   }
