@@ -1007,6 +1007,15 @@ test "an observation at its limit takes a longer range before a less important o
   })
 }
 
+test "an observation at its limit joins two earlier ranges if that lets it reach another hole" {
+  with_server(() => {
+    catalog_a_with_holes([0, 2, 19])
+    catalog_b()
+    expect ask("PLAN budget=419 overhead=10 ranges=2") == "OK 3 cost=330\na 0 1\na 2 1\nb 0 1"
+    expect ask("PLAN budget=420 overhead=10 ranges=2") == "OK 2 cost=420\na 0 3\na 19 1"
+  })
+}
+
 test "a range isn't made longer across a booked packet to keep within a limit" {
   with_server(() => {
     catalog_a_with_holes()

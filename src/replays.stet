@@ -42,7 +42,7 @@ pub fn plan(state: State, take wanted: List<Wanted>, terms: Terms) -> List<Repla
 
     (ranges, cost) = state.observations.read(
       next.name,
-      it => choose_ranges(
+      it => choose_within_limit(
         it.missing, next.booked, next.packet_size, terms.overhead, terms.limit, left,
       ),
     ) else panic("only a stored observation is wanted")
@@ -142,17 +142,87 @@ spec fn has_no_use_for(
   }
 }
 
-// Returns ranges for as many of an observation's unbooked holes as the budget allows, from the
-// first on, and what they cost. Two holes share a range if none of the packets between them is
-// booked, and playing those again costs no more than the overhead of another, or the limit allows
-// no other. Stopping at the limit would give away room that this observation could use.
-fn choose_ranges(
+// Returns ranges for as many of an observation's unbooked holes as the budget and the limit allow,
+// from the first on, and what they cost. If there'd be too many ranges, some are joined. Stopping
+// at the limit would give away room that this observation could use.
+fn choose_within_limit(
   missing: BitSet,
   booked: [Range],
   packet_size: PacketSize,
   overhead: Size,
   limit: RangeLimit?,
   budget: Size,
+) -> (List<Range>, Size) {
+  proved require is_in_order(booked)
+  claim result.1 == cost_of(result.0, packet_size, overhead) and result.1 <= budget
+  claim asks_for_holes(result.0, missing) and avoids(result.0, booked)
+  claim is_within(limit, result.0.size)
+  claim has_no_use_for(budget - result.1, result.0, missing, booked, packet_size, overhead, limit)
+
+  (ranges, cost) = choose_ranges(missing, booked, packet_size, overhead, budget)
+  if limit is some(most) and ranges.size > most {
+    joins = choose_joins(ranges, booked, packet_size, overhead, most, budget)
+    return choose_ranges(missing, booked, packet_size, overhead, budget, limit, joins)
+  }
+
+  (ranges, cost)
+}
+
+// The packets between two ranges. `end` is the first packet of the later one.
+data Gap { width: Int, end: Size }
+
+fn is_joined_before(one: Gap, other: Gap) -> Bool {
+  (one.width, -one.end) < (other.width, -other.end)
+}
+
+// Chooses which ranges to join to the one before, so that the list gets as far as it can within the
+// limit and the budget. Returns their first packets.
+fn choose_joins(
+  ranges: [Range],
+  booked: [Range],
+  packet_size: PacketSize,
+  overhead: Size,
+  limit: RangeLimit,
+  budget: Size,
+) -> BitSet {
+  var joins = BitSet.new(), gaps = Heap<Gap>(), spent = 0
+  for at, range in ranges {
+    if at > 0 and not is_booked_between(booked, ranges[at - 1], range) {
+      gaps.push(Gap { width: range.first - ranges[at - 1].end, end: range.first }, is_joined_before)
+    }
+
+    spent += overhead
+    if at >= limit {
+      // A join is only worth making if there's still room for this range's first packet.
+      narrowest = gaps.pop(is_joined_before) else break
+      spent += narrowest.width * packet_size - overhead
+      if spent + packet_size > budget { break }
+      joins.add(narrowest.end)
+    }
+
+    spent += (range.end - range.first) * packet_size
+  }
+
+  joins
+}
+
+fn is_booked_between(booked: [Range], earlier: Range, later: Range) -> Bool {
+  at = booked.partition_point(range => range.first < earlier.end)
+  booked.get(at) is some(next) and next.first < later.first
+}
+
+// Asks for an observation's unbooked holes in order, until the next is out of reach. A hole shares
+// the range before it if none of the packets between them is booked, and either playing those again
+// costs no more than the overhead of another, the limit allows no other, or it's among `joins`.
+// The claims hold whatever `joins` is.
+fn choose_ranges(
+  missing: BitSet,
+  booked: [Range],
+  packet_size: PacketSize,
+  overhead: Size,
+  budget: Size,
+  limit: RangeLimit? = none,
+  joins: BitSet = BitSet.new(),
 ) -> (List<Range>, Size) {
   proved require is_in_order(booked)
   claim result.1 == cost_of(result.0, packet_size, overhead) and result.1 <= budget
@@ -197,7 +267,8 @@ fn choose_ranges(
 
     to_extend = (number + 1 - end) * packet_size
     to_begin = overhead + packet_size
-    extends = may_extend and (to_extend <= to_begin or not may_begin)
+    is_join = joins.has(number) and to_extend <= budget - spent
+    extends = may_extend and (to_extend <= to_begin or not may_begin or is_join)
     price = if extends { to_extend } else { to_begin }
     if price > budget - spent { break }
 

@@ -10,7 +10,7 @@ fn chosen_around(
   budget: Size,
 ) -> List<(Int, Int)> {
   taken = booked.map(((first, end)) => Range { first, end })
-  (ranges, _) = choose_ranges(BitSet.of(missing), taken, 100, overhead, none, budget)
+  (ranges, _) = choose_ranges(BitSet.of(missing), taken, 100, overhead, budget)
   ranges.map(range => (range.first, range.end))
 }
 
@@ -59,9 +59,63 @@ test "no other ranges would fetch the same holes for less, whichever packets are
   for booked in u8(0)..=255 {
     taken = ranges_in(booked)
     for holes in u8(0)..=255 {
-      (_, cost) =
-        choose_ranges(BitSet.of_words([u64(holes)]), taken, 100, overhead, none, 1_000_000)
+      (_, cost) = choose_ranges(BitSet.of_words([u64(holes)]), taken, 100, overhead, 1_000_000)
       expect cost == cheapest_cover(holes & ~booked, booked, overhead)
+    }
+  }
+}
+
+// ## Limits
+
+// A range's overhead is 10 here.
+fn chosen_within(
+  missing: [Size],
+  booked: [(Size, Size)],
+  limit: RangeLimit,
+  budget: Size,
+) -> List<(Int, Int)> {
+  taken = booked.map(((first, end)) => Range { first, end })
+  (ranges, _) = choose_within_limit(BitSet.of(missing), taken, 100, 10, limit, budget)
+  ranges.map(range => (range.first, range.end))
+}
+
+test chosen_within {
+  [], [], 1, 1_000                         => []
+  [0, 2, 90], [], 2, 419                   => [(0, 1), (2, 3)]
+  [0, 2, 90, 91], [], 2, 420               => [(0, 3), (90, 91)]
+  [0, 2, 90, 91], [], 2, 1 << 56           => [(0, 3), (90, 92)]
+  [0, 2, 4], [], 2, 1_000                  => [(0, 1), (2, 5)]
+  [0, 2, 9], [(1, 2)], 2, 1_000            => [(0, 1), (2, 10)]
+  [0, 5, 7], [(6, 7)], 2, 1_000            => [(0, 6), (7, 8)]
+  [0, 2, 4, 6], [(1, 2), (3, 4)], 2, 1_000 => [(0, 1), (2, 3)]
+}
+
+// One way to ask for some of eight packets.
+data Choice { asked: u8, cost: Int }
+
+fn choices_within(limit: Int, booked: u8, overhead: Int) -> List<Choice> {
+  List.filled_by(256, bits => u8(bits)).filter_map(asked => {
+    count = ranges_in(asked).size
+    if (asked & booked) != 0 or count > limit { return none }
+    Choice { asked, cost: 100 * Int(asked.count_ones()) + overhead * count }
+  })
+}
+
+// Returns the first hole that isn't asked for, or 8 if they all are.
+fn reach(asked: u8, holes: u8) -> Int { Int((holes & ~asked).trailing_zeros()) }
+
+test "no other list within the limit would reach more holes, or the same ones for less" {
+  (limit, overhead, budget) = (each(1, 2, 3), each(0, 10, 100), each(330, 420, 520, 630, 2_000))
+  for booked in u8(0)..=255 {
+    (taken, choices) = (ranges_in(booked), choices_within(limit, booked, overhead))
+    affordable = choices.filter(it => it.cost <= budget)
+    for holes in u8(0)..=255 {
+      if (holes & booked) != 0 { continue }
+      missing = BitSet.of_words([u64(holes)])
+      (ranges, cost) = choose_within_limit(missing, taken, 100, overhead, limit, budget)
+      asked = u8(ranges.sum(range => (1 << range.end) - (1 << range.first)))
+      best = affordable.map(it => (-reach(it.asked, holes), it.cost)).min()
+      expect (-reach(asked, holes), cost) == best and ranges.size <= limit
     }
   }
 }
