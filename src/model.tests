@@ -26,6 +26,7 @@ type Pick = Int where 0 <= it < 6
 type Priority = Int where 4 <= it <= 6
 type Budget = Int where 0 <= it <= 2_000
 type Overhead = Int where 0 <= it <= 250
+type Limit = Int where 1 <= it <= 3
 type Day = mon | tue | wed
 
 type Step =
@@ -38,7 +39,7 @@ type Step =
   | retry(Recording)
   | erased(Recording)
   | set_priority(Recording, Priority)
-  | book(Day, Budget, Overhead)
+  | book(Day, Budget, Overhead, Limit?)
   | close(Day)
 
 fn Recording.catalog_line(self) -> Text {
@@ -94,7 +95,7 @@ type Account {
 }
 
 data Asked { recording: Recording, first: Int, end: Int }
-data Contact { budget: Int, overhead: Int, ranges: List<Asked> }
+data Contact { budget: Int, overhead: Int, limit: Limit?, ranges: List<Asked> }
 
 type Model {
   accounts: Map<Recording, Account> = Map(),
@@ -268,14 +269,29 @@ fn Model.versions(self, account: Account, number: Int) -> Text {
   listing(lines.sorted())
 }
 
+// Joins two ranges at a time, across the last of the narrowest gaps that have no booked packet.
+// Returns none if that still leaves too many.
+fn limited(take ranges: List<(Int, Int)>, limit: Limit?, booked: [Int]) -> List<(Int, Int)>? {
+  while limit is some(most) and ranges.size > most {
+    at = try List
+      .filled_by(ranges.size - 1, i => i)
+      .filter(i => not booked.any(n => ranges[i].1 <= n < ranges[i + 1].0))
+      .min_by(i => (ranges[i + 1].0 - ranges[i].1, -i))
+    ranges[at] = (ranges[at].0, ranges[at + 1].1)
+    _ = ranges.remove(at + 1)
+  }
+
+  ranges
+}
+
 // Tries one more missing packet at a time, and prices the whole request afresh.
-fn Account.replay(self, booked: [Int], overhead: Int, budget: Int) -> List<Asked> {
+fn Account.replay(self, booked: [Int], overhead: Int, budget: Int, limit: Limit?) -> List<Asked> {
   var numbers = List<Int>(), best = List<Asked>()
   for number in 0..@recording.packets {
     if @counted.has(number) or booked.has(number) { continue }
     numbers.push(number)
-    ranges = joined(numbers, overhead / @recording.size, booked)
-      .map(((first, end)) => Asked { recording: @recording, first, end })
+    spans = limited(joined(numbers, overhead / @recording.size, booked), limit, booked) else break
+    ranges = spans.map(((first, end)) => Asked { recording: @recording, first, end })
     if cost_of(ranges, overhead) > budget { break }
     best = ranges
   }
@@ -296,26 +312,26 @@ fn replay_list(ranges: [Asked], overhead: Int, notes: Str = "") -> Text {
 
 fn Model.by_name(self) -> List<Account> { @accounts.values().sorted_by(it => Int(it.recording)) }
 
-fn Model.choose_ranges(self, overhead: Int, budget: Int) -> List<Asked> {
+fn Model.choose_ranges(self, overhead: Int, budget: Int, limit: Limit?) -> List<Asked> {
   in_order = @by_name()
     .sorted_by(it => (-it.priority, (it.missing() - @booked_holes(it)) * it.recording.size))
   var ranges = List<Asked>()
   for account in in_order {
     if account.is_held { continue }
     left = budget - cost_of(ranges, overhead)
-    ranges += account.replay(@booked(account.recording), overhead, left)
+    ranges += account.replay(@booked(account.recording), overhead, left, limit)
   }
 
   ranges
 }
 
-fn Model.plan(self, overhead: Int, budget: Int) -> Text {
+fn Model.plan(self, overhead: Int, budget: Int, limit: Limit?) -> Text {
   held = @accounts.count((_, account) => account.is_held)
   booked = @by_name().sum(account => @booked_holes(account))
   var notes = ""
   if held > 0 { notes.add(" held={held}") }
   if booked > 0 { notes.add(" booked={booked}") }
-  replay_list(@choose_ranges(overhead, budget), overhead, notes)
+  replay_list(@choose_ranges(overhead, budget, limit), overhead, notes)
 }
 
 // ## The model's contacts
@@ -333,17 +349,23 @@ fn Model.booked_holes(self, account: Account) -> Int {
   @booked(account.recording).count(number => not account.counted.has(number))
 }
 
-fn Model.book(edit self, day: Day, budget: Int, overhead: Int) -> Text {
+fn Model.book(edit self, day: Day, budget: Int, overhead: Int, limit: Limit?) -> Text {
   if @contacts.get(day) is some(it) {
-    return if it.budget == budget and it.overhead == overhead {
+    return if it.budget == budget and it.overhead == overhead and it.limit == limit {
       @contact(day)
     } else {
       "ERR exists"
     }
   }
 
-  reply = @plan(overhead, budget)
-  @contacts[day] = Contact { budget, overhead, ranges: @choose_ranges(overhead, budget) }
+  reply = @plan(overhead, budget, limit)
+  @contacts[day] = Contact {
+    budget,
+    overhead,
+    limit,
+    ranges: @choose_ranges(overhead, budget, limit),
+  }
+
   reply
 }
 
@@ -386,6 +408,10 @@ fn ask(edit state: State, line: Str) -> Text {
   } catch reason {
     "ERR {reason.name}"
   }
+}
+
+fn limit_word(limit: Limit?) -> Text {
+  if limit is some(most) { " ranges={most}" } else { "" }
 }
 
 fn deliver(edit state: State, edit model: Model, it: Recording, number: Int, version: Version) {
@@ -441,9 +467,9 @@ fn take_step(edit state: State, edit model: Model, step: Step) {
 
       expect ask(edit state, "SET {it.name} priority={priority}") == expected
     }
-    :book(day, budget, overhead) => {
-      request = "BOOK {day.name} budget={budget} overhead={overhead}"
-      expect ask(edit state, request) == model.book(day, budget, overhead)
+    :book(day, budget, overhead, limit) => {
+      request = "BOOK {day.name} budget={budget} overhead={overhead}{limit_word(limit)}"
+      expect ask(edit state, request) == model.book(day, budget, overhead, limit)
     }
     :close(day) => {
       expect ask(edit state, "CLOSE {day.name}") == model.close(day)
@@ -457,8 +483,11 @@ fn compare_queries(edit state: State, model: Model, budget: Int, overhead: Int) 
   expect ask(edit state, "LIST") == listing(accounts.map(it => it.description()))
   expect ask(edit state, "ERASABLE") == listing(erasable.map(it => "{it.recording.name}"))
   for price in [0, overhead] {
-    expect ask(edit state, "PLAN budget={budget} overhead={price}") == model.plan(price, budget)
+    expect ask(edit state, "PLAN budget={budget} overhead={price}")
+      == model.plan(price, budget, none)
   }
+
+  expect ask(edit state, "PLAN budget={budget} overhead=0 ranges=1") == model.plan(0, budget, 1)
 
   expect ask(edit state, "CONTACTS") == listing(Day.all.filter_map(day => model.contact_line(day)))
   for day in Day.all {
@@ -551,9 +580,9 @@ test "every short history of three contacts agrees with the model" {
     :deliver(:d, 1, :rival),
   ]
   steps: List<Step> = [
-    :book(:mon, 170, 50),
-    :book(:tue, 40, 0),
-    :book(:wed, 400, 50),
+    :book(:mon, 170, 50, none),
+    :book(:tue, 40, 0, none),
+    :book(:wed, 400, 50, none),
     :close(:mon),
     :close(:tue),
     :deliver(:d, 2, :real),
@@ -566,6 +595,34 @@ test "every short history of three contacts agrees with the model" {
   var state = State.new(), model = Model {}
   for step in opening { take_step(edit state, edit model, step) }
   try_histories(state, model, steps, length: 4)
+}
+
+// The other tests' recordings seldom have enough holes to reach a limit.
+test "lists with limits agree with the model, however the holes are scattered" (
+  has_arrived: [Bool; 30],
+  bookings: List<(Day, Budget, Limit?)>,
+  overhead: Overhead,
+) {
+  var state = State.new(), model = Model {}
+  for it in [Recording.c, Recording.d] { take_step(edit state, edit model, :catalog(it)) }
+  take_step(edit state, edit model, :set_priority(:c, 6))
+  for number, is_here in has_arrived {
+    if is_here { deliver(edit state, edit model, :c, number, :real) }
+  }
+
+  for (day, budget, limit) in bookings {
+    take_step(edit state, edit model, :close(day))
+    for _ in 0..2 {
+      take_step(edit state, edit model, :book(day, budget, overhead, limit))
+    }
+
+    for most in 1..=3 {
+      expect ask(edit state, "PLAN budget={budget} overhead=10 ranges={most}")
+        == model.plan(10, budget, most)
+    }
+  }
+
+  compare_queries(edit state, model, 2_000, overhead)
 }
 
 fn try_histories(state: State, model: Model, steps: [Step], length: Int) {
