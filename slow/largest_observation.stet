@@ -12,6 +12,8 @@ fn check_largest_observation(edit team: Client, edit station: Client) {
   team.check("HOLES long", "OK 500000")
   team.check("PLAN budget=99000000 overhead=10", "OK 500000 cost=13000000")
   team.check("PLAN budget=99000000 overhead=16", "OK 1 cost=16000000")
+  team.check("PLAN budget=99000000 overhead=10 ranges=1", "OK 1 cost=15999994")
+  team.check("PLAN budget=99000000 overhead=10 ranges=100000", "OK 100000 cost=15400000")
 
   station.play(largest / 2 - 1, i => packet(1, 2 * i + 1))
   team.check("ERASABLE", "OK 0")

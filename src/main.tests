@@ -1057,6 +1057,32 @@ test "a repeated booking needs the same limit or none, even after a restart" {
   })
 }
 
+test "a booking with a limit can be repeated once its packets have begun to arrive" {
+  with_server(() => {
+    catalog_a_with_holes()
+    request = "BOOK mon budget=600 overhead=10 ranges=2"
+    expect ask(request) == "OK 2 cost=320\na 0 1\na 6 2"
+    expect play("madrid", [good(0)]) == "OK new=1"
+    expect ask(request) == "OK 2 cost=320\na 0 1\na 6 2"
+    expect ask("PLAN budget=600 overhead=10") == "OK 2 cost=220 booked=2\na 13 1\na 19 1"
+  })
+}
+
+test "when two clients book one contact with different limits at once, only one succeeds" {
+  with_server(() => {
+    catalog_a_with_holes()
+    request = "BOOK mon budget=600 overhead=10"
+    (one, two) = simulate(
+      only: [],
+      () => tasks.all(() => ask("{request} ranges=1"), () => send("bo", "{request} ranges=2")),
+    )
+    saved = ask("CONTACT mon")
+    expect (one, two) == (saved, "ERR exists") or (one, two) == ("ERR exists", saved)
+    expect saved
+      == if one == saved { "OK 1 cost=110\na 0 1" } else { "OK 2 cost=320\na 0 1\na 6 2" }
+  })
+}
+
 test "a rejected limit is told why, and books nothing" {
   with_server(() => {
     catalog_a_with_holes()
@@ -1395,6 +1421,22 @@ test "whatever fails, a contact is saved whole if either of two clients was told
     expect confirmed.all(reply => reply == list)
     expect saved == list or (saved == "ERR missing" and confirmed.is_empty())
     expect ask(request) == list
+  })
+}
+
+test "whatever fails, a booking with a limit is made once if it's sent again" {
+  with_server(() => {
+    catalog_a_with_holes()
+    request = "BOOK mon budget=600 overhead=10 ranges=2"
+    list = "OK 2 cost=320\na 0 1\na 6 2"
+    replies = simulate(() => tasks.map(["ann", "bo"], client => send(client, request)))
+    cut_power_and_restart()
+
+    confirmed = replies.filter(reply => reply.starts_with("OK"))
+    expect confirmed.all(reply => reply == list)
+    expect confirmed.is_empty() or ask("CONTACT mon") == list
+    expect ask(request) == list
+    expect ask("CONTACTS") == "OK 1\nmon ranges=2 cost=320 asked=3 missing=3"
   })
 }
 

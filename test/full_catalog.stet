@@ -24,6 +24,7 @@ fn check_full_catalog(edit team: Client, cataloged: Int) {
   team.check(entry("extra", 4, 1, 16), "ERR full")
   team.check("LIST", "OK 100000")
   team.check("PLAN budget=2600000 overhead=10", "OK 99401 cost=2599994")
+  team.check("PLAN budget=2600000 overhead=10 ranges=1", "OK 99401 cost=2599994")
   team.check("BOOK mon budget=2600000 overhead=10", "OK 99401 cost=2599994")
   team.check("PLAN budget=26 overhead=10", "OK 1 cost=26 booked=100374")
   team.check("CLOSE mon", "OK mon ranges=99401 cost=2599994 asked=100374 missing=100374")

@@ -27,6 +27,16 @@ fn check_largest_contact(edit team: Client) {
   )
 }
 
+// There's one hole too many for the largest limit, so the last two share a range.
+fn check_largest_limit(edit team: Client) {
+  request = "{book(contact, 100_002)} ranges=100000"
+  for _ in 0..2 { team.check(request, "OK 100000 cost=1600032") }
+  team.check(
+    "CLOSE {contact}",
+    "OK {contact} ranges=100000 cost=1600032 asked=100002 missing=100001",
+  )
+}
+
 fn check_withdrawal(edit team: Client) {
   team.check(book("mon", 99_999), "OK 99999 cost=1599984")
   team.check(book("tue", 1), "OK 1 cost=16 booked=99999")
@@ -45,6 +55,7 @@ fn main() {
   second_run = start_server()
   team = connect("team")
   check_largest_contact(edit team)
+  check_largest_limit(edit team)
   check_withdrawal(edit team)
   stop_server(second_run)
 }

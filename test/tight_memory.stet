@@ -37,6 +37,7 @@ fn main() {
   team.check("CONTACT mon", "OK 3 cost=48")
   team.check("BOOK mon budget=48 overhead=0", "OK 3 cost=48")
   team.check("PLAN budget=1000 overhead=8", "OK 3 cost=1000 booked=100000")
+  team.check("PLAN budget=1000 overhead=8 ranges=1", "OK 2 cost=992 booked=100000")
   team.check("CLOSE mon", "OK mon ranges=3 cost=48 asked=3 missing=3")
   stop_server(server)
 }
