@@ -159,6 +159,10 @@ fn choose_within_limit(
   claim is_within(limit, result.0.size)
   claim has_no_use_for(budget - result.1, result.0, missing, booked, packet_size, overhead, limit)
 
+  // Ranges that are already within the limit are left as they are.
+  spec unlimited = choose_ranges(missing, booked, packet_size, overhead, budget)
+  claim if is_within(limit, unlimited.0.size) { result == unlimited }
+
   (ranges, cost) = choose_ranges(missing, booked, packet_size, overhead, budget)
   if limit is some(most) and ranges.size > most {
     joins = choose_joins(ranges, booked, packet_size, overhead, most, budget)
