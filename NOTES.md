@@ -30,7 +30,7 @@
 - An observation stays held, and counts in `held=N`, even once its holes are filled.
 - A merge counts packets in order of time, and then from the smallest. So a packet that's too large only holds the observation if no version that fits comes before it.
 - `PLAN` doesn't reserve anything. Asking again gives the same list until something changes.
-- A `BOOK` of a contact that's open gets its list or `ERR exists`, even at the limits. An empty list can be booked when there's no room for another range.
+- A `BOOK` of a contact that's open gets its list or `ERR exists`, even when no more contacts or ranges can be booked. An empty list can be booked when there's no room for another range.
 - `HOLES` puts its `booked` lines straight after the `missing` ones, before any `disputed`, `misfit` or `oversize`.
 - A word after `overhead=H` that isn't `ranges=R` is `ERR bad`, and a second one is `ERR args`.
 - A name has 1 to 64 letters, digits, `-`, `_` or `.`.

@@ -44,8 +44,8 @@ A station sends `PLAYBACK n`, followed by n bytes of frames, up to 1 MiB. A fram
 | `CATALOG name priority=P instrument=I packets=N size=S counter=C start=T end=T [wraps=T,T…]` | Adds an observation. `size` is its largest packet's, in bytes, and `counter` is its first packet's. `start` and `end` are the times of its first and last packets, and `wraps` those of each later packet whose counter is 0. Priority goes from 0 to 255, the most important. |
 | `ERASABLE` | Lists the observations that are safe to erase. |
 | `ERASED name` | Records that the recorder has freed one. It's refused unless that was safe. |
-| `PLAN budget=B overhead=H` | Lists the ranges to replay, as `name first count`, most important first. A range costs H bytes, plus `size` for each packet. Held observations are left out, and if there are N of them, the first line ends with ` held=N`. Booked packets are left out too, and if N of those are missing, ` booked=N` comes last. It reserves nothing. |
-| `BOOK contact budget=B overhead=H` | Gives `PLAN`'s reply, and saves that list as an open contact, even if it's empty. For a contact that's already open, it replies as `CONTACT` does, or with `ERR exists` if the budget or the overhead differs. |
+| `PLAN budget=B overhead=H [ranges=R]` | Lists the ranges to replay, as `name first count`, most important first. A range costs H bytes, plus `size` for each packet. With `ranges=R`, from 1 to 100,000, no observation gets more than R ranges. Held observations are left out, and if there are N of them, the first line ends with ` held=N`. Booked packets are left out too, and if N of those are missing, ` booked=N` comes last. It reserves nothing. |
+| `BOOK contact budget=B overhead=H [ranges=R]` | Gives `PLAN`'s reply, and saves that list as an open contact, even if it's empty. For a contact that's already open, it replies as `CONTACT` does, or with `ERR exists` if the budget, the overhead or the limit differs. Having no limit differs from having any. |
 | `CONTACT contact` | Lists an open contact's ranges as `BOOK` did, after `OK n cost=C`. |
 | `CONTACTS` | Lists the open contacts by name, as `contact ranges=R cost=C asked=N missing=M`. N counts every packet in its ranges, and M those that are missing now. |
 | `CLOSE contact` | Forgets a contact whose pass is over or cancelled, so that whatever it didn't bring can be asked for again. The reply is `OK` and its line from `CONTACTS`. |
@@ -104,6 +104,30 @@ Say that Monday's pass brings all but packets 100 to 102, and Tuesday's is cance
 
 There may be 1,000 open contacts, with 100,000 ranges among them, and a `BOOK` that would pass either limit gets `ERR full`. Other writes wait for a `BOOK`, which takes about a second for 100,000 ranges, and as long for each 100 million packets that it asks for. A `BOOK`, a `CLOSE` or a `WITHDRAW` needs about 1 KB of spare memory for each range that it books or frees. If it gets no reply for lack of that, raise `STET_MEMORY` and send it again.
 
+## Limiting an observation's ranges
+
+The orbiter replays an observation by one command, which holds only so many ranges. `ranges=R` keeps a list to that many for each observation, whatever other contacts have booked. A list that's already within the limit is unchanged.
+
+Say that `crater` has 20 packets of 100 bytes, and lacks 0, 6, 7, 13 and 19.
+
+    > PLAN budget=600 overhead=10
+    OK 4 cost=540
+    crater 0 1
+    crater 6 2
+    crater 13 1
+    crater 19 1
+    > PLAN budget=600 overhead=10 ranges=2
+    OK 2 cost=320
+    crater 0 1
+    crater 6 2
+
+Packets 13 and 19 stay missing and unbooked, for a later list. But if the budget has room, ranges are joined across the narrowest gaps to reach more holes, before a less important observation gets anything. That replays packets that have arrived, so a list can cost much more with a limit than without.
+
+    > PLAN budget=1700 overhead=10 ranges=2
+    OK 2 cost=1520
+    crater 0 1
+    crater 6 14
+
 ## If an entry is false
 
 The server only knows of an observation from its entry, so it compares each packet with the entry and with the packets next to it.
@@ -128,9 +152,10 @@ The numbers are those of the rules in NOTES.md. What's said of every change also
 - **Wraps are never confused (2).** If the catalog entry is true and the clock behaves as NOTES.md says, each recorded packet is given its own number, however unevenly the instrument sends. Even if it's false, a packet is only counted as the first, the last or one at a wrap if it has the entry's time for that.
 - **Observations are never confused (2).** No change lets one instrument's observations overlap, so no two have a number for the same packet. A packet that arrives for a hole fills it. A true entry with a new name is accepted, if it overlaps no other and the catalog has room. An entry is only accepted if some packet could fill each of its holes.
 - **A replay list fits its budget (3).** The ranges that `PLAN` prints cost what it says, at the catalog's sizes and with the overhead of each, and that's within the budget. They're inside their observations, don't overlap, and each begins and ends with a missing packet.
-- **Priority is respected (4).** `PLAN` goes through every observation that has finished merging, has a hole and isn't held, in order of priority. If it leaves out a missing packet that isn't booked, then all that remained for later observations was too little to ask for that packet, by a new range or by a longer one that includes no booked packet. It's only answered, as is `BOOK`, once it has run the merge of every observation that was merging when it was asked. That running a merge completes it is only tested.
+- **A list keeps to its limit (12).** No observation has more ranges in a list than the limit allows. One whose ranges would be within the limit anyway, in the room that's left for it, gets just those ranges. That the whole list is then the same is only tested.
+- **Priority is respected (4).** `PLAN` goes through every observation that has finished merging, has a hole and isn't held, in order of priority. If it leaves out a missing packet that isn't booked, then all that remained for later observations was too little to ask for that packet, by a new range if the limit allows one, or by making its last range longer with no booked packet. That joining its other ranges wouldn't reach that packet either is only tested. It's only answered, as is `BOOK`, once it has run the merge of every observation that was merging when it was asked. That running a merge completes it is only tested.
 - **No packet is booked twice (10).** No range of a new list includes a booked packet, and no change leaves a packet in two open contacts. Each booked range belongs to an open contact, and to an observation that's in the catalog.
-- **A booked list is `PLAN`'s (3, 4, 9).** A `BOOK` of a new contact succeeds exactly when it's within both limits. It then gives the reply that `PLAN` would, and saves just those ranges. A repeat succeeds exactly when its budget and overhead are the same, and changes nothing. The count in `booked=N`, and the order, costs and counts that `CONTACT`, `CONTACTS`, `CLOSE` and `HOLES` report, are only tested.
+- **A booked list is `PLAN`'s (3, 4, 9, 12, 13).** A `BOOK` of a new contact succeeds exactly when there's room for another contact and its ranges. It then gives the reply that `PLAN` would, and saves just those ranges, with its budget, overhead and limit. A repeat succeeds exactly when those three are the same, and changes nothing. The list in a repeat's reply, the count in `booked=N`, and the order, costs and counts that `CONTACT`, `CONTACTS`, `CLOSE` and `HOLES` report, are only tested.
 - **A booking stands (11).** No change adds a range to a contact that's already open, or alters one. A range is only lost when its contact is closed or its observation is withdrawn, and each of those frees all of its own ranges. That bookings survive crashes and power failures is only tested.
 - **The archive only grows (5).** No change alters or removes a saved packet, each packet that a change receives is archived, and a playback gets no receipt if one of its changes failed. That all of a playback's packets are passed to those changes, and that they survive crashes and power failures, are only tested.
 - **Roles are kept apart (6).** A client gets a role only by a token from that role's list. Only a station's connection delivers packets, and only the team's runs the queries and commands. Reading the lists from the settings is only tested.
@@ -139,7 +164,7 @@ These proofs start from a parsed request and end at the reply's text, so parsing
 
 Two rules are also checked on every change, and nothing is saved if one is broken: a saved packet is never changed or removed, and a hole is only filled by a saved packet with that number.
 
-The rest is only tested. That includes the counts in a receipt, the other queries' replies, clients that act at once, the order among equal priorities, and that no other ranges would cover the same holes for less. src/model.tests compares each command and query with a plain model.
+The rest is only tested. That includes the counts in a receipt, the other queries' replies, clients that act at once, the order among equal priorities, and that no other ranges within the limit would cover the same holes for less. src/model.tests compares each command and query with a plain model.
 
 ## Where things are
 
