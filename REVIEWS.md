@@ -35,7 +35,7 @@ No list or booking was wrong. Both bugs need a damaged file, and neither has bee
    - Right answer: `ERR down`, as `FETCH` and `VERSIONS` give. README.md only allows no reply when a request runs out of memory.
    - What it did: it panicked with `damaged_row` and closed the connection, each of three times. `b`'s packet was only counted when it was sent alone.
 
-For the owner to decide, worst first. Each was seen, and README.md or NOTES.md allows it.
+For the owner to decide, worst first. Each was seen, and is either deliberate or a limit of the store.
 - **An observation whose saved copy is damaged is still erasable.** In bug 2, after `FETCH a` had got `ERR down`, `ERASABLE` listed `a` and `ERASED a` got `OK`. Until a packet was read, not even the log showed the damage.
 - **A limit can starve the other observations** (the open question in NOTES.md). With 2% loss in 50,000 packets of 1,024 bytes, `PLAN budget=30000000 overhead=2000` asked for 1,069 of them, and all 20,000 of a less important observation. With `ranges=100` it asked for 29,100, and none of the other's.
 - **A limit can give an important observation's room away.** `a` lacked packet 0 and all from 10 on, and 10 to 19 were booked. `PLAN budget=50000 overhead=10 ranges=1` gave `a 0 1 / b 0 498`, though `b` is less important.
