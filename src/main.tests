@@ -2,6 +2,7 @@
 import codec
 import random
 import sha256
+import sim
 import tasks
 import server/scenarios { checkpoint, close, power_loss, set_disk_fault, start, write_bytes }
 import ./packets { Stamp }
@@ -36,6 +37,10 @@ fn sign_everyone_in() {
 
 fn cut_power_and_restart() {
   power_loss()
+  start_again()
+}
+
+fn start_again() {
   start([])
   for name in ["ann", "bo", "madrid", "canberra"] { close(name) }
   sign_everyone_in()
@@ -1470,6 +1475,75 @@ test "the team's commands outlast a power failure" {
     expect ask(command) == "OK"
     cut_power_and_restart()
     expect ask("STATUS dunes") == status
+  })
+}
+
+// ## Damaged data
+
+// These packets fill several of the blocks that the store checks as it reads them.
+const long_a = 300
+
+// The store can't compress this, so it can be found in a file.
+fn data_of(number: Int) -> Text { codec.base64(sha256.sha256("{number}")) }
+
+fn of_long_a(number: Int) -> List<u8> { packet(1, 10 + number, number, data_of(number)) }
+
+// Catalogs b, delivers all of a, and stops the server. Returns the file that a's packets are in.
+fn save_long_a(is_cataloged: Bool) -> Text {
+  expect ask(catalog_line("b", 2, 10, 10)) == "OK"
+  if is_cataloged { catalog_a(long_a) }
+  expect play("madrid", List.filled_by(long_a, of_long_a)).ends_with("={long_a}")
+
+  // The store moves them out of its journal within a day.
+  scenarios.wait(24h, jumps: 10)
+  scenarios.send_sigterm()
+  paths = scenarios.main_host().edit_disk(disk => disk.files.keys())
+  paths.first_where(path => path.ends_with(".table")) else panic("no table was written")
+}
+
+fn contents_of(path: Str) -> List<u8> {
+  scenarios.read_file_bytes(path) else panic("the file was just found")
+}
+
+fn restart_with_damage(path: Str, at: Int) {
+  sim.allow_panics(1_000)  // That's how the store stops a task that meets damage.
+  scenarios.write_file(path, damage(contents_of(path), at))
+  start_again()
+}
+
+fn damage_packet_100(path: Str) {
+  at = contents_of(path).find_bytes(data_of(100)) else panic("the packet was saved")
+  restart_with_damage(path, at)
+}
+
+test "a merge that meets damage holds up planning until it's withdrawn, and nothing else" {
+  with_server(() => {
+    damage_packet_100(save_long_a(is_cataloged: false))
+    plan = "PLAN budget=1000 overhead=0"
+    expect ask(catalog_line("a", 1, 10, long_a)) == "ERR down"
+    for request in [plan, "BOOK mon budget=1000 overhead=0", "HOLES a"] {
+      expect ask(request) == "ERR down"
+    }
+
+    expect ask("CONTACTS") == "OK 0"
+    for _ in 0..3 {
+      cut_power_and_restart()
+      scenarios.wait(1m)
+      expect ask("STATUS a") == "OK a merging priority=1 packets=300 missing=300"
+    }
+
+    expect play("madrid", recorded(2, 10, [0])) == "OK new=1"
+    expect ask("WITHDRAW a") == "OK"
+    expect ask(plan) == "OK 1 cost=900\nb 1 9"
+  })
+}
+
+test "a playback that repeats a damaged packet is told so, and its station can go on" {
+  with_server(() => {
+    damage_packet_100(save_long_a(is_cataloged: true))
+    expect play("madrid", [of_long_a(100), packet(2, 10, 0)]) == "ERR down"
+    expect play("madrid", [packet(2, 10, 0)]) == "OK new=1"
+    expect ask("STATUS b") == "OK b incomplete priority=1 packets=10 missing=9"
   })
 }
 
