@@ -11,6 +11,7 @@ import tasks
 import server/listener
 import server/saved_state
 import server/saved_state_disk
+import server/store
 import ./access { Credentials }
 import ./commands
 import ./contacts { Contacts }
@@ -42,6 +43,10 @@ claim never uses commands.close except [talk.serve_team]
 claim never uses Contacts.book except [commands.book]
 claim never uses Contacts.close except [commands.close]
 claim never uses Contacts.release except [State.withdraw]
+
+// Whatever may read the disk goes through the one function that deals with the store's failures.
+claim before saved_state.Database.change(_, _, _) inside talk.reply_or_error { true }
+claim before store.read_state(_, _) inside talk.reply_or_error { true }
 
 data Options is cli.Cli {
   listen: net.Address,  // where the stations and the team connect

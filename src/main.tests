@@ -37,11 +37,11 @@ fn sign_everyone_in() {
 
 fn cut_power_and_restart() {
   power_loss()
-  start_again()
+  start([])
+  reconnect()
 }
 
-fn start_again() {
-  start([])
+fn reconnect() {
   for name in ["ann", "bo", "madrid", "canberra"] { close(name) }
   sign_everyone_in()
 }
@@ -1508,12 +1508,13 @@ fn contents_of(path: Str) -> List<u8> {
 fn restart_with_damage(path: Str, at: Int) {
   sim.allow_panics(1_000)  // That's how the store stops a task that meets damage.
   scenarios.write_file(path, damage(contents_of(path), at))
-  start_again()
+  start([])
 }
 
 fn damage_packet_100(path: Str) {
   at = contents_of(path).find_bytes(data_of(100)) else panic("the packet was saved")
   restart_with_damage(path, at)
+  reconnect()
 }
 
 test "a merge that meets damage holds up planning until it's withdrawn, and nothing else" {
@@ -1544,6 +1545,68 @@ test "a playback that repeats a damaged packet is told so, and its station can g
     expect play("madrid", [of_long_a(100), packet(2, 10, 0)]) == "ERR down"
     expect play("madrid", [packet(2, 10, 0)]) == "OK new=1"
     expect ask("STATUS b") == "OK b incomplete priority=1 packets=10 missing=9"
+  })
+}
+
+type Attempt =
+  | catalog
+  | withdraw
+  | plan
+  | book
+  | holes
+  | fetch
+  | versions
+  | trust
+  | repeat
+  | restart
+
+type Percent = Int where 0 <= it < 100
+type OfLongA = Int where 0 <= it < long_a
+
+// Returns the reply, and those that sound data could give.
+fn Attempt.make(self, number: OfLongA) -> (Text, List<Text>) {
+  saved = of_long_a(number)
+  list = "OK 1 cost=100\nb 0 1"
+  match self {
+    :catalog => (ask(catalog_line("a", 1, 10, long_a, priority: 9)), ["OK"])
+    :withdraw => (ask("WITHDRAW a"), ["OK", "ERR missing"])
+    :plan => (ask("PLAN budget=100 overhead=0"), [list, "OK 1 cost=100 booked=1\nb 1 1"])
+    :book => (ask("BOOK mon budget=100 overhead=0"), [list])
+    :holes => (ask("HOLES a"), ["OK 0", "ERR missing"])
+    :fetch => {
+      rest = fetched(List.filled_by(long_a - number, n => (number + n, of_long_a(number + n))))
+      (ask("FETCH a from={number}"), [rest, "ERR missing"])
+    }
+    :versions =>
+      (ask("VERSIONS a packet={number}"), [versions_reply([("counted", saved)]), "ERR missing"])
+    :trust => (ask(trust_line("a", number, saved)), ["OK", "ERR missing"])
+    :repeat => (play("madrid", [saved]), ["OK duplicate=1", "OK new=1"])
+    :restart => {
+      cut_power_and_restart()
+      (ask("STATUS b"), ["OK b incomplete priority=1 packets=10 missing=10"])
+    }
+  }
+}
+
+test "wherever the damage is, each request gets its answer or ERR down, and the server stays up" (
+  is_cataloged: Bool,
+  place: Percent,
+  attempts: List<(Attempt, OfLongA)>,
+) {
+  with_server(() => {
+    path = save_long_a(is_cataloged)
+    since = checkpoint()
+    restart_with_damage(path, contents_of(path).size * place / 100)
+
+    // The store refuses to open if the damage is in the little that it reads then.
+    if since.exit_codes() == [4] and not since.output().contains("listening") { return }
+    reconnect()
+    for (attempt, number) in attempts {
+      (reply, answers) = attempt.make(number)
+      expect reply == "ERR down" or answers.has(reply)
+    }
+
+    expect since.exit_codes().is_empty()
   })
 }
 
