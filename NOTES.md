@@ -17,6 +17,7 @@
 11. A confirmed booking survives a power failure, and only its `CLOSE` or a `WITHDRAW` changes it.
 12. A list never has more ranges for one observation than its limit allows.
 13. A `BOOK` with a limit is safe to send again.
+14. A merge that can't be finished never stops the server.
 
 ## Other rules
 - The spacecraft's clock is taken never to go back, to stamp at most half a wrap (8,192) of an instrument's packets with one time, and to tick between two observations by one instrument. If more than half a wrap on one side of a wrap shares its tick, the observation can't be completed, and unless its entry shows that and is refused, some packets may be counted in the wrong wrap.
@@ -26,7 +27,7 @@
 - An observation's unbooked holes are asked for from its first packet on, and the last range is cut short to fit. Room that's too small for its next packet goes to later observations.
 - Two holes share a range if replaying the packets between them costs no more than another range would, and none of those is booked.
 - An observation that needs more ranges than its limit still gets as many of its holes as any list within the limit and the budget could reach. Its ranges are joined across the narrowest gaps that have no booked packet, and among equal gaps, the last first. That's so even if no other observation wants the room.
-- `PLAN`, `BOOK`, `HOLES`, `FETCH`, `VERSIONS` and a `TRUST` of one packet first finish any merge that they depend on, so they may wait, or get `ERR down` if it can't be saved. An entry that's added during that wait may be left for the next list. A repeated `BOOK` waits too.
+- `PLAN`, `BOOK`, `HOLES`, `FETCH`, `VERSIONS` and a `TRUST` of one packet first finish any merge that they depend on, so they may wait, or get `ERR down` if it can't be finished. An entry that's added during that wait may be left for the next list. A repeated `BOOK` waits too.
 - An observation stays held, and counts in `held=N`, even once its holes are filled.
 - A merge counts packets in order of time, and then from the smallest. So a packet that's too large only holds the observation if no version that fits comes before it.
 - `PLAN` doesn't reserve anything. Asking again gives the same list until something changes.

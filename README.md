@@ -25,7 +25,7 @@ Once the server says that it's listening, the simulator can play the orbiter, th
 
 ## The protocol
 
-A request is one line of words, in the order shown. The reply is `OK …` or `ERR word`, and a listing is `OK n` followed by n lines. src/rejection.stet explains the words. There's also `ERR long` for a line over 4,096 bytes, and `ERR down` if the disk failed or memory or disk is full. A request that itself runs out of memory gets no reply. After `ERR down` or no reply, a write may or may not have happened. A `CATALOG`, a `BOOK` or a `PLAYBACK` is safe to send again.
+A request is one line of words, in the order shown. The reply is `OK …` or `ERR word`, and a listing is `OK n` followed by n lines. src/rejection.stet explains the words. There's also `ERR long` for a line over 4,096 bytes. `ERR down` means that the disk failed, saved data is damaged, or memory or disk is full. The log says which, and the connection stays open. After `ERR down` or no reply, a write may or may not have happened. A `CATALOG`, a `BOOK` or a `PLAYBACK` is safe to send again.
 
 A connection begins with `LOGIN station TOKEN` or `LOGIN team TOKEN`.
 
@@ -102,7 +102,7 @@ Say that Monday's pass brings all but packets 100 to 102, and Tuesday's is cance
     > CLOSE tue
     OK tue ranges=1 cost=499664 asked=486 missing=486
 
-There may be 1,000 open contacts, with 100,000 ranges among them, and a `BOOK` that would pass either limit gets `ERR full`. Other writes wait for a `BOOK`, which takes about a second for 100,000 ranges, and as long for each 100 million packets that it asks for. A `BOOK`, a `CLOSE` or a `WITHDRAW` needs about 1 KB of spare memory for each range that it books or frees. If it gets no reply for lack of that, raise `STET_MEMORY` and send it again.
+There may be 1,000 open contacts, with 100,000 ranges among them, and a `BOOK` that would pass either limit gets `ERR full`. Other writes wait for a `BOOK`, which takes about a second for 100,000 ranges, and as long for each 100 million packets that it asks for. A `BOOK`, a `CLOSE` or a `WITHDRAW` needs about 1 KB of spare memory for each range that it books or frees. If it gets `ERR down` for lack of that, raise `STET_MEMORY` and send it again.
 
 ## Limiting an observation's ranges
 
@@ -183,6 +183,7 @@ src/model.tests compares each command and query with a plain model.
 | replays | The replay list |
 | contacts | The open contacts and their booked ranges |
 | state, promises | The stored tables, their rules, and what's proved of every change to them |
+| storage | What happens when the store fails |
 | protocol, commands, queries, rejection | Requests and replies |
 | main, talk, access | Starting up, connections and signing in |
 | simulator/ | The orbiter and the stations |

@@ -18,6 +18,7 @@ import ./contacts { Contacts }
 import ./observations
 import ./queries
 import ./state { State, database }
+import ./storage
 import ./talk
 
 // Only a station delivers packets, and only the team reads or changes the catalog.
@@ -45,8 +46,8 @@ claim never uses Contacts.close except [commands.close]
 claim never uses Contacts.release except [State.withdraw]
 
 // Whatever may read the disk goes through the one function that deals with the store's failures.
-claim before saved_state.Database.change(_, _, _) inside talk.reply_or_error { true }
-claim before store.read_state(_, _) inside talk.reply_or_error { true }
+claim before saved_state.Database.change(_, _, _) inside storage.attempt { true }
+claim before store.read_state(_, _) inside storage.attempt { true }
 
 data Options is cli.Cli {
   listen: net.Address,  // where the stations and the team connect

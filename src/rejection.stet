@@ -15,3 +15,4 @@ pub type Rejection =
   | version       // The packet has no version with that digest.
   | undisputed    // The packet isn't disputed, so another version can't be counted.
   | full          // The catalog is full, or there'd be too many open contacts or ranges.
+  | down          // The disk failed or is damaged, or memory or the disk is full.

@@ -17,6 +17,7 @@ import ./protocol
 import ./queries
 import ./rejection { Rejection }
 import ./state { State, database }
+import ./storage
 
 const max_line_size = 4_096
 
@@ -62,16 +63,8 @@ fn read_request(edit connection: listener.Connection) -> List<u8> {
 }
 
 // Returns the reply to a request, or else the line that says why it failed.
-fn reply_or_error(respond: fn() -> Text fails Rejection | error.Error) -> Text {
-  respond() catch e {
-    match e {
-      Rejection(reason) => "ERR {reason.name}"
-      error.Error(failure) => {
-        Log.line("the store failed: {failure}")
-        "ERR down"
-      }
-    }
-  }
+fn reply_or_error(respond: concurrent fn() -> Text fails Rejection | error.Error) -> Text {
+  storage.attempt(respond) catch reason { "ERR {reason.name}" }
 }
 
 // The listener calls this whenever a connection ends, unless handle_connection returned normally.
@@ -224,9 +217,11 @@ fn merge(name: Name) {
   ) {}
 }
 
-// Finishes the merges that the last run was stopped in.
+// Finishes the merges that the last run was stopped in. One that can't be finished is left for the
+// next request that needs it.
 pub fn resume_merges() {
-  for name in database.state().names_with(:merging) {
-    merge(name) catch failure { Log.line("can't finish merging {name} for now: {failure}") }
+  unmerged = storage.attempt(() => database.state().names_with(:merging)) catch _ { return }
+  for name in unmerged {
+    storage.attempt(() => merge(name)) catch _ { Log.line("can't finish merging {name} for now") }
   }
 }
