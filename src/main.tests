@@ -1543,8 +1543,53 @@ test "a playback that repeats a damaged packet is told so, and its station can g
   with_server(() => {
     damage_packet_100(save_long_a(is_cataloged: true))
     expect play("madrid", [of_long_a(100), packet(2, 10, 0)]) == "ERR down"
+    expect ask("ERASABLE") == "ERR down"
     expect play("madrid", [packet(2, 10, 0)]) == "OK new=1"
     expect ask("STATUS b") == "OK b incomplete priority=1 packets=10 missing=9"
+  })
+}
+
+test "once damage has been met, nothing is safe to erase until the data is restored" {
+  with_server(() => {
+    path = save_long_a(is_cataloged: true)
+    backup = scenarios.main_host().edit_disk(disk => copy disk.files)
+    damage_packet_100(path)
+    expect ask("ERASABLE") == "OK 1\na"
+
+    since = checkpoint()
+    expect ask("FETCH a from=100") == "ERR down"
+    expect send("bo", "ERASABLE") == "ERR down"
+    expect send("bo", "STATUS a") == "OK a unsafe priority=9 packets=300 missing=0"
+    expect send("bo", "ERASED a") == "ERR unsafe"
+    expect since.was_logged("nothing is safe to erase")
+    expect ask("FETCH a from=299") == fetched([(299, of_long_a(299))])
+    expect ask("PLAN budget=1000 overhead=0") == "OK 1 cost=1000\nb 0 10"
+
+    scenarios.send_sigterm()
+    for file, contents in backup { scenarios.write_file(file, contents) }
+    start([])
+    reconnect()
+    expect ask("ERASABLE") == "OK 1\na"
+    expect ask("FETCH a from=100").starts_with("OK 200\n")
+    expect ask("ERASED a") == "OK"
+  })
+}
+
+test "damage makes other observations unsafe too, but one that's erased stays so" {
+  with_server(() => {
+    damage_packet_100(save_long_a(is_cataloged: true))
+    expect ask("ERASED a") == "OK"
+    expect ask("FETCH a from=100") == "ERR down"
+    expect play("madrid", recorded(2, 10, List.filled_by(10, n => n))) == "OK new=10"
+    expect ask(catalog_line("c", 3, 10, 1)) == "OK"
+    expect ["a", "b", "c", "d"].map(name => ask("ERASED {name}"))
+      == ["OK", "ERR unsafe", "ERR unsafe", "ERR missing"]
+    expect ask("LIST") == """
+      OK 3
+      a erased priority=9 packets=300 missing=0
+      b unsafe priority=1 packets=10 missing=0
+      c incomplete priority=1 packets=1 missing=1
+      """
   })
 }
 
