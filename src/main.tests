@@ -1655,6 +1655,35 @@ test "wherever the damage is, each request gets its answer or ERR down, and the 
   })
 }
 
+test "whichever request or merge meets damage, nothing is safe to erase from then until a restart" (
+  is_cataloged: Bool,
+  number: OfLongA,
+  attempts: List<(Attempt, Bool)>,
+) {
+  with_server(() => {
+    expect ask(catalog_line("c", 3, 10, 1)) == "OK"
+    expect play("madrid", recorded(3, 10, [0])) == "OK new=1"
+    path = save_long_a(is_cataloged)
+    damage_packet_100(path)
+
+    var has_met_damage = false
+    for (attempt, is_aimed) in attempts {
+      (reply, _) = attempt.make(if is_aimed { 100 } else { number })
+
+      // Only damage can leave a merge unfinished.
+      if attempt == :restart { has_met_damage = ask("STATUS a").contains("merging") }
+      if reply == "ERR down" { has_met_damage = true }
+
+      status = if has_met_damage { "unsafe" } else { "erasable" }
+      expect send("bo", "STATUS c") == "OK c {status} priority=1 packets=1 missing=0"
+      expect send("bo", "LIST").contains("erasable") == not has_met_damage
+      expect (send("bo", "ERASABLE") == "ERR down") == has_met_damage
+    }
+
+    expect ask("ERASED c") == if has_met_damage { "ERR unsafe" } else { "OK" }
+  })
+}
+
 // ## Connections
 
 test "a line that isn't a command closes the connection, and the lines after it aren't run" {
