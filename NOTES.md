@@ -18,6 +18,7 @@
 12. A list never has more ranges for one observation than its limit allows.
 13. A `BOOK` with a limit is safe to send again.
 14. A merge that can't be finished never stops the server.
+15. Once the server has met damaged data, it calls nothing safe to erase for as long as it runs.
 
 ## Other rules
 - The spacecraft's clock is taken never to go back, to stamp at most half a wrap (8,192) of an instrument's packets with one time, and to tick between two observations by one instrument. If more than half a wrap on one side of a wrap shares its tick, the observation can't be completed, and unless its entry shows that and is refused, some packets may be counted in the wrong wrap.
@@ -44,5 +45,6 @@
 - A hole that was left by a `RETRY` in a build without `VERSIONS` is an ordinary hole.
 - A dispute about an erased observation is logged and shown by `HOLES`, but the observation stays erased and can't be retried.
 - A playback's packets are counted in order of their times, and those with the same time in the order sent. That decides which of two versions in one playback comes first.
+- An `ERASED` that was already being saved when damage was met gets `OK`. One that was still waiting for its turn gets `ERR unsafe`.
 - A playback that ends inside a frame saves nothing.
 - The server closes a connection after a failed `LOGIN`, an unknown command, a line that's too long or a `PLAYBACK` without a good size, and after an hour's silence once it's signed in.

@@ -49,7 +49,7 @@ A station sends `PLAYBACK n`, followed by n bytes of frames, up to 1 MiB. A fram
 | `CONTACT contact` | Lists an open contact's ranges as `BOOK` did, after `OK n cost=C`. |
 | `CONTACTS` | Lists the open contacts by name, as `contact ranges=R cost=C asked=N missing=M`. N counts every packet in its ranges, and M those that are missing now. |
 | `CLOSE contact` | Forgets a contact whose pass is over or cancelled, so that whatever it didn't bring can be asked for again. The reply is `OK` and its line from `CONTACTS`. |
-| `STATUS name`, `LIST` | Describe one observation or all. Each is `merging`, `incomplete`, `disputed`, `erasable` or `erased`. |
+| `STATUS name`, `LIST` | Describe one observation or all. Each is `merging`, `incomplete`, `disputed`, `erasable` or `erased`, or `unsafe` in place of `erasable` once damage has been met. |
 | `HOLES name` | Lists `missing first count`, then `booked first count contact` for each of its ranges in an open contact, then `disputed first count`, and `misfit` if a packet didn't fit the entry. For a held observation it ends with `oversize S`, the size of the largest packet that has held it since it was last released. |
 | `FETCH name from=K` | Lists the packets that have arrived, from K on, as `number base64`. A reply holds about 1 MiB of packets, so ask again until one is empty. |
 | `VERSIONS name packet=K` | Lists each saved packet that fits the entry as number K, as `digest counted base64` or `digest other base64`, in order of digest. The digest is the whole packet's SHA-256, in lowercase hex. A missing packet has no counted version. |
@@ -138,6 +138,14 @@ The server only knows of an observation from its entry, so it compares each pack
 - A packet that's larger than `size` is a misfit. If it would otherwise fill a hole, it also *holds* its observation, which `PLAN` then leaves out. That includes a packet that a merge finds, and a repeat, which the receipt counts as disputed. Only a plain `TRUST` or `WITHDRAW` releases a hold. `size` is believed until such a packet arrives, so the replay that brings it can take more than `PLAN` said.
 
 To correct an entry, `WITHDRAW` it and send the right one. Its packets are then counted afresh.
+
+## If saved data is damaged
+
+A request that needs damaged data gets `ERR down`, and the log names the file. Once any request or merge has met damage, nothing is safe to erase until the server is next started. `ERASABLE` gets `ERR down`, `STATUS` and `LIST` say `unsafe` in place of `erasable`, and `ERASED` gets `ERR unsafe` unless the observation is already erased. A full disk or memory isn't damage.
+
+**The server only knows of damage that it has met since it started.** It doesn't search for any, and after a restart it calls the same observations erasable again. So stop it, and restore the data folder before you start it again. Replace the whole folder with a copy from before the damage. Whatever was delivered, cataloged or booked after that copy has to be sent again.
+
+Until then, other requests go on as far as they can, though the store may in time refuse new packets. An observation whose merge meets damage stays `merging`, and `PLAN` and `BOOK` get `ERR down` until its entry is withdrawn. If the damage is in what the store reads as it opens, the server exits with 4 and doesn't listen.
 
 ## What's proved
 

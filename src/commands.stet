@@ -6,8 +6,14 @@ import ./protocol { Command }
 import ./queries
 import ./rejection { Rejection }
 import ./state { State }
+import ./storage { Health }
 
-pub fn run(edit state: State, command: Command) {
+pub fn run(edit state: State, command: Command, health: Health) {
+  // **Damage.** Once it has been met, ERASED only succeeds for what's already erased.
+  claim if health is :damaged and command is :erased(name) {
+    succeeds == ((old state).observations.row(name) is some(it) and it.is_erased)
+  }
+
   // None of these names a version, so only withdrawing an entry ends its disputes.
   claim every name: Name {
     every number: PacketNumber {
@@ -20,7 +26,10 @@ pub fn run(edit state: State, command: Command) {
   match command {
     :set_priority(name, priority) =>
       state.edit_observation(name, observation => { observation.priority = priority })
-    :erased(name) => state.edit_observation(name, observation => observation.mark_erased())
+    :erased(name) => state.edit_observation(name, observation => {
+      if health is :damaged and not observation.is_erased { fail Rejection.unsafe }
+      observation.mark_erased()
+    })
     :withdraw(name) => state.withdraw(name)
     :trust(name) => state.edit_observation(name, observation => observation.trust())
     :retry(name) => state.edit_observation(name, observation => observation.retry())

@@ -18,7 +18,7 @@ import ./contacts { Contacts }
 import ./observations
 import ./queries
 import ./state { State, database }
-import ./storage
+import ./storage { Findings, Monitor }
 import ./talk
 
 // Only a station delivers packets, and only the team reads or changes the catalog.
@@ -49,6 +49,9 @@ claim never uses Contacts.release except [State.withdraw]
 claim before saved_state.Database.change(_, _, _) inside storage.attempt { true }
 claim before store.read_state(_, _) inside storage.attempt { true }
 
+// Only a command that's told of any damage records an observation as erased.
+claim never uses observations.Observation.mark_erased except [commands.run]
+
 data Options is cli.Cli {
   listen: net.Address,  // where the stations and the team connect
   data: cli.File?,      // the folder that holds the catalog and the packets (data by default)
@@ -74,7 +77,7 @@ pub fn main() {
   options = cli.read<Options>("accountant")
   credentials = Credentials.from_env()
   folder: Path = options.data?.path() else "data"
-  with saved_state.Store = saved_state_disk.open_in(database, folder) {
+  with saved_state.Store = saved_state_disk.open_in(database, folder), Monitor = Findings.new() {
     database.upkeep().run(() => run_listener(options.listen, credentials))
   }
 }

@@ -1488,6 +1488,8 @@ fn data_of(number: Int) -> Text { codec.base64(sha256.sha256("{number}")) }
 
 fn of_long_a(number: Int) -> List<u8> { packet(1, 10 + number, number, data_of(number)) }
 
+fn saved_files() -> Map<Text, List<u8>> { scenarios.main_host().edit_disk(disk => copy disk.files) }
+
 // Catalogs b, delivers all of a, and stops the server. Returns the file that a's packets are in.
 fn save_long_a(is_cataloged: Bool) -> Text {
   expect ask(catalog_line("b", 2, 10, 10)) == "OK"
@@ -1497,8 +1499,8 @@ fn save_long_a(is_cataloged: Bool) -> Text {
   // The store moves them out of its journal within a day.
   scenarios.wait(24h, jumps: 10)
   scenarios.send_sigterm()
-  paths = scenarios.main_host().edit_disk(disk => disk.files.keys())
-  paths.first_where(path => path.ends_with(".table")) else panic("no table was written")
+  saved_files().keys().first_where(path => path.ends_with(".table"))
+    else panic("no table was written")
 }
 
 fn contents_of(path: Str) -> List<u8> {
@@ -1552,7 +1554,7 @@ test "a playback that repeats a damaged packet is told so, and its station can g
 test "once damage has been met, nothing is safe to erase until the data is restored" {
   with_server(() => {
     path = save_long_a(is_cataloged: true)
-    backup = scenarios.main_host().edit_disk(disk => copy disk.files)
+    backup = saved_files()
     damage_packet_100(path)
     expect ask("ERASABLE") == "OK 1\na"
 
@@ -1566,6 +1568,7 @@ test "once damage has been met, nothing is safe to erase until the data is resto
     expect ask("PLAN budget=1000 overhead=0") == "OK 1 cost=1000\nb 0 10"
 
     scenarios.send_sigterm()
+    for file in saved_files().keys() { scenarios.remove_file(file) }
     for file, contents in backup { scenarios.write_file(file, contents) }
     start([])
     reconnect()
@@ -1590,6 +1593,23 @@ test "damage makes other observations unsafe too, but one that's erased stays so
       b unsafe priority=1 packets=10 missing=0
       c incomplete priority=1 packets=1 missing=1
       """
+  })
+}
+
+test "when damage is met as the team erases, the reply says which came first" {
+  with_server(() => {
+    damage_packet_100(save_long_a(is_cataloged: true))
+    (reply, fetch, receipt) = simulate(
+      only: [],
+      () => tasks.all(
+        () => ask("ERASED a"),
+        () => send("bo", "FETCH a from=100"),
+        () => play("madrid", [of_long_a(100)]),
+      ),
+    )
+    expect fetch == "ERR down" and receipt == "ERR down" and reply is "OK" | "ERR unsafe"
+    status = if reply == "OK" { "erased" } else { "unsafe" }
+    expect ask("STATUS a") == "OK a {status} priority=9 packets=300 missing=0"
   })
 }
 

@@ -8,6 +8,7 @@ import ./playbacks { Arrival }
 import ./protocol
 import ./queries
 import ./state { State }
+import ./storage { Health }
 
 // a and b cross a wrap, and c has the same counters in two wraps. d is another instrument's, from
 // the same time.
@@ -389,11 +390,11 @@ fn Model.close(edit self, day: Day) -> Text {
 
 // ## Comparing them
 
-fn ask(edit state: State, line: Str) -> Text {
+fn ask(edit state: State, line: Str, health: Health = :sound) -> Text {
   {
     match protocol.parse(line) {
-      :query(query) => return queries.run(state, query)
-      :command(command) => commands.run(edit state, command)
+      :query(query) => return queries.run(state, query, health)
+      :command(command) => commands.run(edit state, command, health)
       :catalog(name, priority, entry) => {
         state.add_observation(name, priority, entry)
         while not state.merge_step(name, 2) {}
@@ -482,6 +483,16 @@ fn compare_queries(edit state: State, model: Model, budget: Int, overhead: Int) 
   erasable = accounts.filter(it => it.status() == "erasable")
   expect ask(edit state, "LIST") == listing(accounts.map(it => it.description()))
   expect ask(edit state, "ERASABLE") == listing(erasable.map(it => "{it.recording.name}"))
+
+  // Damage makes whatever was erasable unsafe.
+  expect ask(edit state, "ERASABLE", :damaged) == "ERR down"
+  expect ask(edit state, "LIST", :damaged)
+    == listing(accounts.map(it => it.description().replace("erasable", "unsafe")))
+  for it in accounts {
+    expected = if it.status() == "erased" { "OK" } else { "ERR unsafe" }
+    expect ask(edit state, "ERASED {it.recording.name}", :damaged) == expected
+  }
+
   for price in [0, overhead] {
     expect ask(edit state, "PLAN budget={budget} overhead={price}")
       == model.plan(price, budget, none)

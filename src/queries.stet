@@ -5,8 +5,10 @@ import ./catalog { PacketNumber }
 import ./contacts { Booking, BookingKey, Terms }
 import ./observations { Name, Observation }
 import ./protocol { Query }
+import ./rejection { Rejection }
 import ./replays { Replay, Wanted }
 import ./state { State }
+import ./storage { Health }
 
 const page_size = 1 << 20  // A FETCH ends with the packet that brings it to this many bytes.
 
@@ -31,9 +33,12 @@ pub fn merges_needed(state: State, query: Query) -> List<Name> {
   }
 }
 
-pub fn run(state: State, query: Query) -> Text {
+pub fn run(state: State, query: Query, health: Health) -> Text {
   // These two replies are made of nothing but what's proved below.
-  claim if query is :erasable { succeeds and result == listing(erasable_names(state)) }
+  claim if query is :erasable {
+    if health is :damaged { fails } else { succeeds and result == listing(erasable_names(state)) }
+  }
+
   claim if query is :plan(terms) {
     planned = plan_contact(state, terms)
     summary = " cost={planned.sum(it => it.cost)}{held_summary(state)}{booked_summary(state)}"
@@ -41,9 +46,10 @@ pub fn run(state: State, query: Query) -> Text {
   }
 
   match query {
-    :status(name) => "OK {describe(name, state.observation(name))}"
-    :list => listing(state.observations.all().map(row => describe(row.key(), row.value())))
+    :status(name) => "OK {describe(name, state.observation(name), health)}"
+    :list => listing(state.observations.all().map(row => describe(row.key(), row.value(), health)))
     :holes(name) => listing(holes(state, name))
+    :erasable if health is :damaged => fail Rejection.down
     :erasable => listing(erasable_names(state))
     :plan(terms) => replay_list(state, plan_contact(state, terms))
     :fetch(name, first) => listing(page_of_packets(state, name, first))
@@ -74,9 +80,11 @@ fn erasable_names(state: State) -> List<Name> {
   state.names_with(:erasable)
 }
 
-fn describe(name: Name, observation: Observation) -> Text {
+fn describe(name: Name, observation: Observation, health: Health) -> Text {
+  status = observation.status()
+  word = if status is :erasable and health is :damaged { "unsafe" } else { status.name }
   counts = "packets={observation.entry.packets} missing={observation.missing.count()}"
-  "{name} {observation.status().name} priority={observation.priority} {counts}"
+  "{name} {word} priority={observation.priority} {counts}"
 }
 
 fn holes(state: State, name: Name) -> List<Text> {

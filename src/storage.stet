@@ -1,7 +1,33 @@
-// What happens when the store can't do its work.
+// What happens when the store can't do its work, and what that has shown about the saved data.
 import error
 import tasks
 import ./rejection { Rejection }
+
+// The data counts as sound until this run of the server meets damage. Nothing searches for it.
+pub type Health = sound | damaged
+
+// This is kept beside the store, since a damaged store may not be able to save it.
+pub type Findings { health: Health = :sound }
+  // **Damage is never forgotten** while the server runs.
+  claim every method { @health is :damaged or old @health is :sound }
+
+pub shared port Monitor = Findings { current, record_damage }
+
+const damage_was_met = tasks.Notify.new()
+
+pub fn Findings.new() -> Findings { Findings {} }
+
+pub fn Findings.current(self) -> Health { @health }
+
+pub fn Findings.record_damage(edit self) {
+  @health = :damaged
+  damage_was_met.wake_all()
+}
+
+pub fn health() -> Health { Monitor.current() }
+
+// Returns once the health isn't that any more, or the task is canceled.
+pub fn wait_while(known: Health) { _ = damage_was_met.wait_until(() => health() != known) }
 
 // Runs work that uses the store. If the store fails, this logs why and fails with `:down`.
 //
@@ -9,10 +35,21 @@ import ./rejection { Rejection }
 // work has a task of its own, whose end doesn't take a connection or the server with it.
 pub fn attempt<T: Copy + Owned>(work: concurrent fn() -> T fails Rejection | error.Error) -> T {
   tasks.isolated(work) catch e {
-    match e {
+    is_damage = match e {
       Rejection(reason) => fail reason
-      error.Error(failure) => Log.line("the store failed: {failure}")
-      tasks.StopReport(report) => Log.line("the store was stopped: {report}")
+      error.Error(failure) => {
+        Log.line("the store failed: {failure}")
+        failure.cause is :damaged
+      }
+      tasks.StopReport(report) => {
+        Log.line("the store was stopped: {report}")
+        report.code == "damaged_row"
+      }
+    }
+
+    if is_damage {
+      Monitor.record_damage()
+      Log.line("saved data is damaged, so nothing is safe to erase. Restore the data folder")
     }
 
     fail Rejection.down

@@ -2,6 +2,7 @@
 // only what's on disk.
 import error
 import net
+import tasks
 import server/listener
 import server/rules
 import server/saved_state
@@ -17,7 +18,7 @@ import ./protocol
 import ./queries
 import ./rejection { Rejection }
 import ./state { State, database }
-import ./storage
+import ./storage { Health }
 
 const max_line_size = 4_096
 
@@ -161,10 +162,14 @@ fn respond(request: protocol.Request) -> Text {
   match request {
     :query(query) => {
       finish_merges_for(query)
-      store.read_state(database.state(), state => queries.run(state, query))
+      answer(query)
+    }
+    :command(:erased(name)) => {
+      mark_erased(name)
+      "OK"
     }
     :command(command) => {
-      database.change(rules.no_caller(), (state, _) => commands.run(edit state, command))
+      run_command(command, storage.health())
       "OK"
     }
     :catalog(name, priority, entry) => {
@@ -183,6 +188,34 @@ fn respond(request: protocol.Request) -> Text {
     }
     :close(contact) =>
       database.change(rules.no_caller(), (state, _) => commands.close(edit state, contact))
+  }
+}
+
+fn answer(query: protocol.Query) -> Text {
+  loop {
+    health = storage.health()
+    reply = store.read_state(database.state(), state => queries.run(state, query, health))
+
+    // Another request may have met damage during the read.
+    if storage.health() == health { return reply }
+  }
+}
+
+fn run_command(command: protocol.Command, health: Health) {
+  database.change(rules.no_caller(), (state, _) => commands.run(edit state, command, health))
+}
+
+// The change may wait long for its turn. If damage is met meanwhile, it's canceled and made again.
+fn mark_erased(name: Name) {
+  loop {
+    health = storage.health()
+    return tasks.cancel_when(
+      () => run_command(:erased(name), health),
+      () => storage.wait_while(health),
+    ) catch error.Error(failure) {
+      if storage.health() != health { continue }
+      fail failure
+    }
   }
 }
 

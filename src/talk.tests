@@ -3,7 +3,7 @@ import system { FakeDisk }
 import server/saved_state_disk
 import ./catalog { Entry }
 
-with Fs, Disk, FileInfo, FileControl = FakeDisk.new()
+with Fs, Disk, FileInfo, FileControl = FakeDisk.new(), storage.Monitor = storage.Findings.new()
 
 // Adds an entry for three packets, after the first two have arrived, and doesn't merge it.
 fn add_unmerged(name: Name, priority: Int, instrument: Int) {
