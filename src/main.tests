@@ -1226,6 +1226,41 @@ test "a query that's made during a merge says so, or is answered as it would be 
   })
 }
 
+test "a request whose entry is corrected as it waits never takes saved packets for missing" {
+  with_server(() => {
+    for name in ["cy", "di"] {
+      expect send(name, "LOGIN team bo-0123456789abcdef") == "OK bo"
+    }
+
+    (first, rival) = (packet(1, 1_599, 1_499), packet(1, 1_599, 1_499, "rival"))
+    (request, answer) = each<(Text, Text)>(
+      ("HOLES dunes", "OK 1\ndisputed 1499 1"),
+      ("FETCH dunes from=1499", fetched([(1_499, first)])),
+      ("VERSIONS dunes packet=1499", versions_reply([("counted", first), ("other", rival)])),
+      (trust_line("dunes", 1_499, first), "OK"),
+      (trust_line("dunes", 1_499, rival), "OK"),
+    )
+    frames = recorded(1, 100, List.filled_by(1_500, n => n)) + [rival]
+    expect play("madrid", frames) == "OK unmatched=1501"
+
+    entry = catalog_line("dunes", 1, 100, 1_500)
+    set_disk_fault(:slow(1s))
+    timeline: List<(Text, Duration, Text)> = [
+      ("ann", 0s, entry),
+      ("bo", 1.5s, request),
+      ("cy", 1.6s, "WITHDRAW dunes"),
+      ("di", 1.7s, entry),
+    ]
+    replies = tasks.map(timeline, ((client, delay, line)) => {
+      scenarios.wait(delay)
+      send(client, line)
+    })
+
+    expect [replies[0], replies[2], replies[3]] == ["OK", "OK", "OK"]
+    expect replies[1] == answer or replies[1] == "ERR missing"
+  })
+}
+
 test "a replay list finishes a merge that the disk stopped" {
   with_server(() => {
     expect play("madrid", recorded(1, 100, [0, 1])) == "OK unmatched=2"

@@ -37,3 +37,16 @@ test "a replay list finishes every merge that had begun" {
     expect respond(protocol.parse(request)) == "OK 2 cost=200\nb 2 1\na 2 1"
   }
 }
+
+fn ask(request: Str) -> Text { reply_or_error(() => respond(protocol.parse(request))) }
+
+test "a query whose entry is corrected as it waits is answered from a finished merge" {
+  with saved_state.Store = saved_state_disk.open_in(database, "data") {
+    add_unmerged("a", priority: 9, instrument: 1)
+    query = each("HOLES a", "FETCH a from=1", "VERSIONS a packet=1")
+    entry = "CATALOG a priority=9 instrument=1 packets=3 size=100 counter=0 start=10 end=12"
+    replies = simulate(only: [], () => tasks.map([query, "WITHDRAW a", entry], line => ask(line)))
+    expect ask(entry) == "OK"
+    if replies[0] != "ERR missing" { expect replies[0] == ask(query) }
+  }
+}
