@@ -34,6 +34,11 @@ pub fn merges_needed(state: State, query: Query) -> List<Name> {
 }
 
 pub fn run(state: State, query: Query, health: Health) -> Text {
+  // **No saved packet is taken for missing.** These are only answered from a finished merge.
+  claim if succeeds and query is :holes(name) | :fetch(name, _) | :versions(name, _) {
+    state.has_counted_archive(name)
+  }
+
   // These two replies are made of nothing but what's proved below.
   claim if query is :erasable {
     if health is :damaged { fails } else { succeeds and result == listing(erasable_names(state)) }

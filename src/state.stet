@@ -234,6 +234,17 @@ pub fn State.receive(edit self, packet: Packet) -> Arrival {
     }
   }
 
+  // A saved packet isn't called new just because its merge hasn't reached it.
+  claim every name: Name {
+    if (old self).is_valid()
+        and (old @observations).row(name) is some(was)
+        and was.merge is :pending(_)
+        and spans(was.entry, packet.id())
+        and (old @archive).row(packet.id()) is not none {
+      result is not :new
+    }
+  }
+
   id = packet.id()
   is_new = not @archive.has(id)
   if is_new { @archive.insert(id, Archived { bytes: packet.bytes }) }
@@ -490,6 +501,9 @@ pub fn State.trust_version(edit self, name: Name, number: PacketNumber, id: Pack
     == ((old self).has_version(name, number, id)
       and ((old self).has_open_dispute(name, number) or (old self).counts(name, number, id)))
   claim if fails or not (old self).has_open_dispute(name, number) { identical(self, old self) }
+
+  // Whether a packet is disputed is only known once the merge is done.
+  claim if succeeds or fails Rejection.undisputed { (old self).has_counted_archive(name) }
 
   // That settles one packet, and no other.
   claim if succeeds { @counts(name, number, id) and not @disputes(name, number) }
