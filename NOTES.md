@@ -1,7 +1,7 @@
 # Notes
 
 ## Open questions
-1. Should `ranges=R` ever just cut a list off after R ranges, as trimming it by hand did? That would give a less important observation room that a more important one could use with longer ranges, against rule 4. So for now ranges are joined whenever the budget allows, although that replays packets that have arrived, and can leave much less for the others.
+1. Should a playback wait for a merge, to keep rule 16 to the letter? During a merge, a repeat of a saved packet is a `duplicate`. But a different version of one that the merge hasn't reached is called `new`, and only disputed when the merge gets there. For now a playback never waits, since a merge that can't be finished would then shut the stations out.
 
 ## Rules that must always hold
 1. We're never told to erase an observation until every one of its packets has arrived intact.
@@ -19,6 +19,7 @@
 13. A `BOOK` with a limit is safe to send again.
 14. A merge that can't be finished never stops the server.
 15. Once the server has met damaged data, it calls nothing safe to erase for as long as it runs.
+16. No reply takes a saved packet for missing because its merge isn't finished, apart from the count beside `merging`.
 
 ## Other rules
 - The spacecraft's clock is taken never to go back, to stamp at most half a wrap (8,192) of an instrument's packets with one time, and to tick between two observations by one instrument. If more than half a wrap on one side of a wrap shares its tick, the observation can't be completed, and unless its entry shows that and is refused, some packets may be counted in the wrong wrap.
@@ -27,8 +28,8 @@
 - Among equal priorities, the observation with the fewest bytes missing and not booked is replayed first, and then by name.
 - An observation's unbooked holes are asked for from its first packet on, and the last range is cut short to fit. Room that's too small for its next packet goes to later observations.
 - Two holes share a range if replaying the packets between them costs no more than another range would, and none of those is booked.
-- An observation that needs more ranges than its limit still gets as many of its holes as any list within the limit and the budget could reach. Its ranges are joined across the narrowest gaps that have no booked packet, and among equal gaps, the last first. That's so even if no other observation wants the room.
-- `PLAN`, `BOOK`, `HOLES`, `FETCH`, `VERSIONS` and a `TRUST` of one packet first finish any merge that they depend on, so they may wait, or get `ERR down` if it can't be finished. An entry that's added during that wait may be left for the next list. A repeated `BOOK` waits too.
+- A limit never just cuts a list off. An observation that needs more ranges than its limit still gets as many of its holes as any list within the limit and the budget could reach. Its ranges are joined across the narrowest gaps that have no booked packet, and among equal gaps, the last first. That's so even if no other observation wants the room.
+- `PLAN`, `BOOK`, `HOLES`, `FETCH`, `VERSIONS` and a `TRUST` of one packet first finish any merge that they depend on, so they may wait, or get `ERR down` if it can't be finished. If the one entry that a request names is withdrawn during that wait, it may get `ERR missing`, even if the entry has been sent again. An entry that's added during that wait may be left for the next list. A repeated `BOOK` waits too.
 - An observation stays held, and counts in `held=N`, even once its holes are filled.
 - A merge counts packets in order of time, and then from the smallest. So a packet that's too large only holds the observation if no version that fits comes before it.
 - `PLAN` doesn't reserve anything. Asking again gives the same list until something changes.

@@ -50,6 +50,7 @@ pub fn run(state: State, query: Query, health: Health) -> Text {
     succeeds and result == listing(range_lines(planned), summary)
   }
 
+  if query is :holes(name) | :fetch(name, _) | :versions(name, _) { state.check_merged(name) }
   match query {
     :status(name) => "OK {describe(name, state.observation(name), health)}"
     :list => listing(state.observations.all().map(row => describe(row.key(), row.value(), health)))

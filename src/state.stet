@@ -83,6 +83,16 @@ pub fn State.observation(self, name: Name) -> Observation {
   @observations.get(name) else fail Rejection.missing
 }
 
+pub fn State.is_merging(self, name: Name) -> Bool {
+  @observations.read(name, observation => observation.merge is :pending(_)) == true
+}
+
+// A request first waits for its entry's merge. So if one is under way now, the entry has been
+// replaced since, and the request is answered as it would have been in between.
+pub fn State.check_merged(self, name: Name) {
+  if not @observations.has(name) or @is_merging(name) { fail Rejection.missing }
+}
+
 pub fn State.edit_observation(
   edit self,
   name: Name,
@@ -257,7 +267,10 @@ pub fn State.receive(edit self, packet: Packet) -> Arrival {
   // A repeat can fill a hole that RETRY opened, or renew a hold, but it doesn't raise a settled
   // dispute again.
   if not is_new and place is not :hole(_) | :oversized { return :duplicate }
-  @record(name, id, place)
+  arrival = @record(name, id, place)
+
+  // During a merge, its hole may only have been open because the merge hadn't reached it.
+  if not is_new and arrival is :new and @is_merging(name) { :duplicate } else { arrival }
 }
 
 // Counts up to `limit` more of the packets that arrived before an observation's entry. Returns true
@@ -499,6 +512,7 @@ pub fn State.trust_version(edit self, name: Name, number: PacketNumber, id: Pack
   // **Choosing.** The team can choose any version of a disputed packet, or repeat its choice.
   claim succeeds
     == ((old self).has_version(name, number, id)
+      and not (old self).is_merging(name)
       and ((old self).has_open_dispute(name, number) or (old self).counts(name, number, id)))
   claim if fails or not (old self).has_open_dispute(name, number) { identical(self, old self) }
 
@@ -526,6 +540,7 @@ pub fn State.trust_version(edit self, name: Name, number: PacketNumber, id: Pack
   }
 
   // The entry may have been replaced since the version was found.
+  @check_merged(name)
   observation = @observation(name)
   if not @archive.has(id) or not observation.entry.accepts_as(id, number) { fail Rejection.version }
 

@@ -34,7 +34,8 @@ test "a packet that's delivered during a merge doesn't dispute itself" {
   state.add_observation("dunes", 1, entry)
 
   expect not state.merge_step("dunes", 1)
-  expect [0, 1, 2].map(number => state.receive(packet(number))) == [:duplicate, :new, :new]
+  expect [0, 1, 2].map(number => state.receive(packet(number))) == [:duplicate, :duplicate, :new]
+  expect state.observation("dunes").missing.is_empty()
   while not state.merge_step("dunes", 1) {}
   expect state.observation("dunes").status() == :erasable
 }
