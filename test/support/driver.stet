@@ -17,15 +17,24 @@ pub fn connect(role: Str) -> Client {
   client
 }
 
-// Returns the first line of the reply, and reads the rest if it's a listing.
 pub fn Client.ask(edit self, request: Str) -> Text {
   @connection.send("{request}\n")
+  @read_reply()
+}
+
+// Returns the first line of the reply, and reads the rest if it's a listing.
+pub fn Client.read_reply(edit self) -> Text {
   reply = @connection.read_line(4_096).utf8_lossy()
   if reply.words().get(1)?.to_int() is some(lines) {
     for _ in 0..lines { @connection.skip_line() }
   }
 
   reply
+}
+
+pub fn Client.send_without_waiting(edit self, request: Str) {
+  @connection.send("{request}\n")
+  @connection.flush()
 }
 
 pub fn Client.check(edit self, request: Str, expected: Str) {
@@ -48,10 +57,19 @@ pub fn Client.play(edit self, count: Int, packet: fn(Int) -> List<u8>) {
       next += 1
     }
 
-    @connection.send(concat(["PLAYBACK {body.size}\n", body]))
-    reply = @connection.read_line(4_096).utf8_lossy()
+    reply = @play_body(body)
     if not reply.starts_with("OK") { panic("a playback got {reply}") }
   }
+}
+
+// Sends one playback, and returns its reply.
+pub fn Client.play_once(edit self, frames: [List<u8>]) -> Text {
+  @play_body(frames.flat_map(frame => concat([u32(frame.size).be_bytes(), frame])))
+}
+
+fn Client.play_body(edit self, body: [u8]) -> Text {
+  @connection.send(concat(["PLAYBACK {body.size}\n", body]))
+  @connection.read_line(4_096).utf8_lossy()
 }
 
 // In these observations, a packet's time is its number, unless it's late.
