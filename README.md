@@ -147,6 +147,20 @@ A request that needs damaged data gets `ERR down`, and the log names the file. O
 
 Until then, other requests go on as far as they can, though the store may in time refuse new packets. An observation whose merge meets damage stays `merging`, and `PLAN` and `BOOK` get `ERR down` until its entry is withdrawn. If the damage is in what the store reads as it opens, the server exits with 4 and doesn't listen.
 
+## If memory is full
+
+The limit is `STET_MEMORY`, or else the machine's memory. Keep the catalog under half of it, since the store's caches and buffers take up to about a fifth more as packets are read and saved.
+
+| In use | What gets `ERR down` |
+|-|-|
+| 75% | A new entry or booking, and any request that needs much memory itself, such as a large playback, a full page of `FETCH` or a merge of a large entry |
+| 78% | Every merge, so its observation stays `merging`, and each request that waits for one, including `PLAN` and `BOOK` |
+| 81% | Every playback with an intact packet |
+
+That leaves room for `STATUS`, `ERASABLE` and `WITHDRAW`. To go on, withdraw entries, whose packets are kept. A merge is taken up again by the next request that needs it, such as `HOLES`, or at the next start. In 64 MB, a merge of a million packets can need about 100 of the largest entries to be withdrawn.
+
+Reading packets back can still fill the caches further, and from about 87% even a `WITHDRAW` may get `ERR down`, or a connection may be closed with no reply. Restart the server then, which empties the caches, and withdraw entries or raise `STET_MEMORY`. The limit also allows just one connection for each 16 MB, and any more get `ERR busy`.
+
 ## What's proved
 
 The numbers are those of the rules in NOTES.md. A *change* is one write to the saved data, and what's said of every change also covers code that's added later.
@@ -191,12 +205,12 @@ src/model.tests compares each command and query with a plain model.
 | replays | The replay list |
 | contacts | The open contacts and their booked ranges |
 | state, promises | The stored tables, their rules, and what's proved of every change to them |
-| storage | What happens when the store fails |
+| storage | What happens when the store fails, its data is damaged or memory is full |
 | protocol, commands, queries, rejection | Requests and replies |
 | main, talk, access | Starting up, connections and signing in |
 | simulator/ | The orbiter and the stations |
 
-The scripts in test/ run a simulated mission, a full catalog, the most ranges that can be booked and a full memory through the built server. The one for the largest observation and packets can take over a minute, so it's run by hand:
+The scripts in test/ run a simulated mission, a full catalog, the most ranges that can be booked and several kinds of full memory through the built server. The one for the largest observation and packets can take over a minute, so it's run by hand:
 
     stet build && stet build slow/largest_observation.stet -o tmp/largest
     (built=$PWD/tmp && cd "$(mktemp -d)" && PROGRAM=$built/main PORT=7100 "$built/largest")

@@ -1,5 +1,6 @@
 // What happens when the store can't do its work, and what that has shown about the saved data.
 import error
+import serving
 import tasks
 import ./rejection { Rejection }
 
@@ -53,5 +54,19 @@ pub fn attempt<T: Copy + Owned>(work: concurrent fn() -> T fails Rejection | err
     }
 
     fail Rejection.down
+  }
+}
+
+// The store's caches and buffers grow as packets are read and saved, and it doesn't refuse a change
+// for that. From about 87% of the memory limit, not even a WITHDRAW can run. So that work stops
+// short of it, and a merge stops first, to leave the stations some room.
+pub table Growth | max_percent: Int {
+  merge          | 78
+  playback       | 81
+}
+
+pub fn check_room_for(growth: Growth) {
+  if serving.lasts_past(growth.max_percent, 0) {
+    fail error.unavailable("memory is too full for a {growth}")
   }
 }

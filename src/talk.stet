@@ -106,6 +106,7 @@ fn save_playback(station: Str, body: [u8]) -> Text {
   playback.intact.sort_by(packet => (packet.stamp.instrument, packet.stamp.time))
   var arrivals = List<Arrival>()
   for batch in playback.intact.chunks(received_per_change) {
+    storage.check_room_for(:playback)
     arrivals += database.change(rules.no_caller(), (state, _) => {
       received = state.receive_all(batch)
       log_disputes(state, station, batch, received)
@@ -244,10 +245,12 @@ fn finish_merges_for(query: protocol.Query) {
 fn merge(name: Name) {
   claim if succeeds { last saved_state.Database<State>.change<Bool> returned true }
 
-  while not database.change(
-    rules.no_caller(),
-    (state, _) => state.merge_step(name, merged_per_change),
-  ) {}
+  loop {
+    if database.state().is_merging(name) { storage.check_room_for(:merge) }
+    is_done =
+      database.change(rules.no_caller(), (state, _) => state.merge_step(name, merged_per_change))
+    if is_done { return }
+  }
 }
 
 // Finishes the merges that the last run was stopped in. One that can't be finished is left for the

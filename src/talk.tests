@@ -1,4 +1,5 @@
 // These tests use the store without a server, so nothing else finishes the merges that they leave.
+import runtime
 import system { FakeDisk }
 import server/saved_state_disk
 import ./catalog { Entry }
@@ -48,5 +49,27 @@ test "a query whose entry is corrected as it waits is answered from a finished m
     replies = simulate(only: [], () => tasks.map([query, "WITHDRAW a", entry], line => ask(line)))
     expect ask(entry) == "OK"
     if replies[0] != "ERR missing" { expect replies[0] == ask(query) }
+  }
+}
+
+test "a merge waits for room in memory, which isn't damage, and holds up only what needs it" {
+  with saved_state.Store = saved_state_disk.open_in(database, "data") {
+    add_unmerged("a", priority: 9, instrument: 1)
+    add_unmerged("b", priority: 9, instrument: 2)
+    expect ask("HOLES b") == "OK 1\nmissing 2 1"
+
+    runtime.simulate_memory_shortage(true)
+    resume_merges()
+    for request in ["PLAN budget=100 overhead=0", "BOOK mon budget=100 overhead=0", "HOLES a"] {
+      expect ask(request) == "ERR down"
+    }
+
+    expect ask("STATUS a") == "OK a merging priority=9 packets=3 missing=3"
+    expect ask("ERASABLE") == "OK 0"
+    expect ask("TRUST b packet=0 version={"0".repeat(64)}") == "ERR version"
+    expect ask("WITHDRAW b") == "OK"
+
+    runtime.simulate_memory_shortage(false)
+    expect ask("PLAN budget=100 overhead=0") == "OK 1 cost=100\na 2 1"
   }
 }
