@@ -166,8 +166,10 @@ Reading packets back can still fill the caches further, and from about 87% even 
 The numbers are those of the rules in NOTES.md. A *change* is one write to the saved data, and what's said of every change also covers code that's added later.
 
 - **Damage on the way is noticed.** A packet is accepted exactly when its kind, length and CRC-32 are right, and its instrument, time and counter are read from the right bits. A CRC-32 misses about one in four billion randomly damaged packets.
-- **Nothing is erasable early (1).** `ERASABLE` lists exactly the observations that are still on the recorder, have finished merging, and have nothing missing or in doubt. For each of those, and each that's recorded as erased, an intact packet has been saved for every number in the entry.
+- **Nothing is erasable early (1).** Until damage is met, `ERASABLE` lists exactly the observations that are still on the recorder, have finished merging, and have nothing missing or in doubt. For each of those, and each that's recorded as erased, an intact packet has been saved for every number in the entry.
+- **Damage stops the erasing (15).** Once damage has been recorded, it stays so while the server runs. An `ERASABLE` that's told of it is refused, and so is an `ERASED` of anything that isn't erased yet. Every change and every read of the disk goes through the function that records it. Recognizing damage there, telling each request of it, and the word `unsafe` are only tested.
 - **No new conflict is hidden (1).** Each new packet for an observation fills its hole, or else raises a dispute or a misfit. So does each early one that a merge reaches. Consecutive packets whose times are out of order are disputed. Only the team's commands can settle such a doubt. That a repeat doesn't raise it again, and that good packets raise none, are only tested.
+- **No saved packet is taken for missing (16).** `HOLES`, `FETCH`, `VERSIONS` and a `TRUST` of one packet only succeed if the merge has reached every saved packet of the observation, and a list only asks for such an observation. During a merge, a receipt never calls a saved packet `new`. That those requests get their answer after the wait, and a contact's `missing=M`, are only tested.
 - **Only a choice settles a dispute (7).** No playback, merge, `RETRY` or plain `TRUST` ends one. That takes `WITHDRAW`, or a `TRUST` that names a saved version that fits the entry. That version is then counted, and no other packet is settled. If it replaces another, each neighbor that's out of order with it is disputed.
 - **A choice stands (8).** No change replaces the counted version of a packet that isn't disputed, unless its entry is withdrawn. `FETCH` reads that version's bytes, and `VERSIONS` finds exactly the saved packets that fit.
 - **A new list never asks for a held observation (9).** A packet that's too large for its hole holds the observation, whether it's new, a repeat or found by a merge. Ranges that were booked before then stay booked. That only a plain `TRUST` or `WITHDRAW` releases a hold is only tested.
@@ -184,14 +186,14 @@ The numbers are those of the rules in NOTES.md. A *change* is one write to the s
 
 Two rules are also checked on every change, and nothing is saved if one is broken: a saved packet is never changed or removed, and a hole is only filled by a saved packet with that number.
 
-The proofs trust the toolchain's store and token check, and the disk. If a saved packet is later damaged there, its observation can still be erasable. They also start from an empty data folder. Packets that an early build counted without comparing their times are only compared if their entry is withdrawn and sent again.
+The proofs trust the toolchain's store and token check, and the disk. If a saved packet is later damaged there, its observation can still be erasable until the server meets the damage. They also start from an empty data folder. Packets that an early build counted without comparing their times are only compared if their entry is withdrawn and sent again.
 
 All the rest is only tested, including:
 
 - **The way to and from the proved code.** That's reading the tokens and a request, splitting a playback into packets, passing on the right packets, name, version, budget, overhead and limit, and sending back the answer.
 - **Most replies.** Only the text of `ERASABLE`, `PLAN` and a new `BOOK` is proved, and not the counts in `held=N` and `booked=N`.
-- **Failures and races.** That's restarts, crashes, power failures and clients that act at once.
-- **That a merge always finishes,** and the order among equal priorities.
+- **Failures and races.** That's restarts, crashes, power failures, damaged files, a full memory and clients that act at once.
+- **That a merge finishes** if its data is sound and there's room, that one that can't doesn't stop the server (14), and the order among equal priorities.
 
 src/model.tests compares each command and query with a plain model.
 
@@ -210,7 +212,7 @@ src/model.tests compares each command and query with a plain model.
 | main, talk, access | Starting up, connections and signing in |
 | simulator/ | The orbiter and the stations |
 
-The scripts in test/ run a simulated mission, a full catalog, the most ranges that can be booked and several kinds of full memory through the built server. The one for the largest observation and packets can take over a minute, so it's run by hand:
+The scripts in test/ run a simulated mission, a full catalog, the most ranges that can be booked, a damaged file and several kinds of full memory through the built server. The one for the largest observation and packets can take over a minute, so it's run by hand:
 
     stet build && stet build slow/largest_observation.stet -o tmp/largest
     (built=$PWD/tmp && cd "$(mktemp -d)" && PROGRAM=$built/main PORT=7100 "$built/largest")

@@ -24,7 +24,7 @@ Tried the built server with:
 - 100,000 entries, 100,000 ranges, a million holes, a memory limit, the simulator's options and a data folder from before limits
 - writes that fail, and data files that were cut short, altered, removed, replaced in use or reached through a link
 
-No list or booking was wrong. Both bugs need a damaged file, and neither has been fixed. To set them up, catalog `b` as in the ticket, and deliver 60,000 packets of 1,024 bytes from instrument 1, packet n with counter n mod 16,384 and time 10+n. Stop the server, flip one bit in the middle of the first `.table` file in the data folder's store/, and start it again.
+No list or booking was wrong. Both bugs need a damaged file. They've since been fixed, and so has the first gap below, for damage that the server has met. To set them up, catalog `b` as in the ticket, and deliver 60,000 packets of 1,024 bytes from instrument 1, packet n with counter n mod 16,384 and time 10+n. Stop the server, flip one bit in the middle of the first `.table` file in the data folder's store/, and start it again.
 
 1. **A merge that meets a damaged packet stops all planning, and then the server can't stay up.**
    - Input: `CATALOG a priority=1 instrument=1 packets=60000 size=1024 counter=0 start=10 end=60009 wraps=16394,32778,49162`, then `PLAN budget=100 overhead=0`, then a restart.
@@ -49,7 +49,7 @@ For the owner to decide, worst first. Each was seen, and is either deliberate or
 - **A journal that's cut short after a crash loses its last confirmed write.** A booking was gone, and the log only spoke of an incomplete line. The store can't tell that from a torn write.
 
 ## 2027-01-08, where the last review didn't look
-The code hasn't changed since the last review, so its two bugs are still open. Tried the built server with:
+The code hadn't changed since the last review. Tried the built server with:
 - 167,000 random steps of playbacks, disputes, holds, choices, withdrawals and restarts, across a wrap and at the end of the clock, against a separate model of the receipts, `STATUS`, `HOLES`, `FETCH`, `VERSIONS` and `ERASABLE`
 - queries and bookings while other clients correct the entry
 - requests sent without waiting for replies, lines at the length limit, playbacks inside packets, and one server's `FETCH` played into another
@@ -57,7 +57,7 @@ The code hasn't changed since the last review, so its two bugs are still open. T
 - 12 million packets in 64 MB of memory, 4,000 of the largest entries, and merges and restarts in a full memory
 - data from the builds before `VERSIONS`, booking and limits, going back to those builds, and a second server on one folder
 
-The model never disagreed, and no confirmed packet or booking was lost. Two new bugs were found, and neither has been fixed. Both depend on timing.
+The model never disagreed, and no confirmed packet or booking was lost. Two new bugs were found, and have since been fixed. Both depend on timing.
 
 1. **A query that waits while its entry is corrected can say that saved packets are missing.**
    - Input: deliver 50,000 packets from instrument 1, packet n with counter n mod 16,384, time 10+n and the data `good`, and a second version of the last. Then use four team connections, without waiting for replies. The first sends `CATALOG a priority=1 instrument=1 packets=50000 size=20 counter=0 start=10 end=50009 wraps=16394,32778,49162`. After 20 ms the second sends `HOLES a`. After 20 to 30 ms more the third sends `WITHDRAW a`, and within 2 ms the fourth sends the same `CATALOG`.
