@@ -5,7 +5,7 @@ import sha256
 import sim
 import tasks
 import server/scenarios { checkpoint, close, power_loss, set_disk_fault, start, write_bytes }
-import ./packets { Stamp }
+import ./samples { Recording, a, b, crater, dunes, padding_to, stamped, with_flipped_bit }
 
 with scenarios
 
@@ -54,25 +54,8 @@ fn send(connection: Str, request: Str) -> Text {
 
 fn ask(request: Str) -> Text { send("ann", request) }
 
-// The line that catalogs packets of 100 bytes whose counters start at 0 and don't wrap. They're
-// stamped one tick apart.
-fn catalog_line(name: Str, instrument: Int, start: Int, packets: Int, priority: Int = 1) -> Text {
-  times = "start={start} end={start + packets - 1}"
-  "CATALOG {name} priority={priority} instrument={instrument} packets={packets} size=100 counter=0 {times}"
-}
-
-fn packet(instrument: Int, time: Int, counter: Int, data: Str = "data") -> List<u8> {
-  packets.encode(Stamp { instrument, time, counter }, data)
-}
-
-// The packets with these numbers, from an observation that `catalog_line` describes.
-fn recorded(instrument: Int, start: Int, numbers: [Int]) -> List<List<u8>> {
-  numbers.map(number => packet(instrument, start + number, number))
-}
-
-fn damage(take bytes: List<u8>, at: Int) -> List<u8> {
-  bytes[at] ^= 0x10
-  bytes
+fn catalog(recording: Recording, packets: Int, priority: Int? = none) {
+  expect ask(recording.entry(packets, priority)) == "OK"
 }
 
 fn playback_request(frames: [List<u8>]) -> List<u8> {
@@ -96,23 +79,23 @@ fn fetched(found: [(Int, List<u8>)]) -> Text {
 
 test "an entry outlasts a power failure, and can be repeated but not changed" {
   with_server(() => {
-    expect ask(catalog_line("dunes", 1, 100, 5)) == "OK"
+    catalog(dunes, packets: 5)
     cut_power_and_restart()
-    expect ask(catalog_line("dunes", 1, 100, 6)) == "ERR exists"
-    expect ask(catalog_line("dunes", 1, 100, 5)) == "OK"
+    expect ask(dunes.entry(6)) == "ERR exists"
+    catalog(dunes, packets: 5)
   })
 }
 
 test "an instrument's observations can't share a tick" {
   with_server(() => {
-    expect ask(catalog_line("dunes", 1, 100, 10)) == "OK"
+    catalog(dunes, packets: 10)
     for (start, packets) in [(91, 10), (109, 10), (100, 1), (103, 2), (50, 100)] {
-      expect ask(catalog_line("other", 1, start, packets)) == "ERR overlap"
+      expect ask(Recording("other", 1, start).entry(packets)) == "ERR overlap"
     }
 
-    expect ask(catalog_line("before", 1, 90, 10)) == "OK"
-    expect ask(catalog_line("after", 1, 110, 10)) == "OK"
-    expect ask(catalog_line("beside", 2, 100, 10)) == "OK"
+    catalog(Recording("before", 1, 90), packets: 10)
+    catalog(Recording("after", 1, 110), packets: 10)
+    catalog(Recording("beside", 2, 100), packets: 10)
   })
 }
 
@@ -120,7 +103,10 @@ test "when two clients catalog the same time at once, only one succeeds" {
   with_server(() => {
     replies = simulate(
       only: [],
-      () => tasks.map(["ann", "bo"], name => send(name, catalog_line(name, 1, 100 + name.size, 5))),
+      () => tasks.map(
+        ["ann", "bo"],
+        name => send(name, Recording(name, 1, 100 + name.size).entry(5)),
+      ),
     )
     expect replies.sorted() == ["ERR overlap", "OK"]
   })
@@ -154,7 +140,7 @@ test "a rejected entry is told why" {
       expect ask(valid.replace(part, replacement)) == "ERR {reason}"
     }
 
-    expect ask(catalog_line("b", 1, 9, 1).replace("end=9", "end=8")) == "ERR inconsistent"
+    expect ask(Recording("b", 1, 9).entry(1).replace("end=9", "end=8")) == "ERR inconsistent"
     expect ask(valid) == "OK"
   })
 }
@@ -182,10 +168,10 @@ test "an entry is refused if its packets couldn't all be given their own numbers
 
 test "overlapping playbacks are saved once, and outlast a power failure" {
   with_server(() => {
-    expect ask(catalog_line("dunes", 1, 100, 5)) == "OK"
-    expect play("madrid", recorded(1, 100, [0, 1, 2, 1])) == "OK new=3 duplicate=1"
+    catalog(dunes, packets: 5)
+    expect play("madrid", dunes.packets([0, 1, 2, 1])) == "OK new=3 duplicate=1"
     cut_power_and_restart()
-    expect play("canberra", recorded(1, 100, [3, 2, 1])) == "OK new=1 duplicate=2"
+    expect play("canberra", dunes.packets([3, 2, 1])) == "OK new=1 duplicate=2"
     expect send("canberra", "PLAYBACK 0") == "OK new=0 unmatched=0 disputed=0 duplicate=0 damaged=0"
     expect ask("STATUS dunes") == "OK dunes incomplete priority=1 packets=5 missing=1"
   })
@@ -193,9 +179,9 @@ test "overlapping playbacks are saved once, and outlast a power failure" {
 
 test "a damaged packet doesn't spoil the ones around it" {
   with_server(() => {
-    expect ask(catalog_line("dunes", 1, 100, 3)) == "OK"
-    wrong_size = damage(packet(1, 101, 1), 4)
-    frames = [packet(1, 100, 0), wrong_size, [], packet(1, 102, 2)]
+    catalog(dunes, packets: 3)
+    wrong_size = with_flipped_bit(dunes.packet(1), 4)
+    frames = [dunes.packet(0), wrong_size, [], dunes.packet(2)]
     expect play("madrid", frames) == "OK new=2 damaged=2"
   })
 }
@@ -203,9 +189,9 @@ test "a damaged packet doesn't spoil the ones around it" {
 test "a playback that ends inside a frame saves nothing" {
   with_server(() => {
     tail = each("\0\0", "\0\0\0\tshort")
-    request = concat(["PLAYBACK {24 + tail.size}\n\0\0\0", [u8(20)], packet(1, 100, 0), tail])
+    request = concat(["PLAYBACK {24 + tail.size}\n\0\0\0", [u8(20)], dunes.packet(0), tail])
     expect write_bytes("madrid", request, 1s).bytes() == "ERR framing\n"
-    expect play("madrid", [packet(1, 100, 0)]) == "OK unmatched=1"
+    expect play("madrid", [dunes.packet(0)]) == "OK unmatched=1"
   })
 }
 
@@ -225,15 +211,15 @@ fn bytes_on_disk() -> Int {
 test "however a playback mixes its observations, they aren't saved over and over" {
   with_server(() => {
     instruments = each(20, 4, 1)
-    for i in 0..20 {
-      wraps = List.filled_by(61, wrap => "{i * 1_000_000 + (wrap + 1) * 16_384}").join(",")
-      line = catalog_line("long-{i}", i % instruments, i * 1_000_000, 1_000_000)
-      expect ask("{line} wraps={wraps}") == "OK"
+    recordings = List.filled_by(20, i => Recording("long-{i}", i % instruments, i * 1_000_000))
+    for it in recordings {
+      wraps = List.filled_by(61, wrap => "{it.start + (wrap + 1) * 16_384}").join(",")
+      expect ask("{it.entry(1_000_000)} wraps={wraps}") == "OK"
     }
 
     var frames = List<List<u8>>(), rng = random.new(1)
     for number in 0..50 {
-      for i in 0..20 { frames += recorded(i % instruments, i * 1_000_000, [number]) }
+      for it in recordings { frames.push(it.packet(number)) }
     }
 
     if each(false, true) { rng.shuffle(edit frames) }
@@ -247,16 +233,16 @@ test "however a playback mixes its observations, they aren't saved over and over
 
 test "an observation is erasable only once its last packet has arrived intact" {
   with_server(() => {
-    expect ask(catalog_line("dunes", 1, 100, 8)) == "OK"
-    expect ask(catalog_line("crater", 2, 100, 1)) == "OK"
-    expect play("madrid", recorded(1, 100, [2, 3, 5])) == "OK new=3"
+    catalog(dunes, packets: 8)
+    catalog(crater, packets: 1)
+    expect play("madrid", dunes.packets([2, 3, 5])) == "OK new=3"
     expect ask("HOLES dunes") == "OK 3\nmissing 0 2\nmissing 4 1\nmissing 6 2"
 
-    expect play("canberra", recorded(1, 100, [0, 1, 2, 4, 6])) == "OK new=4 duplicate=1"
-    expect play("canberra", [damage(packet(1, 107, 7), 13)]) == "OK damaged=1"
+    expect play("canberra", dunes.packets([0, 1, 2, 4, 6])) == "OK new=4 duplicate=1"
+    expect play("canberra", [with_flipped_bit(dunes.packet(7), 13)]) == "OK damaged=1"
     expect ask("ERASABLE") == "OK 0"
 
-    expect play("madrid", recorded(1, 100, [7])) == "OK new=1"
+    expect play("madrid", dunes.packets([7])) == "OK new=1"
     expect ask("ERASABLE") == "OK 1\ndunes"
     expect ask("HOLES dunes") == "OK 0"
     expect ask("LIST") == """
@@ -271,13 +257,13 @@ test "the same counter fills a different hole in each wrap and each observation"
   with_server(() => {
     entry = "instrument=1 packets=20000 size=100 counter=0 start=0 end=50000 wraps=30000"
     expect ask("CATALOG long priority=1 {entry}") == "OK"
-    expect ask(catalog_line("next", 1, 50_001, 9)) == "OK"
+    catalog(Recording("next", 1, 50_001), packets: 9)
 
-    expect play("madrid", [packet(1, 30_010, 5)]) == "OK new=1"
+    expect play("madrid", [stamped(1, 30_010, 5)]) == "OK new=1"
     expect ask("HOLES long") == "OK 2\nmissing 0 16389\nmissing 16390 3610"
     expect ask("HOLES next") == "OK 1\nmissing 0 9"
 
-    expect play("madrid", [packet(1, 10, 5), packet(1, 50_006, 5), packet(2, 10, 6)])
+    expect play("madrid", [stamped(1, 10, 5), stamped(1, 50_006, 5), stamped(2, 10, 6)])
       == "OK new=2 unmatched=1"
     expect ask("HOLES long") == "OK 3\nmissing 0 5\nmissing 6 16383\nmissing 16390 3610"
     expect ask("HOLES next") == "OK 2\nmissing 0 5\nmissing 6 3"
@@ -286,11 +272,11 @@ test "the same counter fills a different hole in each wrap and each observation"
 
 test "when two stations deliver the same packets at once, each is counted once" {
   with_server(() => {
-    expect ask(catalog_line("dunes", 1, 100, 4)) == "OK"
+    catalog(dunes, packets: 4)
     deliveries = [("madrid", [0, 1, 2]), ("canberra", [3, 2, 1])]
     replies = simulate(
       only: [],
-      () => tasks.map(deliveries, ((station, numbers)) => play(station, recorded(1, 100, numbers))),
+      () => tasks.map(deliveries, ((station, numbers)) => play(station, dunes.packets(numbers))),
     )
     expect replies.sorted() == ["OK new=1 duplicate=2", "OK new=3"]
     expect ask("ERASABLE") == "OK 1\ndunes"
@@ -313,9 +299,10 @@ test "a rejected query is told why" {
 
 test "the replay list goes by priority, and fits the budget with its overheads" {
   with_server(() => {
-    expect ask(catalog_line("dunes", 1, 100, 10, priority: 1)) == "OK"
-    expect ask(catalog_line("storm", 2, 100, 10, priority: 9)) == "OK"
-    expect play("madrid", recorded(2, 100, [1, 3, 4, 5, 6, 7])) == "OK new=6"
+    catalog(dunes, packets: 10, priority: 1)
+    storm = Recording("storm", 2, 100)
+    catalog(storm, packets: 10, priority: 9)
+    expect play("madrid", storm.packets([1, 3, 4, 5, 6, 7])) == "OK new=6"
 
     // Packet 1 is cheaper to play again than to skip.
     whole = "OK 3 cost=1950\nstorm 0 3\nstorm 8 2\ndunes 0 10"
@@ -333,18 +320,18 @@ test "the replay list goes by priority, and fits the budget with its overheads" 
 test "among equals, the observation that's closest to complete is asked for first" {
   with_server(() => {
     for (name, instrument, size) in [("a", 1, 3), ("c", 2, 2), ("b", 3, 2), ("done", 4, 1)] {
-      expect ask(catalog_line(name, instrument, 100, size)) == "OK"
+      catalog(Recording(name, instrument, 100), packets: size)
     }
 
-    expect play("madrid", recorded(4, 100, [0])) == "OK new=1"
+    expect play("madrid", [stamped(4, 100, 0)]) == "OK new=1"
     expect ask("PLAN budget=500 overhead=0") == "OK 3 cost=500\nb 0 2\nc 0 2\na 0 1"
   })
 }
 
 test "room that's too small for an important packet goes to a smaller one" {
   with_server(() => {
-    expect ask(catalog_line("big", 1, 100, 2, priority: 9)) == "OK"
-    expect ask(catalog_line("small", 2, 100, 9).replace("size=100", "size=20")) == "OK"
+    catalog(Recording("big", 1, 100), packets: 2, priority: 9)
+    expect ask(Recording("small", 2, 100).entry(9, size: 20)) == "OK"
     expect ask("PLAN budget=199 overhead=10") == "OK 2 cost=180\nbig 0 1\nsmall 0 3"
   })
 }
@@ -353,31 +340,31 @@ test "room that's too small for an important packet goes to a smaller one" {
 
 test "two versions of a packet stop the erasing until the team trusts the first" {
   with_server(() => {
-    rival = each(packet(1, 101, 1, "other data"), packet(1, 102, 1))
-    expect ask(catalog_line("dunes", 1, 100, 3)) == "OK"
-    expect play("madrid", recorded(1, 100, [0, 1, 2])) == "OK new=3"
+    rival = each(dunes.packet(1, "other data"), stamped(1, 102, 1))
+    catalog(dunes, packets: 3)
+    expect play("madrid", dunes.packets([0, 1, 2])) == "OK new=3"
     expect play("canberra", [rival]) == "OK disputed=1"
     expect ask("ERASABLE") == "OK 0"
     expect ask("STATUS dunes") == "OK dunes disputed priority=1 packets=3 missing=0"
     expect ask("HOLES dunes") == "OK 1\ndisputed 1 1"
 
-    expect ask(trust_line("dunes", 1, packet(1, 101, 1))) == "OK"
+    expect ask(trust_line("dunes", 1, dunes.packet(1))) == "OK"
     expect play("canberra", [rival]) == "OK duplicate=1"
-    expect ask("FETCH dunes from=1") == fetched([(1, packet(1, 101, 1)), (2, packet(1, 102, 2))])
+    expect ask("FETCH dunes from=1") == fetched([(1, dunes.packet(1)), (2, dunes.packet(2))])
     expect ask("ERASABLE") == "OK 1\ndunes"
   })
 }
 
 test "a disputed packet can be made a hole again, which any version fills" {
   with_server(() => {
-    versions = [packet(1, 100, 0, "one"), packet(1, 100, 0, "two")]
-    expect ask(catalog_line("dunes", 1, 100, 1)) == "OK"
+    versions = [dunes.packet(0, "one"), dunes.packet(0, "two")]
+    catalog(dunes, packets: 1)
     expect play("madrid", versions) == "OK new=1 disputed=1"
     expect ask("RETRY dunes") == "OK"
     expect ask("HOLES dunes") == "OK 1\nmissing 0 1"
     expect ask("FETCH dunes from=0") == "OK 0"
 
-    replayed = each(versions[0], versions[1], packet(1, 100, 0, "three"))
+    replayed = each(versions[0], versions[1], dunes.packet(0, "three"))
     expect play("madrid", [replayed]) == "OK disputed=1"
     expect ask("FETCH dunes from=0") == fetched([(0, replayed)])
     expect ask("ERASABLE") == "OK 0"
@@ -389,13 +376,13 @@ test "a disputed packet can be made a hole again, which any version fills" {
 test "a packet that its entry has no room for stops the erasing" {
   with_server(() => {
     (misfit, holes) = each(
-      (packet(1, 101, 2), "OK 2\nmissing 1 1\nmisfit"),
-      (packet(1, 101, 1, "x".repeat(85)), "OK 3\nmissing 1 1\nmisfit\noversize 101"),
+      (stamped(1, 101, 2), "OK 2\nmissing 1 1\nmisfit"),
+      (dunes.packet(1, padding_to(101)), "OK 3\nmissing 1 1\nmisfit\noversize 101"),
     )
-    expect ask(catalog_line("dunes", 1, 100, 2)) == "OK"
-    expect play("madrid", [packet(1, 100, 0), misfit]) == "OK new=1 disputed=1"
+    catalog(dunes, packets: 2)
+    expect play("madrid", [dunes.packet(0), misfit]) == "OK new=1 disputed=1"
     expect ask("HOLES dunes") == holes
-    expect play("madrid", [packet(1, 101, 1, "x".repeat(84))]) == "OK new=1"
+    expect play("madrid", [dunes.packet(1, padding_to(100))]) == "OK new=1"
     expect ask("RETRY dunes") == "OK"
     expect ask("ERASABLE") == "OK 0"
     expect ask("TRUST dunes") == "OK"
@@ -407,21 +394,13 @@ test "a packet that its entry has no room for stops the erasing" {
 test "trust doesn't make up for a missing packet" {
   with_server(() => {
     expect ask("TRUST dunes") == "ERR missing"
-    expect ask(catalog_line("dunes", 1, 100, 1)) == "OK"
+    catalog(dunes, packets: 1)
     expect ask("TRUST dunes") == "OK"
     expect ask("ERASABLE") == "OK 0"
   })
 }
 
 // ## Versions
-
-fn catalog_a(packets: Int = 3) {
-  expect ask(catalog_line("a", 1, 10, packets, priority: 9)) == "OK"
-}
-
-// Two versions of one of a's packets.
-fn good(number: Int) -> List<u8> { packet(1, 10 + number, number, "good") }
-fn bad(number: Int) -> List<u8> { packet(1, 10 + number, number, "bad") }
 
 fn digest(bytes: [u8]) -> Text { codec.hex(sha256.sha256(bytes)) }
 
@@ -433,10 +412,10 @@ fn versions_reply(found: [(Str, List<u8>)]) -> Text {
 
 test "a packet's versions are listed in order of digest" {
   with_server(() => {
-    catalog_a()
+    catalog(a, packets: 3)
     expect ask("VERSIONS a packet=1") == "OK 0"
-    expect play("madrid", [good(0), good(1), good(2)]) == "OK new=3"
-    expect play("madrid", [bad(1)]) == "OK disputed=1"
+    expect play("madrid", a.packets([0, 1, 2])) == "OK new=3"
+    expect play("madrid", [a.packet(1, "bad")]) == "OK disputed=1"
     expect ask("VERSIONS a packet=1") == """
       OK 2
       103e2c5b5075f222d2e600f0bd0bc5445715ac60f7043ee1a4e99039b6288217 counted CAHAAQANAAAAAAALZ29vZMiLI/w=
@@ -450,7 +429,7 @@ test "a packet's versions can have any time in its wrap, but none is from anothe
     entry = "instrument=1 packets=40000 size=100 counter=0 start=10 end=90 wraps=30,60"
     expect ask("CATALOG long priority=1 {entry}") == "OK"
     for counter in [5, 9_000] {
-      _ = play("madrid", [9, 10, 29, 30, 31, 59, 60, 61, 90, 91].map(at => packet(1, at, counter)))
+      _ = play("madrid", [9, 10, 29, 30, 31, 59, 60, 61, 90, 91].map(at => stamped(1, at, counter)))
     }
 
     (number, times) = each<(Int, List<Int>)>(
@@ -464,7 +443,7 @@ test "a packet's versions can have any time in its wrap, but none is from anothe
       times.map(
         time => (
           if time == times[0] { "counted" } else { "other" },
-          packet(1, time, number % 16_384),
+          stamped(1, time, number % 16_384),
         )
       )
     )
@@ -473,7 +452,7 @@ test "a packet's versions can have any time in its wrap, but none is from anothe
 
 test "a rejected request for versions is told why" {
   with_server(() => {
-    catalog_a()
+    catalog(a, packets: 3)
     expect ask("VERSIONS b packet=0") == "ERR missing"
     expect ask("VERSIONS a") == "ERR args"
     for word in ["packet=3", "packet=-1", "packet=1000000", "packet=", "from=1"] {
@@ -488,58 +467,60 @@ fn trust_line(name: Str, number: Int, version: [u8]) -> Text {
 
 test "the version that the team chooses is counted, and the other is kept" {
   with_server(() => {
-    catalog_a()
-    expect play("madrid", [good(0), good(1), good(2)]) == "OK new=3"
-    expect play("madrid", [bad(1)]) == "OK disputed=1"
-    expect ask(trust_line("a", 1, bad(1))) == "OK"
+    catalog(a, packets: 3)
+    expect play("madrid", a.packets([0, 1, 2])) == "OK new=3"
+    expect play("madrid", [a.packet(1, "bad")]) == "OK disputed=1"
+    expect ask(trust_line("a", 1, a.packet(1, "bad"))) == "OK"
     expect ask("ERASABLE") == "OK 1\na"
-    chosen = fetched([(0, good(0)), (1, bad(1)), (2, good(2))])
+    chosen = fetched([(0, a.packet(0)), (1, a.packet(1, "bad")), (2, a.packet(2))])
     expect ask("FETCH a from=0") == chosen
 
-    expect ask(trust_line("a", 1, bad(1))) == "OK"
-    expect ask(trust_line("a", 1, good(1))) == "ERR undisputed"
-    expect ask(trust_line("a", 1, good(2))) == "ERR version"
-    expect ask(trust_line("a", 3, bad(1))) == "ERR bad"
-    expect play("madrid", [good(1)]) == "OK duplicate=1"
+    expect ask(trust_line("a", 1, a.packet(1, "bad"))) == "OK"
+    expect ask(trust_line("a", 1, a.packet(1))) == "ERR undisputed"
+    expect ask(trust_line("a", 1, a.packet(2))) == "ERR version"
+    expect ask(trust_line("a", 3, a.packet(1, "bad"))) == "ERR bad"
+    expect play("madrid", [a.packet(1)]) == "OK duplicate=1"
     expect ask("ERASABLE") == "OK 1\na"
     expect ask("FETCH a from=0") == chosen
-    expect ask("VERSIONS a packet=1") == versions_reply([("counted", bad(1)), ("other", good(1))])
+    expect ask("VERSIONS a packet=1")
+      == versions_reply([("counted", a.packet(1, "bad")), ("other", a.packet(1))])
   })
 }
 
 test "a retried packet is disputed again when it arrives, even after a restart" {
   with_server(() => {
-    catalog_a()
-    expect play("madrid", [good(0), good(1), good(2)]) == "OK new=3"
-    expect play("madrid", [bad(1)]) == "OK disputed=1"
+    catalog(a, packets: 3)
+    expect play("madrid", a.packets([0, 1, 2])) == "OK new=3"
+    expect play("madrid", [a.packet(1, "bad")]) == "OK disputed=1"
     expect ask("RETRY a") == "OK"
     expect ask("HOLES a") == "OK 1\nmissing 1 1"
-    expect ask("VERSIONS a packet=1") == versions_reply([("other", good(1)), ("other", bad(1))])
-    expect ask(trust_line("a", 1, good(1))) == "ERR undisputed"
+    expect ask("VERSIONS a packet=1")
+      == versions_reply([("other", a.packet(1)), ("other", a.packet(1, "bad"))])
+    expect ask(trust_line("a", 1, a.packet(1))) == "ERR undisputed"
 
     cut_power_and_restart()
-    expect play("madrid", [bad(1)]) == "OK disputed=1"
-    expect play("madrid", [good(1)]) == "OK duplicate=1"
+    expect play("madrid", [a.packet(1, "bad")]) == "OK disputed=1"
+    expect play("madrid", [a.packet(1)]) == "OK duplicate=1"
     expect ask("HOLES a") == "OK 1\ndisputed 1 1"
     expect ask("ERASED a") == "ERR unsafe"
 
-    expect ask(trust_line("a", 1, good(1))) == "OK"
+    expect ask(trust_line("a", 1, a.packet(1))) == "OK"
     expect ask("ERASABLE") == "OK 1\na"
-    expect ask("FETCH a from=1") == fetched([(1, good(1)), (2, good(2))])
+    expect ask("FETCH a from=1") == fetched([(1, a.packet(1)), (2, a.packet(2))])
   })
 }
 
 test "trust doesn't settle a dispute that the team hasn't named" {
   with_server(() => {
-    catalog_a()
-    expect play("madrid", [good(0), good(1), bad(2)]) == "OK new=3"
-    expect play("madrid", [bad(1)]) == "OK disputed=1"
+    catalog(a, packets: 3)
+    expect play("madrid", [a.packet(0), a.packet(1), a.packet(2, "bad")]) == "OK new=3"
+    expect play("madrid", [a.packet(1, "bad")]) == "OK disputed=1"
     expect ask("HOLES a") == "OK 1\ndisputed 1 1"
-    expect play("madrid", [good(2)]) == "OK disputed=1"
+    expect play("madrid", [a.packet(2)]) == "OK disputed=1"
 
     expect ask("TRUST a") == "OK"
     expect ask("HOLES a") == "OK 1\ndisputed 1 2"
-    expect ask(trust_line("a", 1, good(1))) == "OK"
+    expect ask(trust_line("a", 1, a.packet(1))) == "OK"
     expect ask("HOLES a") == "OK 1\ndisputed 2 1"
     expect ask("ERASABLE") == "OK 0"
   })
@@ -548,12 +529,12 @@ test "trust doesn't settle a dispute that the team hasn't named" {
 test "a chosen version disputes the neighbor that it's out of order with" {
   with_server(() => {
     (number, time, neighbor) = each((1, 13, 2), (2, 10, 1))
-    chosen = packet(1, time, number, "good")
-    catalog_a(packets: 4)
-    expect play("madrid", [good(0), good(1), good(2), good(3)]) == "OK new=4"
+    chosen = stamped(1, time, number)
+    catalog(a, packets: 4)
+    expect play("madrid", a.packets([0, 1, 2, 3])) == "OK new=4"
     expect play("madrid", [chosen]) == "OK disputed=1"
     expect ask("VERSIONS a packet={number}")
-      == versions_reply([("counted", good(number)), ("other", chosen)])
+      == versions_reply([("counted", a.packet(number)), ("other", chosen)])
 
     since = checkpoint()
     expect ask(trust_line("a", number, chosen)) == "OK"
@@ -561,35 +542,36 @@ test "a chosen version disputes the neighbor that it's out of order with" {
     expect since.was_logged("a neighbor of packet {number} is disputed")
 
     // The neighbor's version doesn't change, so the dispute isn't passed back.
-    expect ask(trust_line("a", neighbor, good(neighbor))) == "OK"
+    expect ask(trust_line("a", neighbor, a.packet(neighbor))) == "OK"
     expect ask("ERASABLE") == "OK 1\na"
   })
 }
 
 test "a version can be chosen after its observation has been erased" {
   with_server(() => {
-    catalog_a()
-    expect play("madrid", [good(0), bad(1), good(2)]) == "OK new=3"
+    catalog(a, packets: 3)
+    expect play("madrid", [a.packet(0), a.packet(1, "bad"), a.packet(2)]) == "OK new=3"
     expect ask("ERASED a") == "OK"
-    expect play("madrid", [good(1)]) == "OK disputed=1"
-    expect ask(trust_line("a", 1, good(1))) == "OK"
+    expect play("madrid", [a.packet(1)]) == "OK disputed=1"
+    expect ask(trust_line("a", 1, a.packet(1))) == "OK"
     expect ask("HOLES a") == "OK 0"
-    expect ask("FETCH a from=1") == fetched([(1, good(1)), (2, good(2))])
+    expect ask("FETCH a from=1") == fetched([(1, a.packet(1)), (2, a.packet(2))])
     expect ask("STATUS a") == "OK a erased priority=9 packets=3 missing=0"
   })
 }
 
 test "a rejected choice is told why, and settles nothing" {
   with_server(() => {
-    misfits = [packet(1, 10, 0, "x".repeat(85)), packet(1, 11, 0)]
-    catalog_a()
-    expect play("madrid", [good(0), bad(0), misfits[0], misfits[1]]) == "OK new=1 disputed=3"
+    misfits = [a.packet(0, padding_to(101)), stamped(1, 11, 0)]
+    catalog(a, packets: 3)
+    expect play("madrid", [a.packet(0), a.packet(0, "bad"), misfits[0], misfits[1]])
+      == "OK new=1 disputed=3"
     for misfit in misfits { expect ask(trust_line("a", 0, misfit)) == "ERR version" }
-    expect ask(trust_line("a", 1, good(1))) == "ERR version"
-    expect ask(trust_line("b", 0, good(0))) == "ERR missing"
+    expect ask(trust_line("a", 1, a.packet(1))) == "ERR version"
+    expect ask(trust_line("b", 0, a.packet(0))) == "ERR missing"
     expect ask("TRUST a packet=0") == "ERR args"
 
-    hex = digest(good(0))
+    hex = digest(a.packet(0))
     malformed: List<Text> = ["", hex[2..], "{hex}00", "g{hex[1..]}", hex.upper_ascii()]
     for word in malformed { expect ask("TRUST a packet=0 version={word}") == "ERR bad" }
     expect ask("HOLES a") == "OK 3\nmissing 1 2\ndisputed 0 1\nmisfit"
@@ -598,10 +580,10 @@ test "a rejected choice is told why, and settles nothing" {
 
 test "a choice that's made during a merge waits for the dispute to be found" {
   with_server(() => {
-    rival = packet(1, 2_599, 2_499, "rival")
-    frames = recorded(1, 100, List.filled_by(2_500, n => n)) + [rival]
+    rival = dunes.packet(2_499, "rival")
+    frames = dunes.first_packets(2_500) + [rival]
     expect play("madrid", frames) == "OK unmatched=2501"
-    entry = catalog_line("dunes", 1, 100, 2_500)
+    entry = dunes.entry(2_500)
     expect ask_during_merge(entry, trust_line("dunes", 2_499, rival)) == "OK"
     expect ask("ERASABLE") == "OK 1\ndunes"
     expect ask("FETCH dunes from=2499") == fetched([(2_499, rival)])
@@ -610,15 +592,15 @@ test "a choice that's made during a merge waits for the dispute to be found" {
 
 test "when two clients choose different versions at once, only one succeeds" {
   with_server(() => {
-    catalog_a(packets: 1)
-    expect play("madrid", [good(0), bad(0)]) == "OK new=1 disputed=1"
-    choices = [("ann", good(0)), ("bo", bad(0))]
+    catalog(a, packets: 1)
+    expect play("madrid", [a.packet(0), a.packet(0, "bad")]) == "OK new=1 disputed=1"
+    choices = [("ann", a.packet(0)), ("bo", a.packet(0, "bad"))]
     replies = simulate(
       only: [],
       () => tasks.map(choices, ((client, version)) => send(client, trust_line("a", 0, version))),
     )
     expect replies.sorted() == ["ERR undisputed", "OK"]
-    chosen = if replies[0] == "OK" { good(0) } else { bad(0) }
+    chosen = if replies[0] == "OK" { a.packet(0) } else { a.packet(0, "bad") }
     expect ask("FETCH a from=0") == fetched([(0, chosen)])
   })
 }
@@ -627,27 +609,23 @@ test "when two clients choose different versions at once, only one succeeds" {
 
 test "packets that don't have the entry's first and last times can't complete it" {
   with_server(() => {
-    expect ask(catalog_line("dunes", 1, 10, 3).replace("end=12", "end=20")) == "OK"
-    _ = play("madrid", [packet(1, 15, 0), packet(1, 12, 1), packet(1, 11, 2)])
+    expect ask(Recording("dunes", 1, 10).entry(3).replace("end=12", "end=20")) == "OK"
+    _ = play("madrid", [stamped(1, 15, 0), stamped(1, 12, 1), stamped(1, 11, 2)])
     expect ask("HOLES dunes") == "OK 3\nmissing 0 1\nmissing 2 1\nmisfit"
     expect ask("TRUST dunes") == "OK"
     expect ask("ERASABLE") == "OK 0"
   })
 }
 
-// The counter really wraps at time 17,384.
-fn catalog_with_wrap_at(time: Int) -> Text {
-  ask("{catalog_line("long", 1, 1_000, 20_000)} wraps={time}")
-}
+// Its counter really wraps at time 17,384.
+const long = Recording("long", 1, 1_000)
 
-fn from_long(numbers: [Int]) -> List<List<u8>> {
-  numbers.map(number => packet(1, 1_000 + number, number % 16_384))
-}
+fn catalog_with_wrap_at(time: Int) -> Text { ask("{long.entry(20_000)} wraps={time}") }
 
 test "the packet at a wrap shows up a wrong time for that wrap" {
   with_server(() => {
     expect catalog_with_wrap_at(each(17_284, 17_383, 17_385, 17_484)) == "OK"
-    expect play("madrid", from_long([16_384])) == "OK disputed=1"
+    expect play("madrid", long.packets([16_384])) == "OK disputed=1"
     expect ask("HOLES long") == "OK 2\nmissing 0 20000\nmisfit"
 
     expect ask("WITHDRAW long") == "OK"
@@ -660,7 +638,7 @@ test "packets that a wrong wrap time puts in the wrong wrap are disputed" {
   with_server(() => {
     is_entry_first = each(true, false)
     if is_entry_first { expect catalog_with_wrap_at(17_484) == "OK" }
-    _ = play("madrid", from_long([100, 101, 16_482, 16_483]))
+    _ = play("madrid", long.packets([100, 101, 16_482, 16_483]))
     expect catalog_with_wrap_at(17_484) == "OK"
     expect ask("HOLES long") == "OK 3\nmissing 0 98\nmissing 102 19898\ndisputed 99 2"
 
@@ -672,10 +650,10 @@ test "packets that a wrong wrap time puts in the wrong wrap are disputed" {
 
 test "neighbors whose times are out of order stop the erasing until the team settles it" {
   with_server(() => {
-    expect ask(catalog_line("dunes", 1, 100, 4)) == "OK"
-    swapped = [packet(1, 102, 1), packet(1, 101, 2)]
+    catalog(dunes, packets: 4)
+    swapped = [stamped(1, 102, 1), stamped(1, 101, 2)]
     first = each(0, 1)
-    expect play("madrid", recorded(1, 100, [0, 3]) + [swapped[first]]) == "OK new=3"
+    expect play("madrid", dunes.packets([0, 3]) + [swapped[first]]) == "OK new=3"
     expect play("canberra", [swapped[1 - first]]) == "OK disputed=1"
     expect ask("HOLES dunes") == "OK 1\ndisputed 1 2"
     expect ask("ERASABLE") == "OK 0"
@@ -684,10 +662,8 @@ test "neighbors whose times are out of order stop the erasing until the team set
       for at, version in swapped { expect ask(trust_line("dunes", 1 + at, version)) == "OK" }
     } else {
       expect ask("RETRY dunes") == "OK"
-      expect play("madrid", recorded(1, 100, [1, 2])) == "OK disputed=2"
-      for n in [1, 2] {
-        expect ask(trust_line("dunes", n, packet(1, 100 + n, n))) == "OK"
-      }
+      expect play("madrid", dunes.packets([1, 2])) == "OK disputed=2"
+      for n in [1, 2] { expect ask(trust_line("dunes", n, dunes.packet(n))) == "OK" }
     }
 
     expect ask("ERASABLE") == "OK 1\ndunes"
@@ -696,16 +672,12 @@ test "neighbors whose times are out of order stop the erasing until the team set
 
 // ## False sizes
 
-// One of a's packets, with that many bytes in all.
-fn sized(number: Int, size: Int) -> List<u8> {
-  packet(1, 10 + number, number, "x".repeat(size - 16))
-}
-
 test "an observation whose size is too small is left out of the plan until it's corrected" {
   with_server(() => {
-    catalog_a(packets: 10)
-    expect ask(catalog_line("b", 2, 10, 10)) == "OK"
-    expect play("madrid", List.filled_by(10, n => sized(n, 1_000))) == "OK disputed=10"
+    catalog(a, packets: 10)
+    catalog(b, packets: 10)
+    expect play("madrid", List.filled_by(10, n => a.packet(n, padding_to(1_000))))
+      == "OK disputed=10"
     for _ in 0..2 {
       expect ask("PLAN budget=1010 overhead=10") == "OK 1 cost=1010 held=1\nb 0 10"
       expect ask("HOLES a") == "OK 3\nmissing 0 10\nmisfit\noversize 1000"
@@ -713,7 +685,7 @@ test "an observation whose size is too small is left out of the plan until it's 
     }
 
     expect ask("WITHDRAW a") == "OK"
-    expect ask(catalog_line("a", 1, 10, 10, priority: 9).replace("size=100", "size=1000")) == "OK"
+    expect ask(a.entry(10, size: 1_000)) == "OK"
     expect ask("ERASABLE") == "OK 1\na"
     expect ask("PLAN budget=1010 overhead=10") == "OK 1 cost=1010\nb 0 10"
   })
@@ -721,17 +693,17 @@ test "an observation whose size is too small is left out of the plan until it's 
 
 test "a packet that's too large for its hole holds its observation, in a merge or as a repeat" {
   with_server(() => {
-    large = sized(1, 101)
+    large = a.packet(1, padding_to(101))
     plan = "PLAN budget=1000 overhead=10"
     expect play("madrid", [large]) == "OK unmatched=1"
-    catalog_a()
+    catalog(a, packets: 3)
     expect ask(plan) == "OK 0 cost=0 held=1"
     expect ask("TRUST a") == "OK"
     expect ask(plan) == "OK 1 cost=310\na 0 3"
     expect play("madrid", [large]) == "OK disputed=1"
     expect ask(plan) == "OK 0 cost=0 held=1"
 
-    expect play("madrid", [good(0), good(1), good(2)]) == "OK new=3"
+    expect play("madrid", a.packets([0, 1, 2])) == "OK new=3"
     expect ask("HOLES a") == "OK 2\nmisfit\noversize 101"
     expect ask(plan) == "OK 0 cost=0 held=1"
     expect ask("TRUST a") == "OK"
@@ -742,25 +714,29 @@ test "a packet that's too large for its hole holds its observation, in a merge o
 
 test "a hold shows the largest packet that has held it since the team vouched for the entry" {
   with_server(() => {
-    catalog_a()
-    expect play("madrid", [good(0), bad(0)]) == "OK new=1 disputed=1"
+    catalog(a, packets: 3)
+    expect play("madrid", [a.packet(0), a.packet(0, "bad")]) == "OK new=1 disputed=1"
 
     // Neither of these would fill a hole, whatever its size.
-    expect play("madrid", [sized(0, 900), packet(1, 11, 2, "x".repeat(900))]) == "OK disputed=2"
+    expect play("madrid", [a.packet(0, padding_to(900)), stamped(1, 11, 2, padding_to(916))])
+      == "OK disputed=2"
     expect ask("PLAN budget=1000 overhead=0") == "OK 1 cost=200\na 1 2"
 
-    for size in [200, 300, 150] { expect play("madrid", [sized(1, size)]) == "OK disputed=1" }
-    expect ask(trust_line("a", 0, good(0))) == "OK"
+    for size in [200, 300, 150] {
+      expect play("madrid", [a.packet(1, padding_to(size))]) == "OK disputed=1"
+    }
+
+    expect ask(trust_line("a", 0, a.packet(0))) == "OK"
     expect ask("RETRY a") == "OK"
-    catalog_a()
+    catalog(a, packets: 3)
     expect ask("HOLES a") == "OK 3\nmissing 1 2\nmisfit\noversize 300"
 
     expect ask("TRUST a") == "OK"
-    expect play("madrid", [sized(1, 150)]) == "OK disputed=1"
+    expect play("madrid", [a.packet(1, padding_to(150))]) == "OK disputed=1"
     expect ask("HOLES a") == "OK 3\nmissing 1 2\nmisfit\noversize 150"
 
-    expect ask(catalog_line("b", 2, 10, 3)) == "OK"
-    expect play("madrid", [packet(2, 10, 0, "x".repeat(85))]) == "OK disputed=1"
+    catalog(b, packets: 3)
+    expect play("madrid", [b.packet(0, padding_to(101))]) == "OK disputed=1"
     expect ask("PLAN budget=1000 overhead=0") == "OK 0 cost=0 held=2"
   })
 }
@@ -771,8 +747,8 @@ const mon_list = "OK 1 cost=610\na 0 6"
 const tue_list = "OK 2 cost=720\na 6 4\nb 0 3"
 
 fn book_mon_and_tue() {
-  catalog_a(packets: 10)
-  expect ask(catalog_line("b", 2, 10, 10)) == "OK"
+  catalog(a, packets: 10)
+  catalog(b, packets: 10)
   expect ask("BOOK mon budget=610 overhead=10") == mon_list
   for request in ["PLAN", "BOOK tue"] {
     expect ask("{request} budget=720 overhead=10") == "OK 2 cost=720 booked=6\na 6 4\nb 0 3"
@@ -797,7 +773,7 @@ test "a second contact asks for other packets, and both outlast a power failure"
 test "closing a contact frees its name, and whatever it didn't bring" {
   with_server(() => {
     book_mon_and_tue()
-    expect play("madrid", [0, 1, 3, 5].map(n => good(n))) == "OK new=4"
+    expect play("madrid", a.packets([0, 1, 3, 5])) == "OK new=4"
     expect ask("CLOSE mon") == "OK mon ranges=1 cost=610 asked=6 missing=2"
     expect ask("CLOSE mon") == "ERR missing"
     expect ask("BOOK mon budget=1000 overhead=100") == "OK 2 cost=1000 booked=7\na 2 3\nb 3 5"
@@ -807,12 +783,12 @@ test "closing a contact frees its name, and whatever it didn't bring" {
 test "two holes don't share a range across a booked packet, even once it has arrived" {
   with_server(() => {
     plan = "PLAN budget=5000 overhead=500"
-    catalog_a(packets: 10)
+    catalog(a, packets: 10)
     expect ask("BOOK x budget=400 overhead=0") == "OK 1 cost=400\na 0 4"
     expect ask("BOOK y budget=100 overhead=0") == "OK 1 cost=100 booked=4\na 4 1"
     expect ask("CLOSE x") == "OK x ranges=1 cost=400 asked=4 missing=4"
     expect ask(plan) == "OK 2 cost=1900 booked=1\na 0 4\na 5 5"
-    expect play("madrid", [good(4)]) == "OK new=1"
+    expect play("madrid", [a.packet(4)]) == "OK new=1"
     expect ask(plan) == "OK 2 cost=1900\na 0 4\na 5 5"
     expect ask("CLOSE y") == "OK y ranges=1 cost=100 asked=1 missing=0"
     expect ask(plan) == "OK 1 cost=1500\na 0 10"
@@ -822,7 +798,7 @@ test "two holes don't share a range across a booked packet, even once it has arr
 test "a booking can be repeated, but nothing that happens later changes it" {
   with_server(() => {
     book_mon_and_tue()
-    expect play("madrid", [good(6), good(7)]) == "OK new=2"
+    expect play("madrid", a.packets([6, 7])) == "OK new=2"
     expect ask("SET b priority=200") == "OK"
     expect ask("BOOK tue budget=720 overhead=10") == tue_list
     expect ask("CONTACT tue") == tue_list
@@ -837,17 +813,17 @@ test "a booking can be repeated, but nothing that happens later changes it" {
 
 test "a booked packet that's retried stays booked, and its observation can be erased" {
   with_server(() => {
-    catalog_a(packets: 10)
+    catalog(a, packets: 10)
     expect ask("BOOK mon budget=1010 overhead=10") == "OK 1 cost=1010\na 0 10"
-    expect play("madrid", List.filled_by(10, n => good(n))) == "OK new=10"
-    expect play("madrid", [bad(3)]) == "OK disputed=1"
+    expect play("madrid", a.first_packets(10)) == "OK new=10"
+    expect play("madrid", [a.packet(3, "bad")]) == "OK disputed=1"
     expect ask("HOLES a") == "OK 2\nbooked 0 10 mon\ndisputed 3 1"
     expect ask("RETRY a") == "OK"
     expect ask("PLAN budget=1000 overhead=10") == "OK 0 cost=0 booked=1"
     expect ask("HOLES a") == "OK 2\nmissing 3 1\nbooked 0 10 mon"
 
-    expect play("madrid", [good(3)]) == "OK disputed=1"
-    expect ask(trust_line("a", 3, good(3))) == "OK"
+    expect play("madrid", [a.packet(3)]) == "OK disputed=1"
+    expect ask(trust_line("a", 3, a.packet(3))) == "OK"
     expect ask("ERASED a") == "OK"
     expect ask("CLOSE mon") == "OK mon ranges=1 cost=1010 asked=10 missing=0"
   })
@@ -856,12 +832,12 @@ test "a booked packet that's retried stays booked, and its observation can be er
 test "a hold leaves an observation's ranges booked, and withdrawing it takes them out" {
   with_server(() => {
     book_mon_and_tue()
-    expect play("madrid", [sized(0, 200)]) == "OK disputed=1"
+    expect play("madrid", [a.packet(0, padding_to(200))]) == "OK disputed=1"
     expect ask("PLAN budget=5000 overhead=10") == "OK 1 cost=710 held=1 booked=13\nb 3 7"
     expect ask("CONTACT tue") == tue_list
 
     expect ask("WITHDRAW a") == "OK"
-    expect ask(catalog_line("a", 1, 10, 10, priority: 9).replace("size=100", "size=200")) == "OK"
+    expect ask(a.entry(10, size: 200)) == "OK"
     expect ask("CONTACTS") == """
       OK 2
       mon ranges=0 cost=0 asked=0 missing=0
@@ -874,18 +850,18 @@ test "a hold leaves an observation's ranges booked, and withdrawing it takes the
 
 test "among equals, only the unbooked holes count as missing" {
   with_server(() => {
-    catalog_a(packets: 10)
+    catalog(a, packets: 10)
     expect ask("BOOK mon budget=700 overhead=0") == "OK 1 cost=700\na 0 7"
-    expect ask(catalog_line("b", 2, 10, 5, priority: 9)) == "OK"
+    catalog(b, packets: 5, priority: 9)
     expect ask("PLAN budget=400 overhead=0") == "OK 2 cost=400 booked=7\na 7 3\nb 0 1"
   })
 }
 
 test "an observation's bookings aren't confused with those of one whose name begins the same" {
   with_server(() => {
-    expect ask(catalog_line("ab", 2, 10, 2)) == "OK"
+    catalog(Recording("ab", 2, 10), packets: 2)
     expect ask("BOOK mon budget=900 overhead=0") == "OK 1 cost=200\nab 0 2"
-    catalog_a()
+    catalog(a, packets: 3)
     expect ask("BOOK tue budget=900 overhead=0") == "OK 1 cost=300 booked=2\na 0 3"
     expect ask("HOLES a") == "OK 2\nmissing 0 3\nbooked 0 3 tue"
     expect ask("WITHDRAW a") == "OK"
@@ -895,7 +871,7 @@ test "an observation's bookings aren't confused with those of one whose name beg
 
 test "three clients that book at once get different packets" {
   with_server(() => {
-    catalog_a(packets: 10)
+    catalog(a, packets: 10)
     expect send("cy", "LOGIN team bo-0123456789abcdef") == "OK bo"
     replies = simulate(
       only: [],
@@ -911,7 +887,7 @@ test "three clients that book at once get different packets" {
 
 test "a contact that's booked as its entry is withdrawn keeps none of its ranges" {
   with_server(() => {
-    catalog_a(packets: 10)
+    catalog(a, packets: 10)
     (booked, withdrawn) = simulate(
       only: [],
       () => tasks.all(() => ask("BOOK mon budget=610 overhead=10"), () => send("bo", "WITHDRAW a")),
@@ -927,7 +903,7 @@ test "a thousand contacts can be open, and each can still be booked again" {
       expect ask("BOOK c{i} budget=100 overhead=0") == "OK 0 cost=0"
     }
 
-    catalog_a()
+    catalog(a, packets: 3)
     expect ask("BOOK extra budget=100 overhead=0") == "ERR full"
     expect ask("HOLES a") == "OK 1\nmissing 0 3"
     expect ask("BOOK c0 budget=100 overhead=0") == "OK 0 cost=0"
@@ -963,12 +939,10 @@ test "a rejected request about a contact is told why" {
 // ## Limits on ranges
 
 fn catalog_a_with_holes(holes: [Int] = [0, 6, 7, 13, 19]) {
-  catalog_a(packets: 20)
+  catalog(a, packets: 20)
   arrived = List.filled_by(20, n => n).filter(n => not holes.has(n))
-  expect play("madrid", arrived.map(n => good(n))) == "OK new={arrived.size}"
+  expect play("madrid", a.packets(arrived)) == "OK new={arrived.size}"
 }
-
-fn catalog_b() { expect ask(catalog_line("b", 2, 10, 10)) == "OK" }
 
 test "a limit leaves out the later holes, unless the list is already within it" {
   with_server(() => {
@@ -986,7 +960,7 @@ test "a limit leaves out the later holes, unless the list is already within it" 
 test "room that an observation can't use within its limit goes to the next" {
   with_server(() => {
     catalog_a_with_holes()
-    catalog_b()
+    catalog(b, packets: 10)
     expect ask("PLAN budget=600 overhead=10 ranges=2") == "OK 3 cost=530\na 0 1\na 6 2\nb 0 2"
     expect ask("PLAN budget=600 overhead=10 ranges=1") == "OK 2 cost=520\na 0 1\nb 0 4"
   })
@@ -995,7 +969,7 @@ test "room that an observation can't use within its limit goes to the next" {
 test "holes that share a range count once toward the limit" {
   with_server(() => {
     catalog_a_with_holes()
-    catalog_b()
+    catalog(b, packets: 10)
     for limit in ["", " ranges=1"] {
       expect ask("PLAN budget=3300 overhead=500{limit}") == "OK 2 cost=3300\na 0 20\nb 0 3"
     }
@@ -1005,7 +979,7 @@ test "holes that share a range count once toward the limit" {
 test "an observation at its limit takes a longer range before a less important one gets room" {
   with_server(() => {
     catalog_a_with_holes()
-    catalog_b()
+    catalog(b, packets: 10)
     expect ask("PLAN budget=709 overhead=10 ranges=1") == "OK 2 cost=620\na 0 1\nb 0 5"
     expect ask("PLAN budget=710 overhead=10 ranges=1") == "OK 1 cost=710\na 0 7"
     expect ask("PLAN budget=1700 overhead=10 ranges=2") == "OK 3 cost=1630\na 0 1\na 6 14\nb 0 1"
@@ -1015,7 +989,7 @@ test "an observation at its limit takes a longer range before a less important o
 test "an observation at its limit joins two earlier ranges if that lets it reach another hole" {
   with_server(() => {
     catalog_a_with_holes([0, 2, 19])
-    catalog_b()
+    catalog(b, packets: 10)
     expect ask("PLAN budget=419 overhead=10 ranges=2") == "OK 3 cost=330\na 0 1\na 2 1\nb 0 1"
     expect ask("PLAN budget=420 overhead=10 ranges=2") == "OK 2 cost=420\na 0 3\na 19 1"
   })
@@ -1024,7 +998,7 @@ test "an observation at its limit joins two earlier ranges if that lets it reach
 test "a range isn't made longer across a booked packet to keep within a limit" {
   with_server(() => {
     catalog_a_with_holes()
-    catalog_b()
+    catalog(b, packets: 10)
     expect ask("BOOK x budget=100 overhead=0") == "OK 1 cost=100\na 0 1"
     expect ask("BOOK y budget=200 overhead=0") == "OK 1 cost=200 booked=1\na 6 2"
     expect ask("CLOSE x") == "OK x ranges=1 cost=100 asked=1 missing=1"
@@ -1067,7 +1041,7 @@ test "a booking with a limit can be repeated once its packets have begun to arri
     catalog_a_with_holes()
     request = "BOOK mon budget=600 overhead=10 ranges=2"
     expect ask(request) == "OK 2 cost=320\na 0 1\na 6 2"
-    expect play("madrid", [good(0)]) == "OK new=1"
+    expect play("madrid", [a.packet(0)]) == "OK new=1"
     expect ask(request) == "OK 2 cost=320\na 0 1\na 6 2"
     expect ask("PLAN budget=600 overhead=10") == "OK 2 cost=220 booked=2\na 13 1\na 19 1"
   })
@@ -1109,38 +1083,38 @@ test "a rejected limit is told why, and books nothing" {
 
 test "packets that come before their entry are counted when it arrives" {
   with_server(() => {
-    neighbors = [packet(1, 99, 16_383), packet(1, 103, 0), packet(2, 101, 1)]
-    expect play("madrid", recorded(1, 100, [0, 2]) + neighbors) == "OK unmatched=5"
-    expect ask(catalog_line("dunes", 1, 100, 3)) == "OK"
+    neighbors = [stamped(1, 99, 16_383), stamped(1, 103, 0), stamped(2, 101, 1)]
+    expect play("madrid", dunes.packets([0, 2]) + neighbors) == "OK unmatched=5"
+    catalog(dunes, packets: 3)
     expect ask("HOLES dunes") == "OK 1\nmissing 1 1"
   })
 }
 
 test "a wrong entry can be withdrawn and corrected without losing its packets" {
   with_server(() => {
-    expect ask(catalog_line("dunes", 1, 100, 3).replace("packets=3", "packets=2")) == "OK"
-    expect play("madrid", recorded(1, 100, [0, 1, 2])) == "OK new=1 disputed=2"
+    expect ask(dunes.entry(3).replace("packets=3", "packets=2")) == "OK"
+    expect play("madrid", dunes.packets([0, 1, 2])) == "OK new=1 disputed=2"
     expect ask("WITHDRAW dunes") == "OK"
     expect ask("WITHDRAW dunes") == "ERR missing"
-    expect ask(catalog_line("dunes", 1, 100, 3)) == "OK"
+    catalog(dunes, packets: 3)
     expect ask("ERASABLE") == "OK 1\ndunes"
 
     // A name that's used again inherits nothing.
     expect ask("WITHDRAW dunes") == "OK"
-    expect ask(catalog_line("dunes", 1, 200, 3)) == "OK"
+    catalog(Recording("dunes", 1, 200), packets: 3)
     expect ask("HOLES dunes") == "OK 1\nmissing 0 3"
   })
 }
 
 test "an entry and its packets can arrive at the same time" {
   with_server(() => {
-    expect play("madrid", recorded(1, 100, [0, 1])) == "OK unmatched=2"
+    expect play("madrid", dunes.packets([0, 1])) == "OK unmatched=2"
     _ = simulate(
       only: [],
       () => tasks.all(
-        () => ask(catalog_line("dunes", 1, 100, 4)),
-        () => play("madrid", recorded(1, 100, [1, 2])),
-        () => play("canberra", recorded(1, 100, [2, 3])),
+        () => ask(dunes.entry(4)),
+        () => play("madrid", dunes.packets([1, 2])),
+        () => play("canberra", dunes.packets([2, 3])),
       ),
     )
     expect ask("ERASABLE") == "OK 1\ndunes"
@@ -1149,26 +1123,26 @@ test "an entry and its packets can arrive at the same time" {
 
 test "an entry can be withdrawn while it's being merged, and packets are arriving" {
   with_server(() => {
-    expect play("madrid", recorded(1, 100, [0])) == "OK unmatched=1"
+    expect play("madrid", dunes.packets([0])) == "OK unmatched=1"
     (added, withdrawn, _) = simulate(
       only: [],
       () => tasks.all(
-        () => ask(catalog_line("dunes", 1, 100, 2)),
+        () => ask(dunes.entry(2)),
         () => send("bo", "WITHDRAW dunes"),
-        () => play("madrid", recorded(1, 100, [1])),
+        () => play("madrid", dunes.packets([1])),
       ),
     )
     expect added == "OK" and withdrawn is "OK" | "ERR missing"
     expect ask("ERASABLE") == if withdrawn == "OK" { "OK 0" } else { "OK 1\ndunes" }
-    expect ask(catalog_line("dunes", 1, 100, 2)) == "OK"
+    catalog(dunes, packets: 2)
     expect ask("ERASABLE") == "OK 1\ndunes"
   })
 }
 
 test "a merge that a crash interrupts is finished by the next run" {
   with_server(() => {
-    expect play("madrid", recorded(1, 100, [0, 1])) == "OK unmatched=2"
-    reply = simulate(only: [:crash, :power_loss], () => ask(catalog_line("dunes", 1, 100, 2)))
+    expect play("madrid", dunes.packets([0, 1])) == "OK unmatched=2"
+    reply = simulate(only: [:crash, :power_loss], () => ask(dunes.entry(2)))
     cut_power_and_restart()
     listed = ask("LIST")
     was_merged = listed == "OK 1\ndunes erasable priority=1 packets=2 missing=0"
@@ -1192,18 +1166,18 @@ fn ask_during_merge(entry: Str, request: Str) -> Text {
 
 test "a replay list that's made during a merge doesn't ask for packets that have arrived" {
   with_server(() => {
-    expect ask(catalog_line("crater", 2, 100, 2)) == "OK"
-    expect play("madrid", recorded(1, 100, List.filled_by(2_500, n => n))) == "OK unmatched=2500"
-    entry = catalog_line("dunes", 1, 100, 2_500, priority: 9)
+    catalog(crater, packets: 2)
+    expect play("madrid", dunes.first_packets(2_500)) == "OK unmatched=2500"
+    entry = dunes.entry(2_500, priority: 9)
     expect ask_during_merge(entry, "PLAN budget=200 overhead=0") == "OK 1 cost=200\ncrater 0 2"
   })
 }
 
 test "a contact that's booked during a merge gets the holes that the merge leaves" {
   with_server(() => {
-    expect ask(catalog_line("crater", 2, 100, 2)) == "OK"
-    expect play("madrid", recorded(1, 100, List.filled_by(2_500, n => n))) == "OK unmatched=2500"
-    entry = catalog_line("dunes", 1, 100, 2_501, priority: 9)
+    catalog(crater, packets: 2)
+    expect play("madrid", dunes.first_packets(2_500)) == "OK unmatched=2500"
+    entry = dunes.entry(2_501, priority: 9)
     reply = ask_during_merge(entry, "BOOK mon budget=200 overhead=0")
     expect reply == "OK 2 cost=200\ndunes 2500 1\ncrater 0 1"
   })
@@ -1220,8 +1194,8 @@ test "a query that's made during a merge says so, or is answered as it would be 
       "FETCH dunes from=2498",
       "VERSIONS dunes packet=2499",
     )
-    expect play("madrid", recorded(1, 100, List.filled_by(2_500, n => n))) == "OK unmatched=2500"
-    reply = ask_during_merge(catalog_line("dunes", 1, 100, 2_502), query)
+    expect play("madrid", dunes.first_packets(2_500)) == "OK unmatched=2500"
+    reply = ask_during_merge(dunes.entry(2_502), query)
     expect reply.contains("dunes merging") or reply == ask(query)
   })
 }
@@ -1232,7 +1206,7 @@ test "a request whose entry is corrected as it waits never takes saved packets f
       expect send(name, "LOGIN team bo-0123456789abcdef") == "OK bo"
     }
 
-    (first, rival) = (packet(1, 1_599, 1_499), packet(1, 1_599, 1_499, "rival"))
+    (first, rival) = (dunes.packet(1_499), dunes.packet(1_499, "rival"))
     (request, answer) = each<(Text, Text)>(
       ("HOLES dunes", "OK 1\ndisputed 1499 1"),
       ("FETCH dunes from=1499", fetched([(1_499, first)])),
@@ -1240,10 +1214,10 @@ test "a request whose entry is corrected as it waits never takes saved packets f
       (trust_line("dunes", 1_499, first), "OK"),
       (trust_line("dunes", 1_499, rival), "OK"),
     )
-    frames = recorded(1, 100, List.filled_by(1_500, n => n)) + [rival]
+    frames = dunes.first_packets(1_500) + [rival]
     expect play("madrid", frames) == "OK unmatched=1501"
 
-    entry = catalog_line("dunes", 1, 100, 1_500)
+    entry = dunes.entry(1_500)
     set_disk_fault(:slow(1s))
     timeline: List<(Text, Duration, Text)> = [
       ("ann", 0s, entry),
@@ -1263,8 +1237,8 @@ test "a request whose entry is corrected as it waits never takes saved packets f
 
 test "a replay list finishes a merge that the disk stopped" {
   with_server(() => {
-    expect play("madrid", recorded(1, 100, [0, 1])) == "OK unmatched=2"
-    reply = simulate(only: [:disk_full], () => ask(catalog_line("dunes", 1, 100, 3)))
+    expect play("madrid", dunes.packets([0, 1])) == "OK unmatched=2"
+    reply = simulate(only: [:disk_full], () => ask(dunes.entry(3)))
     plan = ask("PLAN budget=1000 overhead=0")
     was_added = ask("STATUS dunes") != "ERR missing"
     expect was_added or reply != "OK"
@@ -1276,35 +1250,36 @@ test "a replay list finishes a merge that the disk stopped" {
 
 test "only a safe observation can be marked as erased, and its packets are kept" {
   with_server(() => {
-    expect ask(catalog_line("dunes", 1, 100, 1)) == "OK"
+    catalog(dunes, packets: 1)
     expect ask("ERASED dunes") == "ERR unsafe"
-    expect play("madrid", [packet(1, 100, 0), packet(1, 100, 0, "rival")]) == "OK new=1 disputed=1"
+    expect play("madrid", [dunes.packet(0), dunes.packet(0, "rival")]) == "OK new=1 disputed=1"
     expect ask("ERASED dunes") == "ERR unsafe"
-    expect ask(trust_line("dunes", 0, packet(1, 100, 0))) == "OK"
+    expect ask(trust_line("dunes", 0, dunes.packet(0))) == "OK"
     for _ in 0..2 { expect ask("ERASED dunes") == "OK" }
     expect ask("ERASABLE") == "OK 0"
 
     // Neither a repeat of its entry nor a late rival brings it back.
-    expect ask(catalog_line("dunes", 1, 100, 1)) == "OK"
+    catalog(dunes, packets: 1)
     since = checkpoint()
-    expect play("canberra", [packet(1, 100, 0, "late")]) == "OK disputed=1"
+    expect play("canberra", [dunes.packet(0, "late")]) == "OK disputed=1"
     expect since.was_logged("disputed packets, first from instrument 1 at time 100")
     expect ask("RETRY dunes") == "ERR erased"
     cut_power_and_restart()
     expect ask("STATUS dunes") == "OK dunes erased priority=1 packets=1 missing=0"
-    expect ask("FETCH dunes from=0") == fetched([(0, packet(1, 100, 0))])
+    expect ask("FETCH dunes from=0") == fetched([(0, dunes.packet(0))])
   })
 }
 
 test "a dispute about an erased observation is logged, even after another in its playback" {
   with_server(() => {
-    expect ask(catalog_line("crater", 1, 100, 1)) == "OK"
-    expect ask(catalog_line("dunes", 2, 200, 1)) == "OK"
-    expect play("madrid", [packet(1, 100, 0), packet(2, 200, 0)]) == "OK new=2"
-    expect ask("ERASED dunes") == "OK"
+    storm = Recording("storm", 2, 200)
+    catalog(dunes, packets: 1)
+    catalog(storm, packets: 1)
+    expect play("madrid", [dunes.packet(0), storm.packet(0)]) == "OK new=2"
+    expect ask("ERASED storm") == "OK"
 
     since = checkpoint()
-    rivals = [packet(1, 100, 0, "rival"), packet(2, 200, 0, "rival")]
+    rivals = [dunes.packet(0, "rival"), storm.packet(0, "rival")]
     expect play("canberra", rivals) == "OK disputed=2"
     expect since.was_logged("disputed packets, first from instrument 2 at time 200")
   })
@@ -1312,14 +1287,11 @@ test "a dispute about an erased observation is logged, even after another in its
 
 test "when a rival arrives as the team erases, the reply says which came first" {
   with_server(() => {
-    expect ask(catalog_line("dunes", 1, 100, 1)) == "OK"
-    expect play("madrid", recorded(1, 100, [0])) == "OK new=1"
+    catalog(dunes, packets: 1)
+    expect play("madrid", dunes.packets([0])) == "OK new=1"
     (reply, receipt) = simulate(
       only: [],
-      () => tasks.all(
-        () => ask("ERASED dunes"),
-        () => play("madrid", [packet(1, 100, 0, "rival")]),
-      ),
+      () => tasks.all(() => ask("ERASED dunes"), () => play("madrid", [dunes.packet(0, "rival")])),
     )
     expect receipt == "OK disputed=1" and reply is "OK" | "ERR unsafe"
     status = if reply == "OK" { "erased" } else { "disputed" }
@@ -1331,10 +1303,10 @@ test "when a rival arrives as the team erases, the reply says which came first" 
 
 test "the merged packets are read back in order, without the holes" {
   with_server(() => {
-    expect ask(catalog_line("dunes", 1, 100, 4)) == "OK"
-    expect play("madrid", recorded(1, 100, [3, 0])) == "OK new=2"
-    expect play("canberra", recorded(1, 100, [1])) == "OK new=1"
-    expect ask("FETCH dunes from=0") == fetched([0, 1, 3].map(n => (n, packet(1, 100 + n, n))))
+    catalog(dunes, packets: 4)
+    expect play("madrid", dunes.packets([3, 0])) == "OK new=2"
+    expect play("canberra", dunes.packets([1])) == "OK new=1"
+    expect ask("FETCH dunes from=0") == fetched([0, 1, 3].map(n => (n, dunes.packet(n))))
     expect ask("FETCH dunes from=4") == "OK 0"
     expect ask("FETCH dunes from=-1") == "ERR bad"
     expect ask("FETCH other from=0") == "ERR missing"
@@ -1345,28 +1317,28 @@ test "the merged packets are read back in order, without the holes" {
 
 test "a packet that can't be saved doesn't make its observation erasable" {
   with_server(() => {
-    expect ask(catalog_line("dunes", 1, 100, 1)) == "OK"
+    catalog(dunes, packets: 1)
     set_disk_fault(:full)
-    expect play("madrid", recorded(1, 100, [0])) == "ERR down"
+    expect play("madrid", dunes.packets([0])) == "ERR down"
     expect ask("ERASABLE") == "OK 0"
 
     set_disk_fault(:ok)
-    expect play("madrid", recorded(1, 100, [0])) == "OK new=1"
+    expect play("madrid", dunes.packets([0])) == "OK new=1"
   })
 }
 
 // This runs many times, with a crash, a power loss, a full disk or a failed sync at each step.
 test "whatever fails, what was confirmed or called erasable can be read back" {
   with_server(() => {
-    expect ask(catalog_line("dunes", 1, 100, 2)) == "OK"
-    expect play("madrid", recorded(1, 100, [0])) == "OK new=1"
+    catalog(dunes, packets: 2)
+    expect play("madrid", dunes.packets([0])) == "OK new=1"
     (receipt, erasable) =
-      simulate(() => tasks.all(() => play("madrid", recorded(1, 100, [1])), () => ask("ERASABLE")))
+      simulate(() => tasks.all(() => play("madrid", dunes.packets([1])), () => ask("ERASABLE")))
     cut_power_and_restart()
 
     was_saved = ask("ERASABLE") == "OK 1\ndunes"
     expect was_saved or (receipt != "OK new=1" and erasable != "OK 1\ndunes")
-    saved = List.filled_by(if was_saved { 2 } else { 1 }, n => (n, packet(1, 100 + n, n)))
+    saved = List.filled_by(if was_saved { 2 } else { 1 }, n => (n, dunes.packet(n)))
     expect ask("FETCH dunes from=0") == fetched(saved)
   })
 }
@@ -1374,7 +1346,7 @@ test "whatever fails, what was confirmed or called erasable can be read back" {
 // A duplicate writes nothing, so its receipt depends on the other station's write.
 test "whatever fails, a packet is kept if either of two racing stations got a receipt" {
   with_server(() => {
-    frames = recorded(1, 100, [0])
+    frames = dunes.packets([0])
     receipts = simulate(() => tasks.map(["madrid", "canberra"], station => play(station, frames)))
     cut_power_and_restart()
 
@@ -1386,10 +1358,10 @@ test "whatever fails, a packet is kept if either of two racing stations got a re
 // The server saves this many in two changes.
 test "whatever fails, a long playback that came before its entry is kept if it was confirmed" {
   with_server(() => {
-    frames = recorded(1, 100, List.filled_by(201, n => n))
+    frames = dunes.first_packets(201)
     receipt = simulate(() => play("madrid", frames))
     cut_power_and_restart()
-    expect ask(catalog_line("dunes", 1, 100, 201)) == "OK"
+    catalog(dunes, packets: 201)
 
     if receipt.starts_with("OK") {
       expect receipt == "OK unmatched=201"
@@ -1404,9 +1376,9 @@ test "whatever fails, a long playback that came before its entry is kept if it w
 
 test "whatever fails, a rival that was saved stops the erasing" {
   with_server(() => {
-    rival = packet(1, 100, 0, "rival")
-    expect ask(catalog_line("dunes", 1, 100, 1)) == "OK"
-    expect play("madrid", recorded(1, 100, [0])) == "OK new=1"
+    rival = dunes.packet(0, "rival")
+    catalog(dunes, packets: 1)
+    expect play("madrid", dunes.packets([0])) == "OK new=1"
     receipt = simulate(() => play("madrid", [rival]))
     cut_power_and_restart()
 
@@ -1420,11 +1392,11 @@ test "whatever fails, a rival that was saved stops the erasing" {
 test "whatever fails, each observation whose dispute was saved is in the log" {
   with_server(() => {
     instruments: List<Int> = [1, 2]
-    for i in instruments { expect ask(catalog_line("dunes-{i}", i, 100, 1)) == "OK" }
-    expect play("madrid", instruments.map(i => packet(i, 100, 0))) == "OK new=2"
+    for i in instruments { catalog(Recording("dunes-{i}", i, 100), packets: 1) }
+    expect play("madrid", instruments.map(i => stamped(i, 100, 0))) == "OK new=2"
 
     since = checkpoint()
-    _ = simulate(() => play("madrid", instruments.map(i => packet(i, 100, 0, "rival"))))
+    _ = simulate(() => play("madrid", instruments.map(i => stamped(i, 100, 0, "rival"))))
     cut_power_and_restart()
     for i in instruments {
       was_logged = since.was_logged("disputed packets, first from instrument {i} at time 100")
@@ -1435,22 +1407,23 @@ test "whatever fails, each observation whose dispute was saved is in the log" {
 
 test "whatever fails, a packet is only settled with the version that was chosen" {
   with_server(() => {
-    catalog_a(packets: 1)
-    expect play("madrid", [bad(0), good(0)]) == "OK new=1 disputed=1"
-    reply = simulate(() => ask(trust_line("a", 0, good(0))))
+    catalog(a, packets: 1)
+    expect play("madrid", [a.packet(0, "bad"), a.packet(0)]) == "OK new=1 disputed=1"
+    reply = simulate(() => ask(trust_line("a", 0, a.packet(0))))
     cut_power_and_restart()
 
     was_saved = ask("ERASABLE") == "OK 1\na"
     expect was_saved or reply != "OK"
-    expect ask("FETCH a from=0") == fetched([(0, if was_saved { good(0) } else { bad(0) })])
+    expect ask("FETCH a from=0")
+      == fetched([(0, if was_saved { a.packet(0) } else { a.packet(0, "bad") })])
   })
 }
 
 // A repeat writes nothing, so its reply depends on the other client's write.
 test "whatever fails, a contact is saved whole if either of two clients was told its list" {
   with_server(() => {
-    catalog_a(packets: 2)
-    expect ask(catalog_line("b", 2, 10, 10)) == "OK"
+    catalog(a, packets: 2)
+    catalog(b, packets: 10)
     request = "BOOK mon budget=520 overhead=10"
     list = "OK 2 cost=520\na 0 2\nb 0 3"
     replies = simulate(() => tasks.map(["ann", "bo"], client => send(client, request)))
@@ -1498,9 +1471,9 @@ test "whatever fails, a contact loses its ranges only with its CLOSE or their en
 
 test "the team's commands outlast a power failure" {
   with_server(() => {
-    expect ask(catalog_line("dunes", 1, 100, 1)) == "OK"
-    expect play("madrid", [packet(1, 100, 0), packet(1, 100, 0, "rival")]) == "OK new=1 disputed=1"
-    choice = trust_line("dunes", 0, packet(1, 100, 0))
+    catalog(dunes, packets: 1)
+    expect play("madrid", [dunes.packet(0), dunes.packet(0, "rival")]) == "OK new=1 disputed=1"
+    choice = trust_line("dunes", 0, dunes.packet(0))
     (command, status) = each(
       (choice[..], "OK dunes erasable priority=1 packets=1 missing=0"),
       ("RETRY dunes", "OK dunes incomplete priority=1 packets=1 missing=1"),
@@ -1515,21 +1488,20 @@ test "the team's commands outlast a power failure" {
 
 // ## Damaged data
 
-// These packets fill several of the blocks that the store checks as it reads them.
-const long_a = 300
+// That many of a's packets fill several of the blocks that the store checks as it reads them.
+const saved_packets = 300
 
 // The store can't compress this, so it can be found in a file.
 fn data_of(number: Int) -> Text { codec.base64(sha256.sha256("{number}")) }
 
-fn of_long_a(number: Int) -> List<u8> { packet(1, 10 + number, number, data_of(number)) }
-
 fn saved_files() -> Map<Text, List<u8>> { scenarios.main_host().edit_disk(disk => copy disk.files) }
 
 // Catalogs b, delivers all of a, and stops the server. Returns the file that a's packets are in.
-fn save_long_a(is_cataloged: Bool) -> Text {
-  expect ask(catalog_line("b", 2, 10, 10)) == "OK"
-  if is_cataloged { catalog_a(long_a) }
-  expect play("madrid", List.filled_by(long_a, of_long_a)).ends_with("={long_a}")
+fn save_a_in_a_table(is_cataloged: Bool) -> Text {
+  catalog(b, packets: 10)
+  if is_cataloged { catalog(a, packets: saved_packets) }
+  frames = List.filled_by(saved_packets, n => a.packet(n, data_of(n)))
+  expect play("madrid", frames).ends_with("={saved_packets}")
 
   // The store moves them out of its journal within a day.
   scenarios.wait(24h, jumps: 10)
@@ -1544,7 +1516,7 @@ fn contents_of(path: Str) -> List<u8> {
 
 fn restart_with_damage(path: Str, at: Int) {
   sim.allow_panics(1_000)  // That's how the store stops a task that meets damage.
-  scenarios.write_file(path, damage(contents_of(path), at))
+  scenarios.write_file(path, with_flipped_bit(contents_of(path), at))
   start([])
 }
 
@@ -1556,9 +1528,9 @@ fn damage_packet_100(path: Str) {
 
 test "a merge that meets damage holds up planning until it's withdrawn, and nothing else" {
   with_server(() => {
-    damage_packet_100(save_long_a(is_cataloged: false))
+    damage_packet_100(save_a_in_a_table(is_cataloged: false))
     plan = "PLAN budget=1000 overhead=0"
-    expect ask(catalog_line("a", 1, 10, long_a)) == "ERR down"
+    expect ask(a.entry(saved_packets, priority: 1)) == "ERR down"
     for request in [plan, "BOOK mon budget=1000 overhead=0", "HOLES a"] {
       expect ask(request) == "ERR down"
     }
@@ -1570,7 +1542,7 @@ test "a merge that meets damage holds up planning until it's withdrawn, and noth
       expect ask("STATUS a") == "OK a merging priority=1 packets=300 missing=300"
     }
 
-    expect play("madrid", recorded(2, 10, [0])) == "OK new=1"
+    expect play("madrid", b.packets([0])) == "OK new=1"
     expect ask("WITHDRAW a") == "OK"
     expect ask(plan) == "OK 1 cost=900\nb 1 9"
   })
@@ -1578,17 +1550,17 @@ test "a merge that meets damage holds up planning until it's withdrawn, and noth
 
 test "a playback that repeats a damaged packet is told so, and its station can go on" {
   with_server(() => {
-    damage_packet_100(save_long_a(is_cataloged: true))
-    expect play("madrid", [of_long_a(100), packet(2, 10, 0)]) == "ERR down"
+    damage_packet_100(save_a_in_a_table(is_cataloged: true))
+    expect play("madrid", [a.packet(100, data_of(100)), b.packet(0)]) == "ERR down"
     expect ask("ERASABLE") == "ERR down"
-    expect play("madrid", [packet(2, 10, 0)]) == "OK new=1"
+    expect play("madrid", [b.packet(0)]) == "OK new=1"
     expect ask("STATUS b") == "OK b incomplete priority=1 packets=10 missing=9"
   })
 }
 
 test "once damage has been met, nothing is safe to erase until the data is restored" {
   with_server(() => {
-    path = save_long_a(is_cataloged: true)
+    path = save_a_in_a_table(is_cataloged: true)
     backup = saved_files()
     damage_packet_100(path)
     expect ask("ERASABLE") == "OK 1\na"
@@ -1599,7 +1571,7 @@ test "once damage has been met, nothing is safe to erase until the data is resto
     expect send("bo", "STATUS a") == "OK a unsafe priority=9 packets=300 missing=0"
     expect send("bo", "ERASED a") == "ERR unsafe"
     expect since.was_logged("nothing is safe to erase")
-    expect ask("FETCH a from=299") == fetched([(299, of_long_a(299))])
+    expect ask("FETCH a from=299") == fetched([(299, a.packet(299, data_of(299)))])
     expect ask("PLAN budget=1000 overhead=0") == "OK 1 cost=1000\nb 0 10"
 
     scenarios.send_sigterm()
@@ -1615,11 +1587,11 @@ test "once damage has been met, nothing is safe to erase until the data is resto
 
 test "damage makes other observations unsafe too, but one that's erased stays so" {
   with_server(() => {
-    damage_packet_100(save_long_a(is_cataloged: true))
+    damage_packet_100(save_a_in_a_table(is_cataloged: true))
     expect ask("ERASED a") == "OK"
     expect ask("FETCH a from=100") == "ERR down"
-    expect play("madrid", recorded(2, 10, List.filled_by(10, n => n))) == "OK new=10"
-    expect ask(catalog_line("c", 3, 10, 1)) == "OK"
+    expect play("madrid", b.first_packets(10)) == "OK new=10"
+    catalog(Recording("c", 3, 10), packets: 1)
     expect ["a", "b", "c", "d"].map(name => ask("ERASED {name}"))
       == ["OK", "ERR unsafe", "ERR unsafe", "ERR missing"]
     expect ask("LIST") == """
@@ -1633,13 +1605,13 @@ test "damage makes other observations unsafe too, but one that's erased stays so
 
 test "when damage is met as the team erases, the reply says which came first" {
   with_server(() => {
-    damage_packet_100(save_long_a(is_cataloged: true))
+    damage_packet_100(save_a_in_a_table(is_cataloged: true))
     (reply, fetch, receipt) = simulate(
       only: [],
       () => tasks.all(
         () => ask("ERASED a"),
         () => send("bo", "FETCH a from=100"),
-        () => play("madrid", [of_long_a(100)]),
+        () => play("madrid", [a.packet(100, data_of(100))]),
       ),
     )
     expect fetch == "ERR down" and receipt == "ERR down" and reply is "OK" | "ERR unsafe"
@@ -1661,20 +1633,21 @@ type Attempt =
   | restart
 
 type Percent = Int where 0 <= it < 100
-type OfLongA = Int where 0 <= it < long_a
+type SavedNumber = Int where 0 <= it < saved_packets
 
 // Returns the reply, and those that sound data could give.
-fn Attempt.make(self, number: OfLongA) -> (Text, List<Text>) {
-  saved = of_long_a(number)
+fn Attempt.make(self, number: SavedNumber) -> (Text, List<Text>) {
+  saved = a.packet(number, data_of(number))
   list = "OK 1 cost=100\nb 0 1"
   match self {
-    :catalog => (ask(catalog_line("a", 1, 10, long_a, priority: 9)), ["OK"])
+    :catalog => (ask(a.entry(saved_packets)), ["OK"])
     :withdraw => (ask("WITHDRAW a"), ["OK", "ERR missing"])
     :plan => (ask("PLAN budget=100 overhead=0"), [list, "OK 1 cost=100 booked=1\nb 1 1"])
     :book => (ask("BOOK mon budget=100 overhead=0"), [list])
     :holes => (ask("HOLES a"), ["OK 0", "ERR missing"])
     :fetch => {
-      rest = fetched(List.filled_by(long_a - number, n => (number + n, of_long_a(number + n))))
+      numbers = List.filled_by(saved_packets - number, n => number + n)
+      rest = fetched(numbers.map(n => (n, a.packet(n, data_of(n)))))
       (ask("FETCH a from={number}"), [rest, "ERR missing"])
     }
     :versions =>
@@ -1691,10 +1664,10 @@ fn Attempt.make(self, number: OfLongA) -> (Text, List<Text>) {
 test "wherever the damage is, each request gets its answer or ERR down, and the server stays up" (
   is_cataloged: Bool,
   place: Percent,
-  attempts: List<(Attempt, OfLongA)>,
+  attempts: List<(Attempt, SavedNumber)>,
 ) {
   with_server(() => {
-    path = save_long_a(is_cataloged)
+    path = save_a_in_a_table(is_cataloged)
     since = checkpoint()
     restart_with_damage(path, contents_of(path).size * place / 100)
 
@@ -1712,13 +1685,13 @@ test "wherever the damage is, each request gets its answer or ERR down, and the 
 
 test "whichever request or merge meets damage, nothing is safe to erase from then until a restart" (
   is_cataloged: Bool,
-  number: OfLongA,
+  number: SavedNumber,
   attempts: List<(Attempt, Bool)>,
 ) {
   with_server(() => {
-    expect ask(catalog_line("c", 3, 10, 1)) == "OK"
-    expect play("madrid", recorded(3, 10, [0])) == "OK new=1"
-    path = save_long_a(is_cataloged)
+    catalog(Recording("c", 3, 10), packets: 1)
+    expect play("madrid", [stamped(3, 10, 0)]) == "OK new=1"
+    path = save_a_in_a_table(is_cataloged)
     damage_packet_100(path)
 
     var has_met_damage = false
@@ -1743,9 +1716,9 @@ test "whichever request or merge meets damage, nothing is safe to erase from the
 
 test "a line that isn't a command closes the connection, and the lines after it aren't run" {
   with_server(() => {
-    reply = write_bytes("bo", "HELLO\n{catalog_line("dunes", 1, 100, 5)}\n", 1s)
+    reply = write_bytes("bo", "HELLO\n{dunes.entry(5)}\n", 1s)
     expect reply.bytes() == "ERR unknown\n" and reply.is_closed()
-    expect ask(catalog_line("dunes", 1, 100, 6)) == "OK"
+    catalog(dunes, packets: 6)
   })
 }
 
@@ -1762,16 +1735,16 @@ test "a client that doesn't begin with a good token for its role is turned away"
       "LOGIN station ann-0123456789abcdef",
       "LOGIN admin ann-0123456789abcdef",
     )
-    reply = write_bytes("stranger", "{greeting}\n{catalog_line("dunes", 1, 100, 5)}\n", 1s)
+    reply = write_bytes("stranger", "{greeting}\n{dunes.entry(5)}\n", 1s)
     expect reply.bytes() == "ERR denied\n" and reply.is_closed()
-    expect ask(catalog_line("dunes", 1, 100, 6)) == "OK"
+    catalog(dunes, packets: 6)
   })
 }
 
 test "neither a station nor a stranger can make any of the team's requests" {
   with_server(() => {
-    expect ask(catalog_line("dunes", 1, 100, 1)) == "OK"
-    expect play("madrid", [packet(1, 100, 0), packet(1, 100, 0, "rival")]) == "OK new=1 disputed=1"
+    catalog(dunes, packets: 1)
+    expect play("madrid", [dunes.packet(0), dunes.packet(0, "rival")]) == "OK new=1 disputed=1"
     request = each(
       "LIST",
       "ERASABLE",
@@ -1784,7 +1757,7 @@ test "neither a station nor a stranger can make any of the team's requests" {
       "ERASED dunes",
       "WITHDRAW dunes",
       "TRUST dunes",
-      trust_line("dunes", 0, packet(1, 100, 0)),
+      trust_line("dunes", 0, dunes.packet(0)),
       "RETRY dunes",
       "BOOK mon budget=1000 overhead=0",
       "CONTACT mon",
@@ -1802,16 +1775,16 @@ test "neither a station nor a stranger can make any of the team's requests" {
 
 test "a stranger can't deliver packets" {
   with_server(() => {
-    expect play("stranger", [packet(1, 100, 0)]) == "ERR denied"
-    expect play("madrid", [packet(1, 100, 0)]) == "OK unmatched=1"
+    expect play("stranger", [dunes.packet(0)]) == "ERR denied"
+    expect play("madrid", [dunes.packet(0)]) == "OK unmatched=1"
   })
 }
 
 test "a station can't change the catalog, and the team can't deliver packets" {
   with_server(() => {
-    expect send("madrid", catalog_line("dunes", 1, 100, 5)) == "ERR unknown"
-    expect ask(catalog_line("dunes", 1, 100, 6)) == "OK"
-    expect play("bo", [packet(1, 100, 0)]) == "ERR unknown"
-    expect play("canberra", [packet(1, 100, 0)]) == "OK new=1"
+    expect send("madrid", dunes.entry(5)) == "ERR unknown"
+    catalog(dunes, packets: 6)
+    expect play("bo", [dunes.packet(0)]) == "ERR unknown"
+    expect play("canberra", [dunes.packet(0)]) == "OK new=1"
   })
 }
