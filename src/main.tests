@@ -5,7 +5,7 @@ import sha256
 import sim
 import tasks
 import server/scenarios { checkpoint, close, power_loss, set_disk_fault, start, write_bytes }
-import ./samples { Recording, a, b, crater, dunes, padding_to, stamped, with_flipped_bit }
+import ./samples { Recording, a, b, crater, dunes, long, padding_to, stamped, with_flipped_bit }
 
 with scenarios
 
@@ -616,9 +616,6 @@ test "packets that don't have the entry's first and last times can't complete it
     expect ask("ERASABLE") == "OK 0"
   })
 }
-
-// Its counter really wraps at time 17,384.
-const long = Recording("long", 1, 1_000)
 
 fn catalog_with_wrap_at(time: Int) -> Text { ask("{long.entry(20_000)} wraps={time}") }
 

@@ -7,6 +7,7 @@ import ./packets { Stamp }
 import ./playbacks { Arrival }
 import ./protocol
 import ./queries
+import ./samples { decoded, padding_to, stamped }
 import ./state { State }
 import ./storage { Health }
 
@@ -416,8 +417,7 @@ fn limit_word(limit: Limit?) -> Text {
 }
 
 fn deliver(edit state: State, edit model: Model, it: Recording, number: Int, version: Version) {
-  packet = packets.decode(it.packet(number, version)) else panic("it was just encoded")
-  expect state.receive(packet) == model.deliver(it, number, version)
+  expect state.receive(decoded(it.packet(number, version))) == model.deliver(it, number, version)
 }
 
 fn take_step(edit state: State, edit model: Model, step: Step) {
@@ -652,9 +652,7 @@ type Bytes = Int where 16 <= it <= 20
 type Recorded { size: Bytes, is_early: Bool }
 
 fn play_back(edit state: State, recording: [Recorded], number: Int) {
-  stamp = Stamp { instrument: 1, time: number, counter: number }
-  bytes = packets.encode(stamp, "x".repeat(recording[number].size - 16))
-  _ = state.receive(packets.decode(bytes) else panic("it was just encoded"))
+  _ = state.receive(decoded(stamped(1, number, number, padding_to(recording[number].size))))
 }
 
 // This needs no model. It plays back what each plan asks for, at the packets' real sizes.

@@ -13,6 +13,9 @@ pub const b = Recording { name: "b", instrument: 2, start: 10 }
 pub const dunes = Recording { name: "dunes", instrument: 1, start: 100 }
 pub const crater = Recording { name: "crater", instrument: 2, start: 100 }
 
+// The tests give it enough packets for its counter to wrap, which happens at time 17,384.
+pub const long = Recording { name: "long", instrument: 1, start: 1_000 }
+
 // The line that catalogs its first `count` packets. It lists no wraps.
 pub fn Recording.entry(self, count: Int, priority: Int? = none, size: Int = 100) -> Text {
   sizes = "instrument={@instrument} packets={count} size={size} counter=0"
@@ -36,6 +39,11 @@ pub fn Recording.first_packets(self, count: Int) -> List<List<u8>> {
 // A packet whose time and counter needn't be those of any recording.
 pub fn stamped(instrument: Int, time: Int, counter: Int, data: Str = "good") -> List<u8> {
   packets.encode(Stamp { instrument, time, counter }, data)
+}
+
+// What the server makes of an intact packet, for a test that goes straight to the state.
+pub fn decoded(bytes: [u8]) -> Packet {
+  packets.decode(bytes) else panic("a test's packet isn't intact")
 }
 
 // The data that brings a packet to that many bytes in all.

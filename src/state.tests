@@ -1,20 +1,18 @@
 // These tests need no server, so they can stop between the steps of a merge, and break the rules
 // on purpose.
+import ./samples { decoded, dunes }
 
 const entry = Entry {
   instrument: 1,
   packets: 3,
   packet_size: 100,
   first_counter: 0,
-  start: 0,
-  end: 2,
+  start: dunes.start,
+  end: dunes.start + 2,
   wraps: [],
 }
 
-fn packet(number: Int, data: Str = "data") -> Packet {
-  stamp = Stamp { instrument: 1, time: number, counter: number }
-  packets.decode(packets.encode(stamp, data)) else panic("it was just encoded")
-}
+fn packet(number: Int, data: Str = "good") -> Packet { decoded(dunes.packet(number, data)) }
 
 test "an observation isn't erasable until its merge has seen every early packet" {
   var state = State {}
@@ -60,12 +58,8 @@ test "a version can't be chosen if the entry that it was found for has been repl
   expect state.trust_version("dunes", 1, id) fails :version
 }
 
-// Delivers packets from a recording that begins at time 1,000, and wraps at 17,384.
 fn deliver_long(edit state: State, first: Int, end: Int) {
-  for number in first..end {
-    stamp = Stamp { instrument: 1, time: 1_000 + number, counter: number % 16_384 }
-    _ = state.receive(packets.decode(packets.encode(stamp, "")) else panic("it was just encoded"))
-  }
+  for number in first..end { _ = state.receive(decoded(samples.long.packet(number, ""))) }
 }
 
 test "a wrong wrap time can't complete an observation, even if the team trusts it" {
@@ -130,7 +124,7 @@ test "the rules don't let a hole be filled without its packet" {
   id = packet(1).id()
   expect is_allowed(state => { _ = state.receive(packet(1)) })
   expect not is_allowed(state => { _ = state.record("dunes", id, :hole(1)) })
-  expect not is_allowed(state => state.edit_observation("dunes", dunes => dunes.record(id)))
+  expect not is_allowed(state => state.edit_observation("dunes", it => it.record(id)))
   expect not is_allowed(state => {
     _ = state.receive(packet(1))
     state.placed.put(("dunes", 1), Placed { id: packet(0).id() })

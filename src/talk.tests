@@ -2,27 +2,14 @@
 import runtime
 import system { FakeDisk }
 import server/saved_state_disk
-import ./catalog { Entry }
+import ./samples { Recording, a, b, decoded }
 
 with Fs, Disk, FileInfo, FileControl = FakeDisk.new(), storage.Monitor = storage.Findings.new()
 
 // Adds an entry for three packets, after the first two have arrived, and doesn't merge it.
-fn add_unmerged(name: Name, priority: Int, instrument: Int) {
-  early = List.filled_by(2, number => {
-    stamp = Stamp { instrument, time: 10 + number, counter: number }
-    packets.decode(packets.encode(stamp, "good")) else panic("it was just encoded")
-  })
-
-  entry = Entry {
-    instrument,
-    packets: 3,
-    packet_size: 100,
-    first_counter: 0,
-    start: 10,
-    end: 12,
-    wraps: [],
-  }
-
+fn add_unmerged(recording: Recording, priority: Int) {
+  early = recording.first_packets(2).map(bytes => decoded(bytes))
+  :catalog(name, _, entry) = protocol.parse(recording.entry(3)) else panic("that's an entry")
   database.change(rules.no_caller(), (state, _) => {
     _ = state.receive_all(early)
     state.add_observation(name, priority, entry)
@@ -31,8 +18,8 @@ fn add_unmerged(name: Name, priority: Int, instrument: Int) {
 
 test "a replay list finishes every merge that had begun" {
   with saved_state.Store = saved_state_disk.open_in(database, "data") {
-    add_unmerged("a", priority: 9, instrument: 1)
-    add_unmerged("b", priority: 200, instrument: 2)
+    add_unmerged(a, priority: 9)
+    add_unmerged(b, priority: 200)
     expect database.state().names_with(:merging) == ["a", "b"]
     request = "{each("PLAN", "BOOK mon")} budget=200 overhead=0"
     expect respond(protocol.parse(request)) == "OK 2 cost=200\nb 2 1\na 2 1"
@@ -43,9 +30,9 @@ fn ask(request: Str) -> Text { reply_or_error(() => respond(protocol.parse(reque
 
 test "a query whose entry is corrected as it waits is answered from a finished merge" {
   with saved_state.Store = saved_state_disk.open_in(database, "data") {
-    add_unmerged("a", priority: 9, instrument: 1)
+    add_unmerged(a, priority: 9)
     query = each("HOLES a", "FETCH a from=1", "VERSIONS a packet=1")
-    entry = "CATALOG a priority=9 instrument=1 packets=3 size=100 counter=0 start=10 end=12"
+    entry = a.entry(3)
     replies = simulate(only: [], () => tasks.map([query, "WITHDRAW a", entry], line => ask(line)))
     expect ask(entry) == "OK"
     if replies[0] != "ERR missing" { expect replies[0] == ask(query) }
@@ -54,8 +41,8 @@ test "a query whose entry is corrected as it waits is answered from a finished m
 
 test "a merge waits for room in memory, which isn't damage, and holds up only what needs it" {
   with saved_state.Store = saved_state_disk.open_in(database, "data") {
-    add_unmerged("a", priority: 9, instrument: 1)
-    add_unmerged("b", priority: 9, instrument: 2)
+    add_unmerged(a, priority: 9)
+    add_unmerged(b, priority: 9)
     expect ask("HOLES b") == "OK 1\nmissing 2 1"
 
     runtime.simulate_memory_shortage(true)
