@@ -5,75 +5,13 @@ import sha256
 import sim
 import tasks
 import server/scenarios { checkpoint, close, power_loss, set_disk_fault, start, write_bytes }
+import ./scenes/helpers {
+  ask, ask_during_merge, catalog, catalog_a_with_holes, cut_power_and_restart, digest, fetched,
+  play, reconnect, send, trust_line, versions_reply, with_server,
+}
 import ./samples { Recording, a, b, crater, dunes, long, padding_to, stamped, with_flipped_bit }
 
 with scenarios
-
-const settings: List<Text> = [
-  "--listen",
-  "127.0.0.1:8090",
-  "STATION_TOKENS=madrid:madrid-0123456789abcdef,canberra:canberra-0123456789abcdef",
-  "TEAM_TOKENS=ann:ann-0123456789abcdef,bo:bo-0123456789abcdef",
-]
-
-// Starts the server, with everyone signed in on a connection that has their name.
-fn with_server(scenario: fn()) {
-  scenarios.run(main, settings: settings.map(setting => setting[..]), () => {
-    sign_everyone_in()
-    scenario()
-  })
-}
-
-fn sign_everyone_in() {
-  for (role, name) in [
-    ("team", "ann"),
-    ("team", "bo"),
-    ("station", "madrid"),
-    ("station", "canberra"),
-  ] {
-    expect send(name, "LOGIN {role} {name}-0123456789abcdef") == "OK {name}"
-  }
-}
-
-fn cut_power_and_restart() {
-  power_loss()
-  start([])
-  reconnect()
-}
-
-fn reconnect() {
-  for name in ["ann", "bo", "madrid", "canberra"] { close(name) }
-  sign_everyone_in()
-}
-
-// Sends a request on the named connection, which stays open. Returns the reply, which is empty if
-// there wasn't one.
-fn send(connection: Str, request: Str) -> Text {
-  write_bytes(connection, "{request}\n", 10s).bytes().utf8_lossy().trim_end()
-}
-
-fn ask(request: Str) -> Text { send("ann", request) }
-
-fn catalog(recording: Recording, packets: Int, priority: Int? = none) {
-  expect ask(recording.entry(packets, priority)) == "OK"
-}
-
-fn playback_request(frames: [List<u8>]) -> List<u8> {
-  body = frames.flat_map(frame => concat([u32(frame.size).be_bytes(), frame]))
-  concat(["PLAYBACK {body.size}\n", body])
-}
-
-// Sends a playback. Returns the reply without the counts that are 0.
-fn play(station: Str, frames: [List<u8>]) -> Text {
-  reply = write_bytes(station, playback_request(frames), 10s).bytes().utf8_lossy()
-  reply.words().filter(word => not word.ends_with("=0")).join(" ")
-}
-
-// The reply to a FETCH that finds these packets.
-fn fetched(found: [(Int, List<u8>)]) -> Text {
-  lines = found.map(((number, bytes)) => "\n{number} {codec.base64(bytes)}")
-  "OK {found.size}{lines.join("")}"
-}
 
 // ## The catalog
 
@@ -402,14 +340,6 @@ test "trust doesn't make up for a missing packet" {
 
 // ## Versions
 
-fn digest(bytes: [u8]) -> Text { codec.hex(sha256.sha256(bytes)) }
-
-// The reply to a VERSIONS that finds these packets, each with its label.
-fn versions_reply(found: [(Str, List<u8>)]) -> Text {
-  lines = found.map(((label, bytes)) => "\n{digest(bytes)} {label} {codec.base64(bytes)}")
-  "OK {found.size}{lines.sorted().join("")}"
-}
-
 test "a packet's versions are listed in order of digest" {
   with_server(() => {
     catalog(a, packets: 3)
@@ -459,10 +389,6 @@ test "a rejected request for versions is told why" {
       expect ask("VERSIONS a {word}") == "ERR bad"
     }
   })
-}
-
-fn trust_line(name: Str, number: Int, version: [u8]) -> Text {
-  "TRUST {name} packet={number} version={digest(version)}"
 }
 
 test "the version that the team chooses is counted, and the other is kept" {
@@ -935,12 +861,6 @@ test "a rejected request about a contact is told why" {
 
 // ## Limits on ranges
 
-fn catalog_a_with_holes(holes: [Int] = [0, 6, 7, 13, 19]) {
-  catalog(a, packets: 20)
-  arrived = List.filled_by(20, n => n).filter(n => not holes.has(n))
-  expect play("madrid", a.packets(arrived)) == "OK new={arrived.size}"
-}
-
 test "a limit leaves out the later holes, unless the list is already within it" {
   with_server(() => {
     catalog_a_with_holes()
@@ -1145,20 +1065,6 @@ test "a merge that a crash interrupts is finished by the next run" {
     was_merged = listed == "OK 1\ndunes erasable priority=1 packets=2 missing=0"
     expect was_merged or (listed == "OK 0" and reply != "OK")
   })
-}
-
-// Sends an entry to a slow disk, and makes the request once the entry is saved but not yet merged.
-fn ask_during_merge(entry: Str, request: Str) -> Text {
-  set_disk_fault(:slow(1s))
-  (added, reply) = tasks.all(
-    () => ask(entry),
-    () => {
-      scenarios.wait(1.5s)
-      send("bo", request)
-    },
-  )
-  expect added == "OK"
-  reply
 }
 
 test "a replay list that's made during a merge doesn't ask for packets that have arrived" {
