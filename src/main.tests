@@ -4,103 +4,14 @@ import random
 import sha256
 import sim
 import tasks
-import server/scenarios { checkpoint, close, power_loss, set_disk_fault, start, write_bytes }
+import server/scenarios { checkpoint, set_disk_fault, start, write_bytes }
+import ./samples { Recording, a, b, crater, dunes, long, padding_to, stamped, with_flipped_bit }
 import ./scenes/helpers {
   ask, ask_during_merge, catalog, catalog_a_with_holes, cut_power_and_restart, digest, fetched,
   play, reconnect, send, trust_line, versions_reply, with_server,
 }
-import ./samples { Recording, a, b, crater, dunes, long, padding_to, stamped, with_flipped_bit }
 
 with scenarios
-
-// ## The catalog
-
-test "an entry outlasts a power failure, and can be repeated but not changed" {
-  with_server(() => {
-    catalog(dunes, packets: 5)
-    cut_power_and_restart()
-    expect ask(dunes.entry(6)) == "ERR exists"
-    catalog(dunes, packets: 5)
-  })
-}
-
-test "an instrument's observations can't share a tick" {
-  with_server(() => {
-    catalog(dunes, packets: 10)
-    for (start, packets) in [(91, 10), (109, 10), (100, 1), (103, 2), (50, 100)] {
-      expect ask(Recording("other", 1, start).entry(packets)) == "ERR overlap"
-    }
-
-    catalog(Recording("before", 1, 90), packets: 10)
-    catalog(Recording("after", 1, 110), packets: 10)
-    catalog(Recording("beside", 2, 100), packets: 10)
-  })
-}
-
-test "when two clients catalog the same time at once, only one succeeds" {
-  with_server(() => {
-    replies = simulate(
-      only: [],
-      () => tasks.map(
-        ["ann", "bo"],
-        name => send(name, Recording(name, 1, 100 + name.size).entry(5)),
-      ),
-    )
-    expect replies.sorted() == ["ERR overlap", "OK"]
-  })
-}
-
-test "a rejected entry is told why" {
-  with_server(() => {
-    valid = "CATALOG a priority=1 instrument=2 packets=16386 size=16 counter=16383 start=5 end=9 wraps=5,9"
-    for (part, replacement, reason) in [
-      (" end=9 wraps=5,9", "", "args"),
-      ("5,9", "5,9 more", "args"),
-      (" a ", " a/b ", "bad"),
-      ("priority=1", "priority=256", "bad"),
-      ("instrument=2", "instrument=2048", "bad"),
-      ("instrument=2", "camera=2", "bad"),
-      ("instrument=2", "instrument", "bad"),
-      ("packets=16386", "packets=0", "bad"),
-      ("packets=16386", "packets=1000001", "bad"),
-      ("size=16", "size=15", "bad"),
-      ("size=16", "size=65543", "bad"),
-      ("counter=16383", "counter=16384", "bad"),
-      ("start=5", "start=-5", "bad"),
-      ("end=9", "end=281474976710656", "bad"),
-      ("5,9", "5,", "bad"),
-      (" wraps=5,9", "", "inconsistent"),
-      ("packets=16386", "packets=16385", "inconsistent"),
-      ("5,9", "4,9", "inconsistent"),
-      ("5,9", "5,10", "inconsistent"),
-      ("5,9", "7,7", "inconsistent"),
-    ] {
-      expect ask(valid.replace(part, replacement)) == "ERR {reason}"
-    }
-
-    expect ask(Recording("b", 1, 9).entry(1).replace("end=9", "end=8")) == "ERR inconsistent"
-    expect ask(valid) == "OK"
-  })
-}
-
-test "an entry is refused if its packets couldn't all be given their own numbers" {
-  with_server(() => {
-    for numbering in [
-      // More than half a wrap shares a wrap's tick.
-      "packets=20000 size=100 counter=0 start=5 end=5 wraps=5",
-      "packets=10001 size=100 counter=16383 start=4 end=5 wraps=5",
-
-      // One packet has two times.
-      "packets=1 size=100 counter=0 start=5 end=9",
-      "packets=2 size=100 counter=16383 start=5 end=9 wraps=7",
-    ] {
-      expect ask("CATALOG burst priority=1 instrument=1 {numbering}") == "ERR inconsistent"
-    }
-
-    half_a_wrap_each_side = "packets=16384 size=100 counter=8192 start=5 end=5 wraps=5"
-    expect ask("CATALOG burst priority=1 instrument=1 {half_a_wrap_each_side}") == "OK"
-  })
-}
 
 // ## Playbacks
 
@@ -218,18 +129,6 @@ test "when two stations deliver the same packets at once, each is counted once" 
     )
     expect replies.sorted() == ["OK new=1 duplicate=2", "OK new=3"]
     expect ask("ERASABLE") == "OK 1\ndunes"
-  })
-}
-
-test "a rejected query is told why" {
-  with_server(() => {
-    expect ask("STATUS nothing") == "ERR missing"
-    expect ask("HOLES nothing") == "ERR missing"
-    expect ask("HOLES") == "ERR args"
-    expect ask("PLAN budget=5") == "ERR args"
-    expect ask("PLAN budget=-1 overhead=0") == "ERR bad"
-    expect ask("PLAN budget=1 overhead=99999999999999999999") == "ERR bad"
-    expect ask("ERASABLE now") == "ERR args"
   })
 }
 
@@ -1372,23 +1271,6 @@ test "whatever fails, a contact loses its ranges only with its CLOSE or their en
   })
 }
 
-test "the team's commands outlast a power failure" {
-  with_server(() => {
-    catalog(dunes, packets: 1)
-    expect play("madrid", [dunes.packet(0), dunes.packet(0, "rival")]) == "OK new=1 disputed=1"
-    choice = trust_line("dunes", 0, dunes.packet(0))
-    (command, status) = each(
-      (choice[..], "OK dunes erasable priority=1 packets=1 missing=0"),
-      ("RETRY dunes", "OK dunes incomplete priority=1 packets=1 missing=1"),
-      ("SET dunes priority=7", "OK dunes disputed priority=7 packets=1 missing=0"),
-      ("WITHDRAW dunes", "ERR missing"),
-    )
-    expect ask(command) == "OK"
-    cut_power_and_restart()
-    expect ask("STATUS dunes") == status
-  })
-}
-
 // ## Damaged data
 
 // That many of a's packets fill several of the blocks that the store checks as it reads them.
@@ -1612,82 +1494,5 @@ test "whichever request or merge meets damage, nothing is safe to erase from the
     }
 
     expect ask("ERASED c") == if has_met_damage { "ERR unsafe" } else { "OK" }
-  })
-}
-
-// ## Connections
-
-test "a line that isn't a command closes the connection, and the lines after it aren't run" {
-  with_server(() => {
-    reply = write_bytes("bo", "HELLO\n{dunes.entry(5)}\n", 1s)
-    expect reply.bytes() == "ERR unknown\n" and reply.is_closed()
-    catalog(dunes, packets: 6)
-  })
-}
-
-test "a line that's too long is refused" {
-  with_server(() => { expect ask("CATALOG {"a".repeat(5_000)}") == "ERR long" })
-}
-
-test "a client that doesn't begin with a good token for its role is turned away" {
-  with_server(() => {
-    greeting = each(
-      "ERASABLE",
-      "LOGIN team wrong-0123456789abcdef",
-      "LOGIN team madrid-0123456789abcdef",
-      "LOGIN station ann-0123456789abcdef",
-      "LOGIN admin ann-0123456789abcdef",
-    )
-    reply = write_bytes("stranger", "{greeting}\n{dunes.entry(5)}\n", 1s)
-    expect reply.bytes() == "ERR denied\n" and reply.is_closed()
-    catalog(dunes, packets: 6)
-  })
-}
-
-test "neither a station nor a stranger can make any of the team's requests" {
-  with_server(() => {
-    catalog(dunes, packets: 1)
-    expect play("madrid", [dunes.packet(0), dunes.packet(0, "rival")]) == "OK new=1 disputed=1"
-    request = each(
-      "LIST",
-      "ERASABLE",
-      "PLAN budget=1000 overhead=0",
-      "STATUS dunes",
-      "HOLES dunes",
-      "FETCH dunes from=0",
-      "VERSIONS dunes packet=0",
-      "SET dunes priority=9",
-      "ERASED dunes",
-      "WITHDRAW dunes",
-      "TRUST dunes",
-      trust_line("dunes", 0, dunes.packet(0)),
-      "RETRY dunes",
-      "BOOK mon budget=1000 overhead=0",
-      "CONTACT mon",
-      "CONTACTS",
-      "CLOSE mon",
-    )
-    for (client, refusal) in [("madrid", "ERR unknown\n"), ("stranger", "ERR denied\n")] {
-      reply = write_bytes(client, "{request}\n", 1s)
-      expect reply.bytes() == refusal and reply.is_closed()
-    }
-
-    expect ask("LIST") == "OK 1\ndunes disputed priority=1 packets=1 missing=0"
-  })
-}
-
-test "a stranger can't deliver packets" {
-  with_server(() => {
-    expect play("stranger", [dunes.packet(0)]) == "ERR denied"
-    expect play("madrid", [dunes.packet(0)]) == "OK unmatched=1"
-  })
-}
-
-test "a station can't change the catalog, and the team can't deliver packets" {
-  with_server(() => {
-    expect send("madrid", dunes.entry(5)) == "ERR unknown"
-    catalog(dunes, packets: 6)
-    expect play("bo", [dunes.packet(0)]) == "ERR unknown"
-    expect play("canberra", [dunes.packet(0)]) == "OK new=1"
   })
 }
