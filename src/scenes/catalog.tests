@@ -1,7 +1,7 @@
 // Which entries are accepted, and that they last.
 import tasks
 import server/scenarios
-import ../samples { Recording, dunes }
+import ../samples { Recording, a, dunes }
 import ./helpers { ask, catalog, cut_power_and_restart, play, send, trust_line, with_server }
 
 with scenarios
@@ -25,6 +25,18 @@ test "an instrument's observations can't share a tick" {
     catalog(Recording("before", 1, 90), packets: 10)
     catalog(Recording("after", 1, 110), packets: 10)
     catalog(Recording("beside", 2, 100), packets: 10)
+  })
+}
+
+test "an observation that has been erased still keeps its ticks" {
+  with_server(() => {
+    catalog(a, packets: 4, priority: 1)
+    expect play("madrid", a.first_packets(4)) == "OK new=4"
+    expect ask("ERASED a") == "OK"
+
+    next = "CATALOG b priority=1 instrument=1 packets=4 size=100 counter=4"
+    expect ask("{next} start=13 end=16") == "ERR overlap"
+    expect ask("{next} start=14 end=16") == "OK"
   })
 }
 

@@ -1,6 +1,6 @@
 // Signing in, keeping the roles apart (rule 6 in NOTES.md), and when a connection is closed.
 import server/scenarios { write_bytes }
-import ../samples { dunes }
+import ../samples { a, dunes }
 import ./helpers { ask, catalog, play, send, trust_line, with_server }
 
 with scenarios
@@ -9,6 +9,8 @@ test "a rejected query is told why" {
   with_server(() => {
     expect ask("STATUS nothing") == "ERR missing"
     expect ask("HOLES nothing") == "ERR missing"
+    expect ask("STATUS {"x".repeat(64)}") == "ERR missing"
+    expect ask("STATUS {"x".repeat(65)}") == "ERR bad"
     expect ask("HOLES") == "ERR args"
     expect ask("PLAN budget=5") == "ERR args"
     expect ask("PLAN budget=-1 overhead=0") == "ERR bad"
@@ -22,6 +24,38 @@ test "a line that isn't a command closes the connection, and the lines after it 
     reply = write_bytes("bo", "HELLO\n{dunes.entry(5)}\n", 1s)
     expect reply.bytes() == "ERR unknown\n" and reply.is_closed()
     catalog(dunes, packets: 6)
+  })
+}
+
+test "a line may end in CR LF and have extra spaces, but its command has to be in capitals" {
+  with_server(() => {
+    lines = "{a.entry(4, priority: 1)}\r\n  STATUS   a  \r\nlist\r\nWITHDRAW a\r\n"
+    reply = write_bytes("bo", lines, 1s)
+    expect reply.bytes() == "OK\nOK a incomplete priority=1 packets=4 missing=4\nERR unknown\n"
+    expect reply.is_closed()
+    expect ask("HOLES a") == "OK 1\nmissing 0 4"
+  })
+}
+
+test "a connection is closed after an hour's silence" {
+  with_server(() => {
+    scenarios.wait(59m)
+    expect ask("ERASABLE") == "OK 0"
+    expect not ["bo", "madrid"].any(name => write_bytes(name, "", 1s).is_closed())
+
+    scenarios.wait(2m)
+    expect ask("ERASABLE") == "OK 0"
+    expect ["bo", "madrid"].all(name => write_bytes(name, "", 1s).is_closed())
+  })
+}
+
+test "a second server on the same data exits with 3, and the first goes on" {
+  with_server(() => {
+    catalog(a, packets: 4, priority: 1)
+    second = scenarios.run_command("--listen 127.0.0.1:8091")
+    expect second.exit_code == 3
+    expect not second.stdout.contains("listening") and not second.stderr.contains("listening")
+    expect ask("HOLES a") == "OK 1\nmissing 0 4"
   })
 }
 

@@ -1,5 +1,6 @@
 // A dispute stops the erasing until the team chooses a version, and that choice stands (rules 1 and
 // 5 in NOTES.md).
+import crc
 import tasks
 import server/scenarios { checkpoint }
 import ../samples { Recording, a, dunes, padding_to, stamped }
@@ -24,6 +25,30 @@ test "two versions of a packet stop the erasing until the team trusts the first"
     expect play("canberra", [rival]) == "OK duplicate=1"
     expect ask("FETCH dunes from=1") == fetched([(1, dunes.packet(1)), (2, dunes.packet(2))])
     expect ask("ERASABLE") == "OK 1\ndunes"
+  })
+}
+
+test "of two versions in one playback, the earlier time is counted, or else the first sent" {
+  with_server(() => {
+    catalog(a, packets: 4, priority: 1)
+    frames = [stamped(1, 12, 1), a.packet(1), a.packet(2, "zzz"), a.packet(2)]
+    expect play("madrid", frames) == "OK new=2 disputed=2"
+    expect ask("FETCH a from=0") == fetched([(1, a.packet(1)), (2, a.packet(2, "zzz"))])
+  })
+}
+
+test "a packet that differs only in its grouping bits is another version" {
+  with_server(() => {
+    grouped = a.packet(1)
+    var ungrouped = copy grouped[..grouped.size - 4]
+    expect ungrouped[2] == 0xc0
+    ungrouped[2] = 0
+    ungrouped.put_be32(crc.crc32(0, ungrouped))
+
+    catalog(a, packets: 4, priority: 1)
+    expect play("madrid", [grouped]) == "OK new=1"
+    expect play("madrid", [ungrouped]) == "OK disputed=1"
+    expect ask("HOLES a") == "OK 3\nmissing 0 1\nmissing 2 2\ndisputed 1 1"
   })
 }
 

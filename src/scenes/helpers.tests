@@ -73,13 +73,14 @@ pub fn trust_line(name: Str, number: Int, version: [u8]) -> Text {
   "TRUST {name} packet={number} version={digest(version)}"
 }
 
-// Sends an entry to a slow disk, and makes the request once the entry is saved but not yet merged.
-pub fn ask_during_merge(entry: Str, request: Str) -> Text {
+// Sends an entry to a disk that takes a second for each change, and makes the request after that
+// delay. By default, the entry is then saved but not yet merged.
+pub fn ask_during_merge(entry: Str, request: Str, delay: Duration = 1.5s) -> Text {
   set_disk_fault(:slow(1s))
   (added, reply) = tasks.all(
     () => ask(entry),
     () => {
-      scenarios.wait(1.5s)
+      scenarios.wait(delay)
       send("bo", request)
     },
   )

@@ -2,7 +2,7 @@
 // meanwhile (rule 10 in NOTES.md).
 import tasks
 import server/scenarios { set_disk_fault }
-import ../samples { Recording, crater, dunes, stamped }
+import ../samples { Recording, a, crater, dunes, stamped }
 import ./helpers {
   ask, ask_during_merge, catalog, cut_power_and_restart, fetched, play, send, trust_line,
   versions_reply, with_server,
@@ -112,6 +112,34 @@ test "a query that's made during a merge says so, or is answered as it would be 
     expect play("madrid", dunes.first_packets(2_500)) == "OK unmatched=2500"
     reply = ask_during_merge(dunes.entry(2_502), query)
     expect reply.contains("dunes merging") or reply == ask(query)
+  })
+}
+
+// The playback takes its turn while the entry is being saved, and so before the merge's first step.
+test "a playback doesn't wait for a merge, which disputes its rival when it gets there" {
+  with_server(() => {
+    expect play("madrid", a.first_packets(4)) == "OK unmatched=4"
+    set_disk_fault(:slow(1s))
+    replies = tasks.all(
+      () => ask(a.entry(4, priority: 1)),
+      () => {
+        scenarios.wait(0.5s)
+        play("madrid", [a.packet(3, "bad")])
+      },
+    )
+    expect replies == ("OK", "OK new=1")
+    expect ask("HOLES a") == "OK 1\ndisputed 3 1"
+    expect ask("FETCH a from=3") == fetched([(3, a.packet(3, "bad"))])
+    expect ask("ERASABLE") == "OK 0"
+  })
+}
+
+test "a choice waits for an entry that's still being saved, and a query doesn't" {
+  with_server(() => {
+    (request, answer) =
+      each<(Text, Text)>((trust_line("a", 0, a.packet(0, "bad")), "OK"), ("HOLES a", "ERR missing"))
+    expect play("madrid", [a.packet(0), a.packet(0, "bad")]) == "OK unmatched=2"
+    expect ask_during_merge(a.entry(1), request, delay: 0.5s) == answer
   })
 }
 

@@ -36,6 +36,17 @@ test "among equals, the observation that's closest to complete is asked for firs
   })
 }
 
+test "observations that are otherwise equal are asked for in the order of their names' bytes" {
+  with_server(() => {
+    for at, name in ["a", "A", "a.9", "a.10", "a-9"] {
+      catalog(Recording(name, 1 + at, 10), packets: 4)
+    }
+
+    expect ask("PLAN budget=1700 overhead=0")
+      == "OK 5 cost=1700\nA 0 4\na 0 4\na-9 0 4\na.10 0 4\na.9 0 1"
+  })
+}
+
 test "room that's too small for an important packet goes to a smaller one" {
   with_server(() => {
     catalog(Recording("big", 1, 100), packets: 2, priority: 9)
