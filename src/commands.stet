@@ -1,12 +1,12 @@
 // The team's commands that make one change. A rejected command's edits are discarded.
 import ./catalog { PacketNumber }
 import ./contacts { Terms }
+import ./damage { Health }
 import ./observations { Name }
 import ./protocol { Command }
 import ./queries
 import ./rejection { Rejection }
 import ./state { State }
-import ./storage { Health }
 
 pub fn run(edit state: State, command: Command, health: Health) {
   // **Damage.** Once it has been met, ERASED only succeeds for what's already erased.

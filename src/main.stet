@@ -15,10 +15,11 @@ import server/store
 import ./access { Credentials }
 import ./commands
 import ./contacts { Contacts }
+import ./damage { Findings, Monitor }
 import ./observations
 import ./queries
 import ./state { State, database }
-import ./storage { Findings, Monitor }
+import ./storage
 import ./talk
 
 // Only a station delivers packets, and only the team reads or changes the catalog.

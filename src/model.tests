@@ -3,13 +3,13 @@
 import codec
 import sha256
 import ./commands
+import ./damage { Health }
 import ./packets { Stamp }
 import ./playbacks { Arrival }
 import ./protocol
 import ./queries
 import ./samples { decoded, padding_to, stamped }
 import ./state { State }
-import ./storage { Health }
 
 // a and b cross a wrap, and c has the same counters in two wraps. d is another instrument's, from
 // the same time.

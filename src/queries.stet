@@ -3,12 +3,12 @@ import bitset { BitSet }
 import codec
 import ./catalog { PacketNumber }
 import ./contacts { Booking, BookingKey, Terms }
+import ./damage { Health }
 import ./observations { Name, Observation }
 import ./protocol { Query }
 import ./rejection { Rejection }
 import ./replays { Replay, Wanted }
 import ./state { State }
-import ./storage { Health }
 
 const page_size = 1 << 20  // A FETCH ends with the packet that brings it to this many bytes.
 

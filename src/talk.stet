@@ -11,6 +11,8 @@ import ./access { Credentials }
 import ./catalog { PacketNumber }
 import ./commands
 import ./contacts { Terms }
+import ./damage { Health }
+import ./memory
 import ./observations { Name }
 import ./packets { Packet, Stamp }
 import ./playbacks { Arrival }
@@ -18,7 +20,7 @@ import ./protocol
 import ./queries
 import ./rejection { Rejection }
 import ./state { State, database }
-import ./storage { Health }
+import ./storage
 
 const max_line_size = 4_096
 
@@ -106,7 +108,7 @@ fn save_playback(station: Str, body: [u8]) -> Text {
   playback.intact.sort_by(packet => (packet.stamp.instrument, packet.stamp.time))
   var arrivals = List<Arrival>()
   for batch in playback.intact.chunks(received_per_change) {
-    storage.check_room_for(:playback)
+    memory.check_room_for(:playback)
     arrivals += database.change(rules.no_caller(), (state, _) => {
       received = state.receive_all(batch)
       log_disputes(state, station, batch, received)
@@ -170,7 +172,7 @@ fn respond(request: protocol.Request) -> Text {
       "OK"
     }
     :command(command) => {
-      run_command(command, storage.health())
+      run_command(command, damage.health())
       "OK"
     }
     :catalog(name, priority, entry) => {
@@ -194,11 +196,11 @@ fn respond(request: protocol.Request) -> Text {
 
 fn answer(query: protocol.Query) -> Text {
   loop {
-    health = storage.health()
+    health = damage.health()
     reply = store.read_state(database.state(), state => queries.run(state, query, health))
 
     // Another request may have met damage during the read.
-    if storage.health() == health { return reply }
+    if damage.health() == health { return reply }
   }
 }
 
@@ -209,12 +211,12 @@ fn run_command(command: protocol.Command, health: Health) {
 // The change may wait long for its turn. If damage is met meanwhile, it's canceled and made again.
 fn mark_erased(name: Name) {
   loop {
-    health = storage.health()
+    health = damage.health()
     return tasks.cancel_when(
       () => run_command(:erased(name), health),
-      () => storage.wait_while(health),
+      () => damage.wait_while(health),
     ) catch error.Error(failure) {
-      if storage.health() != health { continue }
+      if damage.health() != health { continue }
       fail failure
     }
   }
@@ -246,7 +248,7 @@ fn merge(name: Name) {
   claim if succeeds { last saved_state.Database<State>.change<Bool> returned true }
 
   loop {
-    if database.state().is_merging(name) { storage.check_room_for(:merge) }
+    if database.state().is_merging(name) { memory.check_room_for(:merge) }
     is_done =
       database.change(rules.no_caller(), (state, _) => state.merge_step(name, merged_per_change))
     if is_done { return }

@@ -2,9 +2,10 @@
 import runtime
 import system { FakeDisk }
 import server/saved_state_disk
+import ./damage
 import ./samples { Recording, a, b, decoded }
 
-with Fs, Disk, FileInfo, FileControl = FakeDisk.new(), storage.Monitor = storage.Findings.new()
+with Fs, Disk, FileInfo, FileControl = FakeDisk.new(), damage.Monitor = damage.Findings.new()
 
 // Adds an entry for three packets, after the first two have arrived, and doesn't merge it.
 fn add_unmerged(recording: Recording, priority: Int) {
