@@ -8,12 +8,7 @@ import ./queries
 import ./rejection { Rejection }
 import ./state { State }
 
-pub fn run(edit state: State, command: Command, health: Health) {
-  // **Damage.** Once it has been met, ERASED only succeeds for what's already erased.
-  claim if health is :damaged and command is :erased(name) {
-    succeeds == ((old state).observations.row(name) is some(it) and it.is_erased)
-  }
-
+pub fn run(edit state: State, command: Command) {
   // None of these names a version, so only withdrawing an entry ends its disputes.
   claim every name: Name {
     every number: PacketNumber {
@@ -26,14 +21,24 @@ pub fn run(edit state: State, command: Command, health: Health) {
   match command {
     :set_priority(name, priority) =>
       state.edit_observation(name, observation => { observation.priority = priority })
-    :erased(name) => state.edit_observation(name, observation => {
-      if health is :damaged and not observation.is_erased { fail Rejection.unsafe }
-      observation.mark_erased()
-    })
     :withdraw(name) => state.withdraw(name)
     :trust(name) => state.edit_observation(name, observation => observation.trust())
     :retry(name) => state.edit_observation(name, observation => observation.retry())
   }
+}
+
+pub fn record_erasure(edit state: State, name: Name, health: Health) {
+  // **Damage.** Once it has been met, ERASED only succeeds for what's already erased.
+  claim if health is :damaged {
+    succeeds == ((old state).observations.row(name) is some(it) and it.is_erased)
+  }
+
+  claim state.keeps_packets_of(old state)
+
+  state.edit_observation(name, observation => {
+    if health is :damaged and not observation.is_erased { fail Rejection.unsafe }
+    observation.mark_erased()
+  })
 }
 
 // Returns the reply. The list is made and saved in one change, so no other can take its packets.

@@ -51,7 +51,7 @@ claim before saved_state.Database.change(_, _, _) inside storage.attempt { true 
 claim before store.read_state(_, _) inside storage.attempt { true }
 
 // Only a command that's told of any damage records an observation as erased.
-claim never uses observations.Observation.mark_erased except [commands.run]
+claim never uses observations.Observation.mark_erased except [commands.record_erasure]
 
 data Options is cli.Cli {
   listen: net.Address,  // where the stations and the team connect

@@ -395,13 +395,14 @@ fn ask(edit state: State, line: Str, health: Health = :sound) -> Text {
   {
     match protocol.parse(line) {
       :query(query) => return queries.run(state, query, health)
-      :command(command) => commands.run(edit state, command, health)
+      :command(command) => commands.run(edit state, command)
       :catalog(name, priority, entry) => {
         state.add_observation(name, priority, entry)
         while not state.merge_step(name, 2) {}
       }
       :trust_version(name, number, digest) =>
         _ = state.trust_version(name, number, state.find_version(name, number, digest))
+      :erased(name) => commands.record_erasure(edit state, name, health)
       :book(contact, terms) => return commands.book(edit state, contact, terms)
       :close(contact) => return commands.close(edit state, contact)
     }

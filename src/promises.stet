@@ -215,7 +215,7 @@ spec fn State.keeps_packet_of(self, before: State, name: Name, number: PacketNum
 }
 
 // **Only a choice settles a dispute.** Whatever is sent or merged keeps every one.
-spec fn State.keeps_packets_of(self, before: State) -> Bool {
+pub spec fn State.keeps_packets_of(self, before: State) -> Bool {
   every name: Name {
     every number: PacketNumber { @keeps_packet_of(before, name, number) }
   }

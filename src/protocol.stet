@@ -13,6 +13,7 @@ pub type Request =
   | command(Command)
   | catalog(name: Name, priority: Priority, entry: Entry)
   | trust_version(name: Name, number: PacketNumber, digest: List<u8>)
+  | erased(Name)
   | book(contact: Name, terms: Terms)
   | close(contact: Name)
 
@@ -27,9 +28,9 @@ pub type Query =
   | contact(Name)
   | contacts
 
+// These only need the state, and their reply is just OK.
 pub type Command =
   | set_priority(name: Name, priority: Priority)
-  | erased(Name)
   | withdraw(Name)
   | trust(Name)
   | retry(Name)
@@ -70,7 +71,7 @@ pub fn parse(line: [u8]) -> Request {
     ["CONTACTS"] => :query(:contacts)
     ["CLOSE", contact] => :close(parse_name(contact))
     ["SET", name, priority] => :command(:set_priority(parse_name(name), parse_priority(priority)))
-    ["ERASED", name] => :command(:erased(parse_name(name)))
+    ["ERASED", name] => :erased(parse_name(name))
     ["WITHDRAW", name] => :command(:withdraw(parse_name(name)))
     ["TRUST", name] => :command(:trust(parse_name(name)))
     ["TRUST", name, number, digest] =>

@@ -11,7 +11,7 @@ import ./access { Credentials }
 import ./catalog { PacketNumber }
 import ./commands
 import ./contacts { Terms }
-import ./damage { Health }
+import ./damage
 import ./memory
 import ./observations { Name }
 import ./packets { Packet, Stamp }
@@ -167,12 +167,8 @@ fn respond(request: protocol.Request) -> Text {
       finish_merges_for(query)
       answer(query)
     }
-    :command(:erased(name)) => {
-      mark_erased(name)
-      "OK"
-    }
     :command(command) => {
-      run_command(command, damage.health())
+      database.change(rules.no_caller(), (state, _) => commands.run(edit state, command))
       "OK"
     }
     :catalog(name, priority, entry) => {
@@ -185,6 +181,10 @@ fn respond(request: protocol.Request) -> Text {
       trust_version(name, number, digest)
       "OK"
     }
+    :erased(name) => {
+      save_erasure(name)
+      "OK"
+    }
     :book(contact, terms) => {
       finish_merges_for(:plan(terms))
       book(contact, terms)
@@ -195,31 +195,18 @@ fn respond(request: protocol.Request) -> Text {
 }
 
 fn answer(query: protocol.Query) -> Text {
-  loop {
-    health = damage.health()
-    reply = store.read_state(database.state(), state => queries.run(state, query, health))
-
-    // Another request may have met damage during the read.
-    if damage.health() == health { return reply }
-  }
+  damage.read_with_health(
+    health => store.read_state(database.state(), state => queries.run(state, query, health))
+  )
 }
 
-fn run_command(command: protocol.Command, health: Health) {
-  database.change(rules.no_caller(), (state, _) => commands.run(edit state, command, health))
-}
-
-// The change may wait long for its turn. If damage is met meanwhile, it's canceled and made again.
-fn mark_erased(name: Name) {
-  loop {
-    health = damage.health()
-    return tasks.cancel_when(
-      () => run_command(:erased(name), health),
-      () => damage.wait_while(health),
-    ) catch error.Error(failure) {
-      if damage.health() != health { continue }
-      fail failure
-    }
-  }
+fn save_erasure(name: Name) {
+  damage.change_with_health(health => {
+    database.change(
+      rules.no_caller(),
+      (state, _) => commands.record_erasure(edit state, name, health),
+    )
+  })
 }
 
 fn book(contact: Name, terms: Terms) -> Text {
