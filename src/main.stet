@@ -16,11 +16,13 @@ import ./access { Credentials }
 import ./commands
 import ./contacts { Contacts }
 import ./damage { Findings, Monitor }
+import ./merges
 import ./observations
 import ./queries
 import ./state { State, database }
 import ./storage
 import ./talk
+import ./team
 
 // Only a station delivers packets, and only the team reads or changes the catalog.
 claim never uses talk.serve_station except [talk.handle_connection]
@@ -29,18 +31,18 @@ claim never uses State.receive except [talk.serve_station]
 claim never uses State.add_observation except [talk.serve_team]
 claim never uses State.edit_observation except [talk.serve_team]
 claim never uses State.withdraw except [talk.serve_team]
-claim never uses talk.trust_version except [talk.serve_team]
+claim never uses team.save_choice except [talk.serve_team]
 claim never uses queries.run except [talk.serve_team]
 
 // A doubt is only settled or retried by one of the team's commands.
 claim never uses observations.Observation.trust except [commands.run]
 claim never uses observations.Observation.retry except [commands.run]
 claim never uses observations.Observation.settle except [State.trust_version]
-claim never uses State.trust_version except [talk.trust_version]
+claim never uses State.trust_version except [team.save_choice]
 
 // Only the team books a contact, and it takes a CLOSE or a WITHDRAW to free its ranges.
-claim never uses talk.book except [talk.serve_team]
-claim never uses commands.book except [talk.book]
+claim never uses team.save_booking except [talk.serve_team]
+claim never uses commands.book except [team.save_booking]
 claim never uses commands.close except [talk.serve_team]
 claim never uses Contacts.book except [commands.book]
 claim never uses Contacts.close except [commands.close]
@@ -66,7 +68,7 @@ fn run_listener(address: net.Address, credentials: Credentials) {
     port => Console.line("listening on {address.line_with_port(port)}"),
     connection => talk.handle_connection(edit connection, credentials),
     talk.send_goodbye,
-    background: talk.resume_merges,
+    background: merges.resume,
   )
   if not has_listened { tasks.quit(1) }
 }

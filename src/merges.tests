@@ -1,9 +1,11 @@
 // These tests use the store without a server, so nothing else finishes the merges that they leave.
 import runtime
 import system { FakeDisk }
+import tasks
 import server/saved_state_disk
 import ./damage
 import ./samples { Recording, a, b, decoded }
+import ./team { respond }
 
 with Fs, Disk, FileInfo, FileControl = FakeDisk.new(), damage.Monitor = damage.Findings.new()
 
@@ -27,7 +29,9 @@ test "a replay list finishes every merge that had begun" {
   }
 }
 
-fn ask(request: Str) -> Text { reply_or_error(() => respond(protocol.parse(request))) }
+fn ask(request: Str) -> Text {
+  storage.attempt(() => respond(protocol.parse(request))) catch reason { "ERR {reason.name}" }
+}
 
 test "a query whose entry is corrected as it waits is answered from a finished merge" {
   with saved_state.Store = saved_state_disk.open_in(database, "data") {
@@ -47,7 +51,7 @@ test "a merge waits for room in memory, which isn't damage, and holds up only wh
     expect ask("HOLES b") == "OK 1\nmissing 2 1"
 
     runtime.simulate_memory_shortage(true)
-    resume_merges()
+    resume()
     for request in ["PLAN budget=100 overhead=0", "BOOK mon budget=100 overhead=0", "HOLES a"] {
       expect ask(request) == "ERR down"
     }

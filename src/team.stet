@@ -1,0 +1,87 @@
+// Runs the team's requests on the store. A write gets its reply only once it's safely on disk, and
+// a read sees only what's on disk.
+import server/rules
+import server/store
+import ./catalog { PacketNumber }
+import ./commands
+import ./contacts { Terms }
+import ./damage
+import ./merges
+import ./observations { Name }
+import ./protocol { Query, Request }
+import ./queries
+import ./state { database }
+
+pub fn respond(request: Request) -> Text {
+  // **No observation loses its place.** A query is only run once each merge that it needs is done.
+  claim before queries.run(_, query) {
+    last queries.merges_needed(_, query) returned names
+      and every name in names { merges.finish(name) returned _ }
+  }
+
+  claim before save_booking(_, terms) {
+    last queries.merges_needed(_, :plan(terms)) returned names
+      and every name in names { merges.finish(name) returned _ }
+  }
+
+  match request {
+    :query(query) => {
+      merges.finish_for(query)
+      answer(query)
+    }
+    :command(command) => {
+      database.change(rules.no_caller(), (state, _) => commands.run(edit state, command))
+      "OK"
+    }
+    :catalog(name, priority, entry) => {
+      database.change(rules.no_caller(), (state, _) => state.add_observation(name, priority, entry))
+      merges.finish(name)
+      "OK"
+    }
+    :trust_version(name, number, digest) => {
+      merges.finish(name)
+      save_choice(name, number, digest)
+      "OK"
+    }
+    :erased(name) => {
+      save_erasure(name)
+      "OK"
+    }
+    :book(contact, terms) => {
+      merges.finish_for(:plan(terms))
+      save_booking(contact, terms)
+    }
+    :close(contact) =>
+      database.change(rules.no_caller(), (state, _) => commands.close(edit state, contact))
+  }
+}
+
+fn answer(query: Query) -> Text {
+  damage.read_with_health(
+    health => store.read_state(database.state(), state => queries.run(state, query, health))
+  )
+}
+
+fn save_erasure(name: Name) {
+  damage.change_with_health(health => {
+    database.change(
+      rules.no_caller(),
+      (state, _) => commands.record_erasure(edit state, name, health),
+    )
+  })
+}
+
+fn save_booking(contact: Name, terms: Terms) -> Text {
+  database.change(rules.no_caller(), (state, _) => commands.book(edit state, contact, terms))
+}
+
+fn save_choice(name: Name, number: PacketNumber, digest: [u8]) {
+  // This may read a whole wrap's packets, so it's done before the change, which others wait for.
+  id = store.read_state(database.state(), state => state.find_version(name, number, digest))
+  database.change(rules.no_caller(), (state, _) => {
+    has_disputed_neighbor = state.trust_version(name, number, id)
+    if has_disputed_neighbor {
+      Log.line("{name}: a neighbor of packet {number} is disputed by the version that was chosen")
+    }
+  })
+}
