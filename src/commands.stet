@@ -2,7 +2,9 @@
 import ./catalog { PacketNumber }
 import ./contacts { Terms }
 import ./damage { Health }
+import ./merges
 import ./observations { Name }
+import ./packets { PacketId }
 import ./protocol { Command }
 import ./queries
 import ./rejection { Rejection }
@@ -25,6 +27,18 @@ pub fn run(edit state: State, command: Command) {
     :trust(name) => state.edit_observation(name, observation => observation.trust())
     :retry(name) => state.edit_observation(name, observation => observation.retry())
   }
+}
+
+// Returns true if the choice puts a neighbor in dispute.
+pub fn choose_version(edit state: State, name: Name, number: PacketNumber, id: PacketId) -> Bool {
+  // A choice is only judged by a finished merge.
+  claim succeeds
+    == ((old state).allows_choice(name, number, id) and not (old state).is_merging(name))
+  claim if succeeds or fails Rejection.undisputed { (old state).has_counted_archive(name) }
+  claim if fails { identical(state, old state) }
+
+  merges.check_finished(state, name)
+  state.trust_version(name, number, id)
 }
 
 pub fn record_erasure(edit state: State, name: Name, health: Health) {

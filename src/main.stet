@@ -38,7 +38,8 @@ claim never uses queries.run except [talk.serve_team]
 claim never uses observations.Observation.trust except [commands.run]
 claim never uses observations.Observation.retry except [commands.run]
 claim never uses observations.Observation.settle except [State.trust_version]
-claim never uses State.trust_version except [team.save_choice]
+claim never uses State.trust_version except [commands.choose_version]
+claim never uses commands.choose_version except [team.save_choice]
 
 // Only the team books a contact, and it takes a CLOSE or a WITHDRAW to free its ranges.
 claim never uses team.save_booking except [talk.serve_team]

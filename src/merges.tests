@@ -23,7 +23,7 @@ test "a replay list finishes every merge that had begun" {
   with saved_state.Store = saved_state_disk.open_in(database, "data") {
     add_unmerged(a, priority: 9)
     add_unmerged(b, priority: 200)
-    expect database.state().names_with(:merging) == ["a", "b"]
+    expect database.state().merging_names() == ["a", "b"]
     request = "{each("PLAN", "BOOK mon")} budget=200 overhead=0"
     expect respond(protocol.parse(request)) == "OK 2 cost=200\nb 2 1\na 2 1"
   }

@@ -400,8 +400,10 @@ fn ask(edit state: State, line: Str, health: Health = :sound) -> Text {
         state.add_observation(name, priority, entry)
         while not state.merge_step(name, 2) {}
       }
-      :trust_version(name, number, digest) =>
-        _ = state.trust_version(name, number, state.find_version(name, number, digest))
+      :trust_version(name, number, digest) => {
+        id = state.find_version(name, number, digest)
+        _ = commands.choose_version(edit state, name, number, id)
+      }
       :erased(name) => commands.record_erasure(edit state, name, health)
       :book(contact, terms) => return commands.book(edit state, contact, terms)
       :close(contact) => return commands.close(edit state, contact)

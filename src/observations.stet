@@ -67,10 +67,12 @@ pub fn Observation.status(self) -> Status {
       and every n in 0..@entry.packets { not @missing.has(n) and not @disputed.has(n) })
 
   if @is_erased { return :erased }
-  if @merge is :pending(_) { return :merging }
+  if @is_merging() { return :merging }
   if @has_misfit or not @missing.has_all(@disputed) { return :disputed }
   if @missing.first_from(0) is not none { :incomplete } else { :erasable }
 }
+
+pub fn Observation.is_merging(self) -> Bool { @merge is :pending(_) }
 
 // A held observation isn't replayed, since that would take more room than its entry says.
 pub fn Observation.is_held(self) -> Bool { @oversize is not none }

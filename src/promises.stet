@@ -207,6 +207,11 @@ spec fn State.has_open_dispute(self, name: Name, number: PacketNumber) -> Bool {
   @observations.row(name) is some(it) and it.disputed.has(number) and it.has_arrived(number)
 }
 
+// **Choosing.** The team can choose any version of a disputed packet, or repeat its choice.
+pub spec fn State.allows_choice(self, name: Name, number: PacketNumber, id: PacketId) -> Bool {
+  @has_version(name, number, id) and (@has_open_dispute(name, number) or @counts(name, number, id))
+}
+
 // Whether that packet is still disputed if it was, and any version that was counted still is.
 spec fn State.keeps_packet_of(self, before: State, name: Name, number: PacketNumber) -> Bool {
   (@disputes(name, number) or not before.disputes(name, number)) and every id: PacketId {

@@ -4,6 +4,7 @@ import codec
 import ./catalog { PacketNumber }
 import ./contacts { Booking, BookingKey, Terms }
 import ./damage { Health }
+import ./merges
 import ./observations { Name, Observation }
 import ./protocol { Query }
 import ./rejection { Rejection }
@@ -11,27 +12,6 @@ import ./replays { Replay, Wanted }
 import ./state { State }
 
 const page_size = 1 << 20  // A FETCH ends with the packet that brings it to this many bytes.
-
-// Returns the merges to finish before a query is run. Until one is done, packets that have arrived
-// look like holes.
-pub fn merges_needed(state: State, query: Query) -> List<Name> {
-  claim if query is :plan(_) {
-    succeeds and every name: Name {
-      if state.observations.row(name) is some(it) and it.merge is :pending(_) and not it.is_erased {
-        result.has(name)
-      }
-    }
-  }
-
-  match query {
-    :plan(_) => state.names_with(:merging)
-    :holes(name) | :fetch(name, _) | :versions(name, _) => {
-      status = state.observation(name).status()
-      if status is :merging { [name] } else { [] }
-    }
-    :status(_) | :list | :erasable | :contact(_) | :contacts => []
-  }
-}
 
 pub fn run(state: State, query: Query, health: Health) -> Text {
   // **No saved packet is taken for missing.** These are only answered from a finished merge.
@@ -50,7 +30,7 @@ pub fn run(state: State, query: Query, health: Health) -> Text {
     succeeds and result == listing(range_lines(planned), summary)
   }
 
-  if query is :holes(name) | :fetch(name, _) | :versions(name, _) { state.check_merged(name) }
+  if merges.need_of(:query(query)) is :entry(name) { merges.check_finished(state, name) }
   match query {
     :status(name) => "OK {describe(name, state.observation(name), health)}"
     :list => listing(state.observations.all().map(row => describe(row.key(), row.value(), health)))
@@ -83,7 +63,8 @@ fn erasable_names(state: State) -> List<Name> {
     result.has(name) == (state.observations.row(name) is some(it) and it.status() is :erasable)
   }
 
-  state.names_with(:erasable)
+  state.observations.all()
+    .filter_map(row => if row.value().status() is :erasable { row.key() } else { none })
 }
 
 fn describe(name: Name, observation: Observation, health: Health) -> Text {
@@ -242,7 +223,7 @@ fn all_wanted(state: State) -> List<Wanted> {
 }
 
 fn wanted_from(state: State, name: Name, observation: Observation) -> Wanted? {
-  if observation.merge is :pending(_) or observation.missing.first_from(0) is none { return none }
+  if observation.is_merging() or observation.missing.first_from(0) is none { return none }
   if observation.is_held() { return none }
   booked = state.contacts.booked_ranges(name)
   Wanted {

@@ -5,7 +5,7 @@ import server/saved_state
 import server/store
 import ./catalog { Entry, PacketNumber }
 import ./contacts { BookingKey, Contacts }
-import ./observations { Merge, Name, Observation, Place, Priority, Status }
+import ./observations { Merge, Name, Observation, Place, Priority }
 import ./packets { Instrument, Packet, PacketId, Stamp, Time }
 import ./playbacks { Arrival }
 import ./rejection { Rejection }
@@ -84,13 +84,15 @@ pub fn State.observation(self, name: Name) -> Observation {
 }
 
 pub fn State.is_merging(self, name: Name) -> Bool {
-  @observations.read(name, observation => observation.merge is :pending(_)) == true
+  @observations.read(name, observation => observation.is_merging()) == true
 }
 
-// A request first waits for its entry's merge. So if one is under way now, the entry has been
-// replaced since, and the request is answered as it would have been in between.
-pub fn State.check_merged(self, name: Name) {
-  if not @observations.has(name) or @is_merging(name) { fail Rejection.missing }
+pub fn State.merging_names(self) -> List<Name> {
+  claim every name: Name {
+    result.has(name) == (@observations.row(name) is some(it) and it.merge is :pending(_))
+  }
+
+  @observations.all().filter_map(row => if row.value().is_merging() { row.key() } else { none })
 }
 
 pub fn State.edit_observation(
@@ -101,15 +103,6 @@ pub fn State.edit_observation(
   if not @observations.update(name, observation => make_edit(edit observation)) {
     fail Rejection.missing
   }
-}
-
-pub fn State.names_with(self, status: Status) -> List<Name> {
-  claim every name: Name {
-    result.has(name) == (@observations.row(name) is some(it) and it.status() == status)
-  }
-
-  @observations.all()
-    .filter_map(row => if row.value().status() == status { row.key() } else { none })
 }
 
 // Repeating an entry changes nothing, so a client that got no reply can send it again.
@@ -509,15 +502,11 @@ pub fn State.find_version(self, name: Name, number: PacketNumber, digest: [u8]) 
 
 // Counts that version of a disputed packet. Returns true if that puts a neighbor in dispute.
 pub fn State.trust_version(edit self, name: Name, number: PacketNumber, id: PacketId) -> Bool {
-  // **Choosing.** The team can choose any version of a disputed packet, or repeat its choice.
-  claim succeeds
-    == ((old self).has_version(name, number, id)
-      and not (old self).is_merging(name)
-      and ((old self).has_open_dispute(name, number) or (old self).counts(name, number, id)))
-  claim if fails or not (old self).has_open_dispute(name, number) { identical(self, old self) }
-
   // Whether a packet is disputed is only known once the merge is done.
-  claim if succeeds or fails Rejection.undisputed { (old self).has_counted_archive(name) }
+  proved require not @is_merging(name)
+
+  claim succeeds == (old self).allows_choice(name, number, id)
+  claim if fails or not (old self).has_open_dispute(name, number) { identical(self, old self) }
 
   // That settles one packet, and no other.
   claim if succeeds { @counts(name, number, id) and not @disputes(name, number) }
@@ -540,7 +529,6 @@ pub fn State.trust_version(edit self, name: Name, number: PacketNumber, id: Pack
   }
 
   // The entry may have been replaced since the version was found.
-  @check_merged(name)
   observation = @observation(name)
   if not @archive.has(id) or not observation.entry.accepts_as(id, number) { fail Rejection.version }
 

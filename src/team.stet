@@ -13,22 +13,14 @@ import ./queries
 import ./state { database }
 
 pub fn respond(request: Request) -> Text {
-  // **No observation loses its place.** A query is only run once each merge that it needs is done.
-  claim before queries.run(_, query) {
-    last queries.merges_needed(_, query) returned names
-      and every name in names { merges.finish(name) returned _ }
-  }
+  // **No observation loses its place.** A request is only run once each merge that it needs is
+  // done.
+  claim before queries.run(_, query) { has_waited_for(:query(query)) }
+  claim before save_booking(contact, terms) { has_waited_for(:book(contact, terms)) }
 
-  claim before save_booking(_, terms) {
-    last queries.merges_needed(_, :plan(terms)) returned names
-      and every name in names { merges.finish(name) returned _ }
-  }
-
+  merges.finish_for(request)
   match request {
-    :query(query) => {
-      merges.finish_for(query)
-      answer(query)
-    }
+    :query(query) => answer(query)
     :command(command) => {
       database.change(rules.no_caller(), (state, _) => commands.run(edit state, command))
       "OK"
@@ -39,7 +31,6 @@ pub fn respond(request: Request) -> Text {
       "OK"
     }
     :trust_version(name, number, digest) => {
-      merges.finish(name)
       save_choice(name, number, digest)
       "OK"
     }
@@ -47,13 +38,15 @@ pub fn respond(request: Request) -> Text {
       save_erasure(name)
       "OK"
     }
-    :book(contact, terms) => {
-      merges.finish_for(:plan(terms))
-      save_booking(contact, terms)
-    }
+    :book(contact, terms) => save_booking(contact, terms)
     :close(contact) =>
       database.change(rules.no_caller(), (state, _) => commands.close(edit state, contact))
   }
+}
+
+spec fn has_waited_for(request: Request) -> Bool {
+  last merges.awaited_by(_, request) returned names
+    and every name in names { merges.finish(name) returned _ }
 }
 
 fn answer(query: Query) -> Text {
@@ -79,7 +72,7 @@ fn save_choice(name: Name, number: PacketNumber, digest: [u8]) {
   // This may read a whole wrap's packets, so it's done before the change, which others wait for.
   id = store.read_state(database.state(), state => state.find_version(name, number, digest))
   database.change(rules.no_caller(), (state, _) => {
-    has_disputed_neighbor = state.trust_version(name, number, id)
+    has_disputed_neighbor = commands.choose_version(edit state, name, number, id)
     if has_disputed_neighbor {
       Log.line("{name}: a neighbor of packet {number} is disputed by the version that was chosen")
     }
