@@ -260,10 +260,11 @@ pub fn State.receive(edit self, packet: Packet) -> Arrival {
   // A repeat can fill a hole that RETRY opened, or renew a hold, but it doesn't raise a settled
   // dispute again.
   if not is_new and place is not :hole(_) | :oversized { return :duplicate }
-  arrival = @record(name, id, place)
+  is_in_doubt = @record(name, id, place)
+  if is_in_doubt { return :disputed }
 
-  // During a merge, its hole may only have been open because the merge hadn't reached it.
-  if not is_new and arrival is :new and @is_merging(name) { :duplicate } else { arrival }
+  // During a merge, a repeat's hole may only have been open because the merge hadn't reached it.
+  if is_new or not @is_merging(name) { :new } else { :duplicate }
 }
 
 // Counts up to `limit` more of the packets that arrived before an observation's entry. Returns true
@@ -376,7 +377,8 @@ fn State.place_of(self, name: Name, id: PacketId) -> Place {
     else panic("the observation was just found")
 }
 
-fn State.record(edit self, name: Name, id: PacketId, place: Place) -> Arrival {
+// Counts a packet. Returns true if it's disputed or a misfit.
+fn State.record(edit self, name: Name, id: PacketId, place: Place) -> Bool {
   proved require @observations.row(name) is some(it) and place == it.place_of(id)
   claim identical(@archive, old @archive)
   claim @keeps_packets_of(old self)
@@ -409,7 +411,7 @@ fn State.record(edit self, name: Name, id: PacketId, place: Place) -> Arrival {
 
   :hole(number) = place else {
     _ = @observations.update(name, observation => observation.record(id))
-    return :disputed
+    return true
   }
 
   (is_too_early, is_too_late) = @compare_with_neighbors(name, number, id.0.time)
@@ -426,7 +428,7 @@ fn State.record(edit self, name: Name, id: PacketId, place: Place) -> Arrival {
   prove not @hides_disorder(name, number)
   prove number == 0 or not @hides_disorder(name, number - 1)
 
-  if is_disputed { :disputed } else { :new }
+  is_disputed
 }
 
 // Returns whether that time is before the previous packet's, and whether it's after the next one's.
