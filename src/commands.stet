@@ -47,7 +47,7 @@ pub fn record_erasure(edit state: State, name: Name, health: Health) {
     succeeds == ((old state).observations.row(name) is some(it) and it.is_erased)
   }
 
-  claim state.keeps_packets_of(old state)
+  claim state.keeps_counts_and_disputes_of(old state)
 
   state.edit_observation(name, observation => {
     if health is :damaged and not observation.is_erased { fail Rejection.unsafe }

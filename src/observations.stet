@@ -28,9 +28,13 @@ pub type Observation {
   pub readonly entry: Entry,
   pub priority: Priority,
   pub readonly merge: Merge = :pending(none),
-  pub readonly missing: BitSet,                  // The packets that haven't arrived intact.
-  pub readonly disputed: BitSet = BitSet.new(),  // Those whose version the team has to choose.
-  pub readonly has_misfit: Bool = false,         // If so, the entry may be wrong.
+  pub readonly missing: BitSet,  // The packets that haven't arrived intact.
+
+  // The packets whose version the team has to choose. One that has been retried stays here while
+  // it's missing, and its dispute is only *open* again once it has arrived.
+  pub readonly disputed: BitSet = BitSet.new(),
+
+  pub readonly has_misfit: Bool = false,  // If so, the entry may be wrong.
   pub readonly is_erased: Bool = false,
   pub readonly oversize: PacketSize? = none,  // The largest packet that is holding it, if any.
 }
@@ -68,7 +72,7 @@ pub fn Observation.status(self) -> Status {
 
   if @is_erased { return :erased }
   if @is_merging() { return :merging }
-  if @has_misfit or not @missing.has_all(@disputed) { return :disputed }
+  if @has_misfit or @has_open_disputes() { return :disputed }
   if @missing.first_from(0) is not none { :incomplete } else { :erasable }
 }
 
@@ -104,14 +108,10 @@ pub fn Observation.place_of(self, id: PacketId) -> Place {
 
 // Counts a packet. If its hole is already filled, that has to be by a different packet.
 pub fn Observation.record(edit self, id: PacketId) {
-  // A packet fills its own hole and no other, and it never settles a doubt.
+  // A packet fills its own hole and no other. One that can't raises a doubt.
   spec own = if id.1 <= old @entry.packet_size { (old @entry).number_of(id.0) } else { none }
   claim every n: Int {
     @missing.has(n) == ((old self).missing.has(n) and not (own is some(number) and number == n))
-  }
-
-  claim every n: Int {
-    if (old self).disputed.has(n) { @disputed.has(n) }
   }
 
   claim @has_misfit == (old @has_misfit or own is none)
@@ -156,6 +156,9 @@ pub fn Observation.open_disputes(self) -> BitSet {
   numbers.remove_all(@missing)
   numbers
 }
+
+// Whether `open_disputes` would return any, without making the copy.
+fn Observation.has_open_disputes(self) -> Bool { not @missing.has_all(@disputed) }
 
 // Puts a packet and the next one in doubt, since either may be the one that's out of order.
 pub fn Observation.dispute_order(edit self, number: PacketNumber) {

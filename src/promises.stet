@@ -213,16 +213,21 @@ pub spec fn State.allows_choice(self, name: Name, number: PacketNumber, id: Pack
 }
 
 // Whether that packet is still disputed if it was, and any version that was counted still is.
-spec fn State.keeps_packet_of(self, before: State, name: Name, number: PacketNumber) -> Bool {
+spec fn State.keeps_count_and_dispute_of(
+  self,
+  before: State,
+  name: Name,
+  number: PacketNumber,
+) -> Bool {
   (@disputes(name, number) or not before.disputes(name, number)) and every id: PacketId {
     if before.counts(name, number, id) { @counts(name, number, id) }
   }
 }
 
 // **Only a choice settles a dispute.** Whatever is sent or merged keeps every one.
-pub spec fn State.keeps_packets_of(self, before: State) -> Bool {
+pub spec fn State.keeps_counts_and_disputes_of(self, before: State) -> Bool {
   every name: Name {
-    every number: PacketNumber { @keeps_packet_of(before, name, number) }
+    every number: PacketNumber { @keeps_count_and_dispute_of(before, name, number) }
   }
 }
 
@@ -232,7 +237,7 @@ spec fn State.keeps_choices_of(self, before: State) -> Bool {
   every name: Name {
     every number: PacketNumber {
       if @observations.row(name) is not none and not before.disputes(name, number) {
-        @keeps_packet_of(before, name, number)
+        @keeps_count_and_dispute_of(before, name, number)
       }
     }
   }

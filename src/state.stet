@@ -55,7 +55,7 @@ pub State is saved_state.Stored {
       (name, earlier, later) => {
         observation = later else return true
         filled = observation.filled_since(earlier)
-        filled.all(number => after.holds(name, observation, number))
+        filled.all(number => after.has_archived_packet_for(name, observation, number))
       },
     )
     tx.guard_rule("a hole is only filled by its own packet, from the archive", holes_are_filled)
@@ -71,7 +71,13 @@ pub State is saved_state.Stored {
   }
 }
 
-fn State.holds(self, name: Name, observation: Observation, number: PacketNumber) -> Bool {
+// Whether the packet that's counted under that number is in the archive, and belongs there.
+fn State.has_archived_packet_for(
+  self,
+  name: Name,
+  observation: Observation,
+  number: PacketNumber,
+) -> Bool {
   @placed.get((name, number)) is some(placed)
     and @archive.has(placed.id)
     and observation.place_of(placed.id) == :filled(number)
@@ -119,7 +125,7 @@ pub fn State.add_observation(edit self, name: Name, priority: Priority, entry: E
     @observations.row(name) is some(added) and added.entry == entry
   }
 
-  claim @keeps_packets_of(old self)
+  claim @keeps_counts_and_disputes_of(old self)
 
   if not entry.is_consistent() { fail Rejection.inconsistent }
   if @observations.read(name, known => known.entry == entry) is some(is_repeat) {
@@ -200,7 +206,7 @@ spec fn State.starts_by(self, name: Name, instrument: Int, time: Int) -> Bool {
 // ## Packets
 
 pub fn State.receive_all(edit self, batch: [Packet]) -> List<Arrival> {
-  claim @keeps_packets_of(old self)
+  claim @keeps_counts_and_disputes_of(old self)
   claim if (old self).is_valid() { @is_valid() and @hides_no_more_than(old self) }
 
   // **Nothing is lost.** Each packet is archived, whatever the catalog says, and no other is
@@ -212,7 +218,7 @@ pub fn State.receive_all(edit self, batch: [Packet]) -> List<Arrival> {
 }
 
 pub fn State.receive(edit self, packet: Packet) -> Arrival {
-  claim @keeps_packets_of(old self)
+  claim @keeps_counts_and_disputes_of(old self)
   claim if (old self).is_valid() { @is_valid() and @hides_no_more_than(old self) }
   claim @keeps_archive_of(old self) and @archive.row(packet.id()) is not none
 
@@ -271,7 +277,7 @@ pub fn State.receive(edit self, packet: Packet) -> Arrival {
 // if there are none left, or the observation has been withdrawn.
 pub fn State.merge_step(edit self, name: Name, limit: Int) -> Bool {
   claim result == not (@observations.row(name) is some(it) and it.merge is :pending(_))
-  claim @keeps_packets_of(old self)
+  claim @keeps_counts_and_disputes_of(old self)
   claim if (old self).is_valid() { @is_valid() }
   claim @hides_no_more_than(old self)
   claim @keeps_entries_of(old self)
@@ -319,7 +325,7 @@ fn State.advance_merge(edit self, name: Name, merge: Merge) {
 
   claim if (old self).is_valid() { @is_valid() }
   claim @hides_no_more_than(old self)
-  claim @keeps_packets_of(old self)
+  claim @keeps_counts_and_disputes_of(old self)
 
   _ = @observations.update(name, observation => observation.advance_merge(merge))
 }
@@ -381,7 +387,7 @@ fn State.place_of(self, name: Name, id: PacketId) -> Place {
 fn State.record(edit self, name: Name, id: PacketId, place: Place) -> Bool {
   proved require @observations.row(name) is some(it) and place == it.place_of(id)
   claim identical(@archive, old @archive)
-  claim @keeps_packets_of(old self)
+  claim @keeps_counts_and_disputes_of(old self)
   claim @observations.differs_only_at(old @observations, name)
   claim @observations.row(name) is some(now)
     and (old @observations).row(name) is some(was)
@@ -514,7 +520,9 @@ pub fn State.trust_version(edit self, name: Name, number: PacketNumber, id: Pack
   claim if succeeds { @counts(name, number, id) and not @disputes(name, number) }
   claim every any_name: Name {
     every other: PacketNumber {
-      if any_name != name or other != number { @keeps_packet_of(old self, any_name, other) }
+      if any_name != name or other != number {
+        @keeps_count_and_dispute_of(old self, any_name, other)
+      }
     }
   }
 
