@@ -21,6 +21,9 @@ pub type Status = merging | incomplete | disputed | erasable | erased
 // fill a hole.
 pub type Place = hole(PacketNumber) | filled(PacketNumber) | misfit | oversized
 
+// Whether a packet's time is before that of the one before it, or after that of the one after it.
+pub data Disorder { is_too_early: Bool = false, is_too_late: Bool = false }
+
 // Packets can arrive before their entry does, so a new observation first goes through the archive.
 pub type Merge = pending(after: PacketId?) | done
 
@@ -160,8 +163,13 @@ pub fn Observation.open_disputes(self) -> BitSet {
 // Whether `open_disputes` would return any, without making the copy.
 fn Observation.has_open_disputes(self) -> Bool { not @missing.has_all(@disputed) }
 
-// Puts a packet and the next one in doubt, since either may be the one that's out of order.
-pub fn Observation.dispute_order(edit self, number: PacketNumber) {
+// Puts a packet in doubt with each neighbor that it's out of order with, since either may be wrong.
+pub fn Observation.dispute_order(edit self, number: PacketNumber, disorder: Disorder) {
+  if disorder.is_too_early { @dispute_with_next(number - 1) }
+  if disorder.is_too_late { @dispute_with_next(number) }
+}
+
+fn Observation.dispute_with_next(edit self, number: PacketNumber) {
   require @has_arrived(number), @has_arrived(number + 1)
 
   @disputed.add(number)

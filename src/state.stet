@@ -5,7 +5,7 @@ import server/saved_state
 import server/store
 import ./catalog { Entry, PacketNumber }
 import ./contacts { BookingKey, Contacts }
-import ./observations { Merge, Name, Observation, Place, Priority }
+import ./observations { Disorder, Merge, Name, Observation, Place, Priority }
 import ./packets { Instrument, Packet, PacketId, Stamp, Time }
 import ./playbacks { Arrival }
 import ./rejection { Rejection }
@@ -342,21 +342,42 @@ fn State.archived_during(self, entry: Entry, after: PacketId?, limit: Int) -> Li
     }
   }
 
-  Entry { instrument, start, end, .. } = entry
-  first = Stamp { instrument, time: start, counter: 0 }
-  last = Stamp { instrument, time: end, counter: packets.wrap_size - 1 }
-  walk = @archive.all().from(first).through(last).after(after).limit(limit)
+  walk = @walk_archive(entry.instrument, entry.start, entry.end).after(after).limit(limit)
   prove every id: PacketId {
     if @archive.row(id) is not none and spans(entry, id) and not is_through(after, id) {
       walk.plan.rows.get(id) is not none
     }
   } by {
-    stamps_bound_a_walk(first, id)
-    stamps_bound_a_walk(last, id)
     if after is some(cursor) { ids_bound_a_walk(cursor, id) }
   }
 
   walk.keys()
+}
+
+// Walks an instrument's saved packets from `start` through `end`, in order of time.
+fn State.walk_archive(
+  self,
+  instrument: Instrument,
+  start: Time,
+  end: Time,
+) -> store.Iter<PacketId, Archived, store.OnDisk> {
+  claim not result.has_started
+
+  first = Stamp { instrument, time: start, counter: 0 }
+  last = Stamp { instrument, time: end, counter: packets.wrap_size - 1 }
+  walk = @archive.all().from(first).through(last)
+  prove every id: PacketId {
+    if @archive.row(id) is not none
+        and id.0.instrument == instrument
+        and start <= id.0.time <= end {
+      walk.plan.rows.get(id) is not none
+    }
+  } by {
+    stamps_bound_a_walk(first, id)
+    stamps_bound_a_walk(last, id)
+  }
+
+  walk
 }
 
 // Returns the bytes that are counted under that number, which mustn't be missing.
@@ -420,13 +441,12 @@ fn State.record(edit self, name: Name, id: PacketId, place: Place) -> Bool {
     return true
   }
 
-  (is_too_early, is_too_late) = @compare_with_neighbors(name, number, id.0.time)
+  disorder = @compare_with_neighbors(name, number, id.0.time)
   @placed.put((name, number), Placed { id })
   var is_disputed = false
   _ = @observations.update(name, observation => {
     observation.record(id)
-    if is_too_early { observation.dispute_order(number - 1) }
-    if is_too_late { observation.dispute_order(number) }
+    observation.dispute_order(number, disorder)
     is_disputed = observation.disputed.has(number)
   })
 
@@ -437,13 +457,12 @@ fn State.record(edit self, name: Name, id: PacketId, place: Place) -> Bool {
   is_disputed
 }
 
-// Returns whether that time is before the previous packet's, and whether it's after the next one's.
 // The clock never goes back. If it seems to, the entry may have put a packet in the wrong wrap.
-fn State.compare_with_neighbors(self, name: Name, number: Int, time: Time) -> (Bool, Bool) {
-  (
-    @counted(name, number - 1) is some(previous) and time < previous.0.time,
-    @counted(name, number + 1) is some(next) and time > next.0.time,
-  )
+fn State.compare_with_neighbors(self, name: Name, number: Int, time: Time) -> Disorder {
+  Disorder {
+    is_too_early: @counted(name, number - 1) is some(previous) and time < previous.0.time,
+    is_too_late: @counted(name, number + 1) is some(next) and time > next.0.time,
+  }
 }
 
 // Returns the packet that's counted under that number, if one has arrived.
@@ -474,18 +493,9 @@ pub fn State.versions(self, name: Name, number: PacketNumber) -> List<PacketId> 
   entry = @observation(name).entry
   if number >= entry.packets { fail Rejection.bad }
 
-  // The archive is in order of time, and a version may have any time in its wrap.
+  // A version may have any time in its wrap.
   (start, end) = entry.times_for(number)
-  first = Stamp { instrument: entry.instrument, time: start, counter: 0 }
-  last = Stamp { instrument: entry.instrument, time: end, counter: packets.wrap_size - 1 }
-  walk = @archive.all().from(first).through(last)
-  prove every id: PacketId {
-    if @has_version(name, number, id) { walk.plan.rows.get(id) is not none }
-  } by {
-    stamps_bound_a_walk(first, id)
-    stamps_bound_a_walk(last, id)
-  }
-
+  walk = @walk_archive(entry.instrument, start, end)
   var found = List<PacketId>()
   for row in walk {
     invariant every id: PacketId {
@@ -548,18 +558,12 @@ pub fn State.trust_version(edit self, name: Name, number: PacketNumber, id: Pack
     fail Rejection.undisputed
   }
 
-  (is_too_early, is_too_late) = if is_counted {
-    (false, false)
-  } else {
-    @compare_with_neighbors(name, number, id.0.time)
-  }
-
+  disorder = if is_counted { Disorder {} } else { @compare_with_neighbors(name, number, id.0.time) }
   @placed.put((name, number), Placed { id })
   _ = @observations.update(name, it => {
-    if is_too_early { it.dispute_order(number - 1) }
-    if is_too_late { it.dispute_order(number) }
+    it.dispute_order(number, disorder)
     it.settle(number)
   })
 
-  is_too_early or is_too_late
+  disorder.is_too_early or disorder.is_too_late
 }
