@@ -1,13 +1,14 @@
 // The team's commands that make one change. A rejected command's edits are discarded.
 import ./catalog { PacketNumber }
-import ./contacts { Terms }
 import ./damage { Health }
 import ./merges
 import ./observations { Name }
 import ./packets { PacketId }
+import ./planner
 import ./protocol { Command }
 import ./queries
 import ./rejection { Rejection }
+import ./replays { Terms }
 import ./state { State }
 
 pub fn run(edit state: State, command: Command) {
@@ -59,7 +60,7 @@ pub fn record_erasure(edit state: State, name: Name, health: Health) {
 pub fn book(edit state: State, contact: Name, terms: Terms) -> Text {
   // **Booking.** A new contact gets PLAN's list and reply, and a repeat changes nothing.
   claim if succeeds and (old state).contacts.open.row(contact) is none {
-    planned = queries.plan_contact(old state, terms)
+    planned = planner.plan_contact(old state, terms)
     result == queries.replay_list(old state, planned)
       and state.contacts.adds_to((old state).contacts, contact, terms, planned)
   } else {
@@ -69,7 +70,7 @@ pub fn book(edit state: State, contact: Name, terms: Terms) -> Text {
   claim if (old state).contacts.open.row(contact) is some(known) {
     succeeds == (known == terms)
   } else {
-    succeeds == (old state).contacts.has_room_for(queries.plan_contact(old state, terms))
+    succeeds == (old state).contacts.has_room_for(planner.plan_contact(old state, terms))
   }
 
   if state.contacts.open.get(contact) is some(known) {
@@ -77,7 +78,7 @@ pub fn book(edit state: State, contact: Name, terms: Terms) -> Text {
     return queries.contact_list(state, contact)
   }
 
-  planned = queries.plan_contact(state, terms)
+  planned = planner.plan_contact(state, terms)
   reply = queries.replay_list(state, planned)
   state.contacts.book(contact, terms, planned)
   reply

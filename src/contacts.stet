@@ -3,16 +3,10 @@ import server/store
 import ./catalog { PacketCount, PacketNumber }
 import ./observations { Name }
 import ./rejection { Rejection }
-import ./replays { Range, Replay }
+import ./replays { Range, Replay, Terms }
 
 const max_contacts = 1_000
 const max_bookings = 100_000
-
-// The most ranges that one list may have for each observation.
-pub type RangeLimit = Int where 1 <= it <= 100_000
-
-// What a list is made for. A contact keeps them, to tell a repeated BOOK from a different one.
-pub data Terms { budget: Size, overhead: Size, limit: RangeLimit? }
 
 // An observation, and the first packet of one of its ranges.
 pub type BookingKey = (Name, PacketNumber)
@@ -31,6 +25,7 @@ pub BookingIndexes is store.Indexes<BookingKey, Booking> {
 }
 
 pub type Contacts {
+  // A contact keeps its terms, to tell a repeated BOOK from a different one.
   pub readonly open: store.Table<Name, Terms> = store.Table(max_rows: max_contacts),
   pub readonly bookings: store.Table<BookingKey, Booking, store.InMemory, BookingIndexes> =
     store.Table(max_rows: max_bookings),

@@ -2,11 +2,11 @@
 import codec
 import ./access { Role }
 import ./catalog { Entry, PacketCount, PacketNumber }
-import ./contacts { RangeLimit, Terms }
 import ./observations { Name, Priority }
 import ./packets { Counter, Instrument, PacketSize, Time }
 import ./playbacks { PlaybackSize }
 import ./rejection { Rejection }
+import ./replays { RangeLimit, Terms }
 
 pub type Request =
   | query(Query)

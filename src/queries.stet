@@ -2,13 +2,14 @@
 import bitset { BitSet }
 import codec
 import ./catalog { PacketNumber }
-import ./contacts { Booking, BookingKey, Terms }
+import ./contacts { Booking, BookingKey }
 import ./damage { Health }
 import ./merges
 import ./observations { Name, Observation }
+import ./planner
 import ./protocol { Query }
 import ./rejection { Rejection }
-import ./replays { Replay, Wanted }
+import ./replays { Range, Replay }
 import ./state { State }
 
 const page_size = 1 << 20  // A FETCH ends with the packet that brings it to this many bytes.
@@ -25,7 +26,7 @@ pub fn run(state: State, query: Query, health: Health) -> Text {
   }
 
   claim if query is :plan(terms) {
-    planned = plan_contact(state, terms)
+    planned = planner.plan_contact(state, terms)
     summary = " cost={planned.sum(it => it.cost)}{held_summary(state)}{booked_summary(state)}"
     succeeds and result == listing(range_lines(planned), summary)
   }
@@ -37,7 +38,7 @@ pub fn run(state: State, query: Query, health: Health) -> Text {
     :holes(name) => listing(holes(state, name))
     :erasable if health is :damaged => fail Rejection.down
     :erasable => listing(erasable_names(state))
-    :plan(terms) => replay_list(state, plan_contact(state, terms))
+    :plan(terms) => replay_list(state, planner.plan_contact(state, terms))
     :fetch(name, first) => listing(page_of_packets(state, name, first))
     :versions(name, number) => listing(version_lines(state, name, number))
     :contact(contact) => contact_list(state, contact)
@@ -122,59 +123,6 @@ fn booked_summary(state: State) -> Text {
   if booked == 0 { "" } else { " booked={booked}" }
 }
 
-pub fn plan_contact(state: State, terms: Terms) -> List<Replay> {
-  // **The replay list** is made from each observation that has a hole and isn't held, once, as it's
-  // stored.
-  claim every replay in result { is_as_stored(replay.wanted, state) }
-  claim result.all_distinct(replay => replay.wanted.name)
-  claim every name: Name {
-    if needs_replay(state, name) {
-      any replay in result { replay.wanted.name == name }
-    }
-  }
-
-  claim replays.fits_budget(result, terms.overhead, terms.budget)
-  claim replays.respects_priority(state, result, terms)
-  claim every replay in result { replays.is_within(terms.limit, replay.ranges.size) }
-  claim every replay in result {
-    state.observations.row(replay.wanted.name) is some(it)
-      and replays.asks_for_holes(replay.ranges, it.missing)
-      and every range in replay.ranges { range.end <= it.entry.packets }
-  }
-
-  // No packet that's on Earth is taken for a hole just because it hasn't been counted yet.
-  claim every replay in result { state.has_counted_archive(replay.wanted.name) }
-
-  // A booked packet is never asked for.
-  claim every replay in result { state.contacts.are_free(replay.wanted.name, replay.ranges) }
-
-  // A held observation is never asked for.
-  claim every replay in result {
-    state.observations.row(replay.wanted.name) is some(it) and it.oversize is none
-  }
-
-  replays.plan(state, all_wanted(state), terms)
-}
-
-// An observation's holes aren't known until its merge is done. PLAN waits for the merges that had
-// begun, so it only leaves out an entry that was added while it waited.
-spec fn needs_replay(state: State, name: Name) -> Bool {
-  state.observations.row(name) is some(it)
-    and it.merge is :done
-    and it.oversize is none
-    and it.missing.first_from(0) is not none
-}
-
-spec fn is_as_stored(wanted: Wanted, state: State) -> Bool {
-  state.observations.row(wanted.name) is some(it)
-    and it.merge is :done
-    and it.oversize is none
-    and wanted.priority == it.priority
-    and wanted.packet_size == it.entry.packet_size
-    and wanted.missing_count == count_unbooked(it.missing, wanted.booked)
-    and state.contacts.are_ranges_of(wanted.name, wanted.booked)
-}
-
 fn range_lines(planned: [Replay]) -> List<Text> {
   // Each range is printed once, in order.
   claim result.map(line => line.bytes)
@@ -187,56 +135,12 @@ fn range_lines(planned: [Replay]) -> List<Text> {
   )
 }
 
-spec fn printed(name: Name, range: replays.Range) -> [u8] {
+spec fn printed(name: Name, range: Range) -> [u8] {
   name.bytes
     + " ".bytes
     + signed_decimal(range.first)
     + " ".bytes
     + signed_decimal(range.end - range.first)
-}
-
-fn all_wanted(state: State) -> List<Wanted> {
-  claim every wanted in result { is_as_stored(wanted, state) }
-  claim result.all_distinct(wanted => wanted.name)
-  claim every name: Name {
-    if needs_replay(state, name) {
-      any wanted in result { wanted.name == name }
-    }
-  }
-
-  var found = List<Wanted>()
-  for row in state.observations.all() {
-    invariant every wanted in found {
-      is_as_stored(wanted, state) and _rest.rows_left().get(wanted.name) is none
-    }
-
-    invariant every name: Name {
-      if needs_replay(state, name) and _rest.rows_left().get(name) is none {
-        any wanted in found { wanted.name == name }
-      }
-    }
-
-    if wanted_from(state, row.key(), row.value()) is some(wanted) { found.push(wanted) }
-  }
-
-  found
-}
-
-fn wanted_from(state: State, name: Name, observation: Observation) -> Wanted? {
-  if observation.is_merging() or observation.missing.first_from(0) is none { return none }
-  if observation.is_held() { return none }
-  booked = state.contacts.booked_ranges(name)
-  Wanted {
-    name,
-    priority: observation.priority,
-    packet_size: observation.entry.packet_size,
-    missing_count: count_unbooked(observation.missing, booked),
-    booked,
-  }
-}
-
-fn count_unbooked(missing: BitSet, booked: [replays.Range]) -> Size {
-  missing.count() - booked.sum(range => missing.count_in(range.first, range.end))
 }
 
 // ## Open contacts

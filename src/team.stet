@@ -4,12 +4,12 @@ import server/rules
 import server/store
 import ./catalog { PacketNumber }
 import ./commands
-import ./contacts { Terms }
 import ./damage
 import ./merges
 import ./observations { Name }
 import ./protocol { Query, Request }
 import ./queries
+import ./replays { Terms }
 import ./state { database }
 
 pub fn respond(request: Request) -> Text {
