@@ -1,7 +1,6 @@
 // Chooses which ranges of packets to ask for in the next contact. All sizes are in bytes.
 import bitset { BitSet }
 import ./observations { Name, Observation }
-import ./packets { PacketSize }
 import ./replays { Range, RangeLimit, Replay, Terms, Wanted, is_in_order }
 import ./state { State }
 
@@ -106,9 +105,7 @@ fn share_budget(state: State, take wanted: List<Wanted>, terms: Terms) -> List<R
 
     (ranges, cost) = state.observations.read(
       next.name,
-      it => choose_within_limit(
-        it.missing, next.booked, next.packet_size, terms.overhead, terms.limit, left,
-      ),
+      it => choose_within_limit(it.missing, next, Terms { ..terms, budget: left }),
     ) else panic("only a stored observation is wanted")
     replays.push(Replay { wanted: next, ranges, cost })
     left -= cost
@@ -122,28 +119,21 @@ fn share_budget(state: State, take wanted: List<Wanted>, terms: Terms) -> List<R
 // Returns ranges for as many of an observation's unbooked holes as the budget and the limit allow,
 // from the first on, and what they cost. If there'd be too many ranges, some are joined. Stopping
 // at the limit would give away room that this observation could use.
-fn choose_within_limit(
-  missing: BitSet,
-  booked: [Range],
-  packet_size: PacketSize,
-  overhead: Size,
-  limit: RangeLimit?,
-  budget: Size,
-) -> (List<Range>, Size) {
-  proved require is_in_order(booked)
-  claim result.1 == cost_of(result.0, packet_size, overhead) and result.1 <= budget
-  claim asks_for_holes(result.0, missing) and avoids(result.0, booked)
-  claim is_within(limit, result.0.size)
-  claim has_no_use_for(budget - result.1, result.0, missing, booked, packet_size, overhead, limit)
+fn choose_within_limit(missing: BitSet, wanted: Wanted, terms: Terms) -> (List<Range>, Size) {
+  proved require is_in_order(wanted.booked)
+  claim result.1 == cost_of(result.0, wanted.packet_size, terms.overhead)
+    and result.1 <= terms.budget
+  claim asks_for_holes(result.0, missing) and avoids(result.0, wanted.booked)
+  claim is_within(terms.limit, result.0.size)
+  claim has_no_use_for(terms.budget - result.1, result.0, missing, wanted, terms)
 
   // Ranges that are already within the limit are left as they are.
-  spec unlimited = choose_ranges(missing, booked, packet_size, overhead, budget)
-  claim if is_within(limit, unlimited.0.size) { result == unlimited }
+  spec unlimited = choose_ranges(missing, wanted, Terms { ..terms, limit: none })
+  claim if is_within(terms.limit, unlimited.0.size) { result == unlimited }
 
-  (ranges, cost) = choose_ranges(missing, booked, packet_size, overhead, budget)
-  if limit is some(most) and ranges.size > most {
-    joins = choose_joins(ranges, booked, packet_size, overhead, most, budget)
-    return choose_ranges(missing, booked, packet_size, overhead, budget, limit, joins)
+  (ranges, cost) = choose_ranges(missing, wanted, Terms { ..terms, limit: none })
+  if terms.limit is some(most) and ranges.size > most {
+    return choose_ranges(missing, wanted, terms, joins: choose_joins(ranges, wanted, terms, most))
   }
 
   (ranges, cost)
@@ -158,14 +148,9 @@ fn is_joined_before(one: Gap, other: Gap) -> Bool {
 
 // Chooses which ranges to join to the one before, so that the list gets as far as it can within the
 // limit and the budget. Returns their first packets.
-fn choose_joins(
-  ranges: [Range],
-  booked: [Range],
-  packet_size: PacketSize,
-  overhead: Size,
-  limit: RangeLimit,
-  budget: Size,
-) -> BitSet {
+fn choose_joins(ranges: [Range], wanted: Wanted, terms: Terms, limit: RangeLimit) -> BitSet {
+  Wanted { booked, packet_size, .. } = wanted
+  Terms { budget, overhead, .. } = terms
   var joins = BitSet.new(), gaps = Heap<Gap>(), spent = 0
   for at, range in ranges {
     if at > 0 and not is_booked_between(booked, ranges[at - 1], range) {
@@ -198,19 +183,19 @@ fn is_booked_between(booked: [Range], earlier: Range, later: Range) -> Bool {
 // The claims hold whatever `joins` is.
 fn choose_ranges(
   missing: BitSet,
-  booked: [Range],
-  packet_size: PacketSize,
-  overhead: Size,
-  budget: Size,
-  limit: RangeLimit? = none,
+  wanted: Wanted,
+  terms: Terms,
   joins: BitSet = BitSet.new(),
 ) -> (List<Range>, Size) {
-  proved require is_in_order(booked)
-  claim result.1 == cost_of(result.0, packet_size, overhead) and result.1 <= budget
-  claim asks_for_holes(result.0, missing) and avoids(result.0, booked)
-  claim is_within(limit, result.0.size)
-  claim has_no_use_for(budget - result.1, result.0, missing, booked, packet_size, overhead, limit)
+  proved require is_in_order(wanted.booked)
+  claim result.1 == cost_of(result.0, wanted.packet_size, terms.overhead)
+    and result.1 <= terms.budget
+  claim asks_for_holes(result.0, missing) and avoids(result.0, wanted.booked)
+  claim is_within(terms.limit, result.0.size)
+  claim has_no_use_for(terms.budget - result.1, result.0, missing, wanted, terms)
 
+  Wanted { booked, packet_size, .. } = wanted
+  Terms { budget, overhead, limit } = terms
   var ranges = List<Range>(), spent: Size = 0, end: Size = 0
   var from: Size = 0, passed: Size = 0, may_extend = false
   while missing.first_from(from) is some(number) {
@@ -307,10 +292,8 @@ spec fn respects_priority(state: State, replays: [Replay], terms: Terms) -> Bool
         terms.budget - replays[..i + 1].sum(earlier => earlier.cost),
         replay.ranges,
         missing_from(state, replay.wanted.name),
-        replay.wanted.booked,
-        replay.wanted.packet_size,
-        terms.overhead,
-        terms.limit,
+        replay.wanted,
+        terms,
       )
     }
 }
@@ -354,11 +337,11 @@ spec fn has_no_use_for(
   room: Int,
   ranges: [Range],
   missing: BitSet,
-  booked: [Range],
-  packet_size: Int,
-  overhead: Int,
-  limit: RangeLimit?,
+  wanted: Wanted,
+  terms: Terms,
 ) -> Bool {
+  Wanted { booked, packet_size, .. } = wanted
+  Terms { overhead, limit, .. } = terms
   every n: Size {
     if missing.has(n) and not covers(booked, n) and not covers(ranges, n) {
       n >= end_of(ranges)

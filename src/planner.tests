@@ -1,4 +1,9 @@
-// Packets take 100 bytes here. Returns each range as its first number and its end.
+// Packets take 100 bytes here. Its name, its priority and its count don't affect its ranges.
+fn wanted_with(take booked: List<Range>) -> Wanted {
+  Wanted { name: "a", priority: 1, packet_size: 100, missing_count: 0, booked }
+}
+
+// Returns each range as its first number and its end.
 fn chosen(missing: [Size], overhead: Size, budget: Size) -> List<(Int, Int)> {
   chosen_around(missing, [], overhead, budget)
 }
@@ -9,8 +14,8 @@ fn chosen_around(
   overhead: Size,
   budget: Size,
 ) -> List<(Int, Int)> {
-  taken = booked.map(((first, end)) => Range { first, end })
-  (ranges, _) = choose_ranges(BitSet.of(missing), taken, 100, overhead, budget)
+  wanted = wanted_with(booked.map(((first, end)) => Range { first, end }))
+  (ranges, _) = choose_ranges(BitSet.of(missing), wanted, Terms { budget, overhead, limit: none })
   ranges.map(range => (range.first, range.end))
 }
 
@@ -56,10 +61,11 @@ fn ranges_in(bits: u8) -> List<Range> {
 
 test "no other ranges would fetch the same holes for less, whichever packets are booked" {
   overhead = each(0, 99, 100, 250, 1_000)
+  terms = Terms { budget: 1_000_000, overhead, limit: none }
   for booked in u8(0)..=255 {
-    taken = ranges_in(booked)
+    wanted = wanted_with(ranges_in(booked))
     for holes in u8(0)..=255 {
-      (_, cost) = choose_ranges(BitSet.of_words([u64(holes)]), taken, 100, overhead, 1_000_000)
+      (_, cost) = choose_ranges(BitSet.of_words([u64(holes)]), wanted, terms)
       expect cost == cheapest_cover(holes & ~booked, booked, overhead)
     }
   }
@@ -74,8 +80,9 @@ fn chosen_within(
   limit: RangeLimit,
   budget: Size,
 ) -> List<(Int, Int)> {
-  taken = booked.map(((first, end)) => Range { first, end })
-  (ranges, _) = choose_within_limit(BitSet.of(missing), taken, 100, 10, limit, budget)
+  wanted = wanted_with(booked.map(((first, end)) => Range { first, end }))
+  (ranges, _) =
+    choose_within_limit(BitSet.of(missing), wanted, Terms { budget, overhead: 10, limit })
   ranges.map(range => (range.first, range.end))
 }
 
@@ -107,12 +114,12 @@ fn reach(asked: u8, holes: u8) -> Int { Int((holes & ~asked).trailing_zeros()) }
 test "no other list within the limit would reach more holes, or the same ones for less" {
   (limit, overhead, budget) = (each(1, 2, 3), each(0, 10, 100), each(330, 420, 520, 630, 2_000))
   for booked in u8(0)..=255 {
-    (taken, choices) = (ranges_in(booked), choices_within(limit, booked, overhead))
+    (wanted, choices) = (wanted_with(ranges_in(booked)), choices_within(limit, booked, overhead))
     affordable = choices.filter(it => it.cost <= budget)
     for holes in u8(0)..=255 {
       if (holes & booked) != 0 { continue }
       missing = BitSet.of_words([u64(holes)])
-      (ranges, cost) = choose_within_limit(missing, taken, 100, overhead, limit, budget)
+      (ranges, cost) = choose_within_limit(missing, wanted, Terms { budget, overhead, limit })
       asked = u8(ranges.sum(range => (1 << range.end) - (1 << range.first)))
       best = affordable.map(it => (-reach(it.asked, holes), it.cost)).min()
       expect (-reach(asked, holes), cost) == best and ranges.size <= limit
