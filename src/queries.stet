@@ -130,10 +130,12 @@ fn range_lines(planned: [Replay]) -> List<Text> {
 
   planned.flat_map(
     replay => replay.ranges.map(
-      range => "{replay.wanted.name} {range.first} {range.end - range.first}"
+      range => range_line(replay.wanted.name, range.first, range.end - range.first)
     )
   )
 }
+
+fn range_line(name: Name, first: Int, count: Int) -> Text { "{name} {first} {count}" }
 
 spec fn printed(name: Name, range: Range) -> [u8] {
   name.bytes
@@ -147,7 +149,7 @@ spec fn printed(name: Name, range: Range) -> [u8] {
 
 pub fn contact_list(state: State, contact: Name) -> Text {
   booked = state.contacts.list_of(contact)
-  lines = booked.map((((name, first), booking)) => "{name} {first} {booking.count}")
+  lines = booked.map((((name, first), booking)) => range_line(name, first, booking.count))
   listing(lines, " cost={booked.sum(((_, booking)) => booking.cost)}")
 }
 
