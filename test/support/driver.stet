@@ -48,26 +48,23 @@ pub fn Client.check(edit self, request: Str, expected: Str) {
 pub fn Client.play(edit self, count: Int, packet: fn(Int) -> List<u8>) {
   var next = 0
   while next < count {
-    var body = List<u8>()
+    var frames = List<List<u8>>(), size = 0
     while next < count {
       bytes = packet(next)
-      if body.size + 4 + bytes.size > 1 << 20 { break }
-      body.put_be32(u32(bytes.size))
-      body.extend(bytes)
+      size += 4 + bytes.size
+      if size > 1 << 20 { break }
+      frames.push(bytes)
       next += 1
     }
 
-    reply = @play_body(body)
+    reply = @play_once(frames)
     if not reply.starts_with("OK") { panic("a playback got {reply}") }
   }
 }
 
 // Sends one playback, and returns its reply.
 pub fn Client.play_once(edit self, frames: [List<u8>]) -> Text {
-  @play_body(frames.flat_map(frame => concat([u32(frame.size).be_bytes(), frame])))
-}
-
-fn Client.play_body(edit self, body: [u8]) -> Text {
+  body = frames.flat_map(frame => concat([u32(frame.size).be_bytes(), frame]))
   @connection.send(concat(["PLAYBACK {body.size}\n", body]))
   @connection.read_line(4_096).utf8_lossy()
 }

@@ -2,30 +2,23 @@
 // withdrawing other entries has to make room for the merge.
 import exec
 import tasks
-import ./support/driver { Client, connect, entry, packet, start_server, stop_server }
-
-const largest = 1_000_000
-const delivered = 400_000  // That's more than the store's caches hold.
-const instrument = 2_047
+import ./support/driver { Client, connect, entry, packet, stop_server }
+import ./support/filling { deliver_many, fill_memory, largest, last_instrument, start_small_server }
 
 fn deliver() {
-  server = start_server(memory_limit: "64M")
+  server = start_small_server()
   var station = connect("station")
-  for first in 0..delivered by 10_000 { station.play(10_000, i => packet(instrument, first + i)) }
+  deliver_many(edit station, last_instrument)
   stop_server(server)
 }
 
 // Returns the entries that fill the memory.
 fn kill_during_merge() -> List<Text> {
-  server = start_server(memory_limit: "64M")
-  var team = connect("team"), merger = connect("team"), others = List<Text>()
-  while team.ask(entry("long-{others.size}", others.size, largest, 16)) == "OK" {
-    others.push("long-{others.size}")
-  }
-
+  server = start_small_server()
+  var team = connect("team"), merger = connect("team"), others = fill_memory(edit team)
   while team.ask("STATUS a") == "ERR missing" {
     withdraw_one(edit team, edit others)
-    merger.send_without_waiting(entry("a", instrument, largest, 16))
+    merger.send_without_waiting(entry("a", last_instrument, largest, 16))
     _ = tasks.sleep(100ms)
   }
 
@@ -44,7 +37,7 @@ fn check_answer_or_down(reply: Str, answer: Str) {
 fn main() {
   deliver()
   var others = kill_during_merge()
-  server = start_server(memory_limit: "64M")
+  server = start_small_server()
   var team = connect("team"), planner = connect("team"), station = connect("station")
 
   // Each PLAN takes the merge as far as the memory allows, while the others make their requests.

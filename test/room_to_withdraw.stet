@@ -1,11 +1,10 @@
 // Gives the built server random work on packets while entries fill its memory. However much of that
 // is refused, the team has to be able to see the catalog, and to make room.
 import random
-import ./support/driver { Client, connect, entry, packet, start_server, stop_server }
-
-const largest = 1_000_000
-const delivered = 400_000  // That's more than the store's caches hold.
-const instrument = 2_047
+import ./support/driver { Client, connect, entry, packet, stop_server }
+import ./support/filling {
+  deliver_many, delivered, fill_memory, last_instrument, start_small_server,
+}
 
 table Work    | per_round: Size {
   new_packets | 1_000
@@ -19,35 +18,35 @@ fn Work.run(self, edit team: Client, edit station: Client, edit rng: random.Rng)
   number = rng.below(delivered)
   match self {
     :new_packets => station.play_once(List.filled_by(50, i => packet(2_000, 50 * number + i)))
-    :repeats => station.play_once(List.filled_by(50, i => packet(instrument, number + i)))
-    :merge => team.ask(entry("unmerged", instrument, delivered, 16))
+    :repeats => station.play_once(List.filled_by(50, i => packet(last_instrument, number + i)))
+    :merge => team.ask(entry("unmerged", last_instrument, delivered, 16))
     :fetch => team.ask("FETCH merged from={number}")
     :versions => team.ask("VERSIONS merged packet={number}")
   }
 }
 
 fn deliver() {
-  server = start_server(memory_limit: "64M")
+  server = start_small_server()
   var team = connect("team"), station = connect("station")
-  team.check(entry("merged", instrument - 1, delivered, 16), "OK")
-  for source in [instrument - 1, instrument] {
-    for first in 0..delivered by 10_000 { station.play(10_000, i => packet(source, first + i)) }
+  team.check(entry("merged", last_instrument - 1, delivered, 16), "OK")
+  for instrument in [last_instrument - 1, last_instrument] {
+    deliver_many(edit station, instrument)
   }
 
   stop_server(server)
 }
 
-fn fill_memory() {
-  server = start_server(memory_limit: "64M")
-  var team = connect("team"), entries = 0
-  while team.ask(entry("long-{entries}", entries, largest, 16)) == "OK" { entries += 1 }
+fn add_entries() {
+  server = start_small_server()
+  var team = connect("team")
+  _ = fill_memory(edit team)
   stop_server(server)
 }
 
 fn main() {
   deliver()
-  fill_memory()
-  server = start_server(memory_limit: "64M")
+  add_entries()
+  server = start_small_server()
   var team = connect("team"), station = connect("station"), rng = random.new(1)
   var mixture = Work.all.flat_map(work => List.filled(work.per_round, work))
   for round in 0..5 {

@@ -1,23 +1,13 @@
 // Fills the built server's memory with entries, and checks that each query is still answered, and
 // that a contact can still be closed.
 import ./support/driver { Client, connect, entry, packet, start_server, stop_server }
-
-// Returns how many entries were accepted.
-fn fill_memory(edit team: Client) -> Int {
-  for count in 0..2_048 {
-    reply = team.ask(entry("long-{count}", count, 1_000_000, 16))
-    if reply == "ERR down" and count >= 1_000 { return count }
-    if reply != "OK" { panic("entry {count} got {reply}") }
-  }
-
-  panic("the memory never filled")
-}
+import ./support/filling { fill_memory, last_instrument }
 
 // This leaves two holes unbooked.
 fn book_every_range(edit team: Client) {
   var station = connect("station")
-  team.check(entry("booked", 2_047, 200_003, 16), "OK")
-  station.play(100_001, i => packet(2_047, 2 * i + 1))
+  team.check(entry("booked", last_instrument, 200_003, 16), "OK")
+  station.play(100_001, i => packet(last_instrument, 2 * i + 1))
   team.check("BOOK mon budget=48 overhead=0", "OK 3 cost=48")
   team.check("BOOK tue budget=1599952 overhead=0", "OK 99997 cost=1599952 booked=3")
 }
@@ -26,8 +16,10 @@ fn main() {
   server = start_server(memory_limit: "256M")
   var team = connect("team")
   book_every_range(edit team)
-  count = 1 + fill_memory(edit team)
-  team.check("LIST", "OK {count}")
+  entries = fill_memory(edit team).size
+  if entries < 1_000 { panic("only {entries} entries fit") }
+
+  team.check("LIST", "OK {1 + entries}")
   team.check("ERASABLE", "OK 0")
   team.check("STATUS long-0", "OK long-0 incomplete priority=1 packets=1000000 missing=1000000")
   team.check("HOLES long-0", "OK 1")
