@@ -157,7 +157,7 @@ The limit is `STET_MEMORY`, or else the machine's memory. Keep the catalog under
 | 78% | Every merge, so its observation stays `merging`, and each request that waits for one, including `PLAN` and `BOOK` |
 | 81% | Every playback with an intact packet |
 
-That leaves room for `STATUS`, `ERASABLE` and `WITHDRAW`. To go on, withdraw entries, whose packets are kept. A merge is taken up again by the next request that needs it, such as `HOLES`, or at the next start. In 64 MB, a merge of a million packets can need about 100 of the largest entries to be withdrawn.
+That leaves room for `STATUS`, `ERASABLE` and `WITHDRAW`, though they too may get `ERR down` for about two seconds after a burst of playbacks has reached its limit. To go on, withdraw entries, whose packets are kept. A merge is taken up again by the next request that needs it, such as `HOLES`, or at the next start. In 64 MB, a merge of a million packets can need about 100 of the largest entries to be withdrawn.
 
 Reading packets back can still fill the caches further, and from about 87% even a `WITHDRAW` may get `ERR down`, or a connection may be closed with no reply. Restart the server then, which empties the caches, and withdraw entries or raise `STET_MEMORY`. The limit also allows just one connection for each 16 MB, and any more get `ERR busy`.
 

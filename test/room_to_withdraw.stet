@@ -1,6 +1,7 @@
 // Gives the built server random work on packets while entries fill its memory. However much of that
 // is refused, the team has to be able to see the catalog, and to make room.
 import random
+import tasks
 import ./support/driver { Client, connect, entry, packet, stop_server }
 import ./support/filling {
   deliver_many, delivered, fill_memory, last_instrument, start_small_server,
@@ -55,6 +56,10 @@ fn main() {
       reply = work.run(edit team, edit station, edit rng)
       if reply != "ERR down" and not reply.starts_with("OK") { panic("{work.name} got {reply}") }
     }
+
+    // The store can hold on to the memory of a burst of playbacks for about two seconds after it
+    // has saved them, and README.md allows ERR down until then.
+    _ = tasks.sleep(4s)
 
     name = "long-{round}"
     team.check("ERASABLE", "OK 1")
