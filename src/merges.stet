@@ -36,7 +36,7 @@ pub fn finish_for(request: Request) {
 
 fn awaited_by(state: State, request: Request) -> List<Name> {
   claim if request is :query(:plan(_)) | :book(_, _) {
-    every name: Name {
+    succeeds and every name: Name {
       if state.observations.row(name) is some(it) and it.merge is :pending(_) { result.has(name) }
     }
   }
@@ -45,8 +45,13 @@ fn awaited_by(state: State, request: Request) -> List<Name> {
     :nothing => []
     :catalog => state.merging_names()
 
-    // A query goes by what's on disk. A write also waits for an entry that's still being saved.
-    :entry(name) => if request is :query(_) and not state.is_merging(name) { [] } else { [name] }
+    // A query goes by what's on disk, and a write also waits for an entry that's still being saved.
+    :entry(name) if request is :query(_) => if state.observation(name).is_merging() {
+      [name]
+    } else {
+      []
+    }
+    :entry(name) => [name]
   }
 }
 
