@@ -22,7 +22,6 @@
 
 ### Playbacks and disputes
 - A playback's packets are counted in order of their times, and those with the same time in the order sent. That decides which of two versions in one playback comes first.
-- A playback that ends inside a frame saves nothing.
 - A station can work out from its receipts when an instrument has an observation. That doesn't count as reading the catalog.
 - Two consecutive packets whose times are out of order are both disputed.
 - A packet that arrives again with the same bytes never reopens a dispute, unless it fills a hole that `RETRY` opened. Withdrawing an entry and adding it again does, and forgets that it was erased.
@@ -35,7 +34,7 @@
 - A merge counts packets in order of time, and then from the smallest. So a packet that's too large only holds the observation if no version that fits comes before it.
 
 ### Replay lists
-- Among equal priorities, the observation with the fewest bytes missing and not booked is replayed first, and then by name.
+- Among equal priorities, the observation with the fewest bytes missing and not booked is replayed first, and then by the bytes of its name, so capitals come first.
 - An observation's unbooked holes are asked for from its first packet on, and the last range is cut short to fit. Room that's too small for its next packet goes to later observations.
 - Two holes share a range if replaying the packets between them costs no more than another range would, and none of those is booked.
 - A limit never just cuts a list off. An observation that needs more ranges than its limit still gets as many of its holes as any list within the limit and the budget could reach. Its ranges are joined across the narrowest gaps that have no booked packet, and among equal gaps, the last first. That's so even if no other observation wants the room.
@@ -44,7 +43,6 @@
 - A `BOOK` of a contact that's open gets its list or `ERR exists`, even when no more contacts or ranges can be booked. An empty list can be booked when there's no room for another range.
 
 ### Requests and connections
-- A name has 1 to 64 letters, digits, `-`, `_` or `.`.
 - A word after `overhead=H` that isn't `ranges=R` is `ERR bad`, and a second one is `ERR args`.
 - A `packet` that's outside its observation is `ERR bad`, and so is a `version` that isn't 64 lowercase hex digits.
 - An `ERASED` that was already being saved when damage was met gets `OK`. One that was still waiting for its turn gets `ERR unsafe`.

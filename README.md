@@ -1,21 +1,108 @@
 # Orbiter Playback Accountant
 
-A Mars orbiter's recorder can't free space until its observations have reached Earth. This TCP server collects overlapping playbacks from several ground stations, merges them against the recorder's catalog, and tells the team what's safe to erase and which holes to ask for in the next contact. It keeps every intact packet on disk.
+A Mars orbiter's recorder can't free space until its observations have reached Earth. Each observation comes down as a run of packets, and several ground stations hear overlapping parts of it. This TCP server collects what they hear, and keeps every intact packet on disk. It compares the packets with the recorder's catalog to find the *holes*, which are those that haven't arrived. It then tells the team what's safe to erase, and which holes to ask for in the next contact with the orbiter.
 
 ## Running it
 
-    stet build
-    stet build src/simulator/main.stet
+Build the server, and start it with a token for one station and one member of the team.
 
+    stet build
     export STATION_TOKEN=change-this-station-token TEAM_TOKEN=change-this-team-token
     STATION_TOKENS=madrid:$STATION_TOKEN TEAM_TOKENS=ann:$TEAM_TOKEN \
       tmp/main --listen 127.0.0.1:7000 --data data &
 
-Each `_TOKENS` variable is a comma-separated list of `name:token`. Traffic isn't encrypted, so use a tunnel on a network that you don't trust.
+It prints `listening on 127.0.0.1:7000` when it's ready. Each `_TOKENS` variable is a comma-separated list of `name:token`. Traffic isn't encrypted, so use a tunnel on a network that you don't trust.
 
-Once the server says that it's listening, the simulator can play the orbiter, three noisy stations and the team against it. It needs an empty data folder, and `--help` lists its options.
+If the server can't run, it exits with 2 for a bad setting, 3 if another server is using the data folder, 4 if the data is damaged, and 1 for anything else.
 
-    $ tmp/simulator --server 127.0.0.1:7000
+## From an entry to `ERASED`
+
+In this example you play both a station and the team, against a server with an empty data folder. Packets are binary, so it uses a little Python. Save this as client.py:
+
+```python
+import socket, struct, zlib
+
+def connect(role, token):
+    connection = socket.create_connection(("127.0.0.1", 7000)).makefile("rwb")
+    send(connection, f"LOGIN {role} {token}")
+    return connection
+
+def send(connection, line, body=b""):
+    connection.write(line.encode() + b"\n" + body)
+    connection.flush()
+    reply = connection.readline().decode()
+    words = reply.split()
+    if len(words) > 1 and words[1].isdigit():  # That many more lines follow.
+        reply += "".join(connection.readline().decode() for _ in range(int(words[1])))
+    print(reply, end="")
+
+def packet(instrument, counter, time, data):
+    header = struct.pack(">HHH", 0x0800 + instrument, 0xC000 + counter, 16 + len(data) - 7)
+    checked = header + time.to_bytes(6, "big") + data
+    return checked + struct.pack(">I", zlib.crc32(checked))
+
+# Delivers packets of 100 bytes. Packet n has the counter n and the time 1000 + n.
+def play(station, instrument, numbers):
+    packets = [packet(instrument, n, 1000 + n, bytes(84)) for n in numbers]
+    frames = b"".join(struct.pack(">I", len(p)) + p for p in packets)
+    send(station, f"PLAYBACK {len(frames)}", frames)
+```
+
+Start `python3` in the same folder, and sign in.
+
+    >>> from client import connect, send, play
+    >>> team = connect("team", "change-this-team-token")
+    OK ann
+    >>> station = connect("station", "change-this-station-token")
+    OK madrid
+
+The team catalogs an observation of ten packets from instrument 7. The station hears seven of them, so nothing is safe to erase yet.
+
+    >>> send(team, "CATALOG dunes priority=5 instrument=7 packets=10 size=100 counter=0 start=1000 end=1009")
+    OK
+    >>> play(station, 7, [0, 1, 2, 5, 6, 7, 9])
+    OK new=7 unmatched=0 disputed=0 duplicate=0 damaged=0
+    >>> send(team, "HOLES dunes")
+    OK 2
+    missing 3 2
+    missing 8 1
+    >>> send(team, "ERASABLE")
+    OK 0
+
+The team books the holes for Monday's contact, which has room for 1,000 bytes and spends 10 on each range. Each line of the list gives an observation, a first packet and a count.
+
+    >>> send(team, "BOOK mon budget=1000 overhead=10")
+    OK 2 cost=320
+    dunes 3 2
+    dunes 8 1
+
+The orbiter plays those packets again, and the team closes the contact. The observation is now safe to erase, and once the recorder has freed it, the team records that.
+
+    >>> play(station, 7, [3, 4, 8])
+    OK new=3 unmatched=0 disputed=0 duplicate=0 damaged=0
+    >>> send(team, "CLOSE mon")
+    OK mon ranges=2 cost=320 asked=3 missing=0
+    >>> send(team, "ERASABLE")
+    OK 1
+    dunes
+    >>> send(team, "ERASED dunes")
+    OK
+    >>> send(team, "STATUS dunes")
+    OK dunes erased priority=5 packets=10 missing=0
+
+The examples further down carry on in this session.
+
+## A simulated mission
+
+The simulator plays the orbiter, three noisy stations and the team, until the recorder is empty. It needs a server of its own with an empty data folder, and `--help` lists its options. Run this in the shell that has the tokens.
+
+    stet build src/simulator/main.stet
+    STATION_TOKENS=madrid:$STATION_TOKEN TEAM_TOKENS=ann:$TEAM_TOKEN \
+      tmp/main --listen 127.0.0.1:7001 --data "$(mktemp -d)" &
+
+Once that server is listening, fly the mission.
+
+    $ tmp/simulator --server 127.0.0.1:7001
     contact 1: 2 ranges, 29,999,776 bytes
     contact 2: 163 ranges, 29,999,536 bytes
     contact 3: 180 ranges, 17,794,816 bytes
@@ -25,19 +112,32 @@ Once the server says that it's listening, the simulator can play the orbiter, th
 
 ## The protocol
 
-A request is one line of words, in the order shown. The reply is `OK …` or `ERR word`, and a listing is `OK n` followed by n lines. src/rejection.stet explains the words. There's also `ERR long` for a line over 4,096 bytes. `ERR down` means that the disk failed, saved data is damaged, or memory or disk is full. The log says which, and the connection stays open. After `ERR down` or no reply, a write may or may not have happened. A `CATALOG`, a `BOOK` or a `PLAYBACK` is safe to send again.
-
-A connection begins with `LOGIN station TOKEN` or `LOGIN team TOKEN`.
+A connection begins with `LOGIN station TOKEN` or `LOGIN team TOKEN`. A request is one line of words, in the order shown, with its command in capitals. Extra spaces are ignored, and the line may end in CR LF. The reply is `OK …` or `ERR word`, and a listing is `OK n` followed by n lines.
 
 ### Stations
 
-A station sends `PLAYBACK n`, followed by n bytes of frames, up to 1 MiB. A frame is a packet's size in four big-endian bytes, and then the packet as it was heard. A packet is a CCSDS space packet with an 11-bit instrument number, a 14-bit counter, a 48-bit time and a CRC-32, laid out as src/packets.stet shows. The reply comes once the packets are on disk:
+A station sends `PLAYBACK n`, followed by n bytes of frames, up to 1 MiB. A frame is a packet's size in four bytes, and then the packet as it was heard. A packet is a CCSDS space packet of 16 to 65,542 bytes. All numbers are big-endian.
 
-    OK new=940 unmatched=0 disputed=0 duplicate=57 damaged=3
+| Bytes | What they hold |
+|-|-|
+| 2 | The bits 00001, and then the instrument's number in 11 bits |
+| 2 | Two grouping bits, which may have any value, and then a 14-bit counter that goes back to 0 after 16,383 |
+| 2 | The whole packet's size, less 7 |
+| 6 | The spacecraft's time, in ticks |
+| Any number | The data |
+| 4 | The CRC-32 of all that comes before it, as zlib computes it |
 
-`new` packets filled holes. `unmatched` ones have no catalog entry yet, and are counted when it arrives. A `disputed` one differs from another packet with the same place, has a time that's out of order with the packet next to it, fills a hole that `RETRY` made, or doesn't fit its entry.
+The reply is a receipt, which comes once the packets are on disk. It counts five kinds of packet.
+
+- A `new` packet filled a hole.
+- An `unmatched` one has no catalog entry yet. It's saved, and a *merge* counts it when its entry arrives.
+- A `disputed` one differs from another packet with the same place, has a time that's out of order with the packet next to it, fills a hole that `RETRY` made, or doesn't fit its entry. The last kind is called a *misfit*.
+- A `duplicate` has the same bytes as one that had already arrived.
+- A `damaged` one has the wrong first bits, size or CRC-32, and isn't saved.
 
 ### The team
+
+A name has 1 to 64 letters, digits, `-`, `_` or `.`. Packets are numbered from 0 within their observation, so a number means the same packet whichever wrap of the counter it's in.
 
 | Request | What it does |
 |-|-|
@@ -59,74 +159,90 @@ A station sends `PLAYBACK n`, followed by n bytes of frames, up to 1 MiB. A fram
 | `RETRY name` | Turns the disputed packets back into holes. It settles nothing, since a replay can't be told from a repeat. Whichever version fills such a hole is counted, and the packet is disputed again. |
 | `WITHDRAW name` | Removes an entry, to correct it or to make room. Its packets are kept. Its ranges, and their cost, are taken out of every contact, and those stay open. |
 
-Packets are numbered from 0 within their observation, so a number means the same packet whichever wrap it's in.
+### Errors
 
-    > LOGIN team change-this-team-token
-    OK ann
-    > CATALOG dunes priority=5 instrument=7 packets=20000 size=1024 counter=16000 start=1000 end=9000 wraps=1200,8500
-    OK
-    > HOLES dunes
-    OK 1
-    missing 0 20000
-    > PLAN budget=1000000 overhead=2000
-    OK 1 cost=999376
-    dunes 0 974
+| `ERR` | What it means |
+|-|-|
+| `denied` | The first line wasn't a `LOGIN` with a good token for that role. |
+| `busy` | The server has too many connections, or can't check a token now. |
+| `long` | The line is over 4,096 bytes. |
+| `unknown` | There's no such command for the client's role. |
+| `args` | The request has the wrong number of words. |
+| `bad` | A word is malformed or out of range. |
+| `framing` | The playback ends partway through a frame, so none of it was saved. |
+| `inconsistent` | The entry's times and wraps don't give each of its packets its own number. |
+| `missing` | There's no such observation or open contact. |
+| `exists` | A different entry or contact already has that name. |
+| `overlap` | The instrument has another observation at that time. |
+| `unsafe` | The observation isn't safe to erase. |
+| `erased` | The observation has been erased, so it can't be retried. |
+| `version` | The packet has no version with that digest. |
+| `undisputed` | The packet isn't disputed, so another version can't be counted. |
+| `full` | The catalog is full, or there'd be too many open contacts or ranges. |
+| `down` | The disk failed, saved data is damaged, or memory or the disk is full. The log says which, and the connection stays open. |
+
+After `ERR down` or no reply, a write may or may not have happened. A `CATALOG`, a `BOOK` or a `PLAYBACK` is safe to send again.
+
+### Sizes
 
 An observation can have 1,000,000 packets, and the catalog 100,000 observations. Until it's erased, each takes about 125 KB of memory for each million packets. Packets are never deleted, so the data folder only grows.
 
 `VERSIONS` and a `TRUST` of one packet read through that packet's whole wrap, which takes about a second if it has 16,384 of the largest packets. `VERSIONS` gives every version in one reply, so they have to fit in memory about three times over.
 
-## Booking contacts ahead
-
-A packet is *booked* while it's inside a range of an open contact, whether or not it has arrived, and no new range includes it. A booked list has been sent up, so only `WITHDRAW` changes it. Contacts' names have the same form as observations', and the two never clash.
-
-    > BOOK mon budget=1000000 overhead=2000
-    OK 1 cost=999376
-    dunes 0 974
-    > BOOK tue budget=500000 overhead=2000
-    OK 1 cost=499664 booked=974
-    dunes 974 486
-    > CONTACTS
-    OK 2
-    mon ranges=1 cost=999376 asked=974 missing=974
-    tue ranges=1 cost=499664 asked=486 missing=486
-
-Say that Monday's pass brings all but packets 100 to 102, and Tuesday's is cancelled.
-
-    > CLOSE mon
-    OK mon ranges=1 cost=999376 asked=974 missing=3
-    > PLAN budget=100000 overhead=2000
-    OK 2 cost=99232 booked=486
-    dunes 100 3
-    dunes 1460 90
-    > CLOSE tue
-    OK tue ranges=1 cost=499664 asked=486 missing=486
-
-There may be 1,000 open contacts, with 100,000 ranges among them, and a `BOOK` that would pass either limit gets `ERR full`. Other writes wait for a `BOOK`, which takes about a second for 100,000 ranges, and as long for each 100 million packets that it asks for. A `BOOK`, a `CLOSE` or a `WITHDRAW` needs about 1 KB of spare memory for each range that it books or frees. If it gets `ERR down` for lack of that, raise `STET_MEMORY` and send it again.
-
 ## Limiting an observation's ranges
 
 The orbiter replays an observation by one command, which holds only so many ranges. `ranges=R` keeps a list to that many for each observation, whatever other contacts have booked. A list that's already within the limit is unchanged.
 
-Say that `crater` has 20 packets of 100 bytes, and lacks 0, 6, 7, 13 and 19.
-
-    > PLAN budget=600 overhead=10
+    >>> send(team, "CATALOG crater priority=5 instrument=8 packets=20 size=100 counter=0 start=1000 end=1019")
+    OK
+    >>> play(station, 8, [n for n in range(20) if n not in (0, 6, 7, 13, 19)])
+    OK new=15 unmatched=0 disputed=0 duplicate=0 damaged=0
+    >>> send(team, "PLAN budget=600 overhead=10")
     OK 4 cost=540
     crater 0 1
     crater 6 2
     crater 13 1
     crater 19 1
-    > PLAN budget=600 overhead=10 ranges=2
+    >>> send(team, "PLAN budget=600 overhead=10 ranges=2")
     OK 2 cost=320
     crater 0 1
     crater 6 2
 
 Packets 13 and 19 stay missing and unbooked, for a later list. But if the budget has room, ranges are joined across the narrowest gaps to reach more holes, before a less important observation gets anything. That replays packets that have arrived, so a list can cost much more with a limit than without.
 
-    > PLAN budget=1700 overhead=10 ranges=2
+    >>> send(team, "PLAN budget=1700 overhead=10 ranges=2")
     OK 2 cost=1520
     crater 0 1
     crater 6 14
+
+## Booking contacts ahead
+
+A packet is *booked* while it's inside a range of an open contact, whether or not it has arrived, and no new range includes it. A booked list has been sent up, so only `WITHDRAW` changes it. Contacts' names have the same form as observations', and the two never clash.
+
+    >>> send(team, "BOOK tue budget=320 overhead=10")
+    OK 2 cost=320
+    crater 0 1
+    crater 6 2
+    >>> send(team, "BOOK wed budget=320 overhead=10")
+    OK 2 cost=220 booked=3
+    crater 13 1
+    crater 19 1
+    >>> send(team, "CONTACTS")
+    OK 2
+    tue ranges=2 cost=320 asked=3 missing=3
+    wed ranges=2 cost=220 asked=2 missing=2
+
+Tuesday's pass brings all but packet 7. Once that contact is closed, the packet can be asked for again.
+
+    >>> play(station, 8, [0, 6])
+    OK new=2 unmatched=0 disputed=0 duplicate=0 damaged=0
+    >>> send(team, "CLOSE tue")
+    OK tue ranges=2 cost=320 asked=3 missing=1
+    >>> send(team, "PLAN budget=320 overhead=10")
+    OK 1 cost=110 booked=2
+    crater 7 1
+
+There may be 1,000 open contacts, with 100,000 ranges among them, and a `BOOK` that would pass either limit gets `ERR full`. Other writes wait for a `BOOK`, which takes about a second for 100,000 ranges, and as long for each 100 million packets that it asks for. A `BOOK`, a `CLOSE` or a `WITHDRAW` needs about 1 KB of spare memory for each range that it books or frees. If it gets `ERR down` for lack of that, raise `STET_MEMORY` and send it again.
 
 ## If an entry is false
 
