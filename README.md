@@ -279,56 +279,94 @@ Reading packets back can still fill the caches further, and from about 87% even 
 
 ## What's proved
 
-The numbers are those of the rules in NOTES.md. A *change* is one write to the saved data, and what's said of every change also covers code that's added later.
+Everything in this section is proved for all inputs, and the next section has what's only tested. The numbers are those of the rules in NOTES.md. A *change* is one write to the saved data, and what's said of every change also covers code that's added later.
 
-- **Damage on the way is noticed.** A packet is accepted exactly when its kind, length and CRC-32 are right, and its instrument, time and counter are read from the right bits. A CRC-32 misses about one in four billion randomly damaged packets.
-- **Nothing is erasable early (1).** Until damage is met, `ERASABLE` lists exactly the observations that are still on the recorder, have finished merging, and have nothing missing or in doubt. For each of those, and each that's recorded as erased, an intact packet has been saved for every number in the entry.
-- **Damage stops the erasing (1).** Once damage has been recorded, it stays so while the server runs. An `ERASABLE` that's told of it is refused, and so is an `ERASED` of anything that isn't erased yet. Every change and every read of the disk goes through the function that records it. Recognizing damage there, telling each request of it, and the word `unsafe` are only tested.
-- **No new conflict is hidden (1).** Each new packet for an observation fills its hole, or else raises a dispute or a misfit. So does each early one that a merge reaches. Consecutive packets whose times are out of order are disputed. Only the team's commands can settle such a doubt. That a repeat doesn't raise it again, and that good packets raise none, are only tested.
-- **No saved packet is taken for missing (10).** `HOLES`, `FETCH`, `VERSIONS` and a `TRUST` of one packet only succeed if the merge has reached every saved packet of the observation, and a list only asks for such an observation. During a merge, a receipt never calls a saved packet `new`. That those requests get their answer after the wait, and a contact's `missing=M`, are only tested.
-- **Only a choice settles a dispute (1).** No playback, merge, `RETRY` or plain `TRUST` ends one. That takes `WITHDRAW`, or a `TRUST` that names a saved version that fits the entry. That version is then counted, and no other packet is settled. If it replaces another, each neighbor that's out of order with it is disputed.
-- **A choice stands (5).** No change replaces the counted version of a packet that isn't disputed, unless its entry is withdrawn. `FETCH` reads that version's bytes, and `VERSIONS` finds exactly the saved packets that fit.
-- **A new list never asks for a held observation (4).** A packet that's too large for its hole holds the observation, whether it's new, a repeat or found by a merge. Ranges that were booked before then stay booked. That only a plain `TRUST` or `WITHDRAW` releases a hold is only tested.
-- **Wraps are never confused (2).** If the catalog entry is true and the clock behaves as NOTES.md says, each recorded packet is given its own number, however unevenly the instrument sends. Even if the entry is false, a packet is only counted as the first, the last or one at a wrap if it has the entry's time for that.
-- **Observations are never confused (2).** No change lets one instrument's observations overlap, so no two have a number for the same packet. A packet that arrives for a hole fills it. A true entry with a new name is accepted, if it overlaps no other and the catalog has room. An entry is only accepted if some packet could fill each of its holes.
-- **A replay list fits its budget (3).** The ranges that `PLAN` prints cost what it says, at the catalog's sizes and with the overhead of each, and that's within the budget. They're inside their observations, don't overlap, and each begins and ends with a missing packet.
-- **A list keeps to its limit (3).** No observation has more ranges in a list than the limit allows. That a list that's already within the limit is unchanged is only tested.
-- **Priority is respected (4).** `PLAN` and `BOOK` first run any merges that are under way. They then give room to each observation that has a hole and isn't held, most important first. An observation passes room on only if it can't reach another unbooked hole with it, by adding a range or by making its last one longer. That joining its earlier ranges wouldn't reach one either, and that its ranges are the cheapest for its holes, are only tested.
-- **No packet is booked twice (7).** No range of a new list includes a booked packet, and no change leaves a packet in two open contacts. Each booked range belongs to an open contact, and to an observation that's in the catalog.
-- **A booked list is `PLAN`'s (3, 4, 8).** A `BOOK` of a new contact succeeds exactly when there's room for another contact and its ranges. It then gives the reply that `PLAN` would, and saves just those ranges, with its budget, overhead and limit. A repeat succeeds exactly when those three are the same, and changes nothing. The list in a repeat's reply is only tested.
-- **A booking stands while its contact is open (8).** No change adds a range to an open contact or alters one, and it only loses a range when that observation leaves the catalog. That a contact stays open until its own `CLOSE` is only tested.
-- **The archive only grows (5).** No change alters or removes a saved packet. Each packet that a change receives is saved, and a playback gets no receipt if one of its changes failed.
-- **Roles are kept apart (6).** A client gets a role only by a token from that role's list. Only a station's connection delivers packets, and only the team's runs the queries and commands.
+**Erasing (1)**
+- Until damage is met, `ERASABLE` lists exactly the observations that are still on the recorder, have finished merging, and have nothing missing or in doubt.
+- For each of those, and each that's recorded as erased, an intact packet has been saved for every number in the entry.
+- A packet is accepted as intact exactly when its kind, length and CRC-32 are right. Its instrument, time and counter are read from the right bits.
+- Once damage has been recorded, it stays so while the server runs. An `ERASABLE` that's told of it is refused, and so is an `ERASED` of anything that isn't erased yet. Every change and every read of the disk goes through the function that records it.
+
+**Disputes (1, 5)**
+- Each new packet for an observation fills its hole, or else raises a dispute or a misfit. So does each early one that a merge reaches. Consecutive packets whose times are out of order are disputed.
+- Only the team's commands can settle such a doubt. No playback, merge, `RETRY` or plain `TRUST` ends a dispute. That takes `WITHDRAW`, or a `TRUST` that names a saved version that fits the entry.
+- That version is then counted, and no other packet is settled. If it replaces another, each neighbor that's out of order with it is disputed.
+- No change replaces the counted version of a packet that isn't disputed, unless its entry is withdrawn. `FETCH` reads that version's bytes, and `VERSIONS` finds exactly the saved packets that fit.
+
+**Wraps and entries (2)**
+- If the entry is true and the clock behaves as NOTES.md says, each recorded packet is given its own number, however unevenly the instrument sends.
+- Even if the entry is false, a packet is only counted as the first, the last or one at a wrap if it has the entry's time for that.
+- No change lets one instrument's observations overlap, so no two have a number for the same packet. A packet that arrives for a hole fills it.
+- A true entry with a new name is accepted, if it overlaps no other and the catalog has room. An entry is only accepted if some packet could fill each of its holes.
+
+**Replay lists (3, 4)**
+- The ranges that `PLAN` prints cost what it says, at the catalog's sizes and with the overhead of each, and that's within the budget. No observation has more of them than the limit allows.
+- They're inside their observations, don't overlap, and each begins and ends with a missing packet.
+- `PLAN` and `BOOK` first run any merges that are under way. They then give room to each observation that has a hole and isn't held, most important first.
+- An observation passes room on only if it can't reach another unbooked hole with it, by adding a range or by making its last one longer.
+- A new list never asks for a held observation. A packet that's too large for its hole holds the observation, whether it's new, a repeat or found by a merge. Ranges that were booked before then stay booked.
+
+**Bookings (7, 8)**
+- No range of a new list includes a booked packet, and no change leaves a packet in two open contacts. Each booked range belongs to an open contact, and to an observation that's in the catalog.
+- A `BOOK` of a new contact succeeds exactly when there's room for another contact and its ranges. It then gives the reply that `PLAN` would, and saves just those ranges, with its budget, overhead and limit.
+- A repeat succeeds exactly when those three are the same, and changes nothing.
+- No change adds a range to an open contact or alters one, and it only loses a range when that observation leaves the catalog.
+
+**Saved packets (5, 10)**
+- No change alters or removes a saved packet. Each packet that a change receives is saved, and a playback gets no receipt if one of its changes failed.
+- `HOLES`, `FETCH`, `VERSIONS` and a `TRUST` of one packet only succeed if the merge has reached every saved packet of the observation. A list only asks for such an observation.
+- During a merge, a receipt never calls a repeat of a saved packet `new`.
+
+**Roles (6)**
+- A client gets a role only by a token from that role's list.
+- Only a station's connection delivers packets, and only the team's runs the queries and commands.
 
 Two rules are also checked on every change, and nothing is saved if one is broken: a saved packet is never changed or removed, and a hole is only filled by a saved packet with that number.
 
-The proofs trust the toolchain's store and token check, and the disk. If a saved packet is later damaged there, its observation can still be erasable until the server meets the damage. They also start from an empty data folder. Packets that an early build counted without comparing their times are only compared if their entry is withdrawn and sent again. A hole that was left by a `RETRY` in a build without `VERSIONS` is an ordinary hole.
+### What the proofs take on trust
 
-All the rest is only tested, including:
+The proofs trust the toolchain's store and token check, and the disk. If a saved packet is later damaged there, its observation can still be erasable until the server meets the damage. A CRC-32 also misses about one in four billion randomly damaged packets.
+
+They start from an empty data folder, and data from early builds has two exceptions. Packets that were counted without comparing their times are only compared if their entry is withdrawn and sent again. A hole that was left by a `RETRY` in a build without `VERSIONS` is an ordinary hole.
+
+## What's only tested
+
+Whatever isn't listed above is only tested. These parts matter most.
 
 - **The way to and from the proved code.** That's reading the tokens and a request, splitting a playback into packets, passing on the right packets, name, version, budget, overhead and limit, and sending back the answer.
-- **Most replies.** Only the text of `ERASABLE`, `PLAN` and a new `BOOK` is proved, and not the counts in `held=N` and `booked=N`.
+- **Most replies.** That's the text of all but `ERASABLE`, `PLAN` and a new `BOOK`. It includes the list in a repeated `BOOK`, a contact's `missing=M`, and the counts in `held=N` and `booked=N`.
 - **Failures and races.** That's restarts, crashes, power failures, damaged files, a full memory and clients that act at once.
-- **That a merge finishes** if its data is sound and there's room, that one that can't doesn't stop the server (9), and the order among equal priorities.
-
-src/model.tests compares each command and query with a plain model.
+- **Damage.** Tests show that it's recognized, that each request is told of it, and that `STATUS` and `LIST` then say `unsafe`.
+- **Disputes and holds.** Tests show that good packets raise no doubt, that a repeat doesn't raise one again, and that only a plain `TRUST` or `WITHDRAW` releases a hold.
+- **Replay lists.** Tests show that an observation's ranges are the cheapest for its holes, that joining its earlier ranges wouldn't reach another hole, that a list that's already within its limit is unchanged, and the order among equal priorities.
+- **Contacts.** Tests show that a contact stays open until its own `CLOSE`.
+- **Merges.** Tests show that a merge finishes if its data is sound and there's room, that a request that waited for it then gets its answer, and that one that can't finish doesn't stop the server (9).
 
 ## Where things are
 
-| In src/ | |
+| In src/ | What it has |
 |-|-|
+| main, talk, access | Starting up, connections and signing in |
+| protocol, rejection | Parsing a request, and why one is refused |
+| stations, team | Running each role's requests on the store |
+| commands, queries | What the team's requests change, and their replies |
+| merges | Which requests wait for a merge, and running one |
 | packets, playbacks | The packet format, and the frames and receipts around it |
 | catalog | An entry, and which packet a time and a counter stand for |
 | observations | Holes, disputes, holds, and when it's safe to erase |
-| replays | The replay list |
+| replays, planner | What a replay list is, and how one is chosen |
 | contacts | The open contacts and their booked ranges |
 | state, promises | The stored tables, their rules, and what's proved of every change to them |
-| storage | What happens when the store fails, its data is damaged or memory is full |
-| protocol, commands, queries, rejection | Requests and replies |
-| main, talk, access | Starting up, connections and signing in |
+| storage, damage, memory | What happens when the store fails, its data is damaged or memory is full |
 | simulator/ | The orbiter and the stations |
 
-The scripts in test/ run a simulated mission, a full catalog, the most ranges that can be booked, a damaged file and several kinds of full memory through the built server. The one for the largest observation and packets can take over a minute, so it's run by hand:
+`stet prove` checks the proofs, and `stet test --scripts` runs the tests.
+
+- src/scenes/ runs the real server on a simulated network, disk and clock. It has a file for each subject, and their shared helpers are in helpers.tests.
+- src/model.tests compares each command and query with a plain model, and the other .tests files in src/ test the module with their name. Any test can take its entries and packets from src/samples.tests.
+- The scripts in test/ run a simulated mission, a full catalog, the most ranges that can be booked, a damaged file and three kinds of full memory through the built server.
+
+The script for the largest observation and packets can take over a minute, so it's run by hand:
 
     stet build && stet build slow/largest_observation.stet -o tmp/largest
     (built=$PWD/tmp && cd "$(mktemp -d)" && PROGRAM=$built/main PORT=7100 "$built/largest")
