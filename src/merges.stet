@@ -26,7 +26,8 @@ pub fn need_of(request: Request) -> Need {
     :query(:holes(name) | :fetch(name, _) | :versions(name, _)) | :trust_version(name, _, _) =>
       :entry(name)
     :query(:status(_) | :list | :erasable | :contact(_) | :contacts) => :nothing
-    :command(_) | :catalog(_, _, _) | :erased(_) | :close(_) => :nothing
+    :command(_) | :erased(_) | :close(_) => :nothing
+    :catalog(_, _, _) => :nothing  // It finishes the merge that it begins.
   }
 }
 
@@ -44,14 +45,11 @@ fn awaited_by(state: State, request: Request) -> List<Name> {
   match need_of(request) {
     :nothing => []
     :catalog => state.merging_names()
-
-    // A query goes by what's on disk, and a write also waits for an entry that's still being saved.
-    :entry(name) if request is :query(_) => if state.observation(name).is_merging() {
-      [name]
-    } else {
-      []
+    :entry(name) => {
+      // A query goes by what's on disk. A write also waits for an entry that's still being saved.
+      is_ready = request is :query(_) and not state.observation(name).is_merging()
+      if is_ready { [] } else { [name] }
     }
-    :entry(name) => [name]
   }
 }
 
