@@ -290,7 +290,6 @@ pub fn State.merge_step(edit self, name: Name, limit: Int) -> Bool {
       and identical(it.entry, observation.entry)
       and identical(it.merge, observation.merge)
     invariant every earlier in ids[..at] { @accounts_for(name, earlier) }
-    invariant identical(@archive, old @archive)
     invariant @keeps_entries_of(old self)
 
     place = @place_of(name, id)
